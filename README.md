@@ -1,0 +1,3 @@
+# stray
+
+Checks a registry's district birth and death counts before they go into the yearbook.

@@ -1,0 +1,47 @@
+// The registry's tables in memory: a count for each cell, in each district.
+import ./ages { Ages }
+import ./calendar { WrittenMonth }
+
+// What one row may hold. It's more than there are people, and keeps sums far from overflow.
+pub type Count = Int where 0 <= it <= 10_000_000_000
+
+pub table Event | plural: Str {
+  birth         | "births"
+  death         | "deaths"
+}
+
+// For a birth, `ages` is the mother's age.
+pub data Registration { event: Event, ages: Ages, occurred: WrittenMonth, registered: WrittenMonth }
+
+pub type Cell = registration(Registration)
+
+pub type Counts { pub readonly cells: Map<Cell, Size> = Map() }
+
+pub fn Counts.new() -> Counts { Counts {} }
+
+// A cell that has no row counts as zero.
+pub fn Counts.get(self, cell: Cell) -> Int { @cells.get(cell) else 0 }
+
+pub fn Counts.add(edit self, cell: Cell, count: Size) {
+  claim @get(cell) == (old self).get(cell) + count
+  claim every other: Cell { other == cell or @get(other) == (old self).get(other) }
+
+  @cells.get_or_insert(cell, 0) += count
+}
+
+// Leaves out the cells that count nobody, since those can't be at fault.
+pub fn Counts.registrations(self, event: Event) -> List<(Registration, Size)> {
+  @cells.filter_map((cell, count) => {
+    if cell is :registration(found) and found.event == event and count > 0 {
+      (found, count)
+    } else {
+      none
+    }
+  })
+}
+
+pub data Registry { districts: Map<Text, Counts> = Map() }
+
+pub fn Registry.add(edit self, district: Str, cell: Cell, count: Count) {
+  @districts.get_or_insert(district, Counts.new()).add(cell, count)
+}
