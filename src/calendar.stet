@@ -1,5 +1,5 @@
-// Months as a registry writes them, which needn't be months that exist.
-import time { Year }
+// Months as a registry writes them, which needn't exist, and the period that's under review.
+import time { Year, YearMonth }
 
 // Placeholders such as 2021-00 and 9999-99 are kept as they were written, so that they can be
 // reported.
@@ -23,6 +23,32 @@ pub fn WrittenMonth.parse(text: Str) -> WrittenMonth? {
   month = rest else "00"
   if month.size != 2 { return none }
   WrittenMonth { year: u16(try parse_year(year)), month: u8(try month.parse_digits(10)) }
+}
+
+// `last` is the last month of registration in the tables. It can't be taken from them, since one
+// mistyped year would make every recent month look long overdue.
+pub data Period { first: YearMonth, last: YearMonth } where first <= last
+
+pub fn Period.size(self) -> Size { @first.months_until(@last) + 1 }
+
+// Counts from 0 at the period's first month. A month outside the period has a position too.
+pub fn Period.position(self, month: YearMonth) -> Int { @first.months_until(month) }
+
+// What a written month says about when something happened.
+pub type Dating = month(YearMonth) | year_only(Year) | unknown
+
+// The dates that spreadsheets and databases show for a zero.
+const stock_months = [
+  WrittenMonth { year: 1899, month: 12 },
+  WrittenMonth { year: 1900, month: 1 },
+  WrittenMonth { year: 1970, month: 1 },
+]
+
+pub fn Period.dating(self, written: WrittenMonth) -> Dating {
+  if written.year is 0 | 9999 { return :unknown }
+  if written.month is not 1..=12 { return :year_only(written.year) }
+  month = YearMonth { year: written.year, month: written.month }
+  if month < @first and stock_months.has(written) { :unknown } else { :month(month) }
 }
 
 test "a month is kept as it was written" {

@@ -2,15 +2,23 @@
 import cli
 import io
 import system
-import ./counts { Event, Registry }
+import time { YearMonth }
+import ./calendar { Period }
+import ./counts { Registry }
+import ./report
+import ./review
 import ./tables
 
 // Checks district birth and death counts.
 data Options {
   events: cli.File,  // event,district,age,occurred,registered,count
-}
+  from: YearMonth,   // the first month that the tables cover in full
+  as_of: YearMonth,  // the cut-off: the last month of registration in the tables
+} where from <= as_of, "--from is after --as-of"
 
-Options is cli.Cli { events as "EVENTS" }
+Options is cli.Cli {
+  events as "EVENTS", from as "--from YYYY-MM", as_of as "--as-of YYYY-MM"
+}
 
 // The ways that a run can fail. Each one holds the message for the user.
 type Failure = bad_input(Text) | write_failed(Text)
@@ -22,17 +30,16 @@ fn read_table(file: cli.File, read: fn(Str) fails tables.BadTable) {
   }
 }
 
-fn run(options: Options) {
-  var registry = Registry {}, output = ""
+// Returns 0 if there are no findings, and 1 if there are any.
+fn run(options: Options) -> u8 {
+  var registry = Registry {}
   read_table(options.events, text => tables.read_events(edit registry, text))
-  for event in Event.all {
-    total = registry.districts.values().sum(counts => counts.registrations(event).sum(row => row.1))
-    output.add("{event.plural}: {total}\n")
-  }
-
-  io.with_stdout(print => print(output)) catch e {
+  reviewed = review.review(registry, Period { first: options.from, last: options.as_of })
+  io.with_stdout(print => print(report.text(reviewed))) catch e {
     fail Failure.write_failed("the output is incomplete: {e.text()}")
   }
+
+  if reviewed.finding_count() == 0 { 0 } else { 1 }
 }
 
 fn report_error(exit_code: u8, message: Str) -> u8 {
@@ -42,11 +49,9 @@ fn report_error(exit_code: u8, message: Str) -> u8 {
 fn main() -> u8 {
   options = cli.read<Options>("stray") catch e { return cli.report(e) }
   run(options) catch failure {
-    return match failure {
+    match failure {
       :bad_input(message) => report_error(2, message)
       :write_failed(message) => report_error(3, message)
     }
   }
-
-  0
 }

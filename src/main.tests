@@ -10,17 +10,47 @@ fn with_events(rows: Str, scene: fn()) {
   })
 }
 
-test "the events are added up" with scenarios {
+const year_2021 = "--from 2021-01 --as-of 2021-12"
+
+test "a finding gives its cells, its range and its size" with scenarios {
+  with_events("birth,Ash,30,2021-00,2021-02,4\nbirth,Elm,30,2021-01,2021-02,1", () => {
+    expect run_command("events.csv {year_2021}") == CommandResult {
+      exit_code: 1,
+      stdout: """
+        Checked 2 districts, from 2021-01 to 2021-12.
+
+        Ash
+          placeholder date: births dated 2021-00
+            Found 4, expected 0: 4 too many.
+            The month of occurrence is a placeholder.
+              births 2021-00 registered 2021-02: 4
+
+        1 finding.
+
+        """,
+    }
+  })
+}
+
+test "sound tables exit with 0" with scenarios {
   with_events("birth,Ash,30,2021-01,2021-02,4", () => {
-    expect run_command("events.csv") == CommandResult { stdout: "births: 4\ndeaths: 0\n" }
+    result = run_command("events.csv {year_2021}")
+    expect result.exit_code == 0 and result.stdout.ends_with("\n0 findings.\n")
+  })
+}
+
+test "a period that runs backward is refused" with scenarios {
+  with_events("", () => {
+    result = run_command("events.csv --from 2021-02 --as-of 2021-01")
+    expect result.exit_code == 2 and result.stderr.contains("--from is after --as-of")
   })
 }
 
 test "input that can't be read stops the run" with scenarios {
   with_events("birth,Ash,30,2021-01,2021-02,four", () => {
-    expect run_command("x")
+    expect run_command("x {year_2021}")
       == CommandResult { exit_code: 2, stderr: "stray: \"x\": no such file or folder\n" }
-    expect run_command("events.csv") == CommandResult {
+    expect run_command("events.csv {year_2021}") == CommandResult {
       exit_code: 2,
       stderr: "stray: events.csv, line 2: count is \"four\", but must be a whole number from 0 to ten billion\n",
     }

@@ -19,10 +19,13 @@ expect_text() {
 }
 
 printf 'event,district,age,occurred,registered,count\nbirth,Ash,30,2021-01,2021-02,4\n' > events.csv
-expect_exit 0 "$PROGRAM" events.csv
-expect_text out 'births: 4'
+expect_exit 0 "$PROGRAM" events.csv --from 2021-01 --as-of 2021-12
+expect_text out '0 findings'
 
-expect_exit 2 "$PROGRAM" missing
+expect_exit 1 "$PROGRAM" events.csv --from 2021-01 --as-of 2021-01
+expect_text out 'impossible date'
+
+expect_exit 2 "$PROGRAM" missing --from 2021-01 --as-of 2021-12
 expect_text err 'no such file or folder'
 
 expect_exit 0 "$PROGRAM" --help

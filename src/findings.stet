@@ -1,0 +1,55 @@
+// What the checks report.
+import ./ages { Ages }
+
+pub table Check    | title: Str         | is_statistical: Bool {
+  placeholder_date | "placeholder date" | false
+  impossible_date  | "impossible date"  | false
+}
+
+// Both ends are included.
+pub data Range { low: Int, high: Int }
+
+pub fn Range.exactly(count: Int) -> Range { Range { low: count, high: count } }
+
+pub fn Range.has(self, count: Int) -> Bool { @low <= count <= @high }
+
+// A cell of the tables, or the sum of those that match the coordinates that are given.
+pub data Figure {
+  what: Text,
+  ages: Ages? = none,
+  occurred: Text? = none,
+  registered: Text? = none,
+  count: Int,
+}
+
+// A count beside the range that it should be in.
+pub data Comparison {
+  check: Check,
+  subject: Text,
+  cells: List<Figure>,
+  observed: Int,
+  expected: Range,
+  reason: Text,
+}
+
+pub type Finding { pub readonly comparison: Comparison }
+  claim @comparison.cells.size > 0
+  claim @comparison.observed < @comparison.expected.low
+    or @comparison.observed > @comparison.expected.high
+
+pub fn Finding.new(take comparison: Comparison) -> Finding {
+  proved require comparison.cells.size > 0 and not comparison.expected.has(comparison.observed)
+
+  Finding { comparison }
+}
+
+// How far the count is from the nearest expected one. It's negative for a shortfall.
+pub fn Finding.discrepancy(self) -> Int {
+  claim result != 0
+    and @comparison.observed - result
+      == if result < 0 { @comparison.expected.low } else { @comparison.expected.high }
+
+  observed = @comparison.observed
+  expected = @comparison.expected
+  observed - if observed < expected.low { expected.low } else { expected.high }
+}

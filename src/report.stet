@@ -1,0 +1,45 @@
+// Writes a review for people to read.
+import printf
+import ./findings { Figure, Finding, Range }
+import ./review { Review, Section }
+
+fn range_text(range: Range) -> Text {
+  if range.low == range.high { return range.low.with_commas() }
+  "{range.low.with_commas()} to {range.high.with_commas()}"
+}
+
+fn figure_text(figure: Figure) -> Text {
+  var label = copy figure.what
+  if figure.occurred is some(occurred) { label.add(" {occurred}") }
+  if figure.registered is some(registered) { label.add(" registered {registered}") }
+  if figure.ages is some(ages) { label.add(" age {ages}") }
+  "{label}: {figure.count.with_commas()}"
+}
+
+fn finding_text(finding: Finding) -> Text {
+  found = finding.comparison
+  discrepancy = finding.discrepancy()
+  size = "{discrepancy.abs().with_commas()} too {if discrepancy < 0 { "few" } else { "many" }}"
+  var text = "  {found.check.title}: {found.subject}\n"
+  text.add(
+    "    Found {found.observed.with_commas()}, expected {range_text(found.expected)}: {size}.\n"
+  )
+  text.add("    {found.reason}\n")
+  for cell in found.cells { text.add("      {figure_text(cell)}\n") }
+  text
+}
+
+// District names come from the tables, so they mustn't be able to drive the terminal.
+fn area_name(area: Section) -> Text { printf.replace_control_chars(area.districts.join(" + ")) }
+
+pub fn text(reviewed: Review) -> Text {
+  districts = reviewed.areas.sum(area => area.districts.size).with_noun("district", "districts")
+  var output = "Checked {districts}, from {reviewed.period.first} to {reviewed.period.last}.\n"
+  for area in reviewed.areas {
+    if area.findings.is_empty() { continue }
+    output.add("\n{area_name(area)}\n")
+    for finding in area.findings { output.add(finding_text(finding)) }
+  }
+
+  output + "\n{reviewed.finding_count().with_noun("finding", "findings")}.\n"
+}
