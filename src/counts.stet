@@ -1,4 +1,5 @@
 // The registry's tables in memory: a count for each cell, in each district.
+import time { YearMonth }
 import ./ages { Ages }
 import ./calendar { WrittenMonth }
 
@@ -29,6 +30,12 @@ pub fn Counts.add(edit self, cell: Cell, count: Size) {
   @cells.get_or_insert(cell, 0) += count
 }
 
+pub fn Counts.add_all(edit self, other: Counts) {
+  claim every cell: Cell { @get(cell) == (old self).get(cell) + other.get(cell) }
+
+  for cell, count in other.cells { @add(cell, count) }
+}
+
 // Leaves out the cells that count nobody, since those can't be at fault.
 pub fn Counts.registrations(self, event: Event) -> List<(Registration, Size)> {
   @cells.filter_map((cell, count) => {
@@ -40,7 +47,10 @@ pub fn Counts.registrations(self, event: Event) -> List<(Registration, Size)> {
   })
 }
 
-pub data Registry { districts: Map<Text, Counts> = Map() }
+// Some or all of one district's territory passed to another, from the start of this month.
+pub data BoundaryChange { month: YearMonth, from: Text, to: Text }
+
+pub data Registry { districts: Map<Text, Counts> = Map(), changes: List<BoundaryChange> = [] }
 
 pub fn Registry.add(edit self, district: Str, cell: Cell, count: Count) {
   @districts.get_or_insert(district, Counts.new()).add(cell, count)

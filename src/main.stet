@@ -11,9 +11,10 @@ import ./tables
 
 // Checks district birth and death counts.
 data Options {
-  events: cli.File,  // event,district,age,occurred,registered,count
-  from: YearMonth,   // the first month that the tables cover in full
-  as_of: YearMonth,  // the cut-off: the last month of registration in the tables
+  events: cli.File,       // event,district,age,occurred,registered,count
+  from: YearMonth,        // the first month that the tables cover in full
+  as_of: YearMonth,       // the cut-off: the last month of registration in the tables
+  boundaries: cli.File?,  // month,from,to
 } where from <= as_of, "--from is after --as-of"
 
 Options is cli.Cli {
@@ -34,6 +35,10 @@ fn read_table(file: cli.File, read: fn(Str) fails tables.BadTable) {
 fn run(options: Options) -> u8 {
   var registry = Registry {}
   read_table(options.events, text => tables.read_events(edit registry, text))
+  if options.boundaries is some(file) {
+    read_table(file, text => tables.read_boundaries(edit registry, text))
+  }
+
   reviewed = review.review(registry, Period { first: options.from, last: options.as_of })
   io.with_stdout(print => print(report.text(reviewed))) catch e {
     fail Failure.write_failed("the output is incomplete: {e.text()}")

@@ -39,6 +39,15 @@ test "sound tables exit with 0" with scenarios {
   })
 }
 
+test "districts whose boundary moved are reported together" with scenarios {
+  with_events("birth,Ash,30,2021-00,2021-02,4\nbirth,Elm,30,2021-00,2021-02,1", () => {
+    write_file("changes.csv", "month,from,to\n2021-06,Ash,Elm\n")
+    output = run_command("events.csv {year_2021} --boundaries changes.csv").stdout
+    expect output.contains("Combined for boundary changes: Ash + Elm\n")
+    expect output.contains("Found 5, expected 0")
+  })
+}
+
 test "a period that runs backward is refused" with scenarios {
   with_events("", () => {
     result = run_command("events.csv --from 2021-02 --as-of 2021-01")

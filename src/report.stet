@@ -36,6 +36,12 @@ pub fn text(reviewed: Review) -> Text {
   districts = reviewed.areas.sum(area => area.districts.size).with_noun("district", "districts")
   var output = "Checked {districts}, from {reviewed.period.first} to {reviewed.period.last}.\n"
   for area in reviewed.areas {
+    if area.districts.size > 1 {
+      output.add("Combined for boundary changes: {area_name(area)}\n")
+    }
+  }
+
+  for area in reviewed.areas {
     if area.findings.is_empty() { continue }
     output.add("\n{area_name(area)}\n")
     for finding in area.findings { output.add(finding_text(finding)) }

@@ -1,6 +1,7 @@
-// Runs every check on every district. It uses no ports.
+// Runs every check on every area. It uses no ports.
+import ./areas { Area }
 import ./calendar { Period }
-import ./counts { Counts, Event, Registry }
+import ./counts { Event, Registry }
 import ./dates
 import ./findings { Finding }
 
@@ -10,15 +11,14 @@ pub data Review { period: Period, areas: List<Section> }
 
 pub fn Review.finding_count(self) -> Int { @areas.sum(area => area.findings.size) }
 
-fn check_area(counts: Counts, period: Period) -> List<Finding> {
-  Event.all.flat_map(event => dates.check(counts, event, period))
+fn check_area(area: Area, period: Period) -> Section {
+  counts = area.combined()
+  Section {
+    districts: area.districts.map(district => district.name),
+    findings: Event.all.flat_map(event => dates.check(counts, event, period)),
+  }
 }
 
-pub fn review(registry: Registry, period: Period) -> Review {
-  areas = registry.districts.keys().sorted().map(name => Section {
-    districts: [name],
-    findings: check_area(registry.districts[name], period),
-  })
-
-  Review { period, areas }
+pub fn review(take registry: Registry, period: Period) -> Review {
+  Review { period, areas: areas.group(registry, period).map(area => check_area(area, period)) }
 }

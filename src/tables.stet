@@ -1,9 +1,10 @@
 // Reads the CSV tables. Columns are found by name, and any others are ignored. Rows for the same
 // cell are added up, so a table may be broken down further, as by sex.
 import csv
+import time { YearMonth }
 import ./ages { Ages }
 import ./calendar { WrittenMonth }
-import ./counts { Count, Event, Registration, Registry }
+import ./counts { BoundaryChange, Count, Event, Registration, Registry }
 
 pub data BadTable { line: Int, problem: Text }
 
@@ -69,5 +70,16 @@ pub fn read_events(edit registry: Registry, text: Str) {
     }
 
     registry.add(rows.district("district"), :registration(registration), rows.count("count"))
+  }
+}
+
+pub fn read_boundaries(edit registry: Registry, text: Str) {
+  var rows = Table.open(text, ["month", "from", "to"])
+  while rows.next() {
+    registry.changes.push(BoundaryChange {
+      month: rows.field("month", "like 2021-03", month => YearMonth.parse(month)),
+      from: rows.district("from"),
+      to: rows.district("to"),
+    })
   }
 }
