@@ -1,20 +1,29 @@
 // The registry's tables in memory: a count for each cell, in each district.
-import time { YearMonth }
+import time { Year, YearMonth }
 import ./ages { Ages }
 import ./calendar { WrittenMonth }
 
 // What one row may hold. It's more than there are people, and keeps sums far from overflow.
 pub type Count = Int where 0 <= it <= 10_000_000_000
 
-pub table Event | plural: Str {
-  birth         | "births"
-  death         | "deaths"
+pub table Measure | plural: Str {
+  birth           | "births"
+  death           | "deaths"
+  population      | "population"
+}
+
+pub table Event | measure: Measure | plural: Str {
+  birth         | :birth           | "births"
+  death         | :death           | "deaths"
 }
 
 // For a birth, `ages` is the mother's age.
 pub data Registration { event: Event, ages: Ages, occurred: WrittenMonth, registered: WrittenMonth }
 
-pub type Cell = registration(Registration)
+pub type Cell =
+  | registration(Registration)
+  | population(Year, Ages)  // on 1 January
+  | stated_total(Measure, Year)
 
 pub type Counts { pub readonly cells: Map<Cell, Size> = Map() }
 
@@ -50,8 +59,24 @@ pub fn Counts.registrations(self, event: Event) -> List<(Registration, Size)> {
 // Some or all of one district's territory passed to another, from the start of this month.
 pub data BoundaryChange { month: YearMonth, from: Text, to: Text }
 
-pub data Registry { districts: Map<Text, Counts> = Map(), changes: List<BoundaryChange> = [] }
+pub data Registry {
+  districts: Map<Text, Counts> = Map(),
+  national_totals: Counts = Counts.new(),
+  changes: List<BoundaryChange> = [],
+}
 
 pub fn Registry.add(edit self, district: Str, cell: Cell, count: Count) {
   @districts.get_or_insert(district, Counts.new()).add(cell, count)
+}
+
+// The years for which any district has a population, in order.
+pub fn Registry.population_years(self) -> List<Year> {
+  var years = Set<Year>()
+  for _, counts in @districts {
+    for cell, _ in counts.cells {
+      if cell is :population(year, _) { _ = years.add(year) }
+    }
+  }
+
+  years.keys().sorted()
 }

@@ -4,7 +4,15 @@ import ./ages { Ages }
 pub table Check    | title: Str         | is_statistical: Bool {
   placeholder_date | "placeholder date" | false
   impossible_date  | "impossible date"  | false
+  stated_total     | "wrong total"      | false
 }
+
+// Why something went unchecked. The report counts these, so that silence isn't taken for approval.
+pub table Skip    | text: Str {
+  uncovered_total | "stated totals for years that the tables don't cover"
+}
+
+pub type Skipped = Map<Skip, Int>
 
 // Both ends are included.
 pub data Range { low: Int, high: Int }

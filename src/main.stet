@@ -15,6 +15,8 @@ data Options {
   from: YearMonth,        // the first month that the tables cover in full
   as_of: YearMonth,       // the cut-off: the last month of registration in the tables
   boundaries: cli.File?,  // month,from,to
+  population: cli.File?,  // district,year,age,count, on 1 January
+  totals: cli.File?,      // district,year,measure,total
 } where from <= as_of, "--from is after --as-of"
 
 Options is cli.Cli {
@@ -24,21 +26,26 @@ Options is cli.Cli {
 // The ways that a run can fail. Each one holds the message for the user.
 type Failure = bad_input(Text) | write_failed(Text)
 
-fn read_table(file: cli.File, read: fn(Str) fails tables.BadTable) {
+fn read_table(given: cli.File?, read: fn(Str) fails tables.BadTable) {
+  file = given else return
   text = io.read_text(file.path()) catch e { fail Failure.bad_input("{e}") }
   read(text) catch e {
     fail Failure.bad_input("{file.text()}, line {e.line}: {e.problem}")
   }
 }
 
-// Returns 0 if there are no findings, and 1 if there are any.
-fn run(options: Options) -> u8 {
+fn read_registry(options: Options) -> Registry {
   var registry = Registry {}
   read_table(options.events, text => tables.read_events(edit registry, text))
-  if options.boundaries is some(file) {
-    read_table(file, text => tables.read_boundaries(edit registry, text))
-  }
+  read_table(options.boundaries, text => tables.read_boundaries(edit registry, text))
+  read_table(options.population, text => tables.read_population(edit registry, text))
+  read_table(options.totals, text => tables.read_totals(edit registry, text))
+  registry
+}
 
+// Returns 0 if there are no findings, and 1 if there are any.
+fn run(options: Options) -> u8 {
+  registry = read_registry(options)
   reviewed = review.review(registry, Period { first: options.from, last: options.as_of })
   io.with_stdout(print => print(report.text(reviewed))) catch e {
     fail Failure.write_failed("the output is incomplete: {e.text()}")

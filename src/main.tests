@@ -48,6 +48,23 @@ test "districts whose boundary moved are reported together" with scenarios {
   })
 }
 
+test "totals may be restated for new boundaries, and the nation's is checked too" with scenarios {
+  with_events("birth,Ash,30,2021-01,2021-02,4\nbirth,Elm,30,2021-01,2021-02,1", () => {
+    write_file("changes.csv", "month,from,to\n2022-01,Ash,New\n2022-01,Elm,New\n")
+    write_file(
+      "totals.csv",
+      "district,year,measure,total\nNew,2021,birth,5\n*,2021,birth,3\n*,2020,birth,3",
+    )
+    output =
+      run_command("events.csv {year_2021} --boundaries changes.csv --totals totals.csv").stdout
+    expect output.contains(
+      "Whole country\n  wrong total: births in 2021\n    Found 3, expected 5: 2 too few."
+    )
+    expect output.contains("stated totals for years that the tables don't cover: 1\n")
+    expect output.ends_with("\n1 finding.\n")
+  })
+}
+
 test "a period that runs backward is refused" with scenarios {
   with_events("", () => {
     result = run_command("events.csv --from 2021-02 --as-of 2021-01")

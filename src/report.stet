@@ -1,6 +1,6 @@
 // Writes a review for people to read.
 import printf
-import ./findings { Figure, Finding, Range }
+import ./findings { Figure, Finding, Range, Skip }
 import ./review { Review, Section }
 
 fn range_text(range: Range) -> Text {
@@ -32,6 +32,21 @@ fn finding_text(finding: Finding) -> Text {
 // District names come from the tables, so they mustn't be able to drive the terminal.
 fn area_name(area: Section) -> Text { printf.replace_control_chars(area.districts.join(" + ")) }
 
+fn section_text(heading: Str, section: Section) -> Text {
+  if section.findings.is_empty() { return "" }
+  "\n{heading}\n{section.findings.map(finding => finding_text(finding)).join("")}"
+}
+
+fn skipped_text(reviewed: Review) -> Text {
+  lines = Skip.all.filter_map(skip => {
+    count = reviewed.areas.sum(area => area.skipped.get(skip) else 0)
+      + (reviewed.nation.skipped.get(skip) else 0)
+    if count == 0 { none } else { "  {skip.text}: {count.with_commas()}\n" }
+  })
+
+  if lines.is_empty() { "" } else { "\nNot checked\n{lines.join("")}" }
+}
+
 pub fn text(reviewed: Review) -> Text {
   districts = reviewed.areas.sum(area => area.districts.size).with_noun("district", "districts")
   var output = "Checked {districts}, from {reviewed.period.first} to {reviewed.period.last}.\n"
@@ -41,11 +56,8 @@ pub fn text(reviewed: Review) -> Text {
     }
   }
 
-  for area in reviewed.areas {
-    if area.findings.is_empty() { continue }
-    output.add("\n{area_name(area)}\n")
-    for finding in area.findings { output.add(finding_text(finding)) }
-  }
-
+  for area in reviewed.areas { output.add(section_text(area_name(area), area)) }
+  output.add(section_text("Whole country", reviewed.nation))
+  output.add(skipped_text(reviewed))
   output + "\n{reviewed.finding_count().with_noun("finding", "findings")}.\n"
 }

@@ -1,10 +1,10 @@
 // Reads the CSV tables. Columns are found by name, and any others are ignored. Rows for the same
 // cell are added up, so a table may be broken down further, as by sex.
 import csv
-import time { YearMonth }
+import time { Year, YearMonth }
 import ./ages { Ages }
-import ./calendar { WrittenMonth }
-import ./counts { BoundaryChange, Count, Event, Registration, Registry }
+import ./calendar { WrittenMonth, parse_year }
+import ./counts { BoundaryChange, Cell, Count, Event, Measure, Registration, Registry }
 
 pub data BadTable { line: Int, problem: Text }
 
@@ -51,6 +51,8 @@ fn Table.written_month(self, column: Str) -> WrittenMonth {
   @field(column, "like 2021-03", text => WrittenMonth.parse(text))
 }
 
+fn Table.year(self) -> Year { @field("year", "like 2021", text => parse_year(text)) }
+
 fn Table.count(self, column: Str) -> Count {
   @field(
     column,
@@ -81,5 +83,31 @@ pub fn read_boundaries(edit registry: Registry, text: Str) {
       from: rows.district("from"),
       to: rows.district("to"),
     })
+  }
+}
+
+pub fn read_population(edit registry: Registry, text: Str) {
+  var rows = Table.open(text, ["district", "year", "age", "count"])
+  while rows.next() {
+    registry.add(
+      rows.district("district"),
+      :population(rows.year(), rows.ages()),
+      rows.count("count"),
+    )
+  }
+}
+
+// The district * stands for the whole country.
+pub fn read_totals(edit registry: Registry, text: Str) {
+  var rows = Table.open(text, ["district", "year", "measure", "total"])
+  while rows.next() {
+    measure = rows.field("measure", "birth, death or population", name => Measure.from_name(name))
+    cell = Cell.stated_total(measure, rows.year())
+    district = rows.district("district")
+    if district == "*" {
+      registry.national_totals.add(cell, rows.count("total"))
+    } else {
+      registry.add(district, cell, rows.count("total"))
+    }
   }
 }
