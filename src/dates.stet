@@ -22,6 +22,8 @@ pub fn fault(row: Registration, period: Period) -> Fault? {
 
 // Gives one finding for each month of occurrence and fault.
 pub fn check(counts: Counts, event: Event, period: Period) -> List<Finding> {
+  claim every finding in result { not finding.comparison.check.is_statistical }
+
   var faulty = Map<(WrittenMonth, Fault), Map<WrittenMonth, Int>>()
   for (row, count) in counts.registrations(event) {
     found = fault(row, period) else continue

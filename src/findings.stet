@@ -5,11 +5,13 @@ pub table Check    | title: Str         | is_statistical: Bool {
   placeholder_date | "placeholder date" | false
   impossible_date  | "impossible date"  | false
   stated_total     | "wrong total"      | false
+  rounded_ages     | "rounded ages"     | true
 }
 
 // Why something went unchecked. The report counts these, so that silence isn't taken for approval.
 pub table Skip    | text: Str {
   uncovered_total | "stated totals for years that the tables don't cover"
+  small_age_group | "years with too few single ages to test for rounding"
 }
 
 pub type Skipped = Map<Skip, Int>
@@ -37,6 +39,7 @@ pub data Comparison {
   cells: List<Figure>,
   observed: Int,
   expected: Range,
+  group_size: Int = 0,  // how many people a statistical check rests on
   reason: Text,
 }
 
@@ -49,6 +52,14 @@ pub fn Finding.new(take comparison: Comparison) -> Finding {
   proved require comparison.cells.size > 0 and not comparison.expected.has(comparison.observed)
 
   Finding { comparison }
+}
+
+pub spec fn Finding.spares_small_group(self, min_size: Int) -> Bool {
+  not @comparison.check.is_statistical or @comparison.group_size >= min_size
+}
+
+pub spec fn spares_small_groups(findings: [Finding], min_size: Int) -> Bool {
+  every finding in findings { finding.spares_small_group(min_size) }
 }
 
 // How far the count is from the nearest expected one. It's negative for a shortfall.

@@ -5,18 +5,20 @@ import system
 import time { YearMonth }
 import ./calendar { Period }
 import ./counts { Registry }
+import ./criteria { Criteria, MinSize, default_min_size }
 import ./report
 import ./review
 import ./tables
 
 // Checks district birth and death counts.
 data Options {
-  events: cli.File,       // event,district,age,occurred,registered,count
-  from: YearMonth,        // the first month that the tables cover in full
-  as_of: YearMonth,       // the cut-off: the last month of registration in the tables
+  events: cli.File,  // event,district,age,occurred,registered,count
+  from: YearMonth,  // the first month that the tables cover in full
+  as_of: YearMonth,  // the cut-off: the last month of registration in the tables
   boundaries: cli.File?,  // month,from,to
   population: cli.File?,  // district,year,age,count, on 1 January
-  totals: cli.File?,      // district,year,measure,total
+  totals: cli.File?,  // district,year,measure,total
+  min_size: MinSize = default_min_size,  // smaller groups get arithmetic checks only
 } where from <= as_of, "--from is after --as-of"
 
 Options is cli.Cli {
@@ -46,7 +48,9 @@ fn read_registry(options: Options) -> Registry {
 // Returns 0 if there are no findings, and 1 if there are any.
 fn run(options: Options) -> u8 {
   registry = read_registry(options)
-  reviewed = review.review(registry, Period { first: options.from, last: options.as_of })
+  period = Period { first: options.from, last: options.as_of }
+  criteria = Criteria { min_size: options.min_size }
+  reviewed = review.review(registry, period, criteria)
   io.with_stdout(print => print(report.text(reviewed))) catch e {
     fail Failure.write_failed("the output is incomplete: {e.text()}")
   }

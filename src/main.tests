@@ -25,6 +25,9 @@ test "a finding gives its cells, its range and its size" with scenarios {
             The month of occurrence is a placeholder.
               births 2021-00 registered 2021-02: 4
 
+        Not checked
+          years with too few single ages to test for rounding: 2
+
         1 finding.
 
         """,
@@ -62,6 +65,15 @@ test "totals may be restated for new boundaries, and the nation's is checked too
     )
     expect output.contains("stated totals for years that the tables don't cover: 1\n")
     expect output.ends_with("\n1 finding.\n")
+  })
+}
+
+test "--min-size spares a group, and the report says that it wasn't checked" with scenarios {
+  with_events("death,Ash,60,2021-01,2021-02,50", () => {
+    expect run_command("events.csv {year_2021}").stdout.contains("rounded ages: deaths in 2021")
+    result = run_command("events.csv {year_2021} --min-size 51")
+    expect result.exit_code == 0
+    expect result.stdout.contains("too few single ages to test for rounding: 1\n")
   })
 }
 

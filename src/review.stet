@@ -3,8 +3,10 @@ import time { Year }
 import ./areas { Area }
 import ./calendar { Period }
 import ./counts { Counts, Event, Registry }
+import ./criteria { Criteria }
 import ./dates
-import ./findings { Finding, Skipped }
+import ./findings { Finding, Skipped, spares_small_groups }
+import ./heaping
 import ./totals { Sums }
 
 pub data Section { districts: List<Text>, findings: List<Finding>, skipped: Skipped }
@@ -17,26 +19,35 @@ pub fn Review.finding_count(self) -> Int {
 }
 
 // What the check of one area needs to know about the whole country.
-type Country { period: Period, population_years: List<Year> }
+type Country { period: Period, criteria: Criteria, population_years: List<Year> }
 
 fn Country.check_area(self, area: Area) -> Section {
+  claim spares_small_groups(result.findings, @criteria.min_size)
+
   counts = area.combined()
   var found = List<Finding>(), skipped = Skipped(), sums = Sums.new()
   for event in Event.all { found.append(dates.check(counts, event, @period)) }
   sums.add(counts)
   found.append(totals.check(counts, sums, @period, @population_years, edit skipped))
+  found.append(heaping.check(counts, @period, @criteria, edit skipped))
   Section { districts: area.districts.map(district => district.name), findings: found, skipped }
 }
 
 fn Country.check_nation(self, registry: Registry) -> Section {
+  claim spares_small_groups(result.findings, @criteria.min_size)
+
   var skipped = Skipped(), sums = Sums.new()
   for _, counts in registry.districts { sums.add(counts) }
   found = totals.check(registry.national_totals, sums, @period, @population_years, edit skipped)
   Section { districts: [], findings: found, skipped }
 }
 
-pub fn review(take registry: Registry, period: Period) -> Review {
-  country = Country { period, population_years: registry.population_years() }
+pub fn review(take registry: Registry, period: Period, criteria: Criteria) -> Review {
+  // Groups below the minimum size are never accused of statistical oddities.
+  claim every area in result.areas { spares_small_groups(area.findings, criteria.min_size) }
+  claim spares_small_groups(result.nation.findings, criteria.min_size)
+
+  country = Country { period, criteria, population_years: registry.population_years() }
   nation = country.check_nation(registry)
   Review {
     period,

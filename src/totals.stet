@@ -33,6 +33,8 @@ pub fn check(
   population_years: [Year],
   edit skipped: Skipped,
 ) -> List<Finding> {
+  claim every finding in result { not finding.comparison.check.is_statistical }
+
   var totals = stated.cells.filter_map((cell, total) => {
     if cell is :stated_total(measure, year) { (year, measure, total) } else { none }
   })

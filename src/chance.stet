@@ -1,0 +1,31 @@
+// How far a count can stray from its mean by luck. A count of independent events has a standard
+// deviation of the square root of its mean, and four of those are allowed. Luck passes either limit
+// less than once in 10,000 tries, which matters as a review makes many thousands of tests.
+
+pub fn lowest(mean: Size) -> Int {
+  claim 0 <= result <= mean
+
+  max(mean - (16 * mean).isqrt(), 0)
+}
+
+// The 3 is for small means, whose counts have a long upper tail.
+pub fn highest(mean: Size) -> Int {
+  claim result >= mean
+
+  mean + (16 * mean).isqrt() + 3
+}
+
+fn poisson(mean: F64, count: Int) -> F64 {
+  (F64(count) * mean.ln() - mean - F64(count + 1).ln_gamma()).exp()
+}
+
+expect lowest(100) == 60 and highest(100) == 143
+
+test "luck passes either limit less than once in 10,000 tries" {
+  for mean in 1..=500 {
+    var below = 0.0, above = 0.0
+    for count in 0..lowest(mean) { below += poisson(F64(mean), count) }
+    for count in highest(mean) + 1..1000 { above += poisson(F64(mean), count) }
+    expect below < 0.0001 and above < 0.0001
+  }
+}

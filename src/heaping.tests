@@ -1,0 +1,54 @@
+import ./fixtures { events, only_district, period, summaries }
+import ./tables
+
+// Checks a year in which `count` gives the events at each age from 0 to 99.
+fn check_ages(event: Str, min_size: Int, extra_row: Str, count: fn(Int) -> Int) -> List<Finding> {
+  rows = List.filled_by(100, age => "{event},A,{age},2021-03,2021-04,{count(age)}")
+  counts = only_district(events([rows.join("\n"), extra_row]))
+  var skipped = Skipped()
+  check(counts, period("2021-01", "2021-12"), Criteria { min_size }, edit skipped)
+}
+
+fn whole(x: F64) -> Int { x.round().to_int() else panic("it's finite") }
+
+test "deaths bunched on round ages are found, with each of those cells" {
+  found = check_ages("death", 30, "", age => if age % 5 == 0 { 20 } else { 5 })
+  expect summaries(found) == ["rounded_ages: deaths in 2021: 300 not 67..180"]
+  expect found[0].comparison.cells.size == 15
+  expect found[0].comparison.group_size == 600
+}
+
+test "smooth curves pass, however steep and however large" {
+  scale = each(1.0, 100.0, 100000.0)
+  expect check_ages("death", 30, "", age => whole(scale * (F64(age) * 0.1).exp())).is_empty()
+  peak = each(25.0, 27.5, 30.0)
+  expect check_ages("birth", 30, "", age => {
+    whole(scale * 100.0 * (-((F64(age) - peak) / 5.0).powi(2) / 2.0).exp())
+  }).is_empty()
+}
+
+test "a group is accused at the minimum size, and not below it" {
+  expect check_ages("birth", 30, "", age => if age == 20 { 29 } else { 0 }).is_empty()
+  expect summaries(check_ages("birth", 30, "", age => if age == 20 { 30 } else { 0 }))
+    == ["rounded_ages: births in 2021: 30 not 0..20"]
+  expect check_ages("birth", 1001, "", age => if age == 20 { 1000 } else { 0 }).is_empty()
+}
+
+test "single ages that end at a round one aren't taken for bunching" {
+  row = "death,A,86+,2021-03,2021-04,90000"
+  expect check_ages("death", 30, row, age => if 78 <= age <= 85 { 10000 } else { 0 }).is_empty()
+}
+
+test "a stray band, or unknown ages, don't hide bunching" {
+  row = each("death,A,20+,2021-03,2021-04,1", "death,A,unknown,2021-03,2021-04,500")
+  expect check_ages("death", 30, row, age => if age % 5 == 0 { 20 } else { 5 }).size == 1
+}
+
+test "a population's ages are tested too, and bands are counted as unchecked" {
+  var registry = events([]), skipped = Skipped()
+  rows = "A,2021,39,10\nA,2021,40,80\nA,2021,41,10\nA,2022,40-44,100"
+  tables.read_population(edit registry, "district,year,age,count\n{rows}")
+  found = check(only_district(registry), period("2021-01", "2021-12"), Criteria {}, edit skipped)
+  expect summaries(found) == ["rounded_ages: population in 2021: 80 not 2..43"]
+  expect skipped[:small_age_group] == 1
+}
