@@ -34,6 +34,10 @@ pub fn Period.size(self) -> Size { @first.months_until(@last) + 1 }
 // Counts from 0 at the period's first month. A month outside the period has a position too.
 pub fn Period.position(self, month: YearMonth) -> Int { @first.months_until(month) }
 
+pub fn Period.month(self, position: Int) -> YearMonth {
+  @first.plus_months(position) else panic("that's a position in the period")
+}
+
 // What a written month says about when something happened.
 pub type Dating = month(YearMonth) | year_only(Year) | unknown
 

@@ -1,5 +1,6 @@
 // Finds dates that are wrong on their face. No odds are involved, so any size of group is checked.
-import ./calendar { Dating, Period, WrittenMonth }
+import time { YearMonth }
+import ./calendar { Period, WrittenMonth }
 import ./counts { Counts, Event, Registration }
 import ./findings { Check, Comparison, Figure, Finding, Range }
 
@@ -18,6 +19,16 @@ pub fn fault(row: Registration, period: Period) -> Fault? {
   :month(registered) = period.dating(row.registered) else return :registered_placeholder
   if registered > period.last { return :registered_in_future }
   if registered < occurred { :registered_too_early } else { none }
+}
+
+// Returns the months of occurrence and registration, unless there's something wrong with them.
+pub fn sound_months(row: Registration, period: Period) -> (YearMonth, YearMonth)? {
+  if fault(row, period) is not none { return none }
+  (:month(occurred), :month(registered)) = (
+    period.dating(row.occurred),
+    period.dating(row.registered),
+  ) else panic("a placeholder is a fault")
+  (occurred, registered)
 }
 
 // Gives one finding for each month of occurrence and fault.

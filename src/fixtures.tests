@@ -22,6 +22,29 @@ pub fn only_district(registry: Registry) -> Counts {
   counts
 }
 
+// Rows for a district's deaths from January 2018, up to a cut-off after this many months. `by_lag`
+// says how many of a month's deaths are registered in that month, in the next and so on.
+pub fn monthly_rows(district: Str, months: Int, by_lag: fn(Int) -> List<Int>) -> Text {
+  covered = first_months(months)
+  var rows = ""
+  for at in 0..months {
+    for lag, count in by_lag(at).first_items(months - at) {
+      rows.add("death,{district},,{covered.month(at)},{covered.month(at + lag)},{count}\n")
+    }
+  }
+
+  rows + "death,{district},,2018-01,2018-01,0"
+}
+
+pub fn first_months(count: Int) -> Period {
+  first = month("2018-01")
+  Period { first, last: first.plus_months(count - 1) else panic("that's a month") }
+}
+
+pub fn monthly(months: Int, by_lag: fn(Int) -> List<Int>) -> (Counts, Period) {
+  (only_district(events([monthly_rows("A", months, by_lag)])), first_months(months))
+}
+
 pub fn summaries(findings: [Finding]) -> List<Text> {
   findings.map(finding => {
     found = finding.comparison

@@ -19,6 +19,7 @@ data Options {
   population: cli.File?,  // district,year,age,count, on 1 January
   totals: cli.File?,  // district,year,measure,total
   min_size: MinSize = default_min_size,  // smaller groups get arithmetic checks only
+  delays: Bool,  // also print the reporting delays that were learned
 } where from <= as_of, "--from is after --as-of"
 
 Options is cli.Cli {
@@ -51,7 +52,7 @@ fn run(options: Options) -> u8 {
   period = Period { first: options.from, last: options.as_of }
   criteria = Criteria { min_size: options.min_size }
   reviewed = review.review(registry, period, criteria)
-  io.with_stdout(print => print(report.text(reviewed))) catch e {
+  io.with_stdout(print => print(report.text(reviewed, options.delays))) catch e {
     fail Failure.write_failed("the output is incomplete: {e.text()}")
   }
 

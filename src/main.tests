@@ -1,5 +1,6 @@
 // These tests run the real main on a simulated machine.
 import server/scenarios { CommandResult, run_command, write_file }
+import ./fixtures { monthly_rows }
 
 const events_header = "event,district,age,occurred,registered,count\n"
 
@@ -74,6 +75,17 @@ test "--min-size spares a group, and the report says that it wasn't checked" wit
     result = run_command("events.csv {year_2021} --min-size 51")
     expect result.exit_code == 0
     expect result.stdout.contains("too few single ages to test for rounding: 1\n")
+  })
+}
+
+test "--delays shows what was learned, and an area may be as slow as its slowest district"
+    with scenarios {
+  rows = [monthly_rows("Ash", 24, _ => [30]), monthly_rows("Elm", 24, _ => [0, 5, 5])]
+  with_events(rows.join("\n"), () => {
+    write_file("changes.csv", "month,from,to\n2019-12,Ash,Elm\n")
+    result =
+      run_command("events.csv --from 2018-01 --as-of 2019-12 --boundaries changes.csv --delays")
+    expect result.stdout.contains("Ash + Elm  deaths  75% (0%)  88% (50%)  100% (100%)")
   })
 }
 

@@ -1,5 +1,7 @@
 // Writes a review for people to read.
 import printf
+import unicode
+import ./delay { percent_text }
 import ./findings { Figure, Finding, Range, Skip }
 import ./review { Review, Section }
 
@@ -47,7 +49,25 @@ fn skipped_text(reviewed: Review) -> Text {
   if lines.is_empty() { "" } else { "\nNot checked\n{lines.join("")}" }
 }
 
-pub fn text(reviewed: Review) -> Text {
+const shown_lags = [0, 1, 2, 3, 6, 12]
+
+fn delays_text(reviewed: Review) -> Text {
+  var rows: List<List<Text>> = [["", ""] + shown_lags.map(lag => "+{lag}")]
+  for area in reviewed.areas {
+    for (event, delay) in area.delays {
+      rows.push(
+        [area_name(area), event.plural] + shown_lags.map(lag => {
+          "{percent_text(delay.typical_share(lag))} ({percent_text(delay.slowest_share(lag))})"
+        })
+      )
+    }
+  }
+
+  "\nShare registered, by months after the event: typical (and slowest that's usual)\n"
+    + unicode.format_table(rows, [])
+}
+
+pub fn text(reviewed: Review, shows_delays: Bool) -> Text {
   districts = reviewed.areas.sum(area => area.districts.size).with_noun("district", "districts")
   var output = "Checked {districts}, from {reviewed.period.first} to {reviewed.period.last}.\n"
   for area in reviewed.areas {
@@ -56,6 +76,7 @@ pub fn text(reviewed: Review) -> Text {
     }
   }
 
+  if shows_delays { output.add(delays_text(reviewed)) }
   for area in reviewed.areas { output.add(section_text(area_name(area), area)) }
   output.add(section_text("Whole country", reviewed.nation))
   output.add(skipped_text(reviewed))

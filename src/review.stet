@@ -5,11 +5,18 @@ import ./calendar { Period }
 import ./counts { Counts, Event, Registry }
 import ./criteria { Criteria }
 import ./dates
+import ./delay { Delay }
 import ./findings { Finding, Skipped, spares_small_groups }
 import ./heaping
 import ./totals { Sums }
+import ./triangle { Triangle }
 
-pub data Section { districts: List<Text>, findings: List<Finding>, skipped: Skipped }
+pub data Section {
+  districts: List<Text>,
+  findings: List<Finding>,
+  skipped: Skipped,
+  delays: List<(Event, Delay)> = [],
+}
 
 // `nation` has the findings about national totals, and lists no districts.
 pub data Review { period: Period, areas: List<Section>, nation: Section }
@@ -21,16 +28,40 @@ pub fn Review.finding_count(self) -> Int {
 // What the check of one area needs to know about the whole country.
 type Country { period: Period, criteria: Criteria, population_years: List<Year> }
 
+fn Country.learn_delay(self, area: Area, event: Event, triangle: Triangle) -> Delay {
+  var delay = Delay.learn(triangle)
+  if area.districts.size == 1 { return delay }
+
+  // After a merger, the slowest district's office may be the one that registers everything.
+  for district in area.districts {
+    own = Triangle.of(district.counts, event, @period)
+    if own.total() >= @criteria.min_size { delay.allow_for(Delay.learn(own)) }
+  }
+
+  delay
+}
+
 fn Country.check_area(self, area: Area) -> Section {
   claim spares_small_groups(result.findings, @criteria.min_size)
 
   counts = area.combined()
   var found = List<Finding>(), skipped = Skipped(), sums = Sums.new()
-  for event in Event.all { found.append(dates.check(counts, event, @period)) }
+  var delays = List<(Event, Delay)>()
+  for event in Event.all {
+    found.append(dates.check(counts, event, @period))
+    triangle = Triangle.of(counts, event, @period)
+    if triangle.total() > 0 { delays.push((event, @learn_delay(area, event, triangle))) }
+  }
+
   sums.add(counts)
   found.append(totals.check(counts, sums, @period, @population_years, edit skipped))
   found.append(heaping.check(counts, @period, @criteria, edit skipped))
-  Section { districts: area.districts.map(district => district.name), findings: found, skipped }
+  Section {
+    districts: area.districts.map(district => district.name),
+    findings: found,
+    skipped,
+    delays,
+  }
 }
 
 fn Country.check_nation(self, registry: Registry) -> Section {

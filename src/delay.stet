@@ -1,0 +1,110 @@
+// Learns a district's usual reporting delay, as the share of a month's events that are registered
+// by each lag.
+import ./triangle { Triangle }
+
+// A share is counted in hundredths of a percent, so that rules about it can be proved.
+pub const whole = 10_000
+
+pub type Share = Int where 0 <= it <= whole
+
+// A month is settled, and can be learned from, once this share of it is typically in.
+const settled_share = 9_000
+
+// The slowest months are put down to accident until they hold this part of all events. It has to be
+// well under a twelfth, so that a delay that comes back every year is usual.
+const accident_percent = 3
+
+// Both lists are indexed by lag, and every later lag has the whole.
+pub type Delay { typical: List<Share>, slowest: List<Share> }
+
+fn share_at(shares: [Share], lag: Size) -> Share { shares.get(lag) else whole }
+
+fn to_share(fraction: F64) -> Share {
+  (fraction * F64(whole)).floor().to_int(0, whole) else panic("a part is no more than its whole")
+}
+
+pub fn Delay.typical_share(self, lag: Size) -> Share { share_at(@typical, lag) }
+
+// The least that's usually in. For an office that reports in batches, it's far below the typical.
+pub fn Delay.slowest_share(self, lag: Size) -> Share { share_at(@slowest, lag) }
+
+pub fn Delay.is_settled(self, lag: Size) -> Bool { @typical_share(lag) >= settled_share }
+
+pub fn percent_text(share: Share) -> Text { "{(share + 50) / 100}%" }
+
+// One month's events so far, as a running total by lag.
+type Arrivals { by_lag: List<Int>, elapsed: Size }
+
+fn Arrivals.by(self, lag: Size) -> Int { @by_lag[min(lag, @by_lag.size - 1)] }
+
+// Leaves out the months before a district first registered anything. A new district has only the
+// latest of their events, and would look endlessly slow.
+fn arrivals(triangle: Triangle) -> List<Arrivals> {
+  opened = triangle.first_registration() else return []
+  var months = List<Arrivals>()
+  for month, lags in triangle.months {
+    if month < opened or lags.sum() == 0 { continue }
+    var by_lag = List<Int>()
+    for count in lags { by_lag.push(count + (by_lag.last() else 0)) }
+    months.push(Arrivals { by_lag, elapsed: triangle.elapsed(month) })
+  }
+
+  months
+}
+
+// This is the chain-ladder method. Each lag is compared with the next only in months that have had
+// time for both, so recent months, whose late events are still to come, don't make it look fast.
+fn typical_fractions(months: [Arrivals]) -> List<F64> {
+  longest_lag = months.map(month => month.by_lag.size - 1).max() else 0
+  var fractions = List.filled(longest_lag, 0.0), fraction = 1.0
+  for lag in reverse 0..longest_lag {
+    now = months.sum(month => if month.elapsed > lag { month.by(lag) } else { 0 })
+    next = months.sum(month => if month.elapsed > lag { month.by(lag + 1) } else { 0 })
+    if now == 0 { break }
+    fraction *= F64(now) / F64(next)
+    fractions[lag] = fraction
+  }
+
+  fractions
+}
+
+// Returns none if no settled month is old enough to tell.
+fn Delay.slowest_seen(self, months: [Arrivals], lag: Size) -> Share? {
+  var seen = months.filter_map(month => {
+    if month.elapsed <= lag or not @is_settled(month.elapsed) { return none }
+    so_far = month.by(month.elapsed)
+    (month.by(lag) * @typical_share(month.elapsed) / so_far, so_far)
+  })
+
+  seen.sort_by_int(((share, _)) => share)
+  var accidents = seen.sum(((_, events)) => events) * accident_percent / 100
+  for (share, events) in seen {
+    if events > accidents { return share }
+    accidents -= events
+  }
+
+  none
+}
+
+pub fn Delay.learn(triangle: Triangle) -> Delay {
+  months = arrivals(triangle)
+  typical = typical_fractions(months).map(fraction => to_share(fraction))
+  var delay = Delay { typical, slowest: typical }, least: Share = whole
+  for lag in reverse 0..typical.size {
+    least = min(least, typical[lag])
+    if delay.slowest_seen(months, lag) is some(seen) { least = min(least, seen) }
+    delay.slowest[lag] = least
+  }
+
+  delay
+}
+
+// Makes it usual for a month to be as slow as another delay's typical one.
+pub fn Delay.allow_for(edit self, other: Delay) {
+  claim every lag: Size {
+    @slowest_share(lag) == min((old self).slowest_share(lag), other.typical_share(lag))
+  }
+
+  size = max(@slowest.size, other.typical.size)
+  @slowest = List.filled_by(size, lag => min(@slowest_share(lag), other.typical_share(lag)))
+}

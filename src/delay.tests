@@ -1,0 +1,75 @@
+import ./fixtures { events, monthly, only_district, period }
+
+fn learn(months: Int, by_lag: fn(Int) -> List<Int>) -> Delay {
+  (counts, covered) = monthly(months, by_lag)
+  Delay.learn(Triangle.of(counts, :death, covered))
+}
+
+fn Delay.typical_percents(self) -> List<Int> {
+  List.filled_by(4, lag => (@typical_share(lag) + 50) / 100)
+}
+
+fn Delay.slowest_percents(self) -> List<Int> {
+  List.filled_by(4, lag => (@slowest_share(lag) + 50) / 100)
+}
+
+test "recent months don't make a district look faster than it is" {
+  delay = learn(each(4, 36), _ => [10, 40, 30, 20])
+  expect delay.typical_percents() == [10, 50, 80, 100]
+  expect delay.slowest_percents() == [10, 50, 80, 100]
+}
+
+test "a delay of more than a year is learned" {
+  delay = learn(48, _ => [50] + List.filled(17, 0) + [50])
+  expect delay.typical_share(17) == 5_000 and delay.typical_share(18) == whole
+  expect not delay.is_settled(17)
+}
+
+test "an office that reports each quarter may have nothing in for two months" {
+  delay = learn(36, month => List.filled(2 - month % 3, 0) + [100])
+  expect delay.slowest_percents() == [0, 0, 100, 100]
+}
+
+test "an office may always take three months" {
+  expect learn(12, _ => [0, 0, 0, 50]).typical_percents() == [0, 0, 0, 100]
+}
+
+test "a new district isn't slow just because it registers its predecessor's late events" {
+  delay = learn(36, month => {
+    if month >= 24 { [90, 10] } else if month == 20 { [0, 0, 0, 0, 0, 0, 2] } else { [] }
+  })
+
+  expect delay.slowest_percents() == [90, 100, 100, 100]
+}
+
+test "a holiday every August is usual, and one bad month in five years isn't" {
+  expect learn(60, month => if month % 12 == 7 { [0, 100] } else { [90, 10] }).slowest_share(0) == 0
+  expect learn(60, month => if month == 7 { [0, 100] } else { [90, 10] }).slowest_percents()[0]
+    == 88
+}
+
+test "faulty dates and events from before the period teach nothing" {
+  counts = only_district(events([
+    "death,A,80,2021-01,2021-01,10",
+    "death,A,80,2020-01,2021-02,10",
+    "death,A,80,2021-01,2031-02,10",
+    "death,A,80,2021-02,2021-01,10",
+    "death,A,80,2021-00,2021-03,10",
+  ]))
+
+  triangle = Triangle.of(counts, :death, period("2021-01", "2021-06"))
+  expect triangle.total() == 10
+  expect Delay.learn(triangle).slowest_share(0) == whole
+}
+
+test "shares never fall, and the slowest is never above the typical" (rows: List<[u8; 4]>) {
+  delay = learn(rows.size + 1, month => {
+    lags = rows.get(month) else return []
+    lags.map(count => Int(count))
+  })
+
+  for lag in 0..5 {
+    expect delay.slowest_share(lag) <= delay.typical_share(lag) <= delay.typical_share(lag + 1)
+    expect delay.slowest_share(lag) <= delay.slowest_share(lag + 1)
+  }
+}
