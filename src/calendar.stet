@@ -38,6 +38,10 @@ pub fn Period.month(self, position: Int) -> YearMonth {
   @first.plus_months(position) else panic("that's a position in the period")
 }
 
+pub fn Period.span_text(self, first: Int, last: Int) -> Text {
+  if first == last { "{@month(first)}" } else { "{@month(first)} to {@month(last)}" }
+}
+
 // What a written month says about when something happened.
 pub type Dating = month(YearMonth) | year_only(Year) | unknown
 

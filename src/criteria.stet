@@ -1,9 +1,16 @@
 // The user's choices about what counts as a finding.
 
 pub type MinSize = Int where it >= 1
+pub type Percent = Int where 0 <= it <= 100
 
 pub const default_min_size: MinSize = 30
+pub const default_variation: Percent = 25
 
 pub data Criteria {
-  min_size: MinSize = default_min_size,  // A smaller group gets arithmetic checks only.
+  min_size: MinSize = default_min_size,    // A smaller group gets arithmetic checks only.
+  variation: Percent = default_variation,  // how far seasons and trends may really move a month
 }
+
+pub fn Criteria.lowered(self, usual: Size) -> Size { usual * (100 - @variation) / 100 }
+
+pub fn Criteria.raised(self, usual: Size) -> Size { (usual * (100 + @variation)).ceil_div(100) }

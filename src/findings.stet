@@ -6,12 +6,15 @@ pub table Check    | title: Str         | is_statistical: Bool {
   impossible_date  | "impossible date"  | false
   stated_total     | "wrong total"      | false
   rounded_ages     | "rounded ages"     | true
+  short_month      | "missing events"   | true
 }
 
 // Why something went unchecked. The report counts these, so that silence isn't taken for approval.
 pub table Skip    | text: Str {
   uncovered_total | "stated totals for years that the tables don't cover"
   small_age_group | "years with too few single ages to test for rounding"
+  small_month     | "months of births or deaths below the minimum size"
+  no_history      | "months of births or deaths with too little history to compare"
 }
 
 pub type Skipped = Map<Skip, Int>
@@ -22,6 +25,10 @@ pub data Range { low: Int, high: Int }
 pub fn Range.exactly(count: Int) -> Range { Range { low: count, high: count } }
 
 pub fn Range.has(self, count: Int) -> Bool { @low <= count <= @high }
+
+pub fn Range.plus(self, other: Range) -> Range {
+  Range { low: @low + other.low, high: @high + other.high }
+}
 
 // A cell of the tables, or the sum of those that match the coordinates that are given.
 pub data Figure {

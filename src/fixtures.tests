@@ -2,8 +2,11 @@
 import time { YearMonth }
 import ./calendar { Period }
 import ./counts { Counts, Registry }
+import ./delay { Delay }
 import ./findings { Finding }
+import ./series { Series }
 import ./tables
+import ./triangle { Triangle }
 
 pub fn month(text: Str) -> YearMonth { YearMonth.parse(text) else panic("that's a month") }
 
@@ -43,6 +46,16 @@ pub fn first_months(count: Int) -> Period {
 
 pub fn monthly(months: Int, by_lag: fn(Int) -> List<Int>) -> (Counts, Period) {
   (only_district(events([monthly_rows("A", months, by_lag)])), first_months(months))
+}
+
+pub fn deaths_series(counts: Counts, covered: Period) -> Series {
+  triangle = Triangle.of(counts, :death, covered)
+  Series(counts, :death, covered, triangle, Delay.learn(triangle))
+}
+
+pub fn monthly_series(months: Int, by_lag: fn(Int) -> List<Int>) -> Series {
+  (counts, covered) = monthly(months, by_lag)
+  deaths_series(counts, covered)
 }
 
 pub fn summaries(findings: [Finding]) -> List<Text> {

@@ -5,7 +5,7 @@ import system
 import time { YearMonth }
 import ./calendar { Period }
 import ./counts { Registry }
-import ./criteria { Criteria, MinSize, default_min_size }
+import ./criteria { Criteria, MinSize, Percent, default_min_size, default_variation }
 import ./report
 import ./review
 import ./tables
@@ -19,6 +19,7 @@ data Options {
   population: cli.File?,  // district,year,age,count, on 1 January
   totals: cli.File?,  // district,year,measure,total
   min_size: MinSize = default_min_size,  // smaller groups get arithmetic checks only
+  variation: Percent = default_variation,  // the percent by which seasons may move a month
   delays: Bool,  // also print the reporting delays that were learned
 } where from <= as_of, "--from is after --as-of"
 
@@ -50,7 +51,7 @@ fn read_registry(options: Options) -> Registry {
 fn run(options: Options) -> u8 {
   registry = read_registry(options)
   period = Period { first: options.from, last: options.as_of }
-  criteria = Criteria { min_size: options.min_size }
+  criteria = Criteria { min_size: options.min_size, variation: options.variation }
   reviewed = review.review(registry, period, criteria)
   io.with_stdout(print => print(report.text(reviewed, options.delays))) catch e {
     fail Failure.write_failed("the output is incomplete: {e.text()}")

@@ -28,6 +28,7 @@ test "a finding gives its cells, its range and its size" with scenarios {
 
         Not checked
           years with too few single ages to test for rounding: 2
+          months of births or deaths with too little history to compare: 48
 
         1 finding.
 

@@ -8,6 +8,8 @@ import ./dates
 import ./delay { Delay }
 import ./findings { Finding, Skipped, spares_small_groups }
 import ./heaping
+import ./series { Series }
+import ./short_months
 import ./totals { Sums }
 import ./triangle { Triangle }
 
@@ -50,7 +52,10 @@ fn Country.check_area(self, area: Area) -> Section {
   for event in Event.all {
     found.append(dates.check(counts, event, @period))
     triangle = Triangle.of(counts, event, @period)
-    if triangle.total() > 0 { delays.push((event, @learn_delay(area, event, triangle))) }
+    delay = @learn_delay(area, event, triangle)
+    if triangle.total() > 0 { delays.push((event, delay)) }
+    series = Series(counts, event, @period, triangle, delay)
+    found.append(short_months.check(series, @criteria, edit skipped))
   }
 
   sums.add(counts)

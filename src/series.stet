@@ -1,0 +1,77 @@
+// One area's births or deaths month by month, beside what's usual there.
+import ./calendar { Period }
+import ./counts { Counts, Event }
+import ./delay { Delay, Share, whole }
+import ./findings { Figure }
+import ./nearby { Sample }
+import ./triangle { Triangle }
+
+// Fewer settled months than this don't show what's usual.
+const fewest_samples = 6
+
+pub data Month {
+  found: Size,  // events registered so far
+  usual: Size?,  // events that a month like this has in the end, if there's enough history to say
+  share_due: Share,  // the least of those that the usual delay has in by the cut-off
+}
+
+pub data Series {
+  event: Event,
+  period: Period,
+  triangle: Triangle,
+  delay: Delay,
+  months: List<Month>,
+}
+
+fn days_in(period: Period, month: Int) -> F64 { F64(period.month(month).last_day().day) }
+
+// Events a day, in each settled month. Empty months are left out, so that a district that stops
+// reporting for years doesn't make that usual.
+fn daily_rates(triangle: Triangle, delay: Delay, period: Period) -> List<Sample> {
+  var rates = List<Sample>()
+  for month, lags in triangle.months {
+    elapsed = triangle.elapsed(month)
+    if lags.sum() == 0 or not delay.is_settled(elapsed) { continue }
+    in_the_end = F64(lags.sum()) * F64(whole) / F64(delay.typical_share(elapsed))
+    rates.push(Sample { month, value: in_the_end / days_in(period, month) })
+  }
+
+  rates
+}
+
+// Unlike a triangle, this counts an event whose month of registration is faulty. It did get
+// registered.
+fn found_by_month(counts: Counts, event: Event, period: Period) -> List<Size> {
+  var found = List<Size>.filled(period.size(), 0)
+  for (row, count) in counts.registrations(event) {
+    if period.dating(row.occurred) is :month(occurred) and period.first <= occurred <= period.last {
+      found[period.position(occurred)] += count
+    }
+  }
+
+  found
+}
+
+pub fn Series.new(
+  counts: Counts,
+  event: Event,
+  period: Period,
+  take triangle: Triangle,
+  take delay: Delay,
+) -> Series {
+  rates = daily_rates(triangle, delay, period)
+  found = found_by_month(counts, event, period)
+  months = List.filled_by(period.size(), month => Month {
+    found: found[month],
+    usual: nearby.median(rates, month, fewest_samples).map(rate => {
+      (rate * days_in(period, month)).round().to_int() else panic("a usual month is finite")
+    }),
+    share_due: delay.slowest_share(triangle.elapsed(month)),
+  })
+
+  Series { event, period, triangle, delay, months }
+}
+
+pub fn Series.figure(self, month: Size) -> Figure {
+  Figure { what: @event.plural, occurred: "{@period.month(month)}", count: @months[month].found }
+}
