@@ -1,12 +1,13 @@
 // What the checks report.
 import ./ages { Ages }
 
-pub table Check    | title: Str         | is_statistical: Bool {
-  placeholder_date | "placeholder date" | false
-  impossible_date  | "impossible date"  | false
-  stated_total     | "wrong total"      | false
-  rounded_ages     | "rounded ages"     | true
-  short_month      | "missing events"   | true
+pub table Check    | title: Str                 | is_statistical: Bool {
+  placeholder_date | "placeholder date"         | false
+  impossible_date  | "impossible date"          | false
+  stated_total     | "wrong total"              | false
+  rounded_ages     | "rounded ages"             | true
+  short_month      | "missing events"           | true
+  bunched_month    | "likely placeholder month" | true
 }
 
 // Why something went unchecked. The report counts these, so that silence isn't taken for approval.

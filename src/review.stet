@@ -1,6 +1,7 @@
 // Runs every check on every area. It uses no ports.
 import time { Year }
 import ./areas { Area }
+import ./bunched_months
 import ./calendar { Period }
 import ./counts { Counts, Event, Registry }
 import ./criteria { Criteria }
@@ -56,6 +57,7 @@ fn Country.check_area(self, area: Area) -> Section {
     if triangle.total() > 0 { delays.push((event, delay)) }
     series = Series(counts, event, @period, triangle, delay)
     found.append(short_months.check(series, @criteria, edit skipped))
+    found.append(bunched_months.check(series, @criteria))
   }
 
   sums.add(counts)

@@ -15,6 +15,8 @@ pub data Month {
   share_due: Share,  // the least of those that the usual delay has in by the cut-off
 }
 
+pub fn Month.due(self, usual: Size) -> Size { usual * @share_due / whole }
+
 pub data Series {
   event: Event,
   period: Period,

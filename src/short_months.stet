@@ -26,8 +26,7 @@ pub fn shortfall(month: Month, criteria: Criteria) -> Range? {
 
   usual = try month.usual
   if usual < criteria.min_size { return none }
-  due = usual * month.share_due / whole
-  low = chance.lowest(criteria.lowered(due))
+  low = chance.lowest(criteria.lowered(month.due(usual)))
   if month.found >= low { return none }
   Range { low, high: chance.highest(criteria.raised(usual)) }
 }
