@@ -8,7 +8,7 @@ pub const whole = 10_000
 pub type Share = Int where 0 <= it <= whole
 
 // A month is settled, and can be learned from, once this share of it is typically in.
-const settled_share = 9_000
+pub const settled_share = 9_000
 
 // The slowest months are put down to accident until they hold this part of all events. It has to be
 // well under a twelfth, so that a delay that comes back every year is usual.
@@ -28,6 +28,13 @@ pub fn Delay.typical_share(self, lag: Size) -> Share { share_at(@typical, lag) }
 // The least that's usually in. For an office that reports in batches, it's far below the typical.
 pub fn Delay.slowest_share(self, lag: Size) -> Share { share_at(@slowest, lag) }
 
+// The share that's typically registered at just this lag.
+pub fn Delay.share_during(self, lag: Size) -> Share {
+  @typical_share(lag) - if lag == 0 { 0 } else { @typical_share(lag - 1) }
+}
+
+pub fn Delay.longest_lag(self) -> Size { @typical.size }
+
 pub fn Delay.is_settled(self, lag: Size) -> Bool { @typical_share(lag) >= settled_share }
 
 pub fn percent_text(share: Share) -> Text { "{(share + 50) / 100}%" }
@@ -37,13 +44,14 @@ type Arrivals { by_lag: List<Int>, elapsed: Size }
 
 fn Arrivals.by(self, lag: Size) -> Int { @by_lag[min(lag, @by_lag.size - 1)] }
 
-// Leaves out the months before a district first registered anything. A new district has only the
-// latest of their events, and would look endlessly slow.
+// Leaves out thin months from before a district first registered anything. A new district has only
+// the stragglers of those, and would look endlessly slow. Full ones are an office's first batch.
 fn arrivals(triangle: Triangle) -> List<Arrivals> {
   opened = triangle.first_registration() else return []
   var months = List<Arrivals>()
   for month, lags in triangle.months {
-    if month < opened or lags.sum() == 0 { continue }
+    is_stragglers = month < opened and lags.sum() * 2 < triangle.months[opened].sum()
+    if is_stragglers or lags.sum() == 0 { continue }
     var by_lag = List<Int>()
     for count in lags { by_lag.push(count + (by_lag.last() else 0)) }
     months.push(Arrivals { by_lag, elapsed: triangle.elapsed(month) })

@@ -42,6 +42,10 @@ test "a new district isn't slow just because it registers its predecessor's late
   expect delay.slowest_percents() == [90, 100, 100, 100]
 }
 
+test "an office's first batch is learned from" {
+  expect learn(7, month => List.filled(5 - month % 6, 0) + [100]).slowest_percents() == [0, 0, 0, 0]
+}
+
 test "a holiday every August is usual, and one bad month in five years isn't" {
   expect learn(60, month => if month % 12 == 7 { [0, 100] } else { [90, 10] }).slowest_share(0) == 0
   expect learn(60, month => if month == 7 { [0, 100] } else { [90, 10] }).slowest_percents()[0]

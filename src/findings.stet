@@ -7,6 +7,7 @@ pub table Check    | title: Str                 | is_statistical: Bool {
   stated_total     | "wrong total"              | false
   rounded_ages     | "rounded ages"             | true
   short_month      | "missing events"           | true
+  missing_return   | "missing return"           | true
   bunched_month    | "likely placeholder month" | true
 }
 

@@ -9,6 +9,7 @@ import ./dates
 import ./delay { Delay }
 import ./findings { Finding, Skipped, spares_small_groups }
 import ./heaping
+import ./returns
 import ./series { Series }
 import ./short_months
 import ./totals { Sums }
@@ -57,6 +58,7 @@ fn Country.check_area(self, area: Area) -> Section {
     if triangle.total() > 0 { delays.push((event, delay)) }
     series = Series(counts, event, @period, triangle, delay)
     found.append(short_months.check(series, @criteria, edit skipped))
+    found.append(returns.check(series, @criteria))
     found.append(bunched_months.check(series, @criteria))
   }
 

@@ -6,8 +6,8 @@ import ./findings { Figure }
 import ./nearby { Sample }
 import ./triangle { Triangle }
 
-// Fewer settled months than this don't show what's usual.
-const fewest_samples = 6
+// Fewer settled months than this don't show what's usual. Then no month has a usual size.
+const fewest_samples = 7
 
 pub data Month {
   found: Size,  // events registered so far
@@ -38,7 +38,7 @@ fn daily_rates(triangle: Triangle, delay: Delay, period: Period) -> List<Sample>
     rates.push(Sample { month, value: in_the_end / days_in(period, month) })
   }
 
-  rates
+  if rates.size < fewest_samples { [] } else { rates }
 }
 
 // Unlike a triangle, this counts an event whose month of registration is faulty. It did get
@@ -65,7 +65,7 @@ pub fn Series.new(
   found = found_by_month(counts, event, period)
   months = List.filled_by(period.size(), month => Month {
     found: found[month],
-    usual: nearby.median(rates, month, fewest_samples).map(rate => {
+    usual: nearby.median(rates, month).map(rate => {
       (rate * days_in(period, month)).round().to_int() else panic("a usual month is finite")
     }),
     share_due: delay.slowest_share(triangle.elapsed(month)),

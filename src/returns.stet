@@ -1,0 +1,114 @@
+// Finds months of registration whose return is missing. A slow district's return holds a little of
+// several months of occurrence, so none of those need look short by itself.
+import ./chance
+import ./criteria { Criteria }
+import ./delay { settled_share, whole }
+import ./findings { Comparison, Figure, Finding, Range, spares_small_groups }
+import ./series { Month, Series }
+
+// How long after a thin return a thick one may make up for it.
+const catch_up_months = 12
+
+type Return { registered: Int, usual: Size }
+
+fn returns(series: Series) -> List<Return> {
+  var shares = List<Size>.filled(series.months.size, 0)
+  for at, month in series.months {
+    events = month.usual else continue
+    for lag in 0..=min(series.delay.longest_lag(), series.triangle.elapsed(at)) {
+      shares[at + lag] += events * series.delay.share_during(lag)
+    }
+  }
+
+  registered = series.triangle.registrations()
+  List.filled_by(shares.size, at => Return {
+    registered: registered[at],
+    usual: shares[at] / whole,
+  })
+}
+
+fn Return.surplus(self) -> Int { @registered - @usual }
+
+fn Return.expected(self, criteria: Criteria) -> Range {
+  Range {
+    low: chance.lowest(criteria.lowered(@usual)),
+    high: chance.highest(criteria.raised(@usual)),
+  }
+}
+
+fn Return.is_thin(self, criteria: Criteria) -> Bool {
+  @usual >= criteria.min_size and @registered < @expected(criteria).low
+}
+
+// The most that any two later returns in a row hold beyond the usual. A longer stretch would take a
+// busy season for catching up.
+fn caught_up(later: [Return]) -> Int {
+  soon = later.first_items(catch_up_months)
+  var most = 0
+  for at, each in soon {
+    next = soon.get(at + 1)?.surplus() else 0
+    most = max(most, each.surplus() + max(next, 0))
+  }
+
+  most
+}
+
+// What the usual delay may still bring of these months. The thin tail of settled ones is left out,
+// since it adds up over the years but never comes in one return.
+fn still_to_come(months: [Month]) -> Int {
+  months.sum(month => {
+    usual = month.usual else return 0
+    if month.share_due < settled_share { usual - month.due(usual) } else { 0 }
+  })
+}
+
+// Thin returns are only late if half of what they lack has come since, or may still come.
+fn is_only_late(run: [Return], later: [Return], months_so_far: [Month]) -> Bool {
+  lacking = -run.sum(each => each.surplus())
+  (caught_up(later) + still_to_come(months_so_far)) * 2 >= lacking
+}
+
+fn describe(series: Series, first: Size, run: [Return], criteria: Criteria) -> Finding {
+  proved require run.size > 0 and every each in run { each.is_thin(criteria) }
+  claim result.spares_small_group(criteria.min_size)
+
+  var cells = List<Figure>(), observed = 0, expected = Range.exactly(0), group_size = run[0].usual
+  for offset, each in run {
+    invariant cells.size == offset and group_size >= criteria.min_size
+    invariant observed + offset <= expected.low
+
+    month = series.period.month(first + offset)
+    cells.push(Figure { what: series.event.plural, registered: "{month}", count: each.registered })
+    observed += each.registered
+    expected = expected.plus(each.expected(criteria))
+    group_size = min(group_size, each.usual)
+  }
+
+  Finding(Comparison {
+    check: :missing_return,
+    subject: "{series.event.plural} registered in {series.period.span_text(first, first + run.size - 1)}",
+    cells,
+    observed,
+    expected,
+    group_size,
+    reason: "About {run.sum(each => each.usual).with_commas()} are usual, and later returns don't make up for it.",
+  })
+}
+
+pub fn check(series: Series, criteria: Criteria) -> List<Finding> {
+  claim spares_small_groups(result, criteria.min_size)
+
+  all = returns(series)
+  var found = List<Finding>(), first = 0
+  for run in all.chunks_by(each => each.is_thin(criteria)) {
+    end = first + run.size
+    if run.all(each => each.is_thin(criteria))
+        and not is_only_late(run, all[end..], series.months[..end]) {
+      found.push(describe(series, first, run, criteria))
+    }
+
+    first = end
+  }
+
+  found
+}

@@ -1,0 +1,103 @@
+import random
+import ./fixtures { monthly_series, summaries }
+import ./findings { Skipped }
+import ./short_months
+
+// Five years in a district that registers 100 of a month's deaths at each of six lags. `moved` says
+// when those of one return really arrive, if they do.
+fn slow_district(moved: fn(Int) -> Int?) -> Series {
+  monthly_series(60, month => {
+    var by_lag = List.filled(20, 0)
+    for lag in 0..6 { by_lag[(moved(month + lag) else continue) - month] += 100 }
+    by_lag
+  })
+}
+
+fn subjects(series: Series) -> List<Text> {
+  check(series, Criteria {}).map(finding => finding.comparison.subject)
+}
+
+test "a lost return is found, though no month of occurrence looks short" {
+  series = slow_district(month => if month == 27 { none } else { month })
+  var skipped = Skipped()
+  expect short_months.check(series, Criteria {}, edit skipped).is_empty()
+  expect subjects(series) == ["deaths registered in 2020-04"]
+  found = check(series, Criteria {})[0].comparison
+  expect found.observed == 0 and found.expected.has(600)
+}
+
+test "the last return is called missing in a fast district, but may yet come in a slow one" {
+  expect subjects(monthly_series(36, month => if month == 35 { [] } else { [190, 10] }))
+    == ["deaths registered in 2020-12"]
+  expect subjects(slow_district(month => if month == 59 { none } else { month })).is_empty()
+}
+
+test "several in a row make one finding" {
+  expect subjects(slow_district(month => if 27 <= month <= 29 { none } else { month }))
+    == ["deaths registered in 2020-04 to 2020-06"]
+}
+
+test "a return that came late isn't missing" {
+  late_by = each(1, 9)
+  expect subjects(slow_district(month => if month == 27 { month + late_by } else { month }))
+    .is_empty()
+}
+
+test "an office that reports in batches isn't missing the months between" {
+  every = each(2, 3, 6, 12)
+  series =
+    monthly_series(each(25..=36), month => List.filled(every - 1 - month % every, 0) + [5000])
+  expect subjects(series).is_empty()
+}
+
+test "a slow office that reports every other month has lost nothing in its first year" {
+  series = monthly_series(12, month => List.filled_by(7, lag => if (month + lag) % 2 == 1 {
+    40
+  } else {
+    0
+  }))
+
+  expect subjects(series).is_empty()
+}
+
+test "an office that closes every August isn't missing this August's" {
+  series = monthly_series(each(32, 33), month => match month % 12 {
+    6 => [300, 0, 200]
+    7 => [0, 500]
+    else => [300, 200]
+  })
+
+  expect subjects(series).is_empty()
+}
+
+test "a small district's empty return isn't a finding" {
+  series = monthly_series(36, month => if month == 14 { [] } else { [29] })
+  expect check(series, Criteria { min_size: 31 }).is_empty()
+  expect summaries(check(series, Criteria { min_size: 20 })).size == 1
+}
+
+type Months = Int where 1 <= it <= 48
+type Batch = Int where 1 <= it <= 6
+
+test "no return is missing if every event is drawn from one delay, and sent in batches" (
+  weights: [u8; 6],
+  months: Months,
+  every: Batch,
+  seed: u32,
+) {
+  var rng = random.new(seed)
+  chances = weights.map(weight => F64(weight) + 0.01)
+  series = monthly_series(months, month => {
+    var by_lag = List.filled(12, 0)
+    for _ in 0..rng.between(90, 110) {
+      registered = month + (rng.weighted(chances) else panic("they're positive"))
+      by_lag[(registered + 1).round_up(every) - 1 - month] += 1
+    }
+
+    by_lag
+  })
+
+  var skipped = Skipped()
+  expect subjects(series).is_empty()
+  expect short_months.check(series, Criteria {}, edit skipped).is_empty()
+}
