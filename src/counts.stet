@@ -23,6 +23,8 @@ pub data Registration { event: Event, ages: Ages, occurred: WrittenMonth, regist
 pub type Cell =
   | registration(Registration)
   | population(Year, Ages)  // on 1 January
+  | arrivals(Year, Ages)
+  | departures(Year, Ages)
   | stated_total(Measure, Year)
 
 pub type Counts { pub readonly cells: Map<Cell, Size> = Map() }

@@ -1,22 +1,26 @@
 // What the checks report.
 import ./ages { Ages }
 
-pub table Check    | title: Str                 | is_statistical: Bool {
-  placeholder_date | "placeholder date"         | false
-  impossible_date  | "impossible date"          | false
-  stated_total     | "wrong total"              | false
-  rounded_ages     | "rounded ages"             | true
-  short_month      | "missing events"           | true
-  missing_return   | "missing return"           | true
-  bunched_month    | "likely placeholder month" | true
+pub table Check    | title: Str                  | is_statistical: Bool {
+  placeholder_date | "placeholder date"          | false
+  impossible_date  | "impossible date"           | false
+  stated_total     | "wrong total"               | false
+  population_total | "population doesn't add up" | false
+  age_group        | "age group doesn't add up"  | false
+  rounded_ages     | "rounded ages"              | true
+  short_month      | "missing events"            | true
+  missing_return   | "missing return"            | true
+  bunched_month    | "likely placeholder month"  | true
 }
 
 // Why something went unchecked. The report counts these, so that silence isn't taken for approval.
-pub table Skip    | text: Str {
-  uncovered_total | "stated totals for years that the tables don't cover"
-  small_age_group | "years with too few single ages to test for rounding"
-  small_month     | "months of births or deaths below the minimum size"
-  no_history      | "months of births or deaths with too little history to compare"
+pub table Skip         | text: Str {
+  uncovered_total      | "stated totals for years that the tables don't cover"
+  uncovered_population | "years whose population follows from events outside the period"
+  no_population        | "areas with no population to balance"
+  small_age_group      | "years with too few single ages to test for rounding"
+  small_month          | "months of births or deaths below the minimum size"
+  no_history           | "months of births or deaths with too little history to compare"
 }
 
 pub type Skipped = Map<Skip, Int>

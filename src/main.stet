@@ -17,6 +17,7 @@ data Options {
   as_of: YearMonth,  // the cut-off: the last month of registration in the tables
   boundaries: cli.File?,  // month,from,to
   population: cli.File?,  // district,year,age,count, on 1 January
+  migration: cli.File?,  // district,year,age,arrivals,departures
   totals: cli.File?,  // district,year,measure,total
   min_size: MinSize = default_min_size,  // smaller groups get arithmetic checks only
   variation: Percent = default_variation,  // the percent by which seasons may move a month
@@ -43,6 +44,7 @@ fn read_registry(options: Options) -> Registry {
   read_table(options.events, text => tables.read_events(edit registry, text))
   read_table(options.boundaries, text => tables.read_boundaries(edit registry, text))
   read_table(options.population, text => tables.read_population(edit registry, text))
+  read_table(options.migration, text => tables.read_migration(edit registry, text))
   read_table(options.totals, text => tables.read_totals(edit registry, text))
   registry
 }

@@ -27,6 +27,7 @@ test "a finding gives its cells, its range and its size" with scenarios {
               births 2021-00 registered 2021-02: 4
 
         Not checked
+          areas with no population to balance: 2
           years with too few single ages to test for rounding: 2
           months of births or deaths with too little history to compare: 48
 
@@ -87,6 +88,33 @@ test "--delays shows what was learned, and an area may be as slow as its slowest
     result =
       run_command("events.csv --from 2018-01 --as-of 2019-12 --boundaries changes.csv --delays")
     expect result.stdout.contains("Ash + Elm  deaths  75% (0%)  88% (50%)  100% (100%)")
+  })
+}
+
+test "a transfer of territory balances only once the districts are combined" with scenarios {
+  with_events("death,Ash,50,2021-03,2021-03,1", () => {
+    write_file(
+      "people.csv",
+      "district,year,age,count\nAsh,2021,,90\nElm,2021,,10\nAsh,2022,,60\nElm,2022,,41",
+    )
+    write_file("moves.csv", "district,year,age,arrivals,departures\nElm,2021,,2,0")
+    write_file("changes.csv", "month,from,to\n2021-06,Ash,Elm\n")
+    command = "events.csv {year_2021} --population people.csv --migration moves.csv"
+    apart = run_command(command).stdout
+    expect apart.contains("Found 60, expected 89: 29 too few.")
+    expect apart.contains("Found 41, expected 12: 29 too many.")
+    expect run_command("{command} --boundaries changes.csv").exit_code == 0
+  })
+}
+
+test "a district whose population is missing for a year gets one finding" with scenarios {
+  with_events("", () => {
+    write_file(
+      "people.csv",
+      "district,year,age,count\nAsh,2021,1,9\nAsh,2021,2,9\nElm,2021,1,5\nElm,2022,2,5",
+    )
+    output = run_command("events.csv {year_2021} --population people.csv").stdout
+    expect output.contains("Found 0, expected 18") and output.ends_with("\n1 finding.\n")
   })
 }
 

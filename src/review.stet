@@ -1,14 +1,16 @@
 // Runs every check on every area. It uses no ports.
 import time { Year }
 import ./areas { Area }
+import ./balance
 import ./bunched_months
 import ./calendar { Period }
 import ./counts { Counts, Event, Registry }
 import ./criteria { Criteria }
 import ./dates
 import ./delay { Delay }
-import ./findings { Finding, Skipped, spares_small_groups }
+import ./findings { Finding, Skip, Skipped, spares_small_groups }
 import ./heaping
+import ./ledger { Flows, Span }
 import ./returns
 import ./series { Series }
 import ./short_months
@@ -30,7 +32,7 @@ pub fn Review.finding_count(self) -> Int {
 }
 
 // What the check of one area needs to know about the whole country.
-type Country { period: Period, criteria: Criteria, population_years: List<Year> }
+type Country { period: Period, criteria: Criteria, population_years: List<Year>, spans: List<Span> }
 
 fn Country.learn_delay(self, area: Area, event: Event, triangle: Triangle) -> Delay {
   var delay = Delay.learn(triangle)
@@ -43,6 +45,20 @@ fn Country.learn_delay(self, area: Area, event: Event, triangle: Triangle) -> De
   }
 
   delay
+}
+
+fn Country.check_balance(self, counts: Counts, edit skipped: Skipped) -> List<Finding> {
+  claim spares_small_groups(result, @criteria.min_size)
+
+  flows = Flows.of(counts, @period)
+  if @spans.is_empty() or not flows.has_population() {
+    skipped.increment(Skip.no_population)
+    return []
+  }
+
+  var found = List<Finding>()
+  for span in @spans { found.append(balance.check(flows.lines(span), span)) }
+  found
 }
 
 fn Country.check_area(self, area: Area) -> Section {
@@ -64,6 +80,7 @@ fn Country.check_area(self, area: Area) -> Section {
 
   sums.add(counts)
   found.append(totals.check(counts, sums, @period, @population_years, edit skipped))
+  found.append(@check_balance(counts, edit skipped))
   found.append(heaping.check(counts, @period, @criteria, edit skipped))
   Section {
     districts: area.districts.map(district => district.name),
@@ -73,10 +90,10 @@ fn Country.check_area(self, area: Area) -> Section {
   }
 }
 
-fn Country.check_nation(self, registry: Registry) -> Section {
+fn Country.check_nation(self, registry: Registry, take skipped: Skipped) -> Section {
   claim spares_small_groups(result.findings, @criteria.min_size)
 
-  var skipped = Skipped(), sums = Sums.new()
+  var sums = Sums.new()
   for _, counts in registry.districts { sums.add(counts) }
   found = totals.check(registry.national_totals, sums, @period, @population_years, edit skipped)
   Section { districts: [], findings: found, skipped }
@@ -87,8 +104,11 @@ pub fn review(take registry: Registry, period: Period, criteria: Criteria) -> Re
   claim every area in result.areas { spares_small_groups(area.findings, criteria.min_size) }
   claim spares_small_groups(result.nation.findings, criteria.min_size)
 
-  country = Country { period, criteria, population_years: registry.population_years() }
-  nation = country.check_nation(registry)
+  var skipped = Skipped()
+  population_years = registry.population_years()
+  spans = balance.spans(population_years, period, edit skipped)
+  country = Country { period, criteria, population_years, spans }
+  nation = country.check_nation(registry, skipped)
   Review {
     period,
     areas: areas.group(registry, period).map(area => country.check_area(area)),

@@ -97,6 +97,15 @@ pub fn read_population(edit registry: Registry, text: Str) {
   }
 }
 
+pub fn read_migration(edit registry: Registry, text: Str) {
+  var rows = Table.open(text, ["district", "year", "age", "arrivals", "departures"])
+  while rows.next() {
+    (district, year, ages) = (rows.district("district"), rows.year(), rows.ages())
+    registry.add(district, :arrivals(year, ages), rows.count("arrivals"))
+    registry.add(district, :departures(year, ages), rows.count("departures"))
+  }
+}
+
 // The district * stands for the whole country.
 pub fn read_totals(edit registry: Registry, text: Str) {
   var rows = Table.open(text, ["district", "year", "measure", "total"])

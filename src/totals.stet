@@ -14,7 +14,7 @@ pub fn Sums.add(edit self, counts: Counts) {
     key: (Measure, Year) = match cell {
       :registration(row) => (row.event.measure, row.occurred.year)
       :population(year, _) => (:population, year)
-      :stated_total(..) => continue
+      :arrivals(..) | :departures(..) | :stated_total(..) => continue
     }
 
     @by_year.get_or_insert(key, 0) += count

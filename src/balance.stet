@@ -1,0 +1,106 @@
+// Checks that each population follows from the one before: as a whole, and in each age group. It's
+// arithmetic, so a group of any size is checked.
+import time { Year, YearMonth }
+import ./ages { unstated }
+import ./calendar { Period }
+import ./cohorts { Cohorts, Entry, long_ago }
+import ./findings { Comparison, Figure, Finding, Range, Skip, Skipped }
+import ./ledger { Flows, Line, Source, Span }
+
+// The spans between one population and the next, if the period has all of their events.
+pub fn spans(population_years: [Year], period: Period, edit skipped: Skipped) -> List<Span> {
+  var covered = List<Span>()
+  for at in 1..population_years.size {
+    span = Span { start: population_years[at - 1], end: population_years[at] }
+    if period.first <= YearMonth { year: span.start, month: 1 }
+        and YearMonth { year: span.end - 1, month: 12 } <= period.last {
+      covered.push(span)
+    } else {
+      skipped.increment(Skip.uncovered_population)
+    }
+  }
+
+  covered
+}
+
+// Each age group of the closing population, and any people of a stated age for whom it has no row.
+fn age_groups(lines: [Line]) -> List<Cohorts> {
+  var groups = List<Cohorts>()
+  for source in [Source.closing, :opening, :births] {
+    for line in lines {
+      born = line.entry.born
+      is_unstated = line.figure.ages == unstated
+      if line.source != source or is_unstated or not line.entry.is_certain { continue }
+      if source == :closing or not groups.any(group => group.overlaps(born)) { groups.push(born) }
+    }
+  }
+
+  groups.sorted_by(group => -group.last)
+}
+
+fn age_group_text(group: Cohorts, span: Span) -> Text {
+  youngest = span.end - 1 - group.last
+  oldest = span.end - 1 - group.first
+  if group.first == long_ago {
+    "{youngest}+"
+  } else if oldest == youngest {
+    "{youngest}"
+  } else {
+    "{youngest}-{oldest}"
+  }
+}
+
+// Adds up the cells of each kind and year, over all ages.
+fn all_ages(figures: [Figure]) -> List<Figure> {
+  figures.group_by(figure => (figure.what, figure.occurred)).map((key, same) => Figure {
+    what: key.0,
+    occurred: key.1,
+    count: same.sum(figure => figure.count),
+  })
+}
+
+fn check_group(lines: [Line], entries: [Entry], span: Span, group: Cohorts) -> Finding? {
+  claim (result is none) == cohorts.imbalance(entries, group).has(0)
+  claim if result is some(finding) { not finding.comparison.check.is_statistical }
+
+  imbalance = cohorts.imbalance(entries, group)
+  if imbalance.has(0) { return none }
+  observed = lines.sum(line => if line.source == :closing and line.entry.is_surely_in(group) {
+    line.entry.count
+  } else {
+    0
+  })
+
+  is_whole = group == span.everybody()
+  var cells = lines.filter(line => line.entry.born.overlaps(group)).map(line => line.figure)
+  if is_whole { cells = all_ages(cells) }
+  if not lines.any(line => line.source == :closing and line.entry.born.overlaps(group))
+      or cells.is_empty() {
+    cells.push(Figure { what: "population", occurred: "{span.end}", count: 0 })
+  }
+
+  // A range that's wholly below 0 is kept, to show how many more people left than were there.
+  var expected = imbalance.plus(Range.exactly(observed))
+  if expected.low < 0 <= expected.high { expected.low = 0 }
+  Finding(Comparison {
+    check: if is_whole { :population_total } else { :age_group },
+    subject: "population {if is_whole { "" } else { "aged {age_group_text(group, span)} " }}on 1 January {span.end}",
+    cells,
+    observed,
+    expected,
+    reason: "It doesn't follow from that of {span.start} and the births, deaths and moves since.",
+  })
+}
+
+pub fn check(lines: [Line], span: Span) -> List<Finding> {
+  claim every finding in result { not finding.comparison.check.is_statistical }
+
+  // If a whole population is missing, that's one finding, and not one for each age.
+  var groups: List<Cohorts> = [span.everybody()]
+  if lines.any(line => line.source == :opening) and lines.any(line => line.source == :closing) {
+    groups.append(age_groups(lines))
+  }
+
+  entries = lines.map(line => line.entry)
+  groups.filter_map(group => check_group(lines, entries, span, group))
+}

@@ -1,0 +1,126 @@
+import ./fixtures { events, only_district, period, summaries }
+import ./tables
+
+const sound_events = [
+  "birth,A,30,2021-05,2021-06,5",
+  "death,A,0,2021-08,2021-08,1",
+  "death,A,9,2021-12,2022-03,2",
+]
+
+const opening = "A,2021,0,10\nA,2021,1,20\nA,2021,2+,70\n"
+
+fn balance(rows: [Str], population: Str, migration: Str = "") -> List<Finding> {
+  var registry = events(rows), skipped = Skipped()
+  tables.read_population(edit registry, "district,year,age,count\n{population}")
+  tables.read_migration(edit registry, "district,year,age,arrivals,departures\n{migration}")
+  covered = period("2021-01", "2024-12")
+  flows = Flows.of(only_district(registry), covered)
+  spans(registry.population_years(), covered, edit skipped)
+    .flat_map(span => check(flows.lines(span), span))
+}
+
+fn closing(infants: Int, toddlers: Int, others: Int) -> Text {
+  "{opening}A,2022,0,{infants}\nA,2022,1,{toddlers}\nA,2022,2+,{others}"
+}
+
+test "an infant's death may come from either year of birth" {
+  expect balance(sound_events, each(closing(4, 10, 88), closing(5, 9, 88))).is_empty()
+}
+
+test "one person too many is found, in the total and in the age group" {
+  found = balance(sound_events, closing(4, 10, 89))
+  expect summaries(found) == [
+    "population_total: population on 1 January 2022: 103 not 102..102",
+    "age_group: population aged 2+ on 1 January 2022: 89 not 88..88",
+  ]
+  expect found[0].comparison.cells.map(cell => cell.count) == [100, 5, 3, 103]
+  expect found[1].comparison.cells.map(cell => cell.count) == [20, 70, 2, 89]
+}
+
+test "people in the wrong age group are found, though the total is right" {
+  expect summaries(balance(sound_events, closing(4, 13, 85))) == [
+    "age_group: population aged 1 on 1 January 2022: 13 not 9..10",
+    "age_group: population aged 2+ on 1 January 2022: 85 not 88..88",
+  ]
+}
+
+test "an age group that has lost its row is found" {
+  expect summaries(balance(sound_events, "{opening}A,2022,0,4\nA,2022,2+,88"))[1]
+    == "age_group: population aged 1 on 1 January 2022: 0 not 9..10"
+}
+
+test "moves are counted" {
+  expect balance(sound_events, closing(4, 10, 91), "A,2021,40,5,2\nA,2022,40,9,0").is_empty()
+}
+
+test "a death whose year is in doubt may or may not be this year's" {
+  rows = sound_events[..] + [each("death,A,,9999-99,2022-01,1", "death,A,50,2022-05,2021-05,1")]
+  expect balance(rows, closing(4, 10, each(87, 88))).is_empty()
+  expect balance(rows, closing(4, 10, 86)).size == 2
+}
+
+test "populations may be several years apart" {
+  later = "{opening}A,2024,2,4\nA,2024,3,{each(10, 11)}\nA,2024,4+,88"
+  expect balance(sound_events, later).size == if later.contains("11") { 2 } else { 0 }
+}
+
+test "a span is skipped unless the period has all of its events" {
+  var skipped = Skipped()
+  expect spans([2020, 2021, 2022, 2023], period("2020-02", "2022-11"), edit skipped)
+    == [Span { start: 2021, end: 2022 }]
+  expect skipped[:uncovered_population] == 2
+}
+
+type Fate = stays | dies(had_birthday: Bool) | leaves(had_birthday: Bool)
+type Origin = resident | arrives(had_birthday: Bool)
+type Detail = single | band | open | unknown
+type BirthYear = Int where 2012 <= it <= 2021
+
+data Person {
+  born: BirthYear,
+  origin: Origin,
+  fate: Fate,
+  first_detail: Detail,
+  last_detail: Detail,
+}
+
+fn Person.age(self, had_birthday: Bool) -> Int {
+  if had_birthday or @born == 2021 { 2021 - @born } else { 2020 - @born }
+}
+
+fn age_text(age: Int, detail: Detail) -> Text {
+  match detail {
+    :single => "{age}"
+    :band => "{age - age % 3}-{age - age % 3 + 2}"
+    :open => "{min(age, 5)}+"
+    :unknown => "unknown"
+  }
+}
+
+// The model writes down each life, with each age given as exactly or as loosely as it likes.
+test "real people always balance, and one who's added to the end never does" (
+  people: List<Person>,
+) {
+  var rows = "birth,A,30,2021-01,2021-01,0\n", moves = "", population = "A,2021,0,0\nA,2022,0,0\n"
+  for person in people {
+    if person.origin is :arrives(had_birthday) {
+      moves.add("A,2021,{age_text(person.age(had_birthday), person.first_detail)},1,0\n")
+    } else if person.born == 2021 {
+      rows.add("birth,A,30,2021-02,2021-03,1\n")
+    } else {
+      population.add("A,2021,{age_text(2020 - person.born, person.first_detail)},1\n")
+    }
+
+    match person.fate {
+      :stays => population.add("A,2022,{age_text(2021 - person.born, person.last_detail)},1\n")
+      :dies(had_birthday) => rows.add(
+        "death,A,{age_text(person.age(had_birthday), person.last_detail)},2021-00,2022-01,1\n"
+      )
+      :leaves(had_birthday) =>
+        moves.add("A,2021,{age_text(person.age(had_birthday), person.last_detail)},0,1\n")
+    }
+  }
+
+  expect balance([rows], population, moves).is_empty()
+  expect balance([rows], "{population}A,2022,3,1", moves)[0].discrepancy() == 1
+}
