@@ -15,6 +15,12 @@ pub fn highest(mean: Size) -> Int {
   mean + (16 * mean).isqrt() + 3
 }
 
+// Like `highest`, but tighter for a mean that's only a fraction of one event.
+pub fn most_of_rare(mean: F64) -> Int {
+  if mean < 0.0001 { return 0 }
+  (mean + 4.0 * mean.sqrt() + 2.0).floor().to_int() else panic("a mean is finite")
+}
+
 fn poisson(mean: F64, count: Int) -> F64 {
   (F64(count) * mean.ln() - mean - F64(count + 1).ln_gamma()).exp()
 }
@@ -27,5 +33,14 @@ test "luck passes either limit less than once in 10,000 tries" {
     for count in 0..lowest(mean) { below += poisson(F64(mean), count) }
     for count in highest(mean) + 1..1000 { above += poisson(F64(mean), count) }
     expect below < 0.0001 and above < 0.0001
+  }
+}
+
+test "nor does it pass the limit for a rare event" {
+  for step in 1..=2000 {
+    mean = F64(step * step) / 100000.0
+    var above = 0.0
+    for count in most_of_rare(mean) + 1..200 { above += poisson(mean, count) }
+    expect above < 0.0001
   }
 }

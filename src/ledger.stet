@@ -3,7 +3,7 @@ import time { Year }
 import ./ages { Ages, unstated }
 import ./calendar { Period }
 import ./cohorts { Cohorts, Entry, Side, long_ago }
-import ./counts { Counts, Registration }
+import ./counts { Counts, Event, Registration }
 import ./dates
 import ./findings { Figure }
 
@@ -98,6 +98,15 @@ fn doubtful_line(source: Source, span: Span, count: Size, why: Str) -> Line {
     entry: Entry { side: source.side, born, count, is_certain: false },
     figure: Figure { what: "{source.what} {why}", count },
   }
+}
+
+pub fn unregistered_line(event: Event, span: Span, count: Size) -> Line {
+  source: Source = match event {
+    :birth => :births
+    :death => :deaths
+  }
+
+  doubtful_line(source, span, count, "that may not be registered yet")
 }
 
 pub fn Flows.lines(self, span: Span) -> List<Line> {

@@ -107,6 +107,22 @@ test "a transfer of territory balances only once the districts are combined" wit
   })
 }
 
+test "a population that's ahead of late registrations still balances" with scenarios {
+  with_events(monthly_rows("Ash", 36, _ => [80, 20]), () => {
+    // Each year has 1,200 deaths, but 20 of the last year's aren't registered yet.
+    command = "events.csv --from 2018-01 --as-of 2020-12 --population people.csv"
+    write_file(
+      "people.csv",
+      "district,year,age,count\nAsh,2019,,9000\nAsh,2020,,7800\nAsh,2021,,6600",
+    )
+    expect run_command(command).exit_code == 0
+
+    // The same gap in a settled year is a finding.
+    write_file("people.csv", "district,year,age,count\nAsh,2019,,9020\nAsh,2020,,7800")
+    expect run_command(command).stdout.contains("Found 7,800, expected 7,820: 20 too few.")
+  })
+}
+
 test "a district whose population is missing for a year gets one finding" with scenarios {
   with_events("", () => {
     write_file(

@@ -11,6 +11,7 @@ import ./delay { Delay }
 import ./findings { Finding, Skip, Skipped, spares_small_groups }
 import ./heaping
 import ./ledger { Flows, Span }
+import ./outstanding
 import ./returns
 import ./series { Series }
 import ./short_months
@@ -32,7 +33,19 @@ pub fn Review.finding_count(self) -> Int {
 }
 
 // What the check of one area needs to know about the whole country.
-type Country { period: Period, criteria: Criteria, population_years: List<Year>, spans: List<Span> }
+type Country {
+  period: Period,
+  criteria: Criteria,
+  population_years: List<Year>,
+  spans: List<Span>,
+  delays: Map<Event, Delay>,
+}
+
+fn national_delay(registry: Registry, event: Event, period: Period) -> Delay {
+  var triangle = Triangle.new(period)
+  for _, counts in registry.districts { triangle.add_all(counts, event, period) }
+  Delay.learn(triangle)
+}
 
 fn Country.learn_delay(self, area: Area, event: Event, triangle: Triangle) -> Delay {
   var delay = Delay.learn(triangle)
@@ -47,7 +60,17 @@ fn Country.learn_delay(self, area: Area, event: Event, triangle: Triangle) -> De
   delay
 }
 
-fn Country.check_balance(self, counts: Counts, edit skipped: Skipped) -> List<Finding> {
+fn Country.series(self, area: Area, counts: Counts, event: Event) -> Series {
+  triangle = Triangle.of(counts, event, @period)
+  Series(counts, event, @period, triangle, @learn_delay(area, event, triangle))
+}
+
+fn Country.check_balance(
+  self,
+  counts: Counts,
+  all_series: [Series],
+  edit skipped: Skipped,
+) -> List<Finding> {
   claim spares_small_groups(result, @criteria.min_size)
 
   flows = Flows.of(counts, @period)
@@ -57,7 +80,18 @@ fn Country.check_balance(self, counts: Counts, edit skipped: Skipped) -> List<Fi
   }
 
   var found = List<Finding>()
-  for span in @spans { found.append(balance.check(flows.lines(span), span)) }
+  for span in @spans {
+    var lines = flows.lines(span)
+    for series in all_series {
+      late = outstanding.at_most(series, span, @delays[series.event], @criteria)
+      if late > 0 {
+        lines.push(ledger.unregistered_line(series.event, span, late))
+      }
+    }
+
+    found.append(balance.check(lines, span))
+  }
+
   found
 }
 
@@ -66,13 +100,9 @@ fn Country.check_area(self, area: Area) -> Section {
 
   counts = area.combined()
   var found = List<Finding>(), skipped = Skipped(), sums = Sums.new()
-  var delays = List<(Event, Delay)>()
-  for event in Event.all {
-    found.append(dates.check(counts, event, @period))
-    triangle = Triangle.of(counts, event, @period)
-    delay = @learn_delay(area, event, triangle)
-    if triangle.total() > 0 { delays.push((event, delay)) }
-    series = Series(counts, event, @period, triangle, delay)
+  all_series = Event.all.map(event => @series(area, counts, event))
+  for series in all_series {
+    found.append(dates.check(counts, series.event, @period))
     found.append(short_months.check(series, @criteria, edit skipped))
     found.append(returns.check(series, @criteria))
     found.append(bunched_months.check(series, @criteria))
@@ -80,13 +110,17 @@ fn Country.check_area(self, area: Area) -> Section {
 
   sums.add(counts)
   found.append(totals.check(counts, sums, @period, @population_years, edit skipped))
-  found.append(@check_balance(counts, edit skipped))
+  found.append(@check_balance(counts, all_series, edit skipped))
   found.append(heaping.check(counts, @period, @criteria, edit skipped))
   Section {
     districts: area.districts.map(district => district.name),
     findings: found,
     skipped,
-    delays,
+    delays: all_series.filter_map(series => if series.triangle.total() == 0 {
+      none
+    } else {
+      (series.event, series.delay)
+    }),
   }
 }
 
@@ -107,7 +141,8 @@ pub fn review(take registry: Registry, period: Period, criteria: Criteria) -> Re
   var skipped = Skipped()
   population_years = registry.population_years()
   spans = balance.spans(population_years, period, edit skipped)
-  country = Country { period, criteria, population_years, spans }
+  delays = Map.of(Event.all, event => (event, national_delay(registry, event, period)))
+  country = Country { period, criteria, population_years, spans, delays }
   nation = country.check_nation(registry, skipped)
   Review {
     period,

@@ -1,0 +1,24 @@
+import ./fixtures { monthly_series }
+
+const year_2019 = Span { start: 2019, end: 2020 }
+const year_2020 = Span { start: 2020, end: 2021 }
+
+test "only recent months leave room, and only as much as their delay needs" {
+  series = monthly_series(36, _ => [80, 20])
+  expect at_most(series, year_2019, series.delay, Criteria {}) == 0
+
+  // About 20 of December's are still to come.
+  expect 20 < at_most(series, year_2020, series.delay, Criteria {}) < 50
+}
+
+test "an area that's always prompt leaves none" {
+  series = monthly_series(36, _ => [100])
+  expect at_most(series, year_2020, series.delay, Criteria {}) == 0
+}
+
+test "a tiny area borrows the nation's delay" {
+  national = monthly_series(36, _ => [50, 50]).delay
+  series = monthly_series(36, month => if month == 3 { [each(0, 1)] } else { [] })
+  expect at_most(series, year_2019, national, Criteria {}) == 0
+  expect 1 <= at_most(series, year_2020, national, Criteria {}) <= 6
+}
