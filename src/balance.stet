@@ -3,7 +3,9 @@
 import time { Year, YearMonth }
 import ./ages { unstated }
 import ./calendar { Period }
+import ./chance
 import ./cohorts { Cohorts, Entry, long_ago }
+import ./criteria { Criteria }
 import ./findings { Comparison, Figure, Finding, Range, Skip, Skipped }
 import ./ledger { Flows, Line, Source, Span }
 
@@ -59,18 +61,36 @@ fn all_ages(figures: [Figure]) -> List<Figure> {
   })
 }
 
-fn check_group(lines: [Line], entries: [Entry], span: Span, group: Cohorts) -> Finding? {
-  claim (result is none) == cohorts.imbalance(entries, group).has(0)
-  claim if result is some(finding) { not finding.comparison.check.is_statistical }
-
-  imbalance = cohorts.imbalance(entries, group)
-  if imbalance.has(0) { return none }
-  observed = lines.sum(line => if line.source == :closing and line.entry.is_surely_in(group) {
+fn counted_in(lines: [Line], source: Source, group: Cohorts) -> Size {
+  lines.sum(line => if line.source == source and line.entry.is_surely_in(group) {
     line.entry.count
   } else {
     0
   })
+}
 
+// The most people that a group may have gained or lost by moves that nobody recorded.
+fn room_for_moves(lines: [Line], span: Span, group: Cohorts, criteria: Criteria) -> Size {
+  if criteria.unrecorded_moves == 0 { return 0 }
+  people = max(counted_in(lines, :opening, group), counted_in(lines, :closing, group))
+  chance.highest((people * criteria.unrecorded_moves).ceil_div(100) * (span.end - span.start))
+}
+
+fn check_group(
+  lines: [Line],
+  entries: [Entry],
+  span: Span,
+  group: Cohorts,
+  room: Size,
+) -> Finding? {
+  claim (result is none)
+    == (cohorts.imbalance(entries, group).low <= room
+      and -room <= cohorts.imbalance(entries, group).high)
+  claim if result is some(finding) { not finding.comparison.check.is_statistical }
+
+  imbalance = cohorts.imbalance(entries, group).plus(Range { low: -room, high: room })
+  if imbalance.has(0) { return none }
+  observed = counted_in(lines, :closing, group)
   is_whole = group == span.everybody()
   var cells = lines.filter(line => line.entry.born.overlaps(group)).map(line => line.figure)
   if is_whole { cells = all_ages(cells) }
@@ -92,7 +112,7 @@ fn check_group(lines: [Line], entries: [Entry], span: Span, group: Cohorts) -> F
   })
 }
 
-pub fn check(lines: [Line], span: Span) -> List<Finding> {
+pub fn check(lines: [Line], span: Span, criteria: Criteria) -> List<Finding> {
   claim every finding in result { not finding.comparison.check.is_statistical }
 
   // If a whole population is missing, that's one finding, and not one for each age.
@@ -102,5 +122,7 @@ pub fn check(lines: [Line], span: Span) -> List<Finding> {
   }
 
   entries = lines.map(line => line.entry)
-  groups.filter_map(group => check_group(lines, entries, span, group))
+  groups.filter_map(
+    group => check_group(lines, entries, span, group, room_for_moves(lines, span, group, criteria))
+  )
 }

@@ -9,14 +9,19 @@ const sound_events = [
 
 const opening = "A,2021,0,10\nA,2021,1,20\nA,2021,2+,70\n"
 
-fn balance(rows: [Str], population: Str, migration: Str = "") -> List<Finding> {
+fn balance(
+  rows: [Str],
+  population: Str,
+  migration: Str = "",
+  criteria: Criteria = Criteria {},
+) -> List<Finding> {
   var registry = events(rows), skipped = Skipped()
   tables.read_population(edit registry, "district,year,age,count\n{population}")
   tables.read_migration(edit registry, "district,year,age,arrivals,departures\n{migration}")
   covered = period("2021-01", "2024-12")
   flows = Flows.of(only_district(registry), covered)
   spans(registry.population_years(), covered, edit skipped)
-    .flat_map(span => check(flows.lines(span), span))
+    .flat_map(span => check(flows.lines(span), span, criteria))
 }
 
 fn closing(infants: Int, toddlers: Int, others: Int) -> Text {
@@ -51,6 +56,13 @@ test "an age group that has lost its row is found" {
 
 test "moves are counted" {
   expect balance(sound_events, closing(4, 10, 91), "A,2021,40,5,2\nA,2022,40,9,0").is_empty()
+}
+
+test "unrecorded moves can be allowed for, in both directions" {
+  criteria = Criteria { unrecorded_moves: 2 }
+  start = "A,2021,,100000\nA,2022,,"
+  expect balance(sound_events, "{start}{each(98000, 102000)}", criteria: criteria).is_empty()
+  expect balance(sound_events, "{start}{each(97000, 103000)}", criteria: criteria).size == 1
 }
 
 test "a death whose year is in doubt may or may not be this year's" {

@@ -7,8 +7,9 @@ pub const default_min_size: MinSize = 30
 pub const default_variation: Percent = 25
 
 pub data Criteria {
-  min_size: MinSize = default_min_size,    // A smaller group gets arithmetic checks only.
+  min_size: MinSize = default_min_size,  // A smaller group gets arithmetic checks only.
   variation: Percent = default_variation,  // how far seasons and trends may really move a month
+  unrecorded_moves: Percent = 0,  // how much of a group may move in or out in a year, unrecorded
 }
 
 pub fn Criteria.lowered(self, usual: Size) -> Size { usual * (100 - @variation) / 100 }

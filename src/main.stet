@@ -21,6 +21,7 @@ data Options {
   totals: cli.File?,  // district,year,measure,total
   min_size: MinSize = default_min_size,  // smaller groups get arithmetic checks only
   variation: Percent = default_variation,  // the percent by which seasons may move a month
+  unrecorded_moves: Percent = 0,  // the percent of people who may move in a year, unrecorded
   delays: Bool,  // also print the reporting delays that were learned
 } where from <= as_of, "--from is after --as-of"
 
@@ -53,7 +54,12 @@ fn read_registry(options: Options) -> Registry {
 fn run(options: Options) -> u8 {
   registry = read_registry(options)
   period = Period { first: options.from, last: options.as_of }
-  criteria = Criteria { min_size: options.min_size, variation: options.variation }
+  criteria = Criteria {
+    min_size: options.min_size,
+    variation: options.variation,
+    unrecorded_moves: options.unrecorded_moves,
+  }
+
   reviewed = review.review(registry, period, criteria)
   io.with_stdout(print => print(report.text(reviewed, options.delays))) catch e {
     fail Failure.write_failed("the output is incomplete: {e.text()}")

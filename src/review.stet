@@ -89,7 +89,7 @@ fn Country.check_balance(
       }
     }
 
-    found.append(balance.check(lines, span))
+    found.append(balance.check(lines, span, @criteria))
   }
 
   found
