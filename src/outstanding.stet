@@ -3,7 +3,7 @@
 import time { YearMonth }
 import ./chance
 import ./criteria { Criteria }
-import ./delay { Delay, Share, whole }
+import ./delay { Delay, Share, settled_share, whole }
 import ./ledger { Span }
 import ./series { Series }
 
@@ -12,6 +12,17 @@ import ./series { Series }
 const borrowed_events = 100.0
 
 fn still_out(share: Share) -> F64 { F64(whole - share) / F64(whole) }
+
+// Old months aren't all going to be as slow as the slowest, and to suppose so would hide real gaps.
+fn share_in(series: Series, month: Size) -> Share {
+  elapsed = series.triangle.elapsed(month)
+  slowest = series.delay.slowest_share(elapsed)
+  if elapsed < 12 or slowest < settled_share {
+    slowest
+  } else {
+    series.delay.typical_share(elapsed)
+  }
+}
 
 pub fn at_most(series: Series, span: Span, national: Delay, criteria: Criteria) -> Int {
   borrowed = borrowed_events / (borrowed_events + F64(series.triangle.total()))
@@ -22,7 +33,7 @@ pub fn at_most(series: Series, span: Span, national: Delay, criteria: Criteria) 
     month = series.months[at]
     events = max(criteria.raised(month.usual else busiest), max(month.found, 1))
     nationally = still_out(national.typical_share(series.triangle.elapsed(at)))
-    mean += F64(events) * max(still_out(month.share_due), borrowed * nationally)
+    mean += F64(events) * max(still_out(share_in(series, at)), borrowed * nationally)
   }
 
   chance.most_of_rare(mean)

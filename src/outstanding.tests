@@ -22,3 +22,13 @@ test "a tiny area borrows the nation's delay" {
   expect at_most(series, year_2019, national, Criteria {}) == 0
   expect 1 <= at_most(series, year_2020, national, Criteria {}) <= 6
 }
+
+test "a few stragglers leave room for a few more, and not for some in every month" {
+  series = monthly_series(72, month => if month % 10 == 0 {
+    [980] + List.filled(35, 0) + [20]
+  } else {
+    [1000]
+  })
+
+  expect 24 < at_most(series, Span { start: 2021, end: 2022 }, series.delay, Criteria {}) < 70
+}

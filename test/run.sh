@@ -26,7 +26,8 @@ check_country() {
 
 make_country="$(dirname "$0")/../demo/make_country.py"
 
-# Every planted fault is found, and nothing else is.
+# Every planted fault is found, and nothing else is. Birch's lost return held births from both 2021
+# and 2022, so two of its populations can't be reconciled.
 python3 "$make_country" faulty
 check_country 1 faulty
 grep -E '^(Ash|Birch|Cliff|Dale|Fen|Glen|Whole|  [a-z].*: [a-z])' out > headings
@@ -35,6 +36,8 @@ Ash
   rounded ages: deaths in 2021
 Birch
   missing return: births registered in 2022-04
+  population doesn't add up: population on 1 January 2022
+  age group doesn't add up: population aged 0 on 1 January 2022
   population doesn't add up: population on 1 January 2023
   age group doesn't add up: population aged 0 on 1 January 2023
 Cliff
