@@ -9,7 +9,8 @@ import ./series { Month, Series }
 // How long after a thin return a thick one may make up for it.
 const catch_up_months = 12
 
-type Return { registered: Int, usual: Size }
+// `backlog` is the events that had occurred by the month's end, and were registered later.
+type Return { registered: Int, usual: Size, backlog: Int }
 
 fn returns(series: Series) -> List<Return> {
   var shares = List<Size>.filled(series.months.size, 0)
@@ -21,10 +22,13 @@ fn returns(series: Series) -> List<Return> {
   }
 
   registered = series.triangle.registrations()
-  List.filled_by(shares.size, at => Return {
-    registered: registered[at],
-    usual: shares[at] / whole,
-  })
+  var backlog = 0, all = List<Return>()
+  for at, lags in series.triangle.months {
+    backlog += lags.sum() - registered[at]
+    all.push(Return { registered: registered[at], usual: shares[at] / whole, backlog })
+  }
+
+  all
 }
 
 fn Return.surplus(self) -> Int { @registered - @usual }
@@ -62,10 +66,18 @@ fn still_to_come(months: [Month]) -> Int {
   })
 }
 
+// How far the backlog has grown beyond its median in the year before. An office that has become
+// slower for good never sends a thick return, but its events are all there.
+fn held_back(earlier: [Return], last: Return) -> Int {
+  backlogs = earlier.last_items(12).map(each => each.backlog).sorted()
+  last.backlog - (backlogs.get(backlogs.size / 2) else 0)
+}
+
 // Thin returns are only late if half of what they lack has come since, or may still come.
-fn is_only_late(run: [Return], later: [Return], months_so_far: [Month]) -> Bool {
-  lacking = -run.sum(each => each.surplus())
-  (caught_up(later) + still_to_come(months_so_far)) * 2 >= lacking
+fn is_only_late(series: Series, all: [Return], first: Size, end: Size) -> Bool {
+  lacking = -all[first..end].sum(each => each.surplus())
+  come_since = max(caught_up(all[end..]), held_back(all[..first], all[end - 1]))
+  (come_since + still_to_come(series.months[..end])) * 2 >= lacking
 }
 
 fn describe(series: Series, first: Size, run: [Return], criteria: Criteria) -> Finding {
@@ -102,8 +114,7 @@ pub fn check(series: Series, criteria: Criteria) -> List<Finding> {
   var found = List<Finding>(), first = 0
   for run in all.chunks_by(each => each.is_thin(criteria)) {
     end = first + run.size
-    if run.all(each => each.is_thin(criteria))
-        and not is_only_late(run, all[end..], series.months[..end]) {
+    if run.all(each => each.is_thin(criteria)) and not is_only_late(series, all, first, end) {
       found.push(describe(series, first, run, criteria))
     }
 

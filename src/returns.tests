@@ -60,6 +60,12 @@ test "a slow office that reports every other month has lost nothing in its first
   expect subjects(series).is_empty()
 }
 
+test "an office that becomes slower for good has lost nothing" {
+  change = each(12, 30, 50)
+  series = monthly_series(60, month => if month < change { [1000] } else { [0, 0, 1000] })
+  expect subjects(series).is_empty()
+}
+
 test "an office that closes every August isn't missing this August's" {
   series = monthly_series(each(32, 33), month => match month % 12 {
     6 => [300, 0, 200]
