@@ -37,7 +37,7 @@ fn age_groups(lines: [Line]) -> List<Cohorts> {
     }
   }
 
-  groups.sorted_by(group => -group.last)
+  groups.sorted_by(group => (-group.last, -group.first))
 }
 
 fn age_group_text(group: Cohorts, span: Span) -> Text {

@@ -3,8 +3,11 @@ import time { Year, YearMonth }
 import ./ages { Ages }
 import ./calendar { WrittenMonth }
 
-// What one row may hold. It's more than there are people, and keeps sums far from overflow.
-pub type Count = Int where 0 <= it <= 10_000_000_000
+// The most that a table's counts may add up to. It's a century of the world's population, and keeps
+// every sum and product in the checks from overflowing.
+pub const max_count = 1_000_000_000_000
+
+pub type Count = Int where 0 <= it <= max_count
 
 pub table Measure | plural: Str {
   birth           | "births"

@@ -130,6 +130,8 @@ pub fn Flows.lines(self, span: Span) -> List<Line> {
     lines.push(doubtful_line(source, span, count, "whose year is in doubt"))
   }
 
-  lines.sort_by(line => (Int(line.source), -line.entry.born.last, -line.entry.born.first))
+  lines.sort_by(
+    line => (Int(line.source), line.figure.occurred else "", line.figure.ages else unstated)
+  )
   lines
 }

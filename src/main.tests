@@ -147,7 +147,7 @@ test "input that can't be read stops the run" with scenarios {
       == CommandResult { exit_code: 2, stderr: "stray: \"x\": no such file or folder\n" }
     expect run_command("events.csv {year_2021}") == CommandResult {
       exit_code: 2,
-      stderr: "stray: events.csv, line 2: count is \"four\", but must be a whole number from 0 to ten billion\n",
+      stderr: "stray: events.csv, line 2: count is \"four\", but must be a whole number from 0 to a trillion\n",
     }
   })
 }

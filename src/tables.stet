@@ -8,7 +8,7 @@ import ./counts { BoundaryChange, Cell, Count, Event, Measure, Registration, Reg
 
 pub data BadTable { line: Int, problem: Text }
 
-type Table { reader: csv.Reader }
+type Table { reader: csv.Reader, total: Count = 0 }
 
 fn malformed(e: csv.ParseError) -> BadTable {
   BadTable { line: e.line, problem: "{e.kind.message()}" }
@@ -53,12 +53,15 @@ fn Table.written_month(self, column: Str) -> WrittenMonth {
 
 fn Table.year(self) -> Year { @field("year", "like 2021", text => parse_year(text)) }
 
-fn Table.count(self, column: Str) -> Count {
-  @field(
+fn Table.count(edit self, column: Str) -> Count {
+  count = @field(
     column,
-    "a whole number from 0 to ten billion",
+    "a whole number from 0 to a trillion",
     text => Count.of(try text.parse_digits(10)),
   )
+  @total = Count.of(@total + count)
+    else fail BadTable { line: @reader.line, problem: "the counts add up to more than a trillion" }
+  count
 }
 
 pub fn read_events(edit registry: Registry, text: Str) {

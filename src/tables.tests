@@ -17,15 +17,16 @@ test "columns are found by name, and rows for the same cell are added up" {
   expect registry.districts["Ash, Upper"].cells.values() == [5]
 }
 
-table BadRow | row: Str                                | problem: Str {
-  event      | "wedding,A,1,2021-01,2021-01,1"         | "event is \"wedding\""
-  district   | "birth,,1,2021-01,2021-01,1"            | "district is \"\""
-  age        | "birth,A,old,2021-01,2021-01,1"         | "age is \"old\""
-  month      | "birth,A,1,Jan 21,2021-01,1"            | "occurred is \"Jan 21\""
-  negative   | "birth,A,1,2021-01,2021-01,-1"          | "count is \"-1\""
-  blank      | "birth,A,1,2021-01,2021-01,"            | "count is \"\""
-  too_large  | "birth,A,1,2021-01,2021-01,10000000001" | "count is \"10000000001\""
-  short      | "birth,A,1"                             | "cells"
+table BadRow | row: Str                                  | problem: Str {
+  event      | "wedding,A,1,2021-01,2021-01,1"           | "event is \"wedding\""
+  district   | "birth,,1,2021-01,2021-01,1"              | "district is \"\""
+  age        | "birth,A,old,2021-01,2021-01,1"           | "age is \"old\""
+  month      | "birth,A,1,Jan 21,2021-01,1"              | "occurred is \"Jan 21\""
+  negative   | "birth,A,1,2021-01,2021-01,-1"            | "count is \"-1\""
+  blank      | "birth,A,1,2021-01,2021-01,"              | "count is \"\""
+  too_large  | "birth,A,1,2021-01,2021-01,1000000000001" | "count is \"1000000000001\""
+  sum        | "birth,A,1,2021-01,2021-01,1000000000000" | "more than a trillion"
+  short      | "birth,A,1"                               | "cells"
 }
 
 test "a row that can't be read fails, with its line" {

@@ -1,0 +1,100 @@
+import ./ages { Ages, unstated }
+import ./calendar { WrittenMonth }
+import ./counts { BoundaryChange, Cell, Count, Registration, max_count }
+import ./fixtures { events, first_months, month, monthly_rows, period }
+import ./report
+import ./tables
+
+fn checks_found(reviewed: Review) -> List<Text> {
+  reviewed.areas.flat_map(area => area.findings.map(finding => "{finding.comparison.check.name}"))
+}
+
+// For three years Ash is prompt and Elm is slow. Then Elm's office takes over both.
+fn merged_into_slow_office(months: Int) -> Registry {
+  events([
+    monthly_rows("Ash", months, at => if at < 36 { [900] } else { [] }),
+    monthly_rows("Elm", months, at => if at < 36 { [0, 0, 100] } else { [0, 0, 1000] }),
+  ])
+}
+
+test "a merger looks like missing events until it's declared, and then its new delay is usual" {
+  months = each(37..=44)
+  var registry = merged_into_slow_office(months)
+  expect checks_found(review(registry, first_months(months), Criteria {})).has("short_month")
+  tables.read_boundaries(edit registry, "month,from,to\n2021-01,Ash,Elm")
+  expect checks_found(review(registry, first_months(months), Criteria {})) == []
+}
+
+test "a district of 20 deaths a year is accused of nothing statistical, however odd it is" {
+  // They're all 60, they're all in January, and one year has none.
+  rows = [2018, 2019, 2021, 2022, 2023, 2024, 2025, 2026].map(
+    year => "death,A,60,{year}-01,{year}-01,20"
+  )
+  var registry = events([rows.join("\n")])
+  tables.read_totals(edit registry, "district,year,measure,total\nA,2019,death,21")
+  expect checks_found(review(registry, first_months(108), Criteria {})) == ["stated_total"]
+}
+
+test "the largest count fits in every check, over the longest period" {
+  var registry = events([monthly_rows("A", 8, _ => [max_count / 16, max_count / 16])])
+  half = max_count / 2
+  tables.read_population(
+    edit registry,
+    "district,year,age,count\nA,0001,40,{half}\nA,9999,998,{half}",
+  )
+  criteria = Criteria { min_size: 1, variation: each(0, 100), unrecorded_moves: 100 }
+  expect review(registry, period("0001-01", "9999-12"), criteria).finding_count() > 0
+}
+
+type Small = Int where 0 <= it <= 3
+type Position = Int where -2 <= it <= 27
+type Amount = Int where 0 <= it <= 1_000_000
+
+type Row =
+  | event(Event, Ages, occurred: Position, registered: Position)
+  | odd_event(Registration)
+  | people(Small, Ages)
+  | arrivals(Small, Ages)
+  | boundary(Small)
+
+fn written(position: Int) -> WrittenMonth {
+  at = first_months(1).month(position)
+  WrittenMonth { year: u16(at.year), month: u8(at.month) }
+}
+
+test "any tables can be reviewed, and the order of their rows doesn't matter" (
+  rows: List<(Small, Row, Amount)>,
+  criteria: Criteria,
+) {
+  reports = [rows, rows.reversed()].map(ordered => {
+    var registry = Registry {}
+    for (district, row, count) in ordered {
+      cell: Cell = match row {
+        :event(event, ages, occurred, registered) => :registration(Registration {
+          event,
+          ages,
+          occurred: written(occurred),
+          registered: written(registered),
+        })
+        :odd_event(registration) => :registration(registration)
+        :people(year, ages) => :population(2018 + year, ages)
+        :arrivals(year, ages) => :arrivals(2018 + year, ages)
+        :boundary(to) => {
+          registry.changes.push(BoundaryChange {
+            month: month("2019-01"),
+            from: "{district}",
+            to: "{to}",
+          })
+
+          continue
+        }
+      }
+
+      registry.add("{district}", cell, count)
+    }
+
+    report.text(review(registry, first_months(26), criteria), true)
+  })
+
+  expect reports[0] == reports[1]
+}
