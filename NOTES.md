@@ -18,3 +18,28 @@
 5. Every finding gives the cells involved, the expected range and the size of the discrepancy, and
    its count really is outside that range.
 6. A row that can't be read stops the run. It's never skipped or guessed at.
+
+## Other rules that a user would notice
+- A month is a placeholder if it's blank, its year is 0000 or 9999, or its month isn't 01 to 12.
+  So are 1899-12, 1900-01 and 1970-01, if they're before `--from`.
+- An age of 999, or a blank one, is unknown. A cell with no row counts as zero.
+- A table's counts may add up to a trillion at most, and none may be negative.
+- A boundary change from before `--from` combines nothing. Every later one does, even after the
+  cut-off, since totals may be restated for it.
+- Stated totals go by year of occurrence, and are compared for a whole area. So if one district of a
+  combined area has a total for a year, the others that existed then need one too.
+- A month's usual size is the median of the 24 nearest settled months that aren't empty, adjusted
+  for its days. A month is settled once 90% of it is typically in. With fewer than 7 of those, an
+  area's months and returns aren't tested.
+- The slowest usual delay is that of the slowest months, leaving out those that hold 3% of events.
+  A combined area may also be as slow as any of its districts typically is.
+- A thin return isn't missing if half of what it lacks has come since, or may still come. So a slow
+  district's latest return isn't judged until later.
+- Short months in a row make one finding, and so do missing returns in a row.
+- Rounding is tested at ages 23 to 97, and 18 to 47 for mothers. Up to 22% may end in 0 or 5 before
+  luck is allowed for. Ages in bands aren't tested for it.
+- A population is balanced against the previous year for which any district has one, however long
+  ago that is. An area that lacks a year which others have gets a finding, and an area with no
+  population at all is listed as not checked.
+- An event whose year is in doubt may or may not count toward a population, and widens its range.
+- The discrepancy is the distance to the nearest end of the expected range.
