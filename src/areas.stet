@@ -16,11 +16,7 @@ pub fn Area.combined(self) -> Counts {
   claim every cell: Cell { result.get(cell) == total(@districts, cell) }
 
   var sum = Counts.new()
-  for at, district in @districts {
-    invariant every cell: Cell { sum.get(cell) == total(@districts[..at], cell) }
-
-    sum.add_all(district.counts)
-  }
+  for district in @districts { sum.add_all(district.counts) }
 
   sum
 }

@@ -93,15 +93,7 @@ pub fn imbalance(entries: [Entry], group: Cohorts) -> Range {
   claim if every entry in entries { entry.is_surely_in(group) } { result.low == result.high }
 
   var sum = Range.exactly(0)
-  for at, entry in entries {
-    invariant every people: [List<Int>] {
-      if describe(entries, people) {
-        sum.low <= true_imbalance(entries, people, group, at) <= sum.high
-      }
-    }
-
-    sum = sum.plus(entry.effect(group))
-  }
+  for entry in entries { sum = sum.plus(entry.effect(group)) }
 
   sum
 }

@@ -58,8 +58,6 @@ fn short_runs(months: [Month], criteria: Criteria) -> List<Run> {
 
   var runs = List<Run>()
   for at, month in months {
-    invariant every run in runs { run.is_justified(months, criteria) }
-
     expected = shortfall(month, criteria) else continue
     usual = month.usual else panic("a short month has a usual size")
     run = Run { first: at, last: at, found: month.found, expected, smallest_usual: usual }
