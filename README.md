@@ -76,18 +76,19 @@ A statistical range also allows four standard deviations for luck.
 - **Combining districts preserves every count.** For every cell, the areas add up to what the
   districts did, and an area's count is the sum of its districts'. Which districts are put together
   is only tested.
-- **A month is never reported for missing events if it has what the usual delay would have brought.**
+- **A month of occurrence is never judged short if it has what the usual delay would have brought.**
   An empty one is always judged short if it's of the minimum size and at least 18 events were due
   after allowing for seasons. Learning the delay and the usual size is only tested, and so is the
   allowance for delay in missing returns.
 - **No statistical finding is about a group below the minimum size.** Counting the group is only
   tested.
-- **The range for a population or an age group covers the truth,** whichever years of birth the
-  people in its cells really have, and there's a finding just when it doesn't balance. Picking those
-  cells from the tables, and the room for late registrations and unrecorded moves, are only tested.
+- **A population or an age group that really balances gets no finding,** whichever years of birth
+  the people in its cells have. If each cell is surely in the group, it has to balance exactly, apart
+  from the room for unrecorded moves. Picking the groups and cells from the tables, and the room for
+  late registrations and unrecorded moves, are only tested.
 - **Every finding has cells, and a count that's outside its range** by just the discrepancy that's
   given. That they're the right cells is only tested.
 
-Reading the tables, the statistical ranges and the printed report are only tested: on examples, on
-generated tables, and on the made-up country, where every planted fault has to be found and nothing
-else. None of it has been tried on a real registry's data.
+Reading the tables, the statistical ranges, and carrying each judgment into the report are only
+tested: on examples, on generated tables, and on the made-up country, where every planted fault has
+to be found and nothing else. None of it has been tried on a real registry's data.
