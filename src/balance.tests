@@ -71,6 +71,20 @@ test "a death whose year is in doubt may or may not be this year's" {
   expect balance(rows, closing(4, 10, 86)).size == 2
 }
 
+test "an undated death may be from any year up to the one in which it was registered" {
+  undated = "death,A,,9999-99"
+  expect balance(sound_events[..] + ["{undated},2021-06,1"], closing(4, 10, each(87, 88)))
+    .is_empty()
+  expect balance(sound_events[..] + ["{undated},2020-12,1"], closing(4, 10, 87)).size == 2
+}
+
+test "the room for unrecorded moves grows with the years between two populations" {
+  criteria = Criteria { unrecorded_moves: 2 }
+  start = "A,2021,,100000\nA,2024,,"
+  expect balance(sound_events, "{start}{each(94200, 106000)}", criteria: criteria).is_empty()
+  expect balance(sound_events, "{start}{each(93000, 107000)}", criteria: criteria).size == 1
+}
+
 test "populations may be several years apart" {
   later = "{opening}A,2024,2,4\nA,2024,3,{each(10, 11)}\nA,2024,4+,88"
   expect balance(sound_events, later).size == if later.contains("11") { 2 } else { 0 }
