@@ -42,4 +42,5 @@
   ago that is. An area that lacks a year which others have gets a finding, and an area with no
   population at all is listed as not checked.
 - An event whose year is in doubt may or may not count toward a population, and widens its range.
+  Its year is in doubt if it's a placeholder, or is after the cut-off or the event's registration.
 - The discrepancy is the distance to the nearest end of the expected range.

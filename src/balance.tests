@@ -71,6 +71,12 @@ test "a death whose year is in doubt may or may not be this year's" {
   expect balance(rows, closing(4, 10, 86)).size == 2
 }
 
+test "a year that can't be right is in doubt, even if a month is a placeholder" {
+  dates = each("8888-88,2021-06", "2031-00,", "2022-00,2021-06", "2022-05,2021-00")
+  rows = sound_events[..] + ["death,A,50,{dates},1"]
+  expect balance(rows, closing(4, 10, each(87, 88))).is_empty()
+}
+
 test "an undated death may be from any year up to the one in which it was registered" {
   undated = "death,A,,9999-99"
   expect balance(sound_events[..] + ["{undated},2021-06,1"], closing(4, 10, each(87, 88)))

@@ -30,12 +30,17 @@ type Key { source: Source, when: When, ages: Ages }
 pub type Flows { sums: Map<Key, Size> }
 
 fn when(row: Registration, period: Period) -> When {
-  match (dates.fault(row, period), period.dating(row.occurred), period.dating(row.registered)) {
-    (some(:registered_too_early), _, _) => :in_doubt(row.occurred.year)
-    (some(:occurred_in_future), _, _) | (_, :unknown, :unknown) => :in_doubt(period.last.year)
-    (_, :unknown, _) => :in_doubt(row.registered.year)
-    else => :in_year(row.occurred.year)
+  is_registration_dated = period.dating(row.registered) is not :unknown
+  if period.dating(row.occurred) is :unknown {
+    return :in_doubt(if is_registration_dated { row.registered.year } else { period.last.year })
   }
+
+  // The years are compared too, since a placeholder for a month hides any other fault.
+  year = row.occurred.year
+  is_impossible = dates.fault(row, period) is some(:occurred_in_future | :registered_too_early)
+    or year > period.last.year
+    or (is_registration_dated and year > row.registered.year)
+  if is_impossible { :in_doubt(year) } else { :in_year(year) }
 }
 
 pub fn Flows.of(counts: Counts, period: Period) -> Flows {

@@ -14,7 +14,7 @@ type Wait = Int where 0 <= it <= 2
 type Home = stays_in_a | a_to_b | stays_in_c
 
 type Detail = single | band | open | unknown
-type Dating = exact | no_month | no_date | no_dates_at_all | swapped | typo
+type Dating = exact | no_month | no_date | no_dates_at_all | swapped | typo | eights | late_year
 type Origin = resident(Age) | born(Year, Dating) | arrives(Year, Age, had_birthday: Bool)
 type Fate = stays | dies(Wait, Dating) | leaves(Wait)
 
@@ -45,6 +45,8 @@ fn dates_text(year: Int, dating: Dating) -> Text {
     :no_dates_at_all => ","
     :swapped => "{year + 1}-03,{year}-03"
     :typo => "{year + 900}-03,{year}-03"
+    :eights => "8888-88,{year}-03"
+    :late_year => "{year + 1}-00,{year}-00"
   }
 }
 
