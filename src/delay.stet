@@ -28,9 +28,9 @@ pub fn Delay.typical_share(self, lag: Size) -> Share { share_at(@typical, lag) }
 // The least that's usually in. For an office that reports in batches, it's far below the typical.
 pub fn Delay.slowest_share(self, lag: Size) -> Share { share_at(@slowest, lag) }
 
-// The share that's typically registered at just this lag.
-pub fn Delay.share_during(self, lag: Size) -> Share {
-  @typical_share(lag) - if lag == 0 { 0 } else { @typical_share(lag - 1) }
+// The share that's typically registered at these lags. Nothing is registered at a negative one.
+pub fn Delay.share_during(self, first: Int, last: Size) -> Share {
+  @typical_share(last) - if first <= 0 { 0 } else { @typical_share(first - 1) }
 }
 
 pub fn Delay.longest_lag(self) -> Size { @typical.size }

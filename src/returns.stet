@@ -17,7 +17,7 @@ fn returns(series: Series) -> List<Return> {
   for at, month in series.months {
     events = month.usual else continue
     for lag in 0..=min(series.delay.longest_lag(), series.triangle.elapsed(at)) {
-      shares[at + lag] += events * series.delay.share_during(lag)
+      shares[at + lag] += events * series.delay.share_during(lag, lag)
     }
   }
 
@@ -80,6 +80,22 @@ fn is_only_late(series: Series, all: [Return], first: Size, end: Size) -> Bool {
   (come_since + still_to_come(series.months[..end])) * 2 >= lacking
 }
 
+// The least that the usual delay puts in these returns: what's typical, less what may still be out.
+fn due_in(series: Series, first: Size, end: Size) -> Size {
+  var shares: i128 = 0
+  for at, month in series.months[..end] {
+    typical = series.delay.share_during(first - at, end - 1 - at)
+    shares += (month.usual else 0) * max(typical - (whole - month.share_due), 0)
+  }
+
+  Int(shares / whole)
+}
+
+fn fits_usual_delay(series: Series, first: Size, run: [Return], criteria: Criteria) -> Bool {
+  due = due_in(series, first, first + run.size)
+  run.sum(each => each.registered) >= chance.lowest(criteria.lowered(due))
+}
+
 fn describe(series: Series, first: Size, run: [Return], criteria: Criteria) -> Finding {
   proved require run.size > 0 and every each in run { each.is_thin(criteria) }
   claim result.spares_small_group(criteria.min_size)
@@ -114,7 +130,9 @@ pub fn check(series: Series, criteria: Criteria) -> List<Finding> {
   var found = List<Finding>(), first = 0
   for run in all.chunks_by(each => each.is_thin(criteria)) {
     end = first + run.size
-    if run.all(each => each.is_thin(criteria)) and not is_only_late(series, all, first, end) {
+    if run.all(each => each.is_thin(criteria))
+        and not fits_usual_delay(series, first, run, criteria)
+        and not is_only_late(series, all, first, end) {
       found.push(describe(series, first, run, criteria))
     }
 

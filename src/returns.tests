@@ -76,6 +76,22 @@ test "an office that closes every August isn't missing this August's" {
   expect subjects(series).is_empty()
 }
 
+test "a last return that's only as thin as every December's isn't missing, however settled" {
+  // Each December has 92% in at once, which is enough to count as settled.
+  series = monthly_series(48, month => if month % 12 == 11 { [27600, 2400] } else { [30000] })
+  expect check(series, Criteria { variation: each(0, 3, 25) }).is_empty()
+}
+
+test "one that's thinner than any December's is" {
+  series = monthly_series(48, month => match month {
+    47 => [24000]
+    11 | 23 | 35 => [27600, 2400]
+    else => [30000]
+  })
+
+  expect check(series, Criteria { variation: 3 }).size == 1
+}
+
 test "a small district's empty return isn't a finding" {
   series = monthly_series(36, month => if month == 14 { [] } else { [29] })
   expect check(series, Criteria { min_size: 31 }).is_empty()
