@@ -4,7 +4,7 @@ import time { Year, YearMonth }
 import ./ages { unstated }
 import ./calendar { Period }
 import ./chance
-import ./cohorts { Cohorts, Entry, long_ago }
+import ./cohorts { Cohorts, Entry }
 import ./criteria { Criteria }
 import ./findings { Comparison, Figure, Finding, Range, Skip, Skipped }
 import ./ledger { Flows, Line, Source, Span }
@@ -38,18 +38,6 @@ fn age_groups(lines: [Line]) -> List<Cohorts> {
   }
 
   groups.sorted_by(group => (-group.last, -group.first))
-}
-
-fn age_group_text(group: Cohorts, span: Span) -> Text {
-  youngest = span.end - 1 - group.last
-  oldest = span.end - 1 - group.first
-  if group.first == long_ago {
-    "{youngest}+"
-  } else if oldest == youngest {
-    "{youngest}"
-  } else {
-    "{youngest}-{oldest}"
-  }
 }
 
 // Adds up the cells of each kind and year, over all ages.
@@ -104,7 +92,7 @@ fn check_group(
   if expected.low < 0 <= expected.high { expected.low = 0 }
   Finding(Comparison {
     check: if is_whole { :population_total } else { :age_group },
-    subject: "population {if is_whole { "" } else { "aged {age_group_text(group, span)} " }}on 1 January {span.end}",
+    subject: :population(span, group),
     cells,
     observed,
     expected,

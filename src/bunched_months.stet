@@ -30,7 +30,7 @@ fn check_month(series: Series, at: Size, criteria: Criteria) -> Finding? {
   if month.found <= expected.high { return none }
   Finding(Comparison {
     check: :bunched_month,
-    subject: "{series.event.plural} in {series.period.month(at)}",
+    subject: :occurred(series.event, series.period.part(at, at)),
     cells: [series.figure(at)],
     observed: month.found,
     expected,

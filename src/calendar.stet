@@ -38,8 +38,11 @@ pub fn Period.month(self, position: Int) -> YearMonth {
   @first.plus_months(position) else panic("that's a position in the period")
 }
 
-pub fn Period.span_text(self, first: Int, last: Int) -> Text {
-  if first == last { "{@month(first)}" } else { "{@month(first)} to {@month(last)}" }
+// The months from one position to another, with both included.
+pub fn Period.part(self, first: Int, last: Int) -> Period {
+  claim @position(result.first) == first and @position(result.last) == last
+
+  Period { first: @month(first), last: @month(last) }
 }
 
 // What a written month says about when something happened.

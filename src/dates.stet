@@ -63,7 +63,7 @@ fn describe(
   if observed == 0 { return none }
   Finding(Comparison {
     check: found.check,
-    subject: "{event.plural} dated {occurred}",
+    subject: :dated(event, occurred),
     cells,
     observed,
     expected: Range.exactly(0),

@@ -1,5 +1,6 @@
 // What the checks report.
 import ./ages { Ages }
+import ./subjects { Subject }
 
 pub table Check    | title: Str                  | is_statistical: Bool {
   placeholder_date | "placeholder date"          | false
@@ -48,7 +49,7 @@ pub data Figure {
 // A count beside the range that it should be in.
 pub data Comparison {
   check: Check,
-  subject: Text,
+  subject: Subject,
   cells: List<Figure>,
   observed: Int,
   expected: Range,

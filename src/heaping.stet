@@ -83,7 +83,7 @@ fn check_profile(
   whose = if measure == :birth { "mothers' ages" } else { "ages" }
   Finding(Comparison {
     check: :rounded_ages,
-    subject: "{measure.plural} in {year}",
+    subject: :year(measure, year),
     cells,
     observed,
     expected,

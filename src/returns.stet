@@ -114,7 +114,7 @@ fn describe(series: Series, first: Size, run: [Return], criteria: Criteria) -> F
 
   Finding(Comparison {
     check: :missing_return,
-    subject: "{series.event.plural} registered in {series.period.span_text(first, first + run.size - 1)}",
+    subject: :registered(series.event, series.period.part(first, first + run.size - 1)),
     cells,
     observed,
     expected,

@@ -14,7 +14,7 @@ fn slow_district(moved: fn(Int) -> Int?) -> Series {
 }
 
 fn subjects(series: Series) -> List<Text> {
-  check(series, Criteria {}).map(finding => finding.comparison.subject)
+  check(series, Criteria {}).map(finding => "{finding.comparison.subject}")
 }
 
 test "a lost return is found, though no month of occurrence looks short" {

@@ -76,7 +76,7 @@ fn Run.finding(self, series: Series) -> Finding {
   usual = last.usual else panic("a short month has a usual size")
   Finding(Comparison {
     check: :short_month,
-    subject: "{series.event.plural} in {series.period.span_text(@first, @last)}",
+    subject: :occurred(series.event, series.period.part(@first, @last)),
     cells: List.filled_by(@last - @first + 1, offset => series.figure(@first + offset)),
     observed: @found,
     expected: @expected,

@@ -5,7 +5,7 @@ import ./fixtures {
 
 fn short(series: Series, criteria: Criteria = Criteria {}) -> List<Text> {
   var skipped = Skipped()
-  check(series, criteria, edit skipped).map(finding => finding.comparison.subject)
+  check(series, criteria, edit skipped).map(finding => "{finding.comparison.subject}")
 }
 
 test "an empty month is found, with its range" {

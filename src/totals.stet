@@ -57,7 +57,7 @@ fn compare(measure: Measure, year: Year, total: Int, sum: Int) -> Finding? {
   if total == sum { return none }
   Finding(Comparison {
     check: :stated_total,
-    subject: "{measure.plural} in {year}",
+    subject: :year(measure, year),
     cells: [
       Figure { what: "stated total of {measure.plural}", occurred: "{year}", count: total },
       Figure { what: measure.plural, occurred: "{year}", count: sum },
