@@ -29,7 +29,11 @@ pub fn WrittenMonth.parse(text: Str) -> WrittenMonth? {
 // mistyped year would make every recent month look long overdue.
 pub data Period { first: YearMonth, last: YearMonth } where first <= last
 
-pub fn Period.size(self) -> Size { @first.months_until(@last) + 1 }
+pub fn Period.size(self) -> Size {
+  claim @position(@last) == result - 1
+
+  @first.months_until(@last) + 1
+}
 
 // Counts from 0 at the period's first month. A month outside the period has a position too.
 pub fn Period.position(self, month: YearMonth) -> Int { @first.months_until(month) }

@@ -32,6 +32,11 @@ pub type Cell =
 
 pub type Counts { pub readonly cells: Map<Cell, Size> = Map() }
 
+// A cell and its count.
+pub type Counted = MapEntry<Cell, Size>
+
+pub spec fn Counts.entries(self) -> [Counted] { @cells.entry_list() }
+
 pub fn Counts.new() -> Counts { Counts {} }
 
 // A cell that has no row counts as zero.

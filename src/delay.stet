@@ -16,6 +16,8 @@ const accident_percent = 3
 
 // Both lists are indexed by lag, and every later lag has the whole.
 pub type Delay { typical: List<Share>, slowest: List<Share> }
+  // A month that's as far along as the typical one is never behind the slowest.
+  claim every lag: Size { share_at(@slowest, lag) <= share_at(@typical, lag) }
 
 fn share_at(shares: [Share], lag: Size) -> Share { shares.get(lag) else whole }
 

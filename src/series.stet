@@ -1,6 +1,6 @@
 // One area's births or deaths month by month, beside what's usual there.
 import ./calendar { Period }
-import ./counts { Counts, Event }
+import ./counts { Cell, Counted, Counts, Event }
 import ./delay { Delay, Share, whole }
 import ./findings { Figure }
 import ./nearby { Sample }
@@ -17,12 +17,36 @@ pub data Month {
 
 pub fn Month.due(self, usual: Size) -> Size { usual * @share_due / whole }
 
-pub data Series {
-  event: Event,
-  period: Period,
-  triangle: Triangle,
-  delay: Delay,
-  months: List<Month>,
+pub type Series {
+  pub readonly event: Event,
+  pub readonly period: Period,
+  pub readonly triangle: Triangle,
+  pub readonly delay: Delay,
+  pub readonly months: List<Month>,
+}
+  claim @months.size == @period.size() and @triangle.months.size == @months.size
+  claim every at, month in @months {
+    month.share_due == @delay.slowest_share(@months.size - 1 - at)
+  }
+
+// Whether a cell's events occurred in the month at this position in the period.
+spec fn is_in_month(cell: Cell, event: Event, period: Period, at: Int) -> Bool {
+  cell is :registration(row)
+    and row.event == event
+    and 0 < row.occurred.year < 9999
+    and 1 <= row.occurred.month <= 12
+    and (row.occurred.year - period.first.year) * 12 + row.occurred.month - period.first.month == at
+}
+
+spec fn events_in_month(cells: [Counted], event: Event, period: Period, at: Int) -> Int {
+  cells.sum(cell => if is_in_month(cell.key, event, period, at) { cell.value } else { 0 })
+}
+
+// Each month has all the events that the tables give it, whenever they were registered.
+pub spec fn Series.is_true_to(self, counts: Counts) -> Bool {
+  every at, month in @months {
+    month.found == events_in_month(counts.entries(), @event, @period, at)
+  }
 }
 
 fn days_in(period: Period, month: Int) -> F64 { F64(period.month(month).last_day().day) }
@@ -44,9 +68,22 @@ fn daily_rates(triangle: Triangle, delay: Delay, period: Period) -> List<Sample>
 // Unlike a triangle, this counts an event whose month of registration is faulty. It did get
 // registered.
 fn found_by_month(counts: Counts, event: Event, period: Period) -> List<Size> {
+  claim result.size == period.size()
+  claim every at, found in result {
+    found == events_in_month(counts.entries(), event, period, at)
+  }
+
   var found = List<Size>.filled(period.size(), 0)
-  for (row, count) in counts.registrations(event) {
-    if period.dating(row.occurred) is :month(occurred) and period.first <= occurred <= period.last {
+  for cell, count in counts.cells {
+    invariant every at, so_far in found {
+      so_far + events_in_month(_rest.entry_list(), event, period, at)
+        == events_in_month(counts.entries(), event, period, at)
+    }
+
+    if cell is :registration(row)
+        and row.event == event
+        and period.dating(row.occurred) is :month(occurred)
+        and period.first <= occurred <= period.last {
       found[period.position(occurred)] += count
     }
   }
@@ -61,6 +98,10 @@ pub fn Series.new(
   take triangle: Triangle,
   take delay: Delay,
 ) -> Series {
+  proved require triangle.months.size == period.size()
+  claim result.event == event and result.period == period and result.delay == old delay
+  claim result.is_true_to(counts)
+
   rates = daily_rates(triangle, delay, period)
   found = found_by_month(counts, event, period)
   months = List.filled_by(period.size(), month => Month {

@@ -12,17 +12,18 @@ spec fn is_past_excuse(month: Month, criteria: Criteria) -> Bool {
     and month.found * whole < usual * month.share_due
 }
 
+// It's empty and large enough to judge, and 18 events were due at the least.
+spec fn is_plainly_short(month: Month, criteria: Criteria) -> Bool {
+  month.found == 0
+    and month.usual is some(usual)
+    and usual >= criteria.min_size
+    and usual * month.share_due / whole * (100 - criteria.variation) >= 18 * 100
+}
+
 // Returns the range that the month falls short of, or none if it doesn't.
 pub fn shortfall(month: Month, criteria: Criteria) -> Range? {
   claim if result is some(range) { is_past_excuse(month, criteria) and month.found < range.low }
-
-  // An empty month is always deficient, if it's large enough and 18 events were due at the least.
-  claim if month.found == 0
-      and month.usual is some(usual)
-      and usual >= criteria.min_size
-      and usual * month.share_due / whole * (100 - criteria.variation) >= 18 * 100 {
-    result is not none
-  }
+  claim if is_plainly_short(month, criteria) { result is not none }
 
   usual = try month.usual
   if usual < criteria.min_size { return none }
@@ -55,6 +56,11 @@ spec fn Run.is_justified(self, months: [Month], criteria: Criteria) -> Bool {
 
 fn short_runs(months: [Month], criteria: Criteria) -> List<Run> {
   claim every run in result { run.is_justified(months, criteria) }
+  claim every at, month in months {
+    if is_plainly_short(month, criteria) {
+      any run in result { run.first <= at <= run.last }
+    }
+  }
 
   var runs = List<Run>()
   for at, month in months {
@@ -85,8 +91,42 @@ fn Run.finding(self, series: Series) -> Finding {
   })
 }
 
+spec fn calls_short(finding: Finding, series: Series, at: Int) -> Bool {
+  finding.comparison.check == :short_month
+    and finding.comparison.subject is :occurred(event, months)
+    and event == series.event
+    and series.period.position(months.first) <= at <= series.period.position(months.last)
+}
+
+// Each month that the finding names is of the minimum size, and has less than the slowest usual
+// delay would have brought by the cut-off.
+pub spec fn is_justified(finding: Finding, series: Series, criteria: Criteria) -> Bool {
+  :occurred(event, months) = finding.comparison.subject else return false
+  first = series.period.position(months.first)
+  last = series.period.position(months.last)
+  finding.comparison.check == :short_month
+    and event == series.event
+    and 0 <= first <= last < series.months.size
+    and every at in first..=last {
+      series.months[at].usual is some(usual)
+        and usual >= criteria.min_size
+        and series.months[at].found * whole
+          < usual * series.delay.slowest_share(series.months.size - 1 - at)
+    }
+}
+
+pub spec fn misses_none(findings: [Finding], series: Series, criteria: Criteria) -> Bool {
+  every at, month in series.months {
+    if is_plainly_short(month, criteria) {
+      any finding in findings { calls_short(finding, series, at) }
+    }
+  }
+}
+
 pub fn check(series: Series, criteria: Criteria, edit skipped: Skipped) -> List<Finding> {
   claim spares_small_groups(result, criteria.min_size)
+  claim every finding in result { is_justified(finding, series, criteria) }
+  claim misses_none(result, series, criteria)
 
   for month in series.months {
     match month.usual {
