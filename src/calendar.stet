@@ -11,6 +11,8 @@ pub WrittenMonth is Shown {
   fn text(self) -> Text { "{Int(@year).zero_pad(4)}-{Int(@month).zero_pad(2)}" }
 }
 
+pub spec fn WrittenMonth.is_real(self) -> Bool { 0 < @year < 9999 and 1 <= @month <= 12 }
+
 pub fn parse_year(text: Str) -> Year? {
   if text.size != 4 { return none }
   Year.of(try text.parse_digits(10))
@@ -37,6 +39,10 @@ pub fn Period.size(self) -> Size {
 
 // Counts from 0 at the period's first month. A month outside the period has a position too.
 pub fn Period.position(self, month: YearMonth) -> Int { @first.months_until(month) }
+
+pub spec fn Period.position_of(self, written: WrittenMonth) -> Int {
+  (written.year - @first.year) * 12 + written.month - @first.month
+}
 
 pub fn Period.month(self, position: Int) -> YearMonth {
   @first.plus_months(position) else panic("that's a position in the period")

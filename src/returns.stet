@@ -12,20 +12,59 @@ const catch_up_months = 12
 // `backlog` is the events that had occurred by the month's end, and were registered later.
 type Return { registered: Int, usual: Size, backlog: Int }
 
-fn returns(series: Series) -> List<Return> {
-  var shares = List<Size>.filled(series.months.size, 0)
-  for at, month in series.months {
-    events = month.usual else continue
-    for lag in 0..=min(series.delay.longest_lag(), series.triangle.elapsed(at)) {
-      shares[at + lag] += events * series.delay.share_during(lag, lag)
-    }
+// The events of one month of occurrence that are typically in these returns, in shares of an event.
+spec fn typical_part(series: Series, month: Int, first: Int, last: Int) -> Int {
+  if not (0 <= month <= last < series.months.size) { return 0 }
+  before = if month < first <= last { series.delay.typical_share(first - 1 - month) } else { 0 }
+  (series.months[month].usual else 0) * (series.delay.typical_share(last - month) - before)
+}
+
+// The events of one month that the slowest usual delay still has out at the cut-off, likewise.
+spec fn part_still_out(series: Series, month: Int) -> Int {
+  if not (0 <= month < series.months.size) { return 0 }
+  (series.months[month].usual else 0)
+    * (whole - series.delay.slowest_share(series.months.size - 1 - month))
+}
+
+spec fn usual_size(series: Series, at: Int) -> Int {
+  range_list(0, at + 1).sum(month => typical_part(series, month, at, at)) / whole
+}
+
+// What these returns would hold if every event that may still be out had been taken from them.
+spec fn least_due(series: Series, first: Int, last: Int) -> Int {
+  range_list(0, last + 1).sum(
+    month => max(typical_part(series, month, first, last) - part_still_out(series, month), 0)
+  ) / whole
+}
+
+fn usual_return(series: Series, at: Size) -> Size {
+  require at < series.months.size
+  claim result == usual_size(series, at)
+
+  var shares = 0
+  earliest = max(at - series.delay.longest_lag(), 0)
+  prove range_list(0, earliest).sum(month => typical_part(series, month, at, at)) == 0
+  for month in earliest..at + 1 {
+    invariant shares == range_list(0, month).sum(each => typical_part(series, each, at, at))
+
+    shares += (series.months[month].usual else 0)
+      * series.delay.share_during(at - month, at - month)
   }
 
-  registered = series.triangle.registrations()
+  shares / whole
+}
+
+fn returns(series: Series) -> List<Return> {
+  claim result.size == series.months.size
+  claim every at, each in result {
+    each.registered == series.triangle.registered[at] and each.usual == usual_size(series, at)
+  }
+
   var backlog = 0, all = List<Return>()
   for at, lags in series.triangle.months {
-    backlog += lags.sum() - registered[at]
-    all.push(Return { registered: registered[at], usual: shares[at] / whole, backlog })
+    registered = series.triangle.registered[at]
+    backlog += lags.sum() - registered
+    all.push(Return { registered, usual: usual_return(series, at), backlog })
   }
 
   all
@@ -33,15 +72,16 @@ fn returns(series: Series) -> List<Return> {
 
 fn Return.surplus(self) -> Int { @registered - @usual }
 
+fn Return.fewest(self, criteria: Criteria) -> Int { chance.lowest(criteria.lowered(@usual)) }
+
 fn Return.expected(self, criteria: Criteria) -> Range {
-  Range {
-    low: chance.lowest(criteria.lowered(@usual)),
-    high: chance.highest(criteria.raised(@usual)),
-  }
+  Range { low: @fewest(criteria), high: chance.highest(criteria.raised(@usual)) }
 }
 
 fn Return.is_thin(self, criteria: Criteria) -> Bool {
-  @usual >= criteria.min_size and @registered < @expected(criteria).low
+  claim never panics
+
+  @usual >= criteria.min_size and @registered < @fewest(criteria)
 }
 
 // The most that any two later returns in a row hold beyond the usual. A longer stretch would take a
@@ -82,8 +122,15 @@ fn is_only_late(series: Series, all: [Return], first: Size, end: Size) -> Bool {
 
 // The least that the usual delay puts in these returns: what's typical, less what may still be out.
 fn due_in(series: Series, first: Size, end: Size) -> Size {
+  require first < end <= series.months.size
+  claim result == least_due(series, first, end - 1)
+
   var shares: i128 = 0
   for at, month in series.months[..end] {
+    invariant shares == range_list(0, at).sum(
+      each => max(typical_part(series, each, first, end - 1) - part_still_out(series, each), 0)
+    )
+
     typical = series.delay.share_during(first - at, end - 1 - at)
     shares += (month.usual else 0) * max(typical - (whole - month.share_due), 0)
   }
@@ -91,14 +138,27 @@ fn due_in(series: Series, first: Size, end: Size) -> Size {
   Int(shares / whole)
 }
 
-fn fits_usual_delay(series: Series, first: Size, run: [Return], criteria: Criteria) -> Bool {
-  due = due_in(series, first, first + run.size)
-  run.sum(each => each.registered) >= chance.lowest(criteria.lowered(due))
+fn fits_usual_delay(series: Series, first: Size, end: Size, criteria: Criteria) -> Bool {
+  require first < end <= series.months.size
+  claim result or series.triangle.registered[first..end].sum() < least_due(series, first, end - 1)
+  claim if is_gap(series, first, end, criteria) { not result }
+
+  registered = series.triangle.registered[first..end].sum()
+  registered >= chance.lowest(criteria.lowered(due_in(series, first, end)))
+}
+
+spec fn calls_missing(finding: Finding, series: Series, first: Int, last: Int) -> Bool {
+  finding.comparison.check == :missing_return
+    and finding.comparison.subject is :registered(event, months)
+    and event == series.event
+    and series.period.position(months.first) == first
+    and series.period.position(months.last) == last
 }
 
 fn describe(series: Series, first: Size, run: [Return], criteria: Criteria) -> Finding {
   proved require run.size > 0 and every each in run { each.is_thin(criteria) }
   claim result.spares_small_group(criteria.min_size)
+  claim calls_missing(result, series, first, first + run.size - 1)
 
   var cells = List<Figure>(), observed = 0, expected = Range.exactly(0), group_size = run[0].usual
   for offset, each in run {
@@ -123,20 +183,95 @@ fn describe(series: Series, first: Size, run: [Return], criteria: Criteria) -> F
   })
 }
 
+// Each return that the finding names is usually of the minimum size, and together they hold less
+// than the usual delay can explain.
+pub spec fn is_justified(finding: Finding, series: Series, criteria: Criteria) -> Bool {
+  :registered(event, months) = finding.comparison.subject else return false
+  first = series.period.position(months.first)
+  last = series.period.position(months.last)
+  finding.comparison.check == :missing_return
+    and event == series.event
+    and 0 <= first <= last < series.months.size
+    and series.triangle.registered[first..last + 1].sum() < least_due(series, first, last)
+    and every at in first..=last { usual_size(series, at) >= criteria.min_size }
+}
+
+spec fn is_sound(series: Series, at: Int, criteria: Criteria) -> Bool {
+  not (0 <= at < series.months.size)
+    or series.triangle.registered[at] * 100 >= usual_size(series, at) * (100 - criteria.variation)
+}
+
+spec fn is_empty(series: Series, at: Int, criteria: Criteria) -> Bool {
+  0 <= at < series.months.size
+    and series.triangle.registered[at] == 0
+    and usual_size(series, at) >= criteria.min_size
+    and usual_size(series, at) * (100 - criteria.variation) >= 18 * 100
+}
+
+// Empty returns between sound ones, of which 18 events were due at the least.
+spec fn is_gap(series: Series, first: Size, end: Size, criteria: Criteria) -> Bool {
+  first < end <= series.months.size
+    and is_sound(series, first - 1, criteria)
+    and is_sound(series, end, criteria)
+    and (every at in first..end { is_empty(series, at, criteria) })
+    and least_due(series, first, end - 1) * (100 - criteria.variation) >= 18 * 100
+}
+
+// This takes `is_only_late` on trust, so that's left to the tests.
+spec fn is_plainly_missing(series: Series, first: Size, end: Size, criteria: Criteria) -> Bool {
+  is_gap(series, first, end, criteria) and not is_only_late(series, returns(series), first, end)
+}
+
+pub spec fn misses_none(findings: [Finding], series: Series, criteria: Criteria) -> Bool {
+  every end in 0..=series.months.size {
+    every first in 0..end {
+      if is_plainly_missing(series, first, end, criteria) {
+        any finding in findings { calls_missing(finding, series, first, end - 1) }
+      }
+    }
+  }
+}
+
 pub fn check(series: Series, criteria: Criteria) -> List<Finding> {
   claim spares_small_groups(result, criteria.min_size)
+  claim every finding in result { is_justified(finding, series, criteria) }
+  claim misses_none(result, series, criteria)
 
   all = returns(series)
+  prove every at in 0..all.size {
+    if is_empty(series, at, criteria) { all[at].is_thin(criteria) }
+  }
+
+  prove every at in 0..all.size {
+    if is_sound(series, at, criteria) { not all[at].is_thin(criteria) }
+  }
+
   var found = List<Finding>(), first = 0
-  for run in all.chunks_by(each => each.is_thin(criteria)) {
-    end = first + run.size
-    if run.all(each => each.is_thin(criteria))
-        and not fits_usual_delay(series, first, run, criteria)
-        and not is_only_late(series, all, first, end) {
-      found.push(describe(series, first, run, criteria))
+  for end in 0..all.size + 1 {
+    invariant 0 <= first <= end
+      and every at in first..end { at < all.size and all[at].is_thin(criteria) }
+    invariant first == 0 or first > all.size or not all[first - 1].is_thin(criteria)
+    invariant every finding in found { is_justified(finding, series, criteria) }
+    invariant every done in 0..end {
+      every start in 0..done {
+        if is_plainly_missing(series, start, done, criteria) {
+          any finding in found { calls_missing(finding, series, start, done - 1) }
+        }
+      }
     }
 
-    first = end
+    if end < all.size and all[end].is_thin(criteria) { continue }
+    prove every start in 0..end {
+      if is_plainly_missing(series, start, end, criteria) { start == first }
+    }
+
+    if first < end
+        and not fits_usual_delay(series, first, end, criteria)
+        and not is_only_late(series, all, first, end) {
+      found.push(describe(series, first, all[first..end], criteria))
+    }
+
+    first = end + 1
   }
 
   found

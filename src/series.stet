@@ -4,7 +4,7 @@ import ./counts { Cell, Counted, Counts, Event }
 import ./delay { Delay, Share, whole }
 import ./findings { Figure }
 import ./nearby { Sample }
-import ./triangle { Triangle }
+import ./triangle { Triangle, events_in_return }
 
 // Fewer settled months than this don't show what's usual. Then no month has a usual size.
 const fewest_samples = 7
@@ -33,19 +33,19 @@ pub type Series {
 spec fn is_in_month(cell: Cell, event: Event, period: Period, at: Int) -> Bool {
   cell is :registration(row)
     and row.event == event
-    and 0 < row.occurred.year < 9999
-    and 1 <= row.occurred.month <= 12
-    and (row.occurred.year - period.first.year) * 12 + row.occurred.month - period.first.month == at
+    and row.occurred.is_real()
+    and period.position_of(row.occurred) == at
 }
 
 spec fn events_in_month(cells: [Counted], event: Event, period: Period, at: Int) -> Int {
   cells.sum(cell => if is_in_month(cell.key, event, period, at) { cell.value } else { 0 })
 }
 
-// Each month has all the events that the tables give it, whenever they were registered.
+// Each month of occurrence, and each return, has all the events that the tables give it.
 pub spec fn Series.is_true_to(self, counts: Counts) -> Bool {
   every at, month in @months {
     month.found == events_in_month(counts.entries(), @event, @period, at)
+      and @triangle.registered[at] == events_in_return(counts.entries(), @event, @period, at)
   }
 }
 
@@ -99,6 +99,10 @@ pub fn Series.new(
   take delay: Delay,
 ) -> Series {
   proved require triangle.months.size == period.size()
+  proved require every at, registered in triangle.registered {
+    registered == events_in_return(counts.entries(), event, period, at)
+  }
+
   claim result.event == event and result.period == period and result.delay == old delay
   claim result.is_true_to(counts)
 

@@ -1,17 +1,39 @@
 // Events by month of occurrence and by lag, which is how many months later they were registered.
 // Months are positions in the period. Recent ones have had fewer lags to fill, hence the name.
 import ./calendar { Period }
-import ./counts { Counts, Event }
+import ./counts { Cell, Counted, Counts, Event }
 import ./dates
 
-// Each month's list ends at its longest lag.
-pub type Triangle { pub readonly months: List<List<Size>> }
+pub type Triangle {
+  pub readonly months: List<List<Size>>,  // Each month's list ends at its longest lag.
+  pub readonly registered: List<Size>,    // how many events were registered in each month
+}
+  claim @registered.size == @months.size
+
+// Whether a cell's events occurred in the period, and were registered at this position in it.
+spec fn is_in_return(cell: Cell, event: Event, period: Period, at: Int) -> Bool {
+  cell is :registration(row)
+    and row.event == event
+    and row.occurred.is_real()
+    and row.registered.is_real()
+    and 0 <= period.position_of(row.occurred) <= at
+    and period.position_of(row.registered) == at
+}
+
+pub spec fn events_in_return(cells: [Counted], event: Event, period: Period, at: Int) -> Int {
+  cells.sum(cell => if is_in_return(cell.key, event, period, at) { cell.value } else { 0 })
+}
 
 pub fn Triangle.new(period: Period) -> Triangle {
-  Triangle { months: List.filled(period.size(), []) }
+  Triangle { months: List.filled(period.size(), []), registered: List.filled(period.size(), 0) }
 }
 
 pub fn Triangle.of(counts: Counts, event: Event, period: Period) -> Triangle {
+  claim result.months.size == period.size()
+  claim every at, registered in result.registered {
+    registered == events_in_return(counts.entries(), event, period, at)
+  }
+
   var triangle = Triangle.new(period)
   triangle.add_all(counts, event, period)
   triangle
@@ -20,7 +42,24 @@ pub fn Triangle.of(counts: Counts, event: Event, period: Period) -> Triangle {
 // Leaves out rows with faulty dates, which say nothing about delay. It also leaves out events from
 // before the period, as the tables hold only those of them that were late.
 pub fn Triangle.add_all(edit self, counts: Counts, event: Event, period: Period) {
-  for (row, count) in counts.registrations(event) {
+  claim @months.size == old @months.size
+  claim if @months.size == period.size() {
+    every at, registered in @registered {
+      registered == (old @registered)[at] + events_in_return(counts.entries(), event, period, at)
+    }
+  }
+
+  for cell, count in counts.cells {
+    invariant @months.size == old @months.size and @registered.size == @months.size
+    invariant if @months.size == period.size() {
+      every at, so_far in @registered {
+        so_far + events_in_return(_rest.entry_list(), event, period, at)
+          == (old @registered)[at] + events_in_return(counts.entries(), event, period, at)
+      }
+    }
+
+    :registration(row) = cell else continue
+    if row.event != event or count == 0 { continue }
     (occurred, registered) = dates.sound_months(row, period) else continue
     if occurred >= period.first {
       @add(period.position(occurred), occurred.months_until(registered), count)
@@ -33,6 +72,7 @@ pub fn Triangle.add(edit self, month: Size, lag: Size, count: Size) {
 
   @months[month].grow_to(lag + 1, 0)
   @months[month][lag] += count
+  @registered[month + lag] += count
 }
 
 // The longest lag that this month's events have had time for by the cut-off.
@@ -40,16 +80,4 @@ pub fn Triangle.elapsed(self, month: Size) -> Size { @months.size - 1 - month }
 
 pub fn Triangle.total(self) -> Int { @months.sum(lags => lags.sum()) }
 
-// How many events were registered in each month.
-pub fn Triangle.registrations(self) -> List<Int> {
-  var registered = List.filled(@months.size, 0)
-  for month, lags in @months {
-    for lag, count in lags { registered[month + lag] += count }
-  }
-
-  registered
-}
-
-pub fn Triangle.first_registration(self) -> Size? {
-  @registrations().find_where(count => count > 0)
-}
+pub fn Triangle.first_registration(self) -> Size? { @registered.find_where(count => count > 0) }
