@@ -9,8 +9,13 @@ pub fn lowest(mean: Size) -> Int {
 }
 
 // The 3 is for small means, whose counts have a long upper tail.
+pub spec fn is_beyond_luck(count: Int, mean: Int) -> Bool {
+  count > mean + 3 and (count - mean - 3) * (count - mean - 3) > 16 * mean
+}
+
 pub fn highest(mean: Size) -> Int {
   claim result >= mean
+  claim every count: Int { (count > result) == is_beyond_luck(count, mean) }
 
   mean + (16 * mean).isqrt() + 3
 }

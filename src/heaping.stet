@@ -5,7 +5,7 @@ import time { Year }
 import ./ages { Age, Ages, unstated }
 import ./calendar { Period }
 import ./chance
-import ./counts { Counts, Measure }
+import ./counts { Cell, Counted, Counts, Measure }
 import ./criteria { Criteria }
 import ./findings { Comparison, Figure, Finding, Range, Skip, Skipped, spares_small_groups }
 
@@ -21,11 +21,48 @@ table round_ages(measure: Measure) -> (Age, Age) {
   :death or :population => (25, 95)
 }
 
-type Profile = Map<Ages, Int>
+// The ages of the people in a cell, if it has some of this year's mothers, deaths or population.
+spec fn ages_in(cell: Cell, year: Year, measure: Measure) -> Ages? {
+  match cell {
+    :registration(row) if row.occurred.year == year and row.event.measure == measure => row.ages
+    :population(counted, ages) if counted == year and measure == :population => ages
+    else => none
+  }
+}
 
-fn profiles(counts: Counts, period: Period) -> Map<(Year, Measure), Profile> {
-  var by_year = Map<(Year, Measure), Profile>()
+spec fn people(cells: [Counted], year: Year, measure: Measure, ages: Ages) -> Int {
+  cells.sum(cell => if ages_in(cell.key, year, measure) == ages { cell.value } else { 0 })
+}
+
+spec fn is_reviewed(year: Year, measure: Measure, period: Period) -> Bool {
+  measure == :population or period.first.year <= year <= period.last.year
+}
+
+type Profile = Map<Ages, Size>
+type Profiles = Map<(Year, Measure), Profile>
+
+spec fn look_up(by_year: Profiles, year: Year, measure: Measure, ages: Ages) -> Int {
+  profile = by_year.get((year, measure)) else return 0
+  profile.get(ages) else 0
+}
+
+fn profiles(counts: Counts, period: Period) -> Profiles {
+  claim every key, _ in result { is_reviewed(key.0, key.1, period) }
+  claim every key: (Year, Measure, Ages) {
+    if is_reviewed(key.0, key.1, period) {
+      look_up(result, key.0, key.1, key.2) == people(counts.entries(), key.0, key.1, key.2)
+    }
+  }
+
+  var by_year = Profiles()
   for cell, count in counts.cells {
+    invariant every key: (Year, Measure, Ages) {
+      if is_reviewed(key.0, key.1, period) {
+        look_up(by_year, key.0, key.1, key.2) + people(_rest.entry_list(), key.0, key.1, key.2)
+          == people(counts.entries(), key.0, key.1, key.2)
+      }
+    }
+
     (year, measure, ages): (Year, Measure, Ages) = match cell {
       :registration(row) if period.first.year <= row.occurred.year <= period.last.year =>
         (row.occurred.year, row.event.measure, row.ages)
@@ -39,13 +76,90 @@ fn profiles(counts: Counts, period: Period) -> Map<(Year, Measure), Profile> {
   by_year
 }
 
+// The youngest and oldest ages that the notes say are tested.
+spec fn youngest(measure: Measure) -> Int {
+  if measure == :birth { 18 } else { 23 }
+}
+
+spec fn oldest(measure: Measure) -> Int {
+  if measure == :birth { 47 } else { 97 }
+}
+
+spec fn people_aged(counts: Counts, year: Year, measure: Measure, age: Int) -> Int {
+  claim result >= 0
+
+  if not (0 <= age <= 999) { return 0 }
+  people(counts.entries(), year, measure, Ages { low: u16(age), high: u16(age) })
+}
+
+// The people who have a single age, from the youngest that's tested up to just before `end`.
+spec fn people_below(counts: Counts, year: Year, measure: Measure, end: Int) -> Int {
+  range_list(youngest(measure), end).sum(age => people_aged(counts, year, measure, age))
+}
+
+spec fn round_below(counts: Counts, year: Year, measure: Measure, end: Int) -> Int {
+  range_list(youngest(measure), end)
+    .sum(age => if age % 5 == 0 { people_aged(counts, year, measure, age) } else { 0 })
+}
+
+spec fn has_no_bands(counts: Counts, year: Year, measure: Measure) -> Bool {
+  every ages: Ages {
+    ages.low == ages.high or ages == unstated or people(counts.entries(), year, measure, ages) == 0
+  }
+}
+
+// The tables have at least the minimum number of people at the ages that are tested.
+spec fn is_large_enough(counts: Counts, year: Year, measure: Measure, criteria: Criteria) -> Bool {
+  people_below(counts, year, measure, oldest(measure) + 1) >= criteria.min_size
+}
+
+// More than 22% of those ages are round, even allowing for luck.
+spec fn is_heaped(counts: Counts, year: Year, measure: Measure) -> Bool {
+  end = oldest(measure) + 1
+  chance.is_beyond_luck(
+    round_below(counts, year, measure, end),
+    (people_below(counts, year, measure, end) * 22 + 99) / 100,
+  )
+}
+
+proof fn five_more(counts: Counts, year: Year, measure: Measure, round: Int) {
+  require round - 2 >= youngest(measure) and round % 5 == 0
+  claim people_below(counts, year, measure, round + 3)
+    == people_below(counts, year, measure, round - 2)
+      + people_aged(counts, year, measure, round - 2)
+      + people_aged(counts, year, measure, round - 1)
+      + people_aged(counts, year, measure, round)
+      + people_aged(counts, year, measure, round + 1)
+      + people_aged(counts, year, measure, round + 2)
+  claim round_below(counts, year, measure, round + 3)
+    == round_below(counts, year, measure, round - 2) + people_aged(counts, year, measure, round)
+}
+
+spec fn calls_rounded(finding: Finding, year: Year, measure: Measure) -> Bool {
+  finding.comparison.check == :rounded_ages and finding.comparison.subject == :year(measure, year)
+}
+
+fn count_at(profile: Profile, age: Age) -> Size { profile.get(Ages.only(age)) else 0 }
+
 // Counts the people within two years of a round age. Returns none if more than a few of them may be
 // hidden in a band, as they are where single ages give way to an open group.
-fn people_around(profile: Profile, round: Int) -> Int? {
-  var single = 0, banded = 0
+fn people_around(profile: Profile, round: Age) -> Int? {
+  claim if result is none {
+    any ages, count in profile { ages.low != ages.high and ages != unstated and count > 0 }
+  }
+
+  single = count_at(profile, round - 2)
+    + count_at(profile, round - 1)
+    + count_at(profile, round)
+    + count_at(profile, round + 1)
+    + count_at(profile, round + 2)
+  var banded = 0
   for ages, count in profile {
+    invariant banded == 0
+      or any band, people in profile { band.low != band.high and band != unstated and people > 0 }
+
     if ages == unstated or ages.high < round - 2 or ages.low > round + 2 { continue }
-    if ages.low == ages.high { single += count } else { banded += count }
+    if ages.low != ages.high { banded += count }
   }
 
   if banded * 10 > single { none } else { single }
@@ -53,16 +167,37 @@ fn people_around(profile: Profile, round: Int) -> Int? {
 
 fn check_profile(
   profile: Profile,
+  counts: ProofOnly<Counts>,
   year: Year,
   measure: Measure,
   criteria: Criteria,
   edit skipped: Skipped,
 ) -> Finding? {
-  claim if result is some(found) { found.spares_small_group(criteria.min_size) }
+  proved require every ages: Ages {
+    (profile.get(ages) else 0) == people(counts.entries(), year, measure, ages)
+  }
+
+  claim if result is some(found) {
+    found.spares_small_group(criteria.min_size)
+      and calls_rounded(found, year, measure)
+      and is_large_enough(counts, year, measure, criteria)
+  }
+
+  claim if has_no_bands(counts, year, measure) {
+    (result is not none)
+      == (is_large_enough(counts, year, measure, criteria) and is_heaped(counts, year, measure))
+  }
 
   (first, last) = round_ages(measure)
   var group_size = 0, cells = List<Figure>()
-  for round in first..=last by 5 {
+  for round in first..last + 5 by 5 {
+    invariant group_size <= people_below(counts, year, measure, round - 2)
+    invariant if has_no_bands(counts, year, measure) {
+      group_size == people_below(counts, year, measure, round - 2)
+        and cells.sum(cell => cell.count) == round_below(counts, year, measure, round - 2)
+    }
+
+    proof five_more(counts, year, measure, round)
     group_size += people_around(profile, round) else continue
     count = profile.get(Ages.only(round)) else continue
     cells.push(Figure { what: measure.plural, ages: Ages.only(round), occurred: "{year}", count })
@@ -92,6 +227,39 @@ fn check_profile(
   })
 }
 
+pub spec fn is_justified(finding: Finding, counts: Counts, criteria: Criteria) -> Bool {
+  :year(measure, year) = finding.comparison.subject else return false
+  finding.comparison.check == :rounded_ages
+    and is_large_enough(counts, year, measure, criteria)
+    and (is_heaped(counts, year, measure) or not has_no_bands(counts, year, measure))
+}
+
+spec fn is_plainly_rounded(
+  counts: Counts,
+  year: Year,
+  measure: Measure,
+  period: Period,
+  criteria: Criteria,
+) -> Bool {
+  is_reviewed(year, measure, period)
+    and has_no_bands(counts, year, measure)
+    and is_large_enough(counts, year, measure, criteria)
+    and is_heaped(counts, year, measure)
+}
+
+pub spec fn misses_none(
+  findings: [Finding],
+  counts: Counts,
+  period: Period,
+  criteria: Criteria,
+) -> Bool {
+  every key: (Year, Measure) {
+    if is_plainly_rounded(counts, key.0, key.1, period, criteria) {
+      any finding in findings { calls_rounded(finding, key.0, key.1) }
+    }
+  }
+}
+
 pub fn check(
   counts: Counts,
   period: Period,
@@ -99,12 +267,36 @@ pub fn check(
   edit skipped: Skipped,
 ) -> List<Finding> {
   claim spares_small_groups(result, criteria.min_size)
+  claim every finding in result { is_justified(finding, counts, criteria) }
+  claim misses_none(result, counts, period, criteria)
 
   by_year = profiles(counts, period)
   var found = List<Finding>()
-  for (year, measure) in by_year.keys().sorted_by(key => (key.0, Int(key.1))) {
+  keys = by_year.keys().sorted_by(key => (key.0, Int(key.1)))
+  prove every key: (Year, Measure) {
+    if is_plainly_rounded(counts, key.0, key.1, period, criteria) { keys.has(key) }
+  } by {
+    prove if not by_year.has(key) {
+      every age in youngest(key.1)..oldest(key.1) + 1 {
+        people_aged(counts, key.0, key.1, age) == 0
+      }
+    }
+
+    prove by_year.has(key)
+  }
+
+  for done, (year, measure) in keys {
+    invariant every key in keys[..done] {
+      if is_plainly_rounded(counts, key.0, key.1, period, criteria) {
+        any finding in found { calls_rounded(finding, key.0, key.1) }
+      }
+    }
+
     profile = by_year[(year, measure)]
-    found.push(check_profile(profile, year, measure, criteria, edit skipped) else continue)
+    found.push(
+      check_profile(profile, proof_only(counts), year, measure, criteria, edit skipped)
+        else continue
+    )
   }
 
   found
