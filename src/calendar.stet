@@ -44,6 +44,10 @@ pub spec fn Period.position_of(self, written: WrittenMonth) -> Int {
   (written.year - @first.year) * 12 + written.month - @first.month
 }
 
+pub spec fn Period.has_january(self, year: Int) -> Bool {
+  (@first.year < year or (@first.year == year and @first.month == 1)) and year <= @last.year
+}
+
 pub fn Period.month(self, position: Int) -> YearMonth {
   @first.plus_months(position) else panic("that's a position in the period")
 }
@@ -64,6 +68,10 @@ const stock_months = [
   WrittenMonth { year: 1900, month: 1 },
   WrittenMonth { year: 1970, month: 1 },
 ]
+
+pub spec fn Period.is_stock_month(self, written: WrittenMonth) -> Bool {
+  (written.year, written.month) is (1899, 12) | (1900, 1) | (1970, 1) and @position_of(written) < 0
+}
 
 pub fn Period.dating(self, written: WrittenMonth) -> Dating {
   if written.year is 0 | 9999 { return :unknown }

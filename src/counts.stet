@@ -55,17 +55,6 @@ pub fn Counts.add_all(edit self, other: Counts) {
   for cell, count in other.cells { @add(cell, count) }
 }
 
-// Leaves out the cells that count nobody, since those can't be at fault.
-pub fn Counts.registrations(self, event: Event) -> List<(Registration, Size)> {
-  @cells.filter_map((cell, count) => {
-    if cell is :registration(found) and found.event == event and count > 0 {
-      (found, count)
-    } else {
-      none
-    }
-  })
-}
-
 // Some or all of one district's territory passed to another, from the start of this month.
 pub data BoundaryChange { month: YearMonth, from: Text, to: Text }
 

@@ -17,7 +17,8 @@ table Case      | dates: Str        | fault: Fault? {
 test "a single event is judged by its dates" {
   case = each(Case.all)
   counts = only_district(events(["birth,A,30,{case.dates},1"]))
-  expect fault(counts.registrations(:birth)[0].0, period("2021-01", "2021-12")) == case.fault
+  [:registration(row)] = counts.cells.keys() else panic("there's one row")
+  expect fault(row, period("2021-01", "2021-12")) == case.fault
 }
 
 test "January 1970 is a real month in a review of 1970" {
