@@ -13,6 +13,11 @@ pub WrittenMonth is Shown {
 
 pub spec fn WrittenMonth.is_real(self) -> Bool { 0 < @year < 9999 and 1 <= @month <= 12 }
 
+// If either month is a placeholder, only the years can be compared.
+pub spec fn WrittenMonth.is_after(self, year: Int, month: Int) -> Bool {
+  @year > year or (@year == year and 1 <= month < @month <= 12)
+}
+
 pub fn parse_year(text: Str) -> Year? {
   if text.size != 4 { return none }
   Year.of(try text.parse_digits(10))
@@ -71,6 +76,10 @@ const stock_months = [
 
 pub spec fn Period.is_stock_month(self, written: WrittenMonth) -> Bool {
   (written.year, written.month) is (1899, 12) | (1900, 1) | (1970, 1) and @position_of(written) < 0
+}
+
+pub spec fn Period.has_year(self, written: WrittenMonth) -> Bool {
+  0 < written.year < 9999 and not @is_stock_month(written)
 }
 
 pub fn Period.dating(self, written: WrittenMonth) -> Dating {

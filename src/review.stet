@@ -10,7 +10,7 @@ import ./dates
 import ./delay { Delay }
 import ./findings { Finding, Skip, Skipped, spares_small_groups }
 import ./heaping
-import ./ledger { Flows, Span }
+import ./ledger { Flows, Late, Span }
 import ./outstanding
 import ./returns
 import ./series { Series }
@@ -65,6 +65,14 @@ fn Country.series(self, area: Area, counts: Counts, event: Event) -> Series {
   Series(counts, event, @period, triangle, @learn_delay(area, event, triangle))
 }
 
+fn Country.late(self, all_series: [Series], span: Span) -> Late {
+  [births, deaths] = all_series else panic("there's a series for each event")
+  Late {
+    births: outstanding.at_most(births, span, @delays[:birth], @criteria),
+    deaths: outstanding.at_most(deaths, span, @delays[:death], @criteria),
+  }
+}
+
 fn Country.check_balance(
   self,
   counts: Counts,
@@ -81,15 +89,7 @@ fn Country.check_balance(
 
   var found = List<Finding>()
   for span in @spans {
-    var lines = flows.lines(span)
-    for series in all_series {
-      late = outstanding.at_most(series, span, @delays[series.event], @criteria)
-      if late > 0 {
-        lines.push(ledger.unregistered_line(series.event, span, late))
-      }
-    }
-
-    found.append(balance.check(lines, span, @criteria))
+    found.append(balance.check(flows.lines(span, @late(all_series, span)), span, @criteria))
   }
 
   found
