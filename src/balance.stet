@@ -1,13 +1,15 @@
 // Checks that each population follows from the one before: as a whole, and in each age group. It's
 // arithmetic, so a group of any size is checked.
 import time { Year, YearMonth }
-import ./ages { unstated }
+import ./ages { Ages, unstated }
+import ./books { Books, Tally }
 import ./calendar { Period }
 import ./chance
 import ./cohorts { Cohorts, Entry }
 import ./criteria { Criteria }
 import ./findings { Comparison, Figure, Finding, Range, Skip, Skipped }
-import ./ledger { Flows, Line, Source, Span }
+import ./ledger { Flows, Late, Line, Source, Span, weigh_lines }
+import ./truth { Truth }
 
 // The spans between one population and the next, if the period has all of their events.
 pub fn spans(population_years: [Year], period: Period, edit skipped: Skipped) -> List<Span> {
@@ -27,6 +29,10 @@ pub fn spans(population_years: [Year], period: Period, edit skipped: Skipped) ->
 
 // Each age group of the closing population, and any people of a stated age for whom it has no row.
 fn age_groups(lines: [Line]) -> List<Cohorts> {
+  claim every line in lines {
+    if line.is_closing_group() { result.has(line.entry.born) }
+  }
+
   var groups = List<Cohorts>()
   for source in [Source.closing, :opening, :births] {
     for line in lines {
@@ -50,6 +56,9 @@ fn all_ages(figures: [Figure]) -> List<Figure> {
 }
 
 fn counted_in(lines: [Line], source: Source, group: Cohorts) -> Size {
+  claim if source == :opening { result == weigh_lines(lines, Tally { group, sum: :opening }) }
+  claim if source == :closing { result == weigh_lines(lines, Tally { group, sum: :closing }) }
+
   lines.sum(line => if line.source == source and line.entry.is_surely_in(group) {
     line.entry.count
   } else {
@@ -64,6 +73,11 @@ fn room_for_moves(lines: [Line], span: Span, group: Cohorts, criteria: Criteria)
   chance.highest((people * criteria.unrecorded_moves).ceil_div(100) * (span.end - span.start))
 }
 
+spec fn calls_unbalanced(finding: Finding, span: Span, group: Cohorts) -> Bool {
+  finding.comparison.check is :population_total | :age_group
+    and finding.comparison.subject == :population(span, group)
+}
+
 fn check_group(
   lines: [Line],
   entries: [Entry],
@@ -75,6 +89,7 @@ fn check_group(
     == (cohorts.imbalance(entries, group).low <= room
       and -room <= cohorts.imbalance(entries, group).high)
   claim if result is some(finding) { not finding.comparison.check.is_statistical }
+  claim if result is some(finding) { calls_unbalanced(finding, span, group) }
 
   imbalance = cohorts.imbalance(entries, group).plus(Range { low: -room, high: room })
   if imbalance.has(0) { return none }
@@ -100,17 +115,78 @@ fn check_group(
   })
 }
 
-pub fn check(lines: [Line], span: Span, criteria: Criteria) -> List<Finding> {
+fn judge(
+  lines: [Line],
+  entries: [Entry],
+  span: Span,
+  group: Cohorts,
+  criteria: Criteria,
+  area: ProofOnly<Books>,
+) -> Finding? {
+  proved require area.span == span and entries == lines.map(line => line.entry)
+  proved require every tally: Tally { weigh_lines(lines, tally) == area.total(tally) }
+  claim (result is not none) == area.is_unbalanced(group, criteria)
+  claim if result is some(finding) { calls_unbalanced(finding, span, group) }
+
+  prove entries.sum(entry => entry.effect(group).low)
+    == weigh_lines(lines, Tally { group, sum: :least })
+  prove entries.sum(entry => entry.effect(group).high)
+    == weigh_lines(lines, Tally { group, sum: :most })
+  check_group(lines, entries, span, group, room_for_moves(lines, span, group, criteria))
+}
+
+// However things really were, the figures for the finding's group can't all be true.
+pub spec fn is_justified(finding: Finding, area: Books, criteria: Criteria) -> Bool {
+  finding.comparison.subject is :population(_, group)
+    and calls_unbalanced(finding, area.span, group)
+    and area.is_unbalanced(group, criteria)
+    and every way: Truth { not way.explains(area, group, criteria) }
+}
+
+spec fn is_reported(findings: [Finding], area: Books, group: Cohorts, criteria: Criteria) -> Bool {
+  not area.is_unbalanced(group, criteria)
+    or any finding in findings { calls_unbalanced(finding, area.span, group) }
+}
+
+// That's the whole population, and each age group of the later one if there's an earlier one too.
+pub spec fn misses_none(findings: [Finding], area: Books, criteria: Criteria) -> Bool {
+  is_reported(findings, area, area.span.everybody(), criteria) and every ages: Ages {
+    if ages != unstated
+        and area.counts.cells.has(:population(area.span.end, ages))
+        and area.counts.has_population(area.span.start) {
+      is_reported(findings, area, cohorts.on_new_year(area.span.end, ages), criteria)
+    }
+  }
+}
+
+pub fn check(flows: Flows, span: Span, late: Late, criteria: Criteria) -> List<Finding> {
   claim every finding in result { not finding.comparison.check.is_statistical }
+  claim every finding in result { is_justified(finding, flows.books(span, late), criteria) }
+  claim misses_none(result, flows.books(span, late), criteria)
 
   // If a whole population is missing, that's one finding, and not one for each age.
+  lines = flows.lines(span, late)
   var groups: List<Cohorts> = [span.everybody()]
   if lines.any(line => line.source == :opening) and lines.any(line => line.source == :closing) {
     groups.append(age_groups(lines))
   }
 
+  spec area = flows.books(span, late)
   entries = lines.map(line => line.entry)
-  groups.filter_map(
-    group => check_group(lines, entries, span, group, room_for_moves(lines, span, group, criteria))
-  )
+  var found = List<Finding>()
+  for done, group in groups {
+    invariant every finding in found { is_justified(finding, area, criteria) }
+    invariant every each in groups[..done] { is_reported(found, area, each, criteria) }
+
+    finding = judge(lines, entries, span, group, criteria, proof_only(area)) else continue
+    prove every way: Truth { not way.explains(area, group, criteria) } by {
+      if way.explains(area, group, criteria) {
+        truth.true_figures_balance(area, group, criteria, way)
+      }
+    }
+
+    found.push(finding)
+  }
+
+  found
 }

@@ -21,7 +21,7 @@ fn balance(
   covered = period("2021-01", "2024-12")
   flows = Flows.of(only_district(registry), covered)
   spans(registry.population_years(), covered, edit skipped)
-    .flat_map(span => check(flows.lines(span, ledger.Late {}), span, criteria))
+    .flat_map(span => check(flows, span, Late {}, criteria))
 }
 
 fn closing(infants: Int, toddlers: Int, others: Int) -> Text {

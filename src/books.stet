@@ -1,8 +1,10 @@
 // What an area's cells say about the people in one span. Only claims use this: it states the
 // population arithmetic cell by cell, apart from the code that does it.
 import ./calendar { Period }
-import ./cohorts { Cohorts, long_ago }
+import ./chance
+import ./cohorts { Cohorts, has_age, long_ago }
 import ./counts { Cell, Counted, Counts, Registration }
+import ./criteria { Criteria }
 import ./ledger { Late, Source, Span }
 
 pub spec data Books { counts: Counts, period: Period, span: Span, late: Late }
@@ -89,4 +91,16 @@ pub spec fn Books.total(self, tally: Tally) -> Int {
   weigh_cells(@counts.entries(), @period, @span, tally)
     + weigh(doubtful_role(:births, @span), @late.births, tally)
     + weigh(doubtful_role(:deaths, @span), @late.deaths, tally)
+}
+
+// The people who are surely in a group at whichever end of the span it's larger.
+pub spec fn Books.size(self, group: Cohorts) -> Int {
+  max(@total(Tally { group, sum: :opening }), @total(Tally { group, sum: :closing }))
+}
+
+// Even at best the group's gains and losses differ, and by more than unrecorded moves explain.
+pub spec fn Books.is_unbalanced(self, group: Cohorts, criteria: Criteria) -> Bool {
+  gap = max(@total(Tally { group, sum: :least }), -@total(Tally { group, sum: :most }))
+  moves = (@size(group) * criteria.unrecorded_moves + 99) / 100 * (@span.end - @span.start)
+  if criteria.unrecorded_moves == 0 { gap > 0 } else { chance.is_beyond_luck(gap, moves) }
 }

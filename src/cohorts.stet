@@ -20,7 +20,7 @@ pub fn Cohorts.is_within(self, other: Cohorts) -> Bool {
   other.first <= @first and @last <= other.last
 }
 
-spec fn has_age(ages: Ages, age: Int) -> Bool {
+pub spec fn has_age(ages: Ages, age: Int) -> Bool {
   ages.low <= age and (age <= ages.high or ages.high == no_limit)
 }
 
@@ -50,7 +50,7 @@ pub data Entry { side: Side, born: Cohorts, count: Size, is_certain: Bool = true
 pub fn Entry.is_surely_in(self, group: Cohorts) -> Bool { @is_certain and @born.is_within(group) }
 
 // What this entry may add to a group's gains less its losses.
-fn Entry.effect(self, group: Cohorts) -> Range {
+pub fn Entry.effect(self, group: Cohorts) -> Range {
   fewest = if @is_surely_in(group) { @count } else { 0 }
   most = if @born.overlaps(group) { @count } else { 0 }
   match @side {
@@ -91,6 +91,9 @@ pub fn imbalance(entries: [Entry], group: Cohorts) -> Range {
 
   // If every entry is surely in the group, nothing is left to doubt.
   claim if every entry in entries { entry.is_surely_in(group) } { result.low == result.high }
+
+  claim result.low == entries.sum(entry => entry.effect(group).low)
+  claim result.high == entries.sum(entry => entry.effect(group).high)
 
   var sum = Range.exactly(0)
   for entry in entries { sum = sum.plus(entry.effect(group)) }

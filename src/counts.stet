@@ -37,6 +37,10 @@ pub type Counted = MapEntry<Cell, Size>
 
 pub spec fn Counts.entries(self) -> [Counted] { @cells.entry_list() }
 
+pub spec fn Counts.has_population(self, year: Int) -> Bool {
+  any cell, _ in @cells { cell is :population(counted, _) and counted == year }
+}
+
 pub fn Counts.new() -> Counts { Counts {} }
 
 // A cell that has no row counts as zero.

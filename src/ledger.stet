@@ -60,6 +60,11 @@ pub type Flows { sums: Map<Key, Size>, period: Period, counts: ProofOnly<Counts>
     weigh_keys(@sums.entry_list(), query.0, query.1)
       == weigh_cells(@counts.entries(), @period, query.0, query.1)
   }
+  claim every cell, _ in @counts.cells {
+    if cell is :population(year, ages) {
+      @sums.has(Key { source: :opening, when: :in_year(year), ages })
+    }
+  }
 
 pub spec fn Flows.books(self, span: Span, late: Late) -> Books {
   Books { counts: @counts, period: @period, span, late }
@@ -127,6 +132,18 @@ pub fn Flows.has_population(self) -> Bool { @sums.any((key, _) => key.source == 
 // An entry, and the cell that it's reported as.
 pub data Line { source: Source, entry: Entry, figure: Figure } where entry.side == source.side
 
+pub spec fn Line.is_closing_group(self) -> Bool {
+  @source == :closing and @entry.is_certain and @figure.ages != unstated
+}
+
+// A population cell from either end of the span has its own line.
+spec fn has_line(lines: [Line], span: Span, year: Year, ages: Ages) -> Bool {
+  (year != span.start or any line in lines { line.source == :opening })
+    and (year != span.end or ages == unstated or any line in lines {
+      line.is_closing_group() and line.entry.born == cohorts.on_new_year(year, ages)
+    })
+}
+
 pub spec fn weigh_lines(lines: [Line], tally: Tally) -> Int {
   lines.sum(
     line => weigh(
@@ -182,6 +199,12 @@ fn Flows.recorded_lines(self, span: Span) -> List<Line> {
     weigh_lines(result, tally) == weigh_keys(@sums.entry_list(), span, tally)
   }
 
+  claim every key, _ in @sums {
+    if key.source == :opening and key.when is :in_year(year) {
+      has_line(result, span, year, key.ages)
+    }
+  }
+
   var lines = List<Line>(), doubtful = Map<Source, Size>()
   for key, count in @sums {
     invariant every tally: Tally {
@@ -221,6 +244,10 @@ pub fn Flows.lines(self, span: Span, late: Late) -> List<Line> {
   // Every cell that bears on the span is in its lines, once and on the right side.
   claim every tally: Tally {
     weigh_lines(result, tally) == @books(span, late).total(tally)
+  }
+
+  claim every cell, _ in @counts.cells {
+    if cell is :population(year, ages) { has_line(result, span, year, ages) }
   }
 
   var lines = @recorded_lines(span)

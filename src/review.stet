@@ -89,7 +89,7 @@ fn Country.check_balance(
 
   var found = List<Finding>()
   for span in @spans {
-    found.append(balance.check(flows.lines(span, @late(all_series, span)), span, @criteria))
+    found.append(balance.check(flows, span, @late(all_series, span), @criteria))
   }
 
   found
