@@ -11,8 +11,20 @@ import ./findings { Comparison, Figure, Finding, Range, Skip, Skipped }
 import ./ledger { Flows, Late, Line, Source, Span, weigh_lines }
 import ./truth { Truth }
 
+// The span leads from one population to the next, and the period has all of its months.
+pub spec fn is_due(span: Span, population_years: [Year], period: Period) -> Bool {
+  period.has_january(span.start)
+    and (span.end - 1 < period.last.year
+      or (span.end - 1 == period.last.year and period.last.month == 12))
+    and any at in 1..population_years.size {
+      population_years[at - 1] == span.start and population_years[at] == span.end
+    }
+}
+
 // The spans between one population and the next, if the period has all of their events.
 pub fn spans(population_years: [Year], period: Period, edit skipped: Skipped) -> List<Span> {
+  claim every span: Span { result.has(span) == is_due(span, population_years, period) }
+
   var covered = List<Span>()
   for at in 1..population_years.size {
     span = Span { start: population_years[at - 1], end: population_years[at] }

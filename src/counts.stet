@@ -72,13 +72,38 @@ pub fn Registry.add(edit self, district: Str, cell: Cell, count: Count) {
   @districts.get_or_insert(district, Counts.new()).add(cell, count)
 }
 
+fn Counts.add_population_years(self, edit years: Set<Year>) {
+  claim every year: Year {
+    years.has(year) == ((old years).has(year) or @has_population(year))
+  }
+
+  for cell, _ in @cells {
+    invariant every year: Year {
+      years.has(year)
+        == ((old years).has(year) or any done, _ in @cells {
+          not _rest.has(done) and done is :population(counted, _) and counted == year
+        })
+    }
+
+    if cell is :population(year, _) { _ = years.add(year) }
+  }
+}
+
 // The years for which any district has a population, in order.
 pub fn Registry.population_years(self) -> List<Year> {
+  claim result.is_sorted()
+  claim every year: Year {
+    result.has(year) == any _, counts in @districts { counts.has_population(year) }
+  }
+
   var years = Set<Year>()
   for _, counts in @districts {
-    for cell, _ in counts.cells {
-      if cell is :population(year, _) { _ = years.add(year) }
+    invariant every year: Year {
+      years.has(year)
+        == any done, each in @districts { not _rest.has(done) and each.has_population(year) }
     }
+
+    counts.add_population_years(edit years)
   }
 
   years.keys().sorted()

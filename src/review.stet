@@ -1,10 +1,13 @@
 // Runs every check on every area. It uses no ports.
+part review_rules
+
 import time { Year }
 import ./areas { Area }
 import ./balance
+import ./books { Books }
 import ./bunched_months
 import ./calendar { Period }
-import ./counts { Counts, Event, Registry }
+import ./counts { Cell, Counts, Event, Measure, Registry }
 import ./criteria { Criteria }
 import ./dates
 import ./delay { Delay }
@@ -15,7 +18,7 @@ import ./outstanding
 import ./returns
 import ./series { Series }
 import ./short_months
-import ./totals { Sums }
+import ./totals { Sums, true_total }
 import ./triangle { Triangle }
 
 pub data Section {
@@ -39,6 +42,7 @@ type Country {
   population_years: List<Year>,
   spans: List<Span>,
   delays: Map<Event, Delay>,
+  skipped: Skipped,
 }
 
 fn national_delay(registry: Registry, event: Event, period: Period) -> Delay {
@@ -47,7 +51,37 @@ fn national_delay(registry: Registry, event: Event, period: Period) -> Delay {
   Delay.learn(triangle)
 }
 
+fn Country.of(registry: Registry, period: Period, criteria: Criteria) -> Country {
+  claim result.period == period and result.criteria == criteria
+  claim result.population_years == registry.population_years()
+  claim every span: Span {
+    result.spans.has(span) == balance.is_due(span, result.population_years, period)
+  }
+
+  var skipped = Skipped()
+  population_years = registry.population_years()
+  spans = balance.spans(population_years, period, edit skipped)
+  delays = Map.of(Event.all, event => (event, national_delay(registry, event, period)))
+  Country { period, criteria, population_years, spans, delays, skipped }
+}
+
+spec fn Country.allows_for(self, delay: Delay, district: Counts, event: Event) -> Bool {
+  own = Triangle.of(district, event, @period)
+  own.total() < @criteria.min_size or every lag: Size {
+    delay.slowest_share(lag) <= Delay.learn(own).typical_share(lag)
+  }
+}
+
 fn Country.learn_delay(self, area: Area, event: Event, triangle: Triangle) -> Delay {
+  // An area is allowed its own slowest usual delay, and the typical one of each sizable district.
+  claim every lag: Size {
+    result.slowest_share(lag) <= Delay.learn(triangle).slowest_share(lag)
+  }
+
+  claim every district in area.districts {
+    area.districts.size == 1 or @allows_for(result, district.counts, event)
+  }
+
   var delay = Delay.learn(triangle)
   if area.districts.size == 1 { return delay }
 
@@ -61,92 +95,173 @@ fn Country.learn_delay(self, area: Area, event: Event, triangle: Triangle) -> De
 }
 
 fn Country.series(self, area: Area, counts: Counts, event: Event) -> Series {
+  claim result.event == event and result.period == @period and result.is_true_to(counts)
+  claim result.delay == @learn_delay(area, event, Triangle.of(counts, event, @period))
+
   triangle = Triangle.of(counts, event, @period)
   Series(counts, event, @period, triangle, @learn_delay(area, event, triangle))
 }
 
-fn Country.late(self, all_series: [Series], span: Span) -> Late {
-  [births, deaths] = all_series else panic("there's a series for each event")
+fn Country.late(self, births: Series, deaths: Series, span: Span) -> Late {
   Late {
     births: outstanding.at_most(births, span, @delays[:birth], @criteria),
     deaths: outstanding.at_most(deaths, span, @delays[:death], @criteria),
   }
 }
 
-fn Country.check_balance(
+// An area's combined counts, and its births and deaths month by month.
+type Figures { counts: Counts, births: Series, deaths: Series }
+
+fn Country.figures(self, area: Area) -> Figures {
+  claim every cell: Cell { result.counts.get(cell) == areas.total(area.districts, cell) }
+  claim identical(result.births, @series(area, result.counts, :birth))
+  claim identical(result.deaths, @series(area, result.counts, :death))
+
+  counts = area.combined()
+  births = @series(area, counts, :birth)
+  deaths = @series(area, counts, :death)
+  Figures { counts, births, deaths }
+}
+
+fn Country.check_months(
   self,
   counts: Counts,
-  all_series: [Series],
+  series: Series,
   edit skipped: Skipped,
 ) -> List<Finding> {
   claim spares_small_groups(result, @criteria.min_size)
+  claim every finding in result { @justifies_monthly(finding, counts, series) }
+  claim @misses_no_month(result, counts, series)
 
-  flows = Flows.of(counts, @period)
+  dates.check(counts, series.event, @period)
+    + short_months.check(series, @criteria, edit skipped)
+    + returns.check(series, @criteria)
+    + bunched_months.check(series, @criteria)
+}
+
+fn Country.check_balance(self, figures: Figures, edit skipped: Skipped) -> List<Finding> {
+  claim spares_small_groups(result, @criteria.min_size)
+  claim every finding in result { @justifies_balance(finding, figures) }
+  claim @misses_no_span(result, figures)
+
+  flows = Flows.of(figures.counts, @period)
   if @spans.is_empty() or not flows.has_population() {
     skipped.increment(Skip.no_population)
     return []
   }
 
   var found = List<Finding>()
-  for span in @spans {
-    found.append(balance.check(flows, span, @late(all_series, span), @criteria))
+  for done, span in @spans {
+    invariant every finding in found { @justifies_balance(finding, figures) }
+    invariant every each in @spans[..done] {
+      balance.misses_none(found, @books(figures, each), @criteria)
+    }
+
+    found.append(balance.check(flows, span, @late(figures.births, figures.deaths, span), @criteria))
   }
 
   found
 }
 
+fn Country.check_figures(self, figures: Figures, edit skipped: Skipped) -> List<Finding> {
+  claim spares_small_groups(result, @criteria.min_size)
+  claim every finding in result { @justifies(finding, figures) }
+  claim @misses_none(result, figures)
+
+  counts = figures.counts
+  births = @check_months(counts, figures.births, edit skipped)
+  deaths = @check_months(counts, figures.deaths, edit skipped)
+  stated = totals.check(counts, Sums.of(counts), @period, @population_years, edit skipped)
+  unbalanced = @check_balance(figures, edit skipped)
+  rounded = heaping.check(counts, @period, @criteria, edit skipped)
+
+  spec all = births + deaths + stated + unbalanced + rounded
+  prove includes(all, births) and includes(all, deaths) and includes(all, stated)
+  prove includes(all, unbalanced) and includes(all, rounded)
+  proof still_no_month(self, all, births, counts, figures.births)
+  proof still_no_month(self, all, deaths, counts, figures.deaths)
+  proof still_no_span(self, all, unbalanced, figures)
+  births + deaths + stated + unbalanced + rounded
+}
+
 fn Country.check_area(self, area: Area) -> Section {
   claim spares_small_groups(result.findings, @criteria.min_size)
+  claim result.districts == area.districts.map(district => district.name)
+  claim @accuses_fairly(result.findings, area) and @overlooks_nothing(result.findings, area)
 
-  counts = area.combined()
-  var found = List<Finding>(), skipped = Skipped(), sums = Sums.new()
-  all_series = Event.all.map(event => @series(area, counts, event))
-  for series in all_series {
-    found.append(dates.check(counts, series.event, @period))
-    found.append(short_months.check(series, @criteria, edit skipped))
-    found.append(returns.check(series, @criteria))
-    found.append(bunched_months.check(series, @criteria))
+  figures = @figures(area)
+  var skipped = Skipped()
+  found = @check_figures(figures, edit skipped)
+  var delays = List<(Event, Delay)>()
+  for event in Event.all {
+    series = if event == :birth { figures.births } else { figures.deaths }
+    if series.triangle.total() > 0 { delays.push((event, series.delay)) }
   }
 
-  sums.add(counts)
-  found.append(totals.check(counts, sums, @period, @population_years, edit skipped))
-  found.append(@check_balance(counts, all_series, edit skipped))
-  found.append(heaping.check(counts, @period, @criteria, edit skipped))
   Section {
     districts: area.districts.map(district => district.name),
     findings: found,
     skipped,
-    delays: all_series.filter_map(series => if series.triangle.total() == 0 {
-      none
-    } else {
-      (series.event, series.delay)
-    }),
+    delays,
   }
 }
 
-fn Country.check_nation(self, registry: Registry, take skipped: Skipped) -> Section {
-  claim spares_small_groups(result.findings, @criteria.min_size)
+fn national_sums(registry: Registry) -> Sums {
+  claim every key: (Measure, Year) {
+    result.get(key.0, key.1)
+      == registry.districts.values().sum(counts => true_total(counts.entries(), key.0, key.1))
+  }
 
   var sums = Sums.new()
   for _, counts in registry.districts { sums.add(counts) }
+  sums
+}
+
+fn Country.check_nation(self, registry: Registry) -> Section {
+  claim spares_small_groups(result.findings, @criteria.min_size)
+  claim @judges_nation(result.findings, registry)
+
+  var skipped = copy @skipped
+  sums = national_sums(registry)
   found = totals.check(registry.national_totals, sums, @period, @population_years, edit skipped)
   Section { districts: [], findings: found, skipped }
 }
 
 pub fn review(take registry: Registry, period: Period, criteria: Criteria) -> Review {
+  spec country = Country.of(old registry, period, criteria)
+  spec grouped = areas.group(old registry, period)
+
   // Groups below the minimum size are never accused of statistical oddities.
   claim every area in result.areas { spares_small_groups(area.findings, criteria.min_size) }
   claim spares_small_groups(result.nation.findings, criteria.min_size)
 
-  var skipped = Skipped()
-  population_years = registry.population_years()
-  spans = balance.spans(population_years, period, edit skipped)
-  delays = Map.of(Event.all, event => (event, national_delay(registry, event, period)))
-  country = Country { period, criteria, population_years, spans, delays }
-  nation = country.check_nation(registry, skipped)
-  Review {
-    period,
-    areas: areas.group(registry, period).map(area => country.check_area(area)),
-    nation,
+  // Each area has its own section.
+  claim result.areas.size == grouped.size
+  claim every at, area in grouped {
+    result.areas[at].districts == area.districts.map(district => district.name)
   }
+
+  // No finding goes against the usual delay, the minimum size or figures that could all be true.
+  claim every at, area in grouped { country.accuses_fairly(result.areas[at].findings, area) }
+
+  // Whatever each check is bound to find is in the review.
+  claim every at, area in grouped { country.overlooks_nothing(result.areas[at].findings, area) }
+  claim country.judges_nation(result.nation.findings, old registry)
+
+  checker = Country.of(registry, period, criteria)
+  nation = checker.check_nation(registry)
+  all = areas.group(registry, period)
+  prove identical(checker, country) and identical(all, grouped)
+  var sections = List<Section>()
+  for done, area in all {
+    invariant sections.size == done
+    invariant every at in 0..done { country.accuses_fairly(sections[at].findings, grouped[at]) }
+    invariant every at in 0..done {
+      country.overlooks_nothing(sections[at].findings, grouped[at])
+    }
+
+    sections.push(checker.check_area(area))
+  }
+
+  Review { period, areas: sections, nation }
 }

@@ -22,6 +22,16 @@ pub type Sums { by_year: Map<(Measure, Year), Size> = Map() }
 
 pub fn Sums.new() -> Sums { Sums {} }
 
+pub fn Sums.of(counts: Counts) -> Sums {
+  claim every key: (Measure, Year) {
+    result.get(key.0, key.1) == true_total(counts.entries(), key.0, key.1)
+  }
+
+  var sums = Sums.new()
+  sums.add(counts)
+  sums
+}
+
 pub fn Sums.get(self, measure: Measure, year: Year) -> Size { @by_year.get((measure, year)) else 0 }
 
 pub fn Sums.add(edit self, counts: Counts) {

@@ -12,9 +12,7 @@ fn check_totals(rows: Str, edit skipped: Skipped) -> List<Text> {
   tables.read_population(edit registry, "district,year,age,count\nA,2021,0-49,60\nA,2021,50+,40")
   tables.read_totals(edit registry, "district,year,measure,total\n{rows}")
   counts = only_district(registry)
-  var sums = Sums.new()
-  sums.add(counts)
-  summaries(check(counts, sums, period("2021-01", "2022-03"), [2021], edit skipped))
+  summaries(check(counts, Sums.of(counts), period("2021-01", "2022-03"), [2021], edit skipped))
 }
 
 test "a total counts late registrations and unknown months in their year of occurrence" {

@@ -1,0 +1,101 @@
+// What a review claims of its findings. Each check's module says which findings it's justified in
+// making and which it mustn't miss, and this gathers those for a whole area.
+part of review
+
+spec fn Country.books(self, figures: Figures, span: Span) -> Books {
+  Books {
+    counts: figures.counts,
+    period: @period,
+    span,
+    late: @late(figures.births, figures.deaths, span),
+  }
+}
+
+spec fn Country.justifies_monthly(self, finding: Finding, counts: Counts, series: Series) -> Bool {
+  dates.is_justified(finding, counts, @period)
+    or short_months.is_justified(finding, series, @criteria)
+    or returns.is_justified(finding, series, @criteria)
+    or bunched_months.is_justified(finding, series, @criteria)
+}
+
+spec fn Country.justifies_balance(self, finding: Finding, figures: Figures) -> Bool {
+  any span in @spans {
+    balance.is_justified(finding, @books(figures, span), @criteria)
+  }
+}
+
+// Each of these names its own kinds of finding, so one kind can't pass as another.
+spec fn Country.justifies(self, finding: Finding, figures: Figures) -> Bool {
+  @justifies_monthly(finding, figures.counts, figures.births)
+    or @justifies_monthly(finding, figures.counts, figures.deaths)
+    or totals.is_justified(finding, figures.counts, Sums.of(figures.counts))
+    or @justifies_balance(finding, figures)
+    or heaping.is_justified(finding, figures.counts, @criteria)
+}
+
+spec fn Country.misses_no_month(self, found: [Finding], counts: Counts, series: Series) -> Bool {
+  dates.misses_none(found, counts, series.event, @period)
+    and short_months.misses_none(found, series, @criteria)
+    and returns.misses_none(found, series, @criteria)
+    and bunched_months.misses_none(found, series, @criteria)
+}
+
+// An area with no population at all is listed as not checked.
+spec fn Country.misses_no_span(self, found: [Finding], figures: Figures) -> Bool {
+  (every year: Year { not figures.counts.has_population(year) })
+    or every span in @spans { balance.misses_none(found, @books(figures, span), @criteria) }
+}
+
+spec fn Country.misses_none(self, found: [Finding], figures: Figures) -> Bool {
+  @misses_no_month(found, figures.counts, figures.births)
+    and @misses_no_month(found, figures.counts, figures.deaths)
+    and totals.misses_none(
+      found,
+      figures.counts,
+      Sums.of(figures.counts),
+      @period,
+      @population_years,
+    )
+    and @misses_no_span(found, figures)
+    and heaping.misses_none(found, figures.counts, @period, @criteria)
+}
+
+spec fn Country.accuses_fairly(self, found: [Finding], area: Area) -> Bool {
+  opaque
+  every finding in found { @justifies(finding, @figures(area)) }
+}
+
+spec fn Country.overlooks_nothing(self, found: [Finding], area: Area) -> Bool {
+  opaque
+  @misses_none(found, @figures(area))
+}
+
+// The findings are just the national totals that aren't the sum of every district's cells.
+spec fn Country.judges_nation(self, found: [Finding], registry: Registry) -> Bool {
+  stated = registry.national_totals
+  totals.misses_none(found, stated, national_sums(registry), @period, @population_years)
+    and every finding in found {
+      totals.is_justified(finding, stated, national_sums(registry))
+    }
+}
+
+spec fn includes(found: [Finding], part: [Finding]) -> Bool {
+  every finding in part { found.has(finding) }
+}
+
+// More findings never miss what fewer didn't.
+proof fn still_no_month(
+  country: Country,
+  found: [Finding],
+  part: [Finding],
+  counts: Counts,
+  series: Series,
+) {
+  require includes(found, part) and country.misses_no_month(part, counts, series)
+  claim country.misses_no_month(found, counts, series)
+}
+
+proof fn still_no_span(country: Country, found: [Finding], part: [Finding], figures: Figures) {
+  require includes(found, part) and country.misses_no_span(part, figures)
+  claim country.misses_no_span(found, figures)
+}
