@@ -52,6 +52,12 @@ fn read_registry(options: Options) -> Registry {
 
 // Returns 0 if there are no findings, and 1 if there are any.
 fn run(options: Options) -> u8 {
+  claim if succeeds {
+    any review.review(_, _, _) returned reviewed {
+      (result == 0) == (reviewed.finding_count() == 0)
+    }
+  }
+
   registry = read_registry(options)
   period = Period { first: options.from, last: options.as_of }
   criteria = Criteria {

@@ -151,3 +151,19 @@ test "input that can't be read stops the run" with scenarios {
     }
   })
 }
+
+test "a bad row in any table stops the run, and nothing is reported" with scenarios {
+  (option, text) = each(
+    ("boundaries", "month,from,to\n2021-13,Ash,Elm"),
+    ("population", "district,year,age,count\nAsh,21,1,9"),
+    ("migration", "district,year,age,arrivals,departures\nAsh,2021,1,9,"),
+    ("totals", "district,year,measure,total\nAsh,2021,births,9"),
+  )
+
+  with_events("birth,Ash,30,2021-00,2021-02,4", () => {
+    write_file("bad.csv", text)
+    result = run_command("events.csv {year_2021} --{option} bad.csv")
+    expect result.exit_code == 2 and result.stdout == ""
+    expect result.stderr.starts_with("stray: bad.csv, line 2: ")
+  })
+}

@@ -40,6 +40,55 @@ test "a row that can't be read fails, with its line" {
   expect false
 }
 
+// Each table has one sound row, whose fields are spoiled in turn.
+table Sample | header: Str                                    | row: Str {
+  events     | "event,district,age,occurred,registered,count" | "birth,A,1,2021-01,2021-01,1"
+  boundaries | "month,from,to"                                | "2021-01,A,B"
+  population | "district,year,age,count"                      | "A,2021,1,1"
+  migration  | "district,year,age,arrivals,departures"        | "A,2021,1,1,1"
+  totals     | "district,year,measure,total"                  | "A,2021,birth,1"
+  national   | "district,year,measure,total"                  | "*,2021,birth,1"
+}
+
+fn Sample.read(self, text: Str) -> Registry {
+  var registry = Registry {}
+  match self {
+    :events => read_events(edit registry, text)
+    :boundaries => read_boundaries(edit registry, text)
+    :population => read_population(edit registry, text)
+    :migration => read_migration(edit registry, text)
+    :totals | :national => read_totals(edit registry, text)
+  }
+
+  registry
+}
+
+test "no field of any table is guessed at" {
+  sample = each(Sample.all)
+  columns = sample.header.split(',').list()
+  at = each(0..columns.size)
+  var fields = sample.row.split(',').list()
+  fields[at] = if columns[at] is "district" | "from" | "to" { " " } else { each("x", "-1", "1.5") }
+  expect sample.read("{sample.header}\n{sample.row}\n{sample.row}") succeeds
+  expect sample.read(
+    "{sample.header}\n{sample.row}\n{fields.join(",")}\n{sample.row}"
+  ) fails BadTable { line: 3, .. }
+}
+
+test "no row of the wrong shape is skipped, even the last" {
+  sample = each(Sample.all)
+  bad = each("{sample.row},000", "{sample.row.cut_last(',').0}", "\"{sample.row}")
+  expect sample.read("{sample.header}\n{sample.row}\n{bad}") fails BadTable { line: 3, .. }
+}
+
+test "each column is needed, and only once" {
+  sample = each(Sample.all)
+  column = each(sample.header.split(',').list())
+  others = sample.header.split(',').filter(name => name != column).join(",")
+  header = each(others, "{sample.header},{column}", "{sample.header},{column.upper_ascii()}")
+  expect sample.read("{header}\n") fails BadTable { line: 1, .. }
+}
+
 test "a missing column fails, even if there are no rows" {
   expect events(each("", "district,age\n")) fails BadTable {
     line: 1,
