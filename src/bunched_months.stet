@@ -26,6 +26,7 @@ spec fn calls_bunched(finding: Finding, series: Series, at: Int) -> Bool {
     and event == series.event
     and series.period.position(months.first) == at
     and series.period.position(months.last) == at
+    and finding.comparison.observed == series.months.get(at)?.found
 }
 
 fn check_month(series: Series, at: Size, criteria: Criteria) -> Finding? {

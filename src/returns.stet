@@ -159,6 +159,7 @@ fn describe(series: Series, first: Size, run: [Return], criteria: Criteria) -> F
   proved require run.size > 0 and every each in run { each.is_thin(criteria) }
   claim result.spares_small_group(criteria.min_size)
   claim calls_missing(result, series, first, first + run.size - 1)
+  claim result.comparison.observed == run.sum(each => each.registered)
 
   var cells = List<Figure>(), observed = 0, expected = Range.exactly(0), group_size = run[0].usual
   for offset, each in run {
@@ -192,7 +193,8 @@ pub spec fn is_justified(finding: Finding, series: Series, criteria: Criteria) -
   finding.comparison.check == :missing_return
     and event == series.event
     and 0 <= first <= last < series.months.size
-    and series.triangle.registered[first..last + 1].sum() < least_due(series, first, last)
+    and finding.comparison.observed == series.triangle.registered[first..last + 1].sum()
+    and finding.comparison.observed < least_due(series, first, last)
     and every at in first..=last { usual_size(series, at) >= criteria.min_size }
 }
 
@@ -268,6 +270,7 @@ pub fn check(series: Series, criteria: Criteria) -> List<Finding> {
     if first < end
         and not fits_usual_delay(series, first, end, criteria)
         and not is_only_late(series, all, first, end) {
+      prove all[first..end].map(each => each.registered) == series.triangle.registered[first..end]
       found.push(describe(series, first, all[first..end], criteria))
     }
 

@@ -51,6 +51,7 @@ fn Run.then(self, next: Run) -> Run {
 spec fn Run.is_justified(self, months: [Month], criteria: Criteria) -> Bool {
   @smallest_usual >= criteria.min_size
     and @last < months.size
+    and @found == months[@first..@last + 1].sum(month => month.found)
     and every at in @first..=@last { is_past_excuse(months[at], criteria) }
 }
 
@@ -107,6 +108,7 @@ pub spec fn is_justified(finding: Finding, series: Series, criteria: Criteria) -
   finding.comparison.check == :short_month
     and event == series.event
     and 0 <= first <= last < series.months.size
+    and finding.comparison.observed == series.months[first..last + 1].sum(month => month.found)
     and every at in first..=last {
       series.months[at].usual is some(usual)
         and usual >= criteria.min_size

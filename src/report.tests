@@ -1,0 +1,78 @@
+import ./criteria { Criteria }
+import ./fixtures { events, first_months, monthly_rows }
+import ./tables
+
+// What's printed between the first line and the list of what wasn't checked.
+fn printed(rows: [Str], population: Str = "") -> Text {
+  var registry = events(rows)
+  tables.read_population(edit registry, "district,year,age,count\n{population}")
+  whole = text(review.review(registry, first_months(36), Criteria {}), false)
+  (whole.cut_text("\n\n").1 else panic("there's a first line")).cut_text("\n\nNot checked").0
+}
+
+test "short months and missing returns list each of their months" {
+  rows = monthly_rows("A", 36, month => match month {
+    14 => [10]
+    15 => [20]
+    else => [2000]
+  })
+
+  expect printed([rows]) == """
+    A
+      missing events: deaths in 2019-03 to 2019-04
+        Found 30, expected 2,645 to 5,321: 2,615 too few.
+        Such a month has about 1,935, and by now at least 100% of them are usually in.
+          deaths 2019-03: 10
+          deaths 2019-04: 20
+      missing return: deaths registered in 2019-03 to 2019-04
+        Found 30, expected 2,645 to 5,321: 2,615 too few.
+        About 3,935 are usual, and later returns don't make up for it.
+          deaths registered 2019-03: 10
+          deaths registered 2019-04: 20
+    """
+}
+
+test "a swollen month gives its own cell" {
+  expect printed([monthly_rows("A", 36, month => if month == 12 { [300] } else { [100] })]) == """
+    A
+      likely placeholder month: deaths in 2019-01
+        Found 300, expected 41 to 172: 128 too many.
+        Such a month has about 100. Unless the surge was real, it was written for unknown dates.
+          deaths 2019-01: 300
+    """
+}
+
+test "rounded ages list the round ages that have a row" {
+  rows = ["60,2018-03,2018-03,40", "61,2018-03,2018-03,5", "70,2018-04,2018-04,30"]
+  expect printed([rows.map(row => "death,A,{row}").join("\n")]) == """
+    A
+      rounded ages: deaths in 2018
+        Found 70, expected 0 to 36: 34 too many.
+        Of 75 ages, 93% end in 0 or 5, where about 20% should.
+          deaths 2018 age 60: 40
+          deaths 2018 age 70: 30
+    """
+}
+
+test "a population lists its ledger, and shows how many more died than were there" {
+  rows = ["death,A,50,2018-03,2018-03,7", "birth,A,30,2018-03,2018-03,2"]
+  expect printed(rows, "A,2018,50,3\nA,2019,51,1") == """
+    A
+      population doesn't add up: population on 1 January 2019
+        Found 1, expected -2: 3 too many.
+        It doesn't follow from that of 2018 and the births, deaths and moves since.
+          population 2018: 3
+          births 2018: 2
+          deaths 2018: 7
+          population 2019: 1
+      age group doesn't add up: population aged 0 on 1 January 2019
+        Found 0, expected 2: 2 too few.
+        It doesn't follow from that of 2018 and the births, deaths and moves since.
+          births 2018: 2
+          population 2019: 0
+    """
+}
+
+test "a district's name can't drive the terminal" {
+  expect not printed(["birth,A\u{1b}[2J,30,2018-00,2018-03,1"]).contains("\u{1b}")
+}
