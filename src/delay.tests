@@ -52,6 +52,27 @@ test "a holiday every August is usual, and one bad month in five years isn't" {
     == 88
 }
 
+test "slow months are usual once they hold more than 3% of events" {
+  slow = each(3, 4)
+  delay = learn(101, month => if month < slow { [10, 90] } else { [90, 10] })
+  expect delay.slowest_percents()[0] == if slow == 3 { 88 } else { 10 }
+}
+
+test "a month is settled once 90% of it is typically in" {
+  expect learn(12, _ => [91, 9]).is_settled(0) and not learn(12, _ => [89, 11]).is_settled(0)
+}
+
+test "a month that isn't settled can't make its own lateness usual" {
+  delay = learn(24, month => if month == 22 { [0, 50] } else { [25, 25, 50] })
+  expect delay.slowest_percents()[0] == 24
+}
+
+test "a settled month's share allows for what's still to come of it" {
+  // The last month but one has 10 of the 95 so far, which is 10 of the 100 that it will have.
+  delay = learn(12, month => if month == 10 { [10, 85] } else { [50, 45, 5] })
+  expect delay.slowest_percents()[0] == 10
+}
+
 test "faulty dates and events from before the period teach nothing" {
   counts = only_district(events([
     "death,A,80,2021-01,2021-01,10",

@@ -44,6 +44,9 @@ pub fn first_months(count: Int) -> Period {
   Period { first, last: first.plus_months(count - 1) else panic("that's a month") }
 }
 
+// The days in the month that's this long after January 2018.
+pub fn days(at: Int) -> Int { first_months(1).month(at).last_day().day }
+
 pub fn monthly(months: Int, by_lag: fn(Int) -> List<Int>) -> (Counts, Period) {
   (only_district(events([monthly_rows("A", months, by_lag)])), first_months(months))
 }

@@ -44,6 +44,13 @@ test "a stray band, or unknown ages, don't hide bunching" {
   expect check_ages("death", 30, row, age => if age % 5 == 0 { 20 } else { 5 }).size == 1
 }
 
+test "a round age is left out once its bands hold more than a tenth of its single ages" {
+  banded = each(10, 11)
+  row = "death,A,58-62,2021-03,2021-04,{banded}"
+  found = check_ages("death", 30, row, age => if age == 60 { 100 } else { 0 })
+  expect found.size == if banded == 10 { 1 } else { 0 }
+}
+
 test "a population's ages are tested too, and bands are counted as unchecked" {
   var registry = events([]), skipped = Skipped()
   rows = "A,2021,39,10\nA,2021,40,80\nA,2021,41,10\nA,2022,40-44,100"

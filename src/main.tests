@@ -167,3 +167,17 @@ test "a bad row in any table stops the run, and nothing is reported" with scenar
     expect result.stderr.starts_with("stray: bad.csv, line 2: ")
   })
 }
+
+test "--variation and --unrecorded-moves reach the checks" with scenarios {
+  with_events(monthly_rows("Ash", 24, at => if at == 14 { [8500] } else { [10000] }), () => {
+    command = "events.csv --from 2018-01 --as-of 2019-12"
+    expect run_command(command).exit_code == 0
+    strict = run_command("{command} --variation 10").stdout
+    expect strict.contains("missing events: deaths in 2019-03")
+    expect strict.contains("missing return: deaths registered in 2019-03")
+
+    write_file("people.csv", "district,year,age,count\nAsh,2018,,500000\nAsh,2019,,384000")
+    expect run_command("{command} --population people.csv").exit_code == 1
+    expect run_command("{command} --population people.csv --unrecorded-moves 1").exit_code == 0
+  })
+}

@@ -32,3 +32,27 @@ test "a few stragglers leave room for a few more, and not for some in every mont
 
   expect 24 < at_most(series, Span { start: 2021, end: 2022 }, series.delay, Criteria {}) < 70
 }
+
+test "every year of a longer span is given room" {
+  series = monthly_series(36, _ => [80, 20])
+  expect at_most(series, Span { start: 2018, end: 2021 }, series.delay, Criteria {}) > 20
+}
+
+test "a month that's usually slow gets room for that, though the typical one is prompt" {
+  // Each September has 8% come half a year late, so 800 of the last one's are still out.
+  series =
+    monthly_series(36, month => if month % 12 == 8 { [9200, 0, 0, 0, 0, 0, 800] } else { [10000] })
+  expect at_most(series, year_2020, series.delay, Criteria {}) > 3000
+}
+
+test "so does an old month, while the slowest usual one wouldn't be settled" {
+  // Each December's return comes after 18 months, so all 1,000 of 2019's are still out.
+  series =
+    monthly_series(36, month => if month % 12 == 11 { List.filled(18, 0) + [1000] } else { [1000] })
+  expect at_most(series, year_2019, series.delay, Criteria {}) >= 1000
+}
+
+test "an area with no usual month goes by its busiest" {
+  series = monthly_series(12, month => if month == 0 { [500, 500] } else { [] })
+  expect at_most(series, Span { start: 2018, end: 2019 }, series.delay, Criteria {}) >= 500
+}

@@ -1,5 +1,5 @@
 import random
-import ./fixtures { monthly_series, summaries }
+import ./fixtures { days, monthly_series, summaries }
 import ./findings { Skipped }
 import ./short_months
 
@@ -41,6 +41,25 @@ test "a return that came late isn't missing" {
   late_by = each(1, 9)
   expect subjects(slow_district(month => if month == 27 { month + late_by } else { month }))
     .is_empty()
+}
+
+// A prompt office of 32 deaths a day lacks a return of 992, and later ones have more than usual.
+fn is_missed_despite(extra: [(Int, Int)]) -> Bool {
+  series = monthly_series(60, month => if month == 24 {
+    []
+  } else {
+    [32 * days(month) + (extra.first_where(((after, _)) => month == 24 + after)?.1 else 0)]
+  })
+
+  not subjects(series).is_empty()
+}
+
+test "half of a return has to come within a year, in one return or two in a row" {
+  expect not is_missed_despite([(each(2, 12), 520)])
+  expect not is_missed_despite([(6, 260), (7, 260)])
+  expect is_missed_despite([(2, 400)])
+  expect is_missed_despite([(14, 1000)])
+  expect is_missed_despite([(2, 300), (7, 300)])
 }
 
 test "an office that reports in batches isn't missing the months between" {

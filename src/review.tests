@@ -1,6 +1,7 @@
 import ./ages { Ages, unstated }
 import ./calendar { WrittenMonth }
 import ./counts { BoundaryChange, Cell, Count, Registration, max_count }
+import ./criteria { Percent }
 import ./fixtures { events, first_months, month, monthly_rows, period }
 import ./report
 import ./tables
@@ -33,6 +34,51 @@ test "a district of 20 deaths a year is accused of nothing statistical, however 
   var registry = events([rows.join("\n")])
   tables.read_totals(edit registry, "district,year,measure,total\nA,2019,death,21")
   expect checks_found(review(registry, first_months(108), Criteria {})) == ["stated_total"]
+}
+
+// One kind of event is registered late, in Ash and in tiny Elm, and the other kind never is.
+test "births and deaths each get room for their own late registrations" {
+  (slow, prompt, sign) = each(("birth", "death", 1), ("death", "birth", -1))
+  (in_ash, in_elm) = each((20, 1), (-20, 0), (0, -1))
+  var registry = events([
+    monthly_rows("Ash", 36, _ => [80, 20]).replace("death", slow),
+    monthly_rows("Ash", 36, _ => [100]).replace("death", prompt),
+  ])
+
+  // Ash has as many births as deaths, but 20 of the slow kind are still out.
+  tables.read_population(edit registry, """
+    district,year,age,count
+    Ash,2020,,9000
+    Ash,2021,,{9000 + sign * (in_ash - 20)}
+    Elm,2020,,10
+    Elm,2021,,{10 + sign * in_elm}
+    """)
+  reviewed = review(registry, first_months(36), Criteria {})
+  expect checks_found(reviewed) == if in_ash == 20 { [] } else { ["population_total"] }
+  expect reviewed.areas[0].delays.map(((event, delay)) => (event.name, delay.is_settled(0)))
+    == [("birth", slow != "birth"), ("death", slow != "death")]
+}
+
+type Few = Int where 0 <= it <= 60
+type InPeriod = Int where 0 <= it <= 11
+type Lag = Int where 0 <= it <= 2
+type RoundAge = Int where it == 25 or it == 40
+
+test "an area with fewer events than the minimum size is accused of nothing statistical" (
+  rows: List<(Event, RoundAge, InPeriod, Lag, Few)>,
+  variation: Percent,
+) {
+  at = first_months(14)
+  registry = events([
+    rows
+      .map(((event, age, occurred, lag, count)) => {
+        "{event.name},A,{age},{at.month(occurred)},{at.month(occurred + lag)},{count}"
+      })
+      .join("\n"),
+  ])
+
+  criteria = Criteria { min_size: rows.sum(row => row.4) + 1, variation }
+  expect checks_found(review(registry, at, criteria)) == []
 }
 
 test "the largest count fits in every check, over the longest period" {

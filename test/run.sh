@@ -59,5 +59,11 @@ expect_text out 'Checked 158 districts'
 expect_exit 2 "$PROGRAM" missing --from 2021-01 --as-of 2021-12
 expect_text err 'no such file or folder'
 
+# A report that can't be written isn't taken for a verdict.
+if [ -w /dev/full ]; then
+  expect_exit 3 sh -c '"$PROGRAM" faulty/events.csv --from 2019-01 --as-of 2024-02 > /dev/full'
+  expect_text err 'the output is incomplete'
+fi
+
 expect_exit 0 "$PROGRAM" --help
 expect_text out usage
