@@ -63,8 +63,8 @@ test "a month is settled once 90% of it is typically in" {
 }
 
 test "a month that isn't settled can't make its own lateness usual" {
-  delay = learn(24, month => if month == 22 { [0, 50] } else { [25, 25, 50] })
-  expect delay.slowest_percents()[0] == 24
+  delay = learn(12, month => if month == 10 { [0, 50] } else { [25, 25, 50] })
+  expect delay.slowest_percents()[0] == 23
 }
 
 test "a settled month's share allows for what's still to come of it" {
