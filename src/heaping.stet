@@ -281,8 +281,6 @@ pub fn check(
         people_aged(counts, key.0, key.1, age) == 0
       }
     }
-
-    prove by_year.has(key)
   }
 
   for done, (year, measure) in keys {

@@ -43,7 +43,6 @@ fn usual_return(series: Series, at: Size) -> Size {
 
   var shares = 0
   earliest = max(at - series.delay.longest_lag(), 0)
-  prove range_list(0, earliest).sum(month => typical_part(series, month, at, at)) == 0
   for month in earliest..at + 1 {
     invariant shares == range_list(0, month).sum(each => typical_part(series, each, at, at))
 
@@ -263,10 +262,6 @@ pub fn check(series: Series, criteria: Criteria) -> List<Finding> {
     }
 
     if end < all.size and all[end].is_thin(criteria) { continue }
-    prove every start in 0..end {
-      if is_plainly_missing(series, start, end, criteria) { start == first }
-    }
-
     if first < end
         and not fits_usual_delay(series, first, end, criteria)
         and not is_only_late(series, all, first, end) {

@@ -175,6 +175,7 @@ fn Country.check_figures(self, figures: Figures, edit skipped: Skipped) -> List<
   unbalanced = @check_balance(figures, edit skipped)
   rounded = heaping.check(counts, @period, @criteria, edit skipped)
 
+  // Whatever one check found is still there once they're all put together.
   spec all = births + deaths + stated + unbalanced + rounded
   prove includes(all, births) and includes(all, deaths) and includes(all, stated)
   prove includes(all, unbalanced) and includes(all, rounded)
@@ -254,6 +255,7 @@ pub fn review(take registry: Registry, period: Period, criteria: Criteria) -> Re
   prove identical(checker, country) and identical(all, grouped)
   var sections = List<Section>()
   for done, area in all {
+    // Each section so far is fair to its area, and overlooks nothing in it.
     invariant sections.size == done
     invariant every at in 0..done { country.accuses_fairly(sections[at].findings, grouped[at]) }
     invariant every at in 0..done {

@@ -50,7 +50,6 @@ pub fn Triangle.add_all(edit self, counts: Counts, event: Event, period: Period)
   }
 
   for cell, count in counts.cells {
-    invariant @months.size == old @months.size and @registered.size == @months.size
     invariant if @months.size == period.size() {
       every at, so_far in @registered {
         so_far + events_in_return(_rest.entry_list(), event, period, at)

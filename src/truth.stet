@@ -114,13 +114,6 @@ proof fn one_cell_is_bounded(
   claim weigh(books.role(cell.key, period, span), cell.value, Tally { group, sum: :least })
     <= effect(cell.key, people, span, group)
     <= weigh(books.role(cell.key, period, span), cell.value, Tally { group, sum: :most })
-
-  if books.role(cell.key, period, span) is some(role) {
-    prove every born in people { role.born.has(born) }
-    prove people.size <= cell.value and (people.size == cell.value or not role.is_certain)
-  } else {
-    prove people.size == 0
-  }
 }
 
 proof fn cells_are_bounded(
@@ -142,22 +135,10 @@ proof fn cells_are_bounded(
   }
 }
 
-proof fn moves_are_bounded(size: Int, percent: Int, years: Int, moves: Int) {
-  require years > 0 and moves * 100 <= size * percent * years
-  claim moves <= (size * percent + 99) / 100 * years
-}
-
 pub proof fn true_figures_balance(area: Books, group: Cohorts, criteria: Criteria, truth: Truth) {
   require truth.explains(area, group, criteria)
   claim not area.is_unbalanced(group, criteria)
 
   cells = area.counts.entries()
-  years = area.span.end - area.span.start
   cells_are_bounded(cells, truth.people, area.period, area.span, group, cells.size)
-  moves_are_bounded(
-    area.size(group),
-    criteria.unrecorded_moves,
-    years,
-    max(truth.unrecorded_moves, -truth.unrecorded_moves),
-  )
 }
