@@ -15,6 +15,11 @@ pub spec fn total(districts: [District], cell: Cell) -> Int {
 pub fn Area.combined(self) -> Counts {
   claim every cell: Cell { result.get(cell) == total(@districts, cell) }
 
+  // A row of zero is kept too, since a stated total or a population of 0 is still checked.
+  claim every cell: Cell {
+    result.cells.has(cell) == any district in @districts { district.counts.cells.has(cell) }
+  }
+
   var sum = Counts.new()
   for district in @districts { sum.add_all(district.counts) }
 

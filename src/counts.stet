@@ -55,6 +55,9 @@ pub fn Counts.add(edit self, cell: Cell, count: Size) {
 
 pub fn Counts.add_all(edit self, other: Counts) {
   claim every cell: Cell { @get(cell) == (old self).get(cell) + other.get(cell) }
+  claim every cell: Cell {
+    @cells.has(cell) == ((old @cells).has(cell) or other.cells.has(cell))
+  }
 
   for cell, count in other.cells { @add(cell, count) }
 }

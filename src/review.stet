@@ -7,7 +7,7 @@ import ./balance
 import ./books { Books }
 import ./bunched_months
 import ./calendar { Period }
-import ./counts { Cell, Counts, Event, Measure, Registry }
+import ./counts { Counts, Event, Measure, Registry }
 import ./criteria { Criteria }
 import ./dates
 import ./delay { Delay }
@@ -113,7 +113,7 @@ fn Country.late(self, births: Series, deaths: Series, span: Span) -> Late {
 type Figures { counts: Counts, births: Series, deaths: Series }
 
 fn Country.figures(self, area: Area) -> Figures {
-  claim every cell: Cell { result.counts.get(cell) == areas.total(area.districts, cell) }
+  claim identical(result.counts, area.combined())
   claim identical(result.births, @series(area, result.counts, :birth))
   claim identical(result.deaths, @series(area, result.counts, :death))
 
