@@ -8,6 +8,8 @@
   the user sets another. So a district with 10 deaths a month is never told that a month is short.
 - **The spec doesn't mention migration,** but no district's population adds up without it. It's an
   optional table, and without that table it's taken to be zero.
+- **Is a return missing if it's thin because its events were registered early?** The spec only
+  excuses lateness, so it's reported, even though no event is lost.
 
 ## Rules that must always hold
 1. Combining districts preserves every count exactly.
@@ -44,4 +46,6 @@
   population at all is listed as not checked.
 - An event whose year is in doubt may or may not count toward a population, and widens its range.
   Its year is in doubt if it's a placeholder, or is after the cut-off or the event's registration.
+- Unrecorded moves are a percent of the people who are surely in a group, at whichever end of the
+  span it's larger, for each year of the span. Luck is allowed on top.
 - The discrepancy is the distance to the nearest end of the expected range.

@@ -73,22 +73,43 @@ A statistical range also allows four standard deviations for luck.
 
 ## What's proved
 
-- **Combining districts preserves every count.** For every cell, the areas add up to what the
-  districts did, and an area's count is the sum of its districts'. Which districts are put together
-  is only tested.
-- **A month of occurrence is never judged short if it has what the usual delay would have brought.**
-  An empty one is always judged short if it's of the minimum size and at least 18 events were due
-  after allowing for seasons. Learning the delay and the usual size is only tested, and so is the
-  allowance for delay in missing returns.
-- **No statistical finding is about a group below the minimum size.** Counting the group is only
-  tested.
-- **A population or an age group that really balances gets no finding,** whichever years of birth
-  the people in its cells have. If each cell is surely in the group, it has to balance exactly, apart
-  from the room for unrecorded moves. Picking the groups and cells from the tables, and the room for
-  late registrations and unrecorded moves, are only tested.
-- **Every finding has cells, and a count that's outside its range** by just the discrepancy that's
-  given. That they're the right cells is only tested.
+These hold of the review that's made from any tables, once they've been read. The claims are on
+`review` in src/review.stet and on the functions that it names, and src/review_rules.stet gathers
+them.
 
-Reading the tables, the statistical ranges, and carrying each judgment into the report are only
-tested: on examples, on generated tables, and on the made-up country, where every planted fault has
-to be found and nothing else. None of it has been tried on a real registry's data.
+- **Combining districts preserves every count.** For every cell, the areas add up to what the
+  districts did, and an area's count is the sum of its districts'. Two districts share an area just
+  if a chain of boundary changes, from `--from` on, links them.
+- **Nothing is called deficient if it fits the delay that was learned.** A short month has fewer
+  events than the slowest usual delay would have brought. Missing returns hold fewer than is typical,
+  even after taking off all that this delay may still have out. Those counts are the tables' own.
+  Learning the delay and a month's usual size is only tested.
+- **No statistical finding is about a group below the minimum size.** For rounded ages, that's the
+  people whom the tables give a single age in the tested range. For a month or a return it's the
+  usual size, and working out a month's is only tested.
+- **Figures that could all be true are never said to break the population arithmetic,** whichever
+  years of birth the people in the cells have, and whichever events of a doubtful year belong to the
+  span. That includes unrecorded moves up to `--unrecorded-moves` a year, and late registrations up
+  to the room that's left for them. That room is an estimate, and is only tested, so a district with
+  far more still to come than usual can get a finding. src/truth.stet defines true figures.
+- **A date or a total is only reported if it's wrong.**
+- **These are always reported:**
+  - a month of occurrence that has an event with a placeholder or impossible date
+  - a stated total, of an area or the country, for a covered year, that isn't the sum of its cells
+  - a population, or one of its age groups, that's further from balancing than its cells' ranges and
+    the rooms above allow. The period has to cover the span, and an age group needs a population at
+    both ends of it
+  - an empty month of the minimum size, if 18 events were due after allowing for seasons
+  - empty returns like that between sound ones, unless they're taken to be only late. Deciding
+    that is only tested
+  - a year of the minimum size with no ages in bands, if more than 22% are round beyond luck
+  - a January, June, July or December of the minimum size that's above the usual month and both its
+    neighbors, beyond seasons and luck
+- **Every finding has cells, and a count that's outside its range** by just the discrepancy that's
+  given. Which cells are listed, and the range that's printed, are otherwise only tested.
+
+Also only tested: reading the tables and stopping at a bad row, the options, the odds behind "luck",
+months and returns that are thin but not empty being found, the list of what wasn't checked, and
+printing. The tests use examples, generated tables and lives, and the made-up country, where every
+planted fault has to be found and nothing else. Overflow and indexes are checked at run time, and
+would stop the program. None of it has been tried on a real registry's data.
