@@ -81,9 +81,9 @@ them.
   districts did, and an area's count is the sum of its districts'. Two districts share an area just
   if a chain of boundary changes, from `--from` on, links them.
 - **Nothing is called deficient if it fits the delay that was learned.** A short month has fewer
-  events than the slowest usual delay would have brought. Missing returns hold fewer than is typical,
-  even after taking off all that this delay may still have out. Those counts are the tables' own.
-  Learning the delay and a month's usual size is only tested.
+  events than the slowest usual delay would have brought. Missing returns hold fewer than is
+  typical, even after taking off all that this delay may still have out. Those counts are the
+  tables' own. Learning the delay and a month's usual size is only tested.
 - **No statistical finding is about a group below the minimum size.** For rounded ages, that's the
   people whom the tables give a single age in the tested range. For a month or a return it's the
   usual size, and working out a month's is only tested.
@@ -97,8 +97,8 @@ them.
   - a month of occurrence that has an event with a placeholder or impossible date
   - a stated total, of an area or the country, for a covered year, that isn't the sum of its cells
   - a population, or one of its age groups, that's further from balancing than its cells' ranges and
-    the rooms above allow. The period has to cover the span, and an age group needs a population at
-    both ends of it
+    the rooms above allow. The area has to have a population, the period has to cover the span,
+    and an age group needs a population at both ends of it
   - an empty month of the minimum size, if 18 events were due after allowing for seasons
   - empty returns like that between sound ones, unless they're taken to be only late. Deciding
     that is only tested
