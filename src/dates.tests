@@ -21,6 +21,14 @@ test "a single event is judged by its dates" {
   expect fault(row, period("2021-01", "2021-12")) == case.fault
 }
 
+test "a database's earliest date is a placeholder, and a birth registered in old age isn't" {
+  ancient = each("0001-01", "0021-03", "1111-11", "1753-01", "1900-12")
+  counts = only_district(events(["birth,A,30,{ancient},2021-03,5", "birth,A,30,1901-01,2021-03,1"]))
+
+  expect summaries(check(counts, :birth, period("2021-01", "2021-12")))
+    == ["placeholder_date: births dated {ancient}: 5 not 0..0"]
+}
+
 test "January 1970 is a real month in a review of 1970" {
   counts = only_district(events(["birth,A,30,1970-01,1970-01,1"]))
   expect check(counts, :birth, period("1970-01", "1970-12")).is_empty()
