@@ -27,6 +27,9 @@ spec fn is_sound(row: Registration, period: Period) -> Bool {
 pub fn fault(row: Registration, period: Period) -> Fault? {
   claim (result is none) == is_sound(row, period)
 
+  // An event that passes could be of someone who lived to see the period.
+  claim result is not none or period.first.year - row.occurred.year <= 120
+
   :month(occurred) = period.dating(row.occurred) else return :occurrence_placeholder
   if occurred > period.last { return :occurred_in_future }
   :month(registered) = period.dating(row.registered) else return :registered_placeholder

@@ -9,12 +9,24 @@ import ./tables
 type Year = Int where 2019 <= it <= 2022
 type Age = Int where 0 <= it <= 7
 type Wait = Int where 0 <= it <= 2
+type AncientYear = Int where 1 <= it <= 1890
 
 // A and B have swapped territory, so people pass between them with no record. C stands alone.
 type Home = stays_in_a | a_to_b | stays_in_c
 
 type Detail = single | band | open | unknown
-type Dating = exact | no_month | no_date | no_dates_at_all | swapped | typo | eights | late_year
+
+type Dating =
+  | exact
+  | no_month
+  | no_date
+  | no_dates_at_all
+  | swapped
+  | typo
+  | eights
+  | late_year
+  | ancient(AncientYear)
+
 type Origin = resident(Age) | born(Year, Dating) | arrives(Year, Age, had_birthday: Bool)
 type Fate = stays | dies(Wait, Dating) | leaves(Wait)
 
@@ -47,6 +59,7 @@ fn dates_text(year: Int, dating: Dating) -> Text {
     :typo => "{year + 900}-03,{year}-03"
     :eights => "8888-88,{year}-03"
     :late_year => "{year + 1}-00,{year}-00"
+    :ancient(written) => "{written.zero_pad(4)}-01,{year}-03"
   }
 }
 
