@@ -23,7 +23,8 @@
 
 ## Other rules that a user would notice
 - A month is a placeholder if it's blank, its year is 0000 or 9999, or its month isn't 01 to 12.
-  So are 1899-12, 1900-01 and 1970-01, if they're before `--from`.
+  So are 1899-12, 1900-01 and 1970-01, if they're before `--from`, and so is any year more than
+  120 before `--from`'s.
 - An age of 999, or a blank one, is unknown. A cell with no row counts as zero.
 - A table's counts may add up to a trillion at most, and none may be negative.
 - A boundary change from before `--from` combines nothing. Every later one does, even after the

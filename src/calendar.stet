@@ -74,8 +74,13 @@ const stock_months = [
   WrittenMonth { year: 1970, month: 1 },
 ]
 
+// Nothing that's registered in the period is from longer before it than this. Such a date is a
+// database's earliest, as 0001-01 and 1753-01 are, or has lost its century.
+const lifetime_years = 120
+
 pub spec fn Period.is_stock_month(self, written: WrittenMonth) -> Bool {
-  (written.year, written.month) is (1899, 12) | (1900, 1) | (1970, 1) and @position_of(written) < 0
+  is_zero = (written.year, written.month) is (1899, 12) | (1900, 1) | (1970, 1)
+  (is_zero and @position_of(written) < 0) or written.year < @first.year - 120
 }
 
 pub spec fn Period.has_year(self, written: WrittenMonth) -> Bool {
@@ -83,7 +88,7 @@ pub spec fn Period.has_year(self, written: WrittenMonth) -> Bool {
 }
 
 pub fn Period.dating(self, written: WrittenMonth) -> Dating {
-  if written.year is 0 | 9999 { return :unknown }
+  if written.year is 0 | 9999 or written.year < @first.year - lifetime_years { return :unknown }
   if written.month is not 1..=12 { return :year_only(written.year) }
   month = YearMonth { year: written.year, month: written.month }
   if month < @first and stock_months.has(written) { :unknown } else { :month(month) }
