@@ -26,6 +26,21 @@ test "a merger looks like missing events until it's declared, and then its new d
   expect checks_found(review(registry, first_months(months), Criteria {})) == []
 }
 
+test "one very late event in a village doesn't excuse the lost year of a city that it's joined to" {
+  var registry = events([
+    monthly_rows("City", 60, at => if 36 <= at < 48 { [] } else { [1000] }),
+    monthly_rows("Village", 60, at => if at == 0 { List.filled(59, 0) + [1] } else { [1] }),
+  ])
+
+  tables.read_boundaries(edit registry, "month,from,to\n2019-01,City,Village")
+  tables.read_population(
+    edit registry,
+    "district,year,age,count\nCity,2021,,90000\nCity,2022,,77988",
+  )
+  expect checks_found(review(registry, first_months(60), Criteria {}))
+    == ["short_month", "missing_return", "population_total"]
+}
+
 test "a district of 20 deaths a year is accused of nothing statistical, however odd it is" {
   // They're all 60, they're all in January, and one year has none.
   rows = [2018, 2019, 2021, 2022, 2023, 2024, 2025, 2026].map(
