@@ -87,6 +87,22 @@ test "faulty dates and events from before the period teach nothing" {
   expect Delay.learn(triangle).slowest_share(0) == whole
 }
 
+type Position = Int where 0 <= it <= 59
+type Stragglers = List<(Position, Position)> where it.size <= 2
+
+test "a district of prompt events is settled at once, wherever one or two stragglers fall" (
+  stragglers: Stragglers,
+  has_event: [Bool; 30],
+) {
+  var triangle = Triangle.new(period("2018-01", "2022-12"))
+  for month in 0..60 {
+    if has_event.get(month) else true { triangle.add(month, 0, 1) }
+  }
+
+  for (one, other) in stragglers { triangle.add(min(one, other), (one - other).abs(), 1) }
+  expect Delay.learn(triangle).is_settled(0)
+}
+
 test "shares never fall, and the slowest is never above the typical" (rows: List<[u8; 4]>) {
   delay = learn(rows.size + 1, month => {
     lags = rows.get(month) else return []
