@@ -34,6 +34,8 @@
 - A month's usual size is the median of the 24 nearest settled months that aren't empty, adjusted
   for its days. A month is settled once 90% of it is typically in. With fewer than 7 of those, an
   area's months and returns aren't tested.
+- In learning the typical delay, a late event counts as one of 30 at least, however few events are
+  old enough to compare it with. In a district that has had fewer, it's one of them all.
 - The slowest usual delay is that of the slowest months, leaving out those that hold 3% of events.
   A combined area may also be as slow as any of its districts typically is.
 - A thin return isn't missing if half of what it lacks has come since, or may still come. So a slow

@@ -14,6 +14,10 @@ pub const settled_share = 9_000
 // well under a twelfth, so that a delay that comes back every year is usual.
 const accident_percent = 3
 
+// Only the oldest months have had time for the longest lags, and they may hold next to nothing. So
+// a late event is taken to be one of at least this many, if the district has had them.
+const fewest_compared = 30
+
 // Both lists are indexed by lag, and every later lag has the whole.
 pub type Delay { typical: List<Share>, slowest: List<Share> }
   // A month that's as far along as the typical one is never behind the slowest.
@@ -66,12 +70,13 @@ fn arrivals(triangle: Triangle) -> List<Arrivals> {
 // time for both, so recent months, whose late events are still to come, don't make it look fast.
 fn typical_fractions(months: [Arrivals]) -> List<F64> {
   longest_lag = months.map(month => month.by_lag.size - 1).max() else 0
+  fewest = min(months.sum(month => month.by(month.elapsed)), fewest_compared)
   var fractions = List.filled(longest_lag, 0.0), fraction = 1.0
   for lag in reverse 0..longest_lag {
     now = months.sum(month => if month.elapsed > lag { month.by(lag) } else { 0 })
     next = months.sum(month => if month.elapsed > lag { month.by(lag + 1) } else { 0 })
-    if now == 0 { break }
-    fraction *= F64(now) / F64(next)
+    padding = max(fewest - next, 0)
+    fraction *= F64(now + padding) / F64(next + padding)
     fractions[lag] = fraction
   }
 
