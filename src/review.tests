@@ -26,6 +26,21 @@ test "a merger looks like missing events until it's declared, and then its new d
   expect checks_found(review(registry, first_months(months), Criteria {})) == []
 }
 
+test "after a merger into an office that reports each quarter, its next return is waited for" {
+  months = each(37..=42)
+  var registry = events([
+    monthly_rows("Ash", months, at => if at < 36 { [900] } else { [] }),
+    monthly_rows(
+      "Elm",
+      months,
+      at => List.filled(2 - at % 3, 0) + [if at < 36 { 100 } else { 1000 }],
+    ),
+  ])
+
+  tables.read_boundaries(edit registry, "month,from,to\n2021-01,Ash,Elm")
+  expect checks_found(review(registry, first_months(months), Criteria {})) == []
+}
+
 test "one very late event in a village doesn't excuse the lost year of a city that it's joined to" {
   var registry = events([
     monthly_rows("City", 60, at => if 36 <= at < 48 { [] } else { [1000] }),
