@@ -67,13 +67,17 @@ fn Country.of(registry: Registry, period: Period, criteria: Criteria) -> Country
 
 spec fn Country.allows_for(self, delay: Delay, district: Counts, event: Event) -> Bool {
   own = Triangle.of(district, event, @period)
-  own.total() < @criteria.min_size or every lag: Size {
-    delay.slowest_share(lag) <= Delay.learn(own).typical_share(lag)
+  every lag: Size {
+    (own.total() < @criteria.min_size
+        or delay.slowest_share(lag) <= Delay.learn(own).typical_share(lag))
+      and (not own.has_months_of(@criteria.min_size)
+        or delay.slowest_share(lag) <= Delay.learn(own).slowest_share(lag))
   }
 }
 
 fn Country.learn_delay(self, area: Area, event: Event, triangle: Triangle) -> Delay {
-  // An area is allowed its own slowest usual delay, and the typical one of each sizable district.
+  // An area is allowed its own slowest usual delay, and that of each district whose months are of
+  // the minimum size. A smaller district's slowest is mostly luck, so its typical one is allowed.
   claim every lag: Size {
     result.slowest_share(lag) <= Delay.learn(triangle).slowest_share(lag)
   }

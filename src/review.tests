@@ -41,6 +41,25 @@ test "after a merger into an office that reports each quarter, its next return i
   expect checks_found(review(registry, first_months(months), Criteria {})) == []
 }
 
+type Batch = Int where 1 <= it <= 12
+type Since = Int where 1 <= it <= 14
+
+test "nothing is missing after a merger, whatever the habits of the office that takes over" (
+  every: Batch,
+  lag: Lag,
+  since: Since,
+) {
+  var registry = events([
+    monthly_rows("Ash", 36 + since, at => if at < 36 { [9000] } else { [] }),
+    monthly_rows("Elm", 36 + since, at => {
+      List.filled((at + lag + 1).round_up(every) - 1 - at, 0) + [if at < 36 { 100 } else { 9100 }]
+    }),
+  ])
+
+  tables.read_boundaries(edit registry, "month,from,to\n2021-01,Ash,Elm")
+  expect checks_found(review(registry, first_months(36 + since), Criteria {})) == []
+}
+
 test "one very late event in a village doesn't excuse the lost year of a city that it's joined to" {
   var registry = events([
     monthly_rows("City", 60, at => if 36 <= at < 48 { [] } else { [1000] }),

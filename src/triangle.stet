@@ -79,4 +79,10 @@ pub fn Triangle.elapsed(self, month: Size) -> Size { @months.size - 1 - month }
 
 pub fn Triangle.total(self) -> Int { @months.sum(lags => lags.sum()) }
 
+// Whether the months that have any events have this many on average.
+pub fn Triangle.has_months_of(self, size: Int) -> Bool {
+  busy = @months.count(lags => lags.sum() > 0)
+  busy > 0 and @total() / busy >= size
+}
+
 pub fn Triangle.first_registration(self) -> Size? { @registered.find_where(count => count > 0) }
