@@ -37,7 +37,9 @@
 - In learning the typical delay, a late event counts as one of 30 at least, however few events are
   old enough to compare it with. In a district that has had fewer, it's one of them all.
 - The slowest usual delay is that of the slowest months, leaving out those that hold 3% of events.
-  A combined area may also be as slow as any of its districts typically is.
+  No month counts for more than twice the median one there.
+- A combined area may be as slow as the slowest usual delay of any district in it whose months
+  average the minimum size. A smaller district lends it its typical delay.
 - A thin return isn't missing if half of what it lacks has come since, or may still come. So a slow
   district's latest return isn't judged until later. Nor is it missing if it has what's typical,
   less all that the slowest usual delay may still have out.

@@ -83,12 +83,19 @@ fn typical_fractions(months: [Arrivals]) -> List<F64> {
   fractions
 }
 
+// The most events that one month counts for, which is twice the median. Or else a few months after
+// taking over a larger district, an office's old habits would pass for accidents.
+fn heaviest_month(months: [Arrivals]) -> Int {
+  sizes = months.map(month => month.by(month.elapsed)).sorted()
+  2 * (sizes.get(sizes.size / 2) else 0)
+}
+
 // Returns none if no settled month is old enough to tell.
-fn Delay.slowest_seen(self, months: [Arrivals], lag: Size) -> Share? {
+fn Delay.slowest_seen(self, months: [Arrivals], heaviest: Int, lag: Size) -> Share? {
   var seen = months.filter_map(month => {
     if month.elapsed <= lag or not @is_settled(month.elapsed) { return none }
     so_far = month.by(month.elapsed)
-    (month.by(lag) * @typical_share(month.elapsed) / so_far, so_far)
+    (month.by(lag) * @typical_share(month.elapsed) / so_far, min(so_far, heaviest))
   })
 
   seen.sort_by_int(((share, _)) => share)
@@ -104,22 +111,26 @@ fn Delay.slowest_seen(self, months: [Arrivals], lag: Size) -> Share? {
 pub fn Delay.learn(triangle: Triangle) -> Delay {
   months = arrivals(triangle)
   typical = typical_fractions(months).map(fraction => to_share(fraction))
+  heaviest = heaviest_month(months)
   var delay = Delay { typical, slowest: typical }, least: Share = whole
   for lag in reverse 0..typical.size {
     least = min(least, typical[lag])
-    if delay.slowest_seen(months, lag) is some(seen) { least = min(least, seen) }
+    if delay.slowest_seen(months, heaviest, lag) is some(seen) { least = min(least, seen) }
     delay.slowest[lag] = least
   }
 
   delay
 }
 
-// Makes it usual for a month to be as slow as another delay's typical one.
+// The same delay, if no month were slower than the typical one.
+pub fn Delay.steady(self) -> Delay { Delay { typical: @typical, slowest: @typical } }
+
+// Makes it usual for a month to be as slow as another delay's slowest.
 pub fn Delay.allow_for(edit self, other: Delay) {
   claim every lag: Size {
-    @slowest_share(lag) == min((old self).slowest_share(lag), other.typical_share(lag))
+    @slowest_share(lag) == min((old self).slowest_share(lag), other.slowest_share(lag))
   }
 
-  size = max(@slowest.size, other.typical.size)
-  @slowest = List.filled_by(size, lag => min(@slowest_share(lag), other.typical_share(lag)))
+  size = max(@slowest.size, other.slowest.size)
+  @slowest = List.filled_by(size, lag => min(@slowest_share(lag), other.slowest_share(lag)))
 }

@@ -58,6 +58,11 @@ test "slow months are usual once they hold more than 3% of events" {
   expect delay.slowest_percents()[0] == if slow == 3 { 88 } else { 10 }
 }
 
+test "an office's habits are still usual just after it has taken over a far larger district" {
+  delay = learn(47, month => List.filled(9 - month % 10, 0) + [if month < 36 { 100 } else { 9100 }])
+  expect delay.slowest_share(8) == 0
+}
+
 test "a month is settled once 90% of it is typically in" {
   expect learn(12, _ => [91, 9]).is_settled(0) and not learn(12, _ => [89, 11]).is_settled(0)
 }

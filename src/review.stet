@@ -92,7 +92,11 @@ fn Country.learn_delay(self, area: Area, event: Event, triangle: Triangle) -> De
   // After a merger, the slowest district's office may be the one that registers everything.
   for district in area.districts {
     own = Triangle.of(district.counts, event, @period)
-    if own.total() >= @criteria.min_size { delay.allow_for(Delay.learn(own)) }
+    if own.has_months_of(@criteria.min_size) {
+      delay.allow_for(Delay.learn(own))
+    } else if own.total() >= @criteria.min_size {
+      delay.allow_for(Delay.learn(own).steady())
+    }
   }
 
   delay
