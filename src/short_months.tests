@@ -38,6 +38,18 @@ test "an office that reports in batches is never short while it waits" {
   expect short(series).is_empty()
 }
 
+test "an office that reports each July isn't short before its second return is due" {
+  series =
+    monthly_series(each(14..=18), month => List.filled((6 - month).floor_mod(12), 0) + [1000])
+  expect short(series).is_empty()
+}
+
+test "it is once that return is overdue" {
+  series =
+    monthly_series(19, month => if month <= 6 { List.filled(6 - month, 0) + [1000] } else { [] })
+  expect short(series) == ["deaths in 2018-08 to 2019-01"]
+}
+
 test "a month below the minimum size is counted as unchecked, even if it's empty" {
   series = monthly_series(36, month => if month == 14 { [] } else { [200] })
   var skipped = Skipped()
