@@ -60,6 +60,26 @@ test "nothing is missing after a merger, whatever the habits of the office that 
   expect checks_found(review(registry, first_months(36 + since), Criteria {})) == []
 }
 
+type Months = Int where 1 <= it <= 40
+
+test "nothing is missing from an office that reports in batches, wherever the period cuts them" (
+  every: Batch,
+  first_return: InPeriod,
+  by_lag: [u8; 4],
+  months: Months,
+) {
+  rows = monthly_rows("A", months, at => {
+    var sent = List.filled(16, 0)
+    for lag, count in by_lag {
+      sent[lag + (first_return - at - lag).floor_mod(every)] += 10 * Int(count)
+    }
+
+    sent
+  })
+
+  expect checks_found(review(events([rows]), first_months(months), Criteria {})) == []
+}
+
 test "one very late event in a village doesn't excuse the lost year of a city that it's joined to" {
   var registry = events([
     monthly_rows("City", 60, at => if 36 <= at < 48 { [] } else { [1000] }),
