@@ -38,6 +38,8 @@
   old enough to compare it with. In a district that has had fewer, it's one of them all.
 - The slowest usual delay is that of the slowest months, leaving out those that hold 3% of events.
   No month counts for more than twice the median one there.
+- An office that has sent just one batch is given a year for its next. One that has sent two is
+  given as many more months as the first lost to the start of the period, until a third is due.
 - A combined area may be as slow as the slowest usual delay of any district in it whose months
   average the minimum size. A smaller district lends it its typical delay.
 - A thin return isn't missing if half of what it lacks has come since, or may still come. So a slow

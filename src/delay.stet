@@ -18,6 +18,9 @@ const accident_percent = 3
 // a late event is taken to be one of at least this many, if the district has had them.
 const fewest_compared = 30
 
+// Fewer events than this may all be in one or two returns by luck.
+const fewest_in_batch = 20
+
 // Both lists are indexed by lag, and every later lag has the whole.
 pub type Delay { typical: List<Share>, slowest: List<Share> }
   // A month that's as far along as the typical one is never behind the slowest.
@@ -53,7 +56,7 @@ fn Arrivals.by(self, lag: Size) -> Int { @by_lag[min(lag, @by_lag.size - 1)] }
 // Leaves out thin months from before a district first registered anything. A new district has only
 // the stragglers of those, and would look endlessly slow. Full ones are an office's first batch.
 fn arrivals(triangle: Triangle) -> List<Arrivals> {
-  opened = triangle.first_registration() else return []
+  opened = triangle.returns().first() else return []
   var months = List<Arrivals>()
   for month, lags in triangle.months {
     is_stragglers = month < opened and lags.sum() * 2 < triangle.months[opened].sum()
@@ -108,6 +111,27 @@ fn Delay.slowest_seen(self, months: [Arrivals], heaviest: Int, lag: Size) -> Sha
   none
 }
 
+// How much longer an office that has sent only one or two batches may take than has been seen,
+// while the next isn't due yet. After one, the next may be a year away. After two, what's unseen is
+// the months of the first that are before the period.
+fn unseen_wait(triangle: Triangle, months: [Arrivals]) -> Size {
+  if months.size < 2 or triangle.total() < fewest_in_batch { return 0 }
+  match triangle.returns() {
+    [only] if 0 < triangle.elapsed(only) < 12 => 12
+    [first, second] if 0 < triangle.elapsed(second) < second - first =>
+      max((second - first) - (first + 1), 0)
+    else => 0
+  }
+}
+
+fn Delay.postponed(self, wait: Size) -> Delay {
+  slowest = List<Share>.filled_by(max(@slowest.size, @typical.size) + wait, lag => {
+    if lag < wait { 0 } else { min(@slowest_share(lag - wait), @typical_share(lag)) }
+  })
+
+  Delay { typical: @typical, slowest }
+}
+
 pub fn Delay.learn(triangle: Triangle) -> Delay {
   months = arrivals(triangle)
   typical = typical_fractions(months).map(fraction => to_share(fraction))
@@ -119,7 +143,7 @@ pub fn Delay.learn(triangle: Triangle) -> Delay {
     delay.slowest[lag] = least
   }
 
-  delay
+  delay.postponed(unseen_wait(triangle, months))
 }
 
 // The same delay, if no month were slower than the typical one.

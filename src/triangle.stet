@@ -85,4 +85,12 @@ pub fn Triangle.has_months_of(self, size: Int) -> Bool {
   busy > 0 and @total() / busy >= size
 }
 
-pub fn Triangle.first_registration(self) -> Size? { @registered.find_where(count => count > 0) }
+// The months in which anything was registered.
+pub fn Triangle.returns(self) -> List<Size> {
+  var positions = List<Size>()
+  for at, count in @registered {
+    if count > 0 { positions.push(at) }
+  }
+
+  positions
+}
