@@ -123,6 +123,19 @@ test "a population that's ahead of late registrations still balances" with scena
   })
 }
 
+test "so does one whose latest events take longer than the period, as its older ones show"
+    with scenarios {
+  // Of each month's 1,000 deaths, 20 take two years. So 240 of 2021's are still out.
+  with_events(monthly_rows("Ash", 48, _ => [980] + List.filled(23, 0) + [20]), () => {
+    command = "events.csv {year_2021} --population people.csv"
+    write_file("people.csv", "district,year,age,count\nAsh,2021,,900000\nAsh,2022,,888000")
+    expect run_command(command).exit_code == 0
+
+    write_file("people.csv", "district,year,age,count\nAsh,2021,,900000\nAsh,2022,,887800")
+    expect run_command(command).exit_code == 1
+  })
+}
+
 test "a district whose population is missing for a year gets one finding" with scenarios {
   with_events("", () => {
     write_file(
