@@ -80,6 +80,31 @@ test "nothing is missing from an office that reports in batches, wherever the pe
   expect checks_found(review(events([rows]), first_months(months), Criteria {})) == []
 }
 
+type Wait = Int where 0 <= it <= 47
+type Tail = List<(Wait, u8)> where it.size <= 4
+type Extra = Int where 0 <= it <= 23
+
+// The tables go back four years before the period, so they show every wait.
+test "a true population balances, however long its events take and however short the period is" (
+  tail: Tail,
+  every: Batch,
+  extra: Extra,
+) {
+  waits = tail.map(((wait, count)) => (wait, Int(count))) + [(0, 1000)]
+  var registry = events([
+    monthly_rows("A", 60 + extra, at => {
+      var sent = List.filled(60, 0)
+      for (wait, count) in waits { sent[(at + wait + 1).round_up(every) - 1 - at] += count }
+      sent
+    }),
+  ])
+
+  deaths = 12 * waits.sum(((_, count)) => count)
+  tables.read_population(edit registry, "district,year,age,count\nA,2022,,{deaths}\nA,2023,,0")
+  covered = first_months(60 + extra).part(48, 59 + extra)
+  expect checks_found(review(registry, covered, Criteria {})) == []
+}
+
 test "one very late event in a village doesn't excuse the lost year of a city that it's joined to" {
   var registry = events([
     monthly_rows("City", 60, at => if 36 <= at < 48 { [] } else { [1000] }),
