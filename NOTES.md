@@ -51,6 +51,8 @@
 - A population is balanced against the previous year for which any district has one, however long
   ago that is. An area that lacks a year which others have gets a finding, and an area with no
   population at all is listed as not checked.
+- The room for late registrations goes by the longest waits in the tables, so rows that occurred
+  before `--from` and were registered since then widen it.
 - An event whose year is in doubt may or may not count toward a population, and widens its range.
   Its year is in doubt if it's a placeholder, or is after the cut-off or the event's registration.
 - Unrecorded moves are a percent of the people who are surely in a group, at whichever end of the

@@ -21,8 +21,8 @@ const fewest_compared = 30
 // Fewer events than this may all be in one or two returns by luck.
 const fewest_in_batch = 20
 
-// Both lists are indexed by lag, and every later lag has the whole.
-pub type Delay { typical: List<Share>, slowest: List<Share> }
+// The lists are indexed by lag, and every later lag has the whole.
+pub type Delay { typical: List<Share>, slowest: List<Share>, registered: List<Share> }
   // A month that's as far along as the typical one is never behind the slowest.
   claim every lag: Size { share_at(@slowest, lag) <= share_at(@typical, lag) }
 
@@ -36,6 +36,13 @@ pub fn Delay.typical_share(self, lag: Size) -> Share { share_at(@typical, lag) }
 
 // The least that's usually in. For an office that reports in batches, it's far below the typical.
 pub fn Delay.slowest_share(self, lag: Size) -> Share { share_at(@slowest, lag) }
+
+// The share of the period's registrations that had waited no longer. It's rougher than the typical
+// share, but has events from before the period, so it shows waits that are longer than that.
+pub fn Delay.registered_share(self, lag: Size) -> Share { share_at(@registered, lag) }
+
+// How many months an office may usually take to send any of a month's events.
+pub fn Delay.silence(self) -> Size { @slowest.find_where(share => share > 0) else @slowest.size }
 
 // The share that's typically registered at these lags. Nothing is registered at a negative one.
 pub fn Delay.share_during(self, first: Int, last: Size) -> Share {
@@ -86,6 +93,17 @@ fn typical_fractions(months: [Arrivals]) -> List<F64> {
   fractions
 }
 
+fn registered_shares(waits: [Size]) -> List<Share> {
+  total = waits.sum()
+  var so_far = 0, shares = List<Share>()
+  for count in waits {
+    so_far += count
+    shares.push(so_far * whole / total)
+  }
+
+  shares
+}
+
 // The most events that one month counts for, which is twice the median. Or else a few months after
 // taking over a larger district, an office's old habits would pass for accidents.
 fn heaviest_month(months: [Arrivals]) -> Int {
@@ -129,14 +147,15 @@ fn Delay.postponed(self, wait: Size) -> Delay {
     if lag < wait { 0 } else { min(@slowest_share(lag - wait), @typical_share(lag)) }
   })
 
-  Delay { typical: @typical, slowest }
+  Delay { ..self, slowest }
 }
 
 pub fn Delay.learn(triangle: Triangle) -> Delay {
   months = arrivals(triangle)
   typical = typical_fractions(months).map(fraction => to_share(fraction))
   heaviest = heaviest_month(months)
-  var delay = Delay { typical, slowest: typical }, least: Share = whole
+  registered = registered_shares(triangle.waits)
+  var delay = Delay { typical, slowest: typical, registered }, least: Share = whole
   for lag in reverse 0..typical.size {
     least = min(least, typical[lag])
     if delay.slowest_seen(months, heaviest, lag) is some(seen) { least = min(least, seen) }
@@ -147,7 +166,7 @@ pub fn Delay.learn(triangle: Triangle) -> Delay {
 }
 
 // The same delay, if no month were slower than the typical one.
-pub fn Delay.steady(self) -> Delay { Delay { typical: @typical, slowest: @typical } }
+pub fn Delay.steady(self) -> Delay { Delay { ..self, slowest: @typical } }
 
 // Makes it usual for a month to be as slow as another delay's slowest.
 pub fn Delay.allow_for(edit self, other: Delay) {

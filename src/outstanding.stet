@@ -13,27 +13,36 @@ const borrowed_events = 100.0
 
 fn still_out(share: Share) -> F64 { F64(whole - share) / F64(whole) }
 
+fn average_share(delay: Delay, lag: Size) -> Share {
+  min(delay.typical_share(lag), delay.registered_share(lag))
+}
+
 // Old months aren't all going to be as slow as the slowest, and to suppose so would hide real gaps.
-fn share_in(series: Series, month: Size) -> Share {
-  elapsed = series.triangle.elapsed(month)
-  slowest = series.delay.slowest_share(elapsed)
-  if elapsed < 12 or slowest < settled_share {
-    slowest
-  } else {
-    series.delay.typical_share(elapsed)
-  }
+fn share_in(delay: Delay, elapsed: Size, since_return: Size) -> Share {
+  // An office that reports in batches has sent no stragglers since its last one.
+  silence = delay.silence()
+  lag = max(elapsed - min(since_return, silence), min(elapsed, silence))
+  average = average_share(delay, lag)
+  slowest = delay.slowest_share(elapsed)
+  if elapsed < 12 or slowest < settled_share { min(slowest, average) } else { average }
 }
 
 pub fn at_most(series: Series, span: Span, national: Delay, criteria: Criteria) -> Int {
   borrowed = borrowed_events / (borrowed_events + F64(series.triangle.total()))
   busiest = series.months.map(month => month.found).max() else panic("a period has a month")
   first = series.period.position(YearMonth { year: span.start, month: 1 })
+  last_return = series.triangle.returns().last() else series.months.size - 1
+  since_return = series.triangle.elapsed(last_return)
+
+  // A usual month lacks the events that take longer than the period, and the returns don't.
+  registered = series.triangle.waits.sum() / (last_return + 1)
   var mean = 0.0
   for at in first..first + 12 * (span.end - span.start) {
     month = series.months[at]
-    events = max(criteria.raised(month.usual else busiest), max(month.found, 1))
-    nationally = still_out(national.typical_share(series.triangle.elapsed(at)))
-    mean += F64(events) * max(still_out(share_in(series, at)), borrowed * nationally)
+    events = max(criteria.raised(max(month.usual else busiest, registered)), max(month.found, 1))
+    elapsed = series.triangle.elapsed(at)
+    locally = still_out(share_in(series.delay, elapsed, since_return))
+    mean += F64(events) * max(locally, borrowed * still_out(average_share(national, elapsed)))
   }
 
   chance.most_of_rare(mean)

@@ -52,6 +52,11 @@ test "so does an old month, while the slowest usual one wouldn't be settled" {
   expect at_most(series, year_2019, series.delay, Criteria {}) >= 1000
 }
 
+test "an office that reports each year leaves none for a year that it has sent" {
+  series = monthly_series(47, month => List.filled(11 - month % 12, 0) + [1000])
+  expect at_most(series, year_2020, series.delay, Criteria {}) == 0
+}
+
 test "an area with no usual month goes by its busiest" {
   series = monthly_series(12, month => if month == 0 { [500, 500] } else { [] })
   expect at_most(series, Span { start: 2018, end: 2019 }, series.delay, Criteria {}) >= 500

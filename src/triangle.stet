@@ -7,6 +7,7 @@ import ./dates
 pub type Triangle {
   pub readonly months: List<List<Size>>,  // Each month's list ends at its longest lag.
   pub readonly registered: List<Size>,    // how many events were registered in each month
+  pub readonly waits: List<Size> = [],    // the period's registrations by lag, even of older events
 }
   claim @registered.size == @months.size
 
@@ -39,8 +40,8 @@ pub fn Triangle.of(counts: Counts, event: Event, period: Period) -> Triangle {
   triangle
 }
 
-// Leaves out rows with faulty dates, which say nothing about delay. It also leaves out events from
-// before the period, as the tables hold only those of them that were late.
+// Leaves out rows with faulty dates, which say nothing about delay. Events from before the period
+// are only in `waits`, as the tables hold only those of them that were late.
 pub fn Triangle.add_all(edit self, counts: Counts, event: Event, period: Period) {
   claim @months.size == old @months.size
   claim if @months.size == period.size() {
@@ -60,10 +61,18 @@ pub fn Triangle.add_all(edit self, counts: Counts, event: Event, period: Period)
     :registration(row) = cell else continue
     if row.event != event or count == 0 { continue }
     (occurred, registered) = dates.sound_months(row, period) else continue
+    lag = occurred.months_until(registered)
     if occurred >= period.first {
-      @add(period.position(occurred), occurred.months_until(registered), count)
+      @add(period.position(occurred), lag, count)
+    } else if registered >= period.first {
+      @add_wait(lag, count)
     }
   }
+}
+
+fn Triangle.add_wait(edit self, lag: Size, count: Size) {
+  @waits.grow_to(lag + 1, 0)
+  @waits[lag] += count
 }
 
 pub fn Triangle.add(edit self, month: Size, lag: Size, count: Size) {
@@ -72,6 +81,7 @@ pub fn Triangle.add(edit self, month: Size, lag: Size, count: Size) {
   @months[month].grow_to(lag + 1, 0)
   @months[month][lag] += count
   @registered[month + lag] += count
+  @add_wait(lag, count)
 }
 
 // The longest lag that this month's events have had time for by the cut-off.
