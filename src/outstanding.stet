@@ -18,9 +18,8 @@ fn average_share(delay: Delay, lag: Size) -> Share {
 }
 
 // Old months aren't all going to be as slow as the slowest, and to suppose so would hide real gaps.
-fn share_in(delay: Delay, elapsed: Size, since_return: Size) -> Share {
+fn share_in(delay: Delay, elapsed: Size, since_return: Size, silence: Size) -> Share {
   // An office that reports in batches has sent no stragglers since its last one.
-  silence = delay.silence()
   lag = max(elapsed - min(since_return, silence), min(elapsed, silence))
   average = average_share(delay, lag)
   slowest = delay.slowest_share(elapsed)
@@ -33,6 +32,7 @@ pub fn at_most(series: Series, span: Span, national: Delay, criteria: Criteria) 
   first = series.period.position(YearMonth { year: span.start, month: 1 })
   last_return = series.triangle.returns().last() else series.months.size - 1
   since_return = series.triangle.elapsed(last_return)
+  silence = series.delay.silence()
 
   // A usual month lacks the events that take longer than the period, and the returns don't.
   registered = series.triangle.waits.sum() / (last_return + 1)
@@ -41,7 +41,7 @@ pub fn at_most(series: Series, span: Span, national: Delay, criteria: Criteria) 
     month = series.months[at]
     events = max(criteria.raised(max(month.usual else busiest, registered)), max(month.found, 1))
     elapsed = series.triangle.elapsed(at)
-    locally = still_out(share_in(series.delay, elapsed, since_return))
+    locally = still_out(share_in(series.delay, elapsed, since_return, silence))
     mean += F64(events) * max(locally, borrowed * still_out(average_share(national, elapsed)))
   }
 
