@@ -1,4 +1,6 @@
-import ./fixtures { monthly_series }
+import ./counts { max_count }
+import ./fixtures { deaths_series, events, monthly_series, only_district, period }
+import ./ledger { Late }
 
 const year_2019 = Span { start: 2019, end: 2020 }
 const year_2020 = Span { start: 2020, end: 2021 }
@@ -55,6 +57,13 @@ test "so does an old month, while the slowest usual one wouldn't be settled" {
 test "an office that reports each year leaves none for a year that it has sent" {
   series = monthly_series(47, month => List.filled(11 - month % 12, 0) + [1000])
   expect at_most(series, year_2020, series.delay, Criteria {}) == 0
+}
+
+test "the room fits in a count, over the longest period and with the longest wait" {
+  counts = only_district(events(["death,A,,0002-01,9998-12,{max_count}"]))
+  series = deaths_series(counts, period("0002-01", "9998-12"))
+  room = at_most(series, Span { start: 2, end: 9998 }, series.delay, Criteria {})
+  expect Late { deaths: room }.deaths >= max_count
 }
 
 test "an area with no usual month goes by its busiest" {
