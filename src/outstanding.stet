@@ -2,6 +2,7 @@
 // those people, so its arithmetic has to leave room for them.
 import time { YearMonth }
 import ./chance
+import ./counts { Count }
 import ./criteria { Criteria }
 import ./delay { Delay, Share, settled_share, whole }
 import ./ledger { Span }
@@ -26,7 +27,7 @@ fn share_in(delay: Delay, elapsed: Size, since_return: Size, silence: Size) -> S
   if elapsed < 12 or slowest < settled_share { min(slowest, average) } else { average }
 }
 
-pub fn at_most(series: Series, span: Span, national: Delay, criteria: Criteria) -> Int {
+pub fn at_most(series: Series, span: Span, national: Delay, criteria: Criteria) -> Count {
   borrowed = borrowed_events / (borrowed_events + F64(series.triangle.total()))
   busiest = series.months.map(month => month.found).max() else panic("a period has a month")
   first = series.period.position(YearMonth { year: span.start, month: 1 })
