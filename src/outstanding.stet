@@ -2,7 +2,7 @@
 // those people, so its arithmetic has to leave room for them.
 import time { YearMonth }
 import ./chance
-import ./counts { Count }
+import ./counts { Count, max_count }
 import ./criteria { Criteria }
 import ./delay { Delay, Share, settled_share, whole }
 import ./ledger { Span }
@@ -46,5 +46,6 @@ pub fn at_most(series: Series, span: Span, national: Delay, criteria: Criteria) 
     mean += F64(events) * max(locally, borrowed * still_out(average_share(national, elapsed)))
   }
 
-  chance.most_of_rare(mean)
+  // The table has to hold them once they come.
+  min(chance.most_of_rare(mean), max_count)
 }

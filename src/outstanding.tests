@@ -1,4 +1,3 @@
-import ./counts { max_count }
 import ./fixtures { deaths_series, events, monthly_series, only_district, period }
 import ./ledger { Late }
 
