@@ -130,6 +130,11 @@ test "a district of 20 deaths a year is accused of nothing statistical, however 
   expect checks_found(review(registry, first_months(108), Criteria {})) == ["stated_total"]
 }
 
+test "nor is one of 10 deaths a month that dates them all January" {
+  rows = monthly_rows("A", 96, at => if at % 12 == 0 { [120] } else { [] })
+  expect checks_found(review(events([rows]), first_months(96), Criteria {})) == []
+}
+
 // One kind of event is registered late, in Ash and in tiny Elm, and the other kind never is.
 test "births and deaths each get room for their own late registrations" {
   (slow, prompt, sign) = each(("birth", "death", 1), ("death", "birth", -1))

@@ -31,6 +31,12 @@ test "a district that stops reporting gets one finding, however long ago that wa
     == ["deaths in 2019-01 to 2025-12"]
 }
 
+test "so does one that stops after a few months" {
+  months = each(2..=6)
+  expect short(monthly_series(12, month => if month < months { [200] } else { [] }))
+    == ["deaths in 2018-0{months + 1} to 2018-12"]
+}
+
 test "an office that reports in batches is never short while it waits" {
   every = each(2, 3, 6, 12)
   series =
