@@ -135,6 +135,23 @@ test "nor is one of 10 deaths a month that dates them all January" {
   expect checks_found(review(events([rows]), first_months(96), Criteria {})) == []
 }
 
+type Years = Int where 1 <= it <= 10
+type PlaceholderMonth = Int where it == 1 or it == 6 or it == 7 or it == 12
+
+test "a small district is spared and a large one is found, whichever placeholders they write" (
+  written: [PlaceholderMonth; 4],
+  years: Years,
+) {
+  for a_quarter in [30, 3000] {
+    rows = monthly_rows("A", 12 * years, at => [
+      a_quarter * written.count(month => month == at % 12 + 1),
+    ])
+
+    found = checks_found(review(events([rows]), first_months(12 * years), Criteria {}))
+    if a_quarter == 30 { expect found == [] } else if years > 1 { expect found.has("short_month") }
+  }
+}
+
 // One kind of event is registered late, in Ash and in tiny Elm, and the other kind never is.
 test "births and deaths each get room for their own late registrations" {
   (slow, prompt, sign) = each(("birth", "death", 1), ("death", "birth", -1))
