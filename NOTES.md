@@ -32,8 +32,9 @@
 - Stated totals go by year of occurrence, and are compared for a whole area. So if one district of a
   combined area has a total for a year, the others that existed then need one too.
 - A month's usual size is the median of the 24 nearest settled months that aren't empty, adjusted
-  for its days. A month is settled once 90% of it is typically in. With fewer than 7 of those, an
-  area's months and returns aren't tested.
+  for its days. Each one's events are first spread over the empty months that are nearest to it.
+- A month is settled once 90% of it is typically in, unless it's empty and none of it is due yet. An
+  area's months and returns aren't tested until 7 are settled, and 2 of those have events.
 - In learning the typical delay, a late event counts as one of 30 at least, however few events are
   old enough to compare it with. In a district that has had fewer, it's one of them all.
 - The slowest usual delay is that of the slowest months, leaving out those that hold 3% of events.

@@ -17,7 +17,7 @@ test "a January that swells every year is found every year" {
 
 test "so is one that holds all of its year, with the range of a real month" {
   found = bunched(month => if month % 12 == 0 { 120 } else { 0 })
-  expect found.size == 3 and found[0] == "bunched_month: deaths in 2018-01: 3720 not 134..405"
+  expect found.size == 3 and found[2] == "bunched_month: deaths in 2020-01: 3720 not 175..476"
 }
 
 test "only the start, middle and end of a year are taken for placeholders" {

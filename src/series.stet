@@ -6,8 +6,11 @@ import ./findings { Figure }
 import ./nearby { Sample }
 import ./triangle { Triangle, events_in_return }
 
-// Fewer settled months than this don't show what's usual. Then no month has a usual size.
-const fewest_samples = 7
+// No month has a usual size until this many are settled, and this many of those have events.
+const fewest_settled = 7
+const fewest_samples = 2
+
+const average_days = 365.25 / 12.0
 
 pub data Month {
   found: Size,  // events registered so far
@@ -51,18 +54,37 @@ pub spec fn Series.is_true_to(self, counts: Counts) -> Bool {
 
 fn days_in(period: Period, month: Int) -> F64 { F64(period.month(month).last_day().day) }
 
-// Events a day, in each settled month. Empty months are left out, so that a district that stops
-// reporting for years doesn't make that usual.
+// How many of the empty months are nearest to the one at `busy[at]`. The period may have cut off
+// some of the first one's or the last one's, so those have at least as many outside as inside.
+fn empty_around(busy: [Size], at: Size, settled: Size) -> F64 {
+  month = busy[at]
+  before = busy.get(at - 1).map(earlier => F64(month - earlier - 1) / 2.0)
+  after = busy.get(at + 1).map(later => F64(later - month - 1) / 2.0)
+  (before else max(F64(month), after else 0.0))
+    + (after else max(F64(settled - month - 1), before else 0.0))
+}
+
+// Events a day, in each settled month that has any. They're spread over the empty months around it,
+// since all of a year's may be dated January. A district that stops reporting for years only thins
+// one sample by that, and so doesn't make it usual.
 fn daily_rates(triangle: Triangle, delay: Delay, period: Period) -> List<Sample> {
-  var rates = List<Sample>()
+  var settled = 0, busy = List<Size>()
   for month, lags in triangle.months {
     elapsed = triangle.elapsed(month)
-    if lags.sum() == 0 or not delay.is_settled(elapsed) { continue }
-    in_the_end = F64(lags.sum()) * F64(whole) / F64(delay.typical_share(elapsed))
-    rates.push(Sample { month, value: in_the_end / days_in(period, month) })
+    is_awaited = lags.sum() == 0 and delay.slowest_share(elapsed) == 0
+    if is_awaited or not delay.is_settled(elapsed) { continue }
+    settled = month + 1
+    if lags.sum() > 0 { busy.push(month) }
   }
 
-  if rates.size < fewest_samples { [] } else { rates }
+  if settled < fewest_settled or busy.size < fewest_samples { return [] }
+  List.filled_by(busy.size, at => {
+    month = busy[at]
+    share_in = delay.typical_share(triangle.elapsed(month))
+    in_the_end = F64(triangle.months[month].sum()) * F64(whole) / F64(share_in)
+    days = days_in(period, month) + empty_around(busy, at, settled) * average_days
+    Sample { month, value: in_the_end / days }
+  })
 }
 
 // Unlike a triangle, this counts an event whose month of registration is faulty. It did get
