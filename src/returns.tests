@@ -1,5 +1,7 @@
 import random
-import ./fixtures { days, monthly_series, summaries }
+import ./fixtures {
+  days, deaths_series, events, first_months, monthly_rows, monthly_series, only_district, summaries,
+}
 import ./findings { Skipped }
 import ./short_months
 
@@ -109,6 +111,28 @@ test "one that's thinner than any December's is" {
   })
 
   expect check(series, Criteria { variation: 3 }).size == 1
+}
+
+test "a return that came isn't missing, whatever is wrong with its months of occurrence" {
+  rows = monthly_rows("A", 36, month => if month == 14 { [] } else { [200] })
+  occurred = each("2019-00", "", "1900-01", "2019-04", "2091-03")
+  counts = only_district(events([rows, "death,A,,{occurred},2019-03,200"]))
+  expect subjects(deaths_series(counts, first_months(36))).is_empty()
+}
+
+test "nor do such dates in every return hide a lost one, or make a slower office lose any" {
+  is_lost = each(true, false)
+  rows = monthly_rows("A", 36, month => {
+    if is_lost and month == 14 { [] } else if is_lost or month < 14 { [200] } else { [0, 200] }
+  })
+
+  misdated = List.filled_by(36, month => {
+    "death,A,,,{first_months(36).month(month)},{if month == 14 { 0 } else { 100 }}"
+  })
+
+  counts = only_district(events([rows, misdated.join("\n")]))
+  expect subjects(deaths_series(counts, first_months(36)))
+    == if is_lost { ["deaths registered in 2019-03"] } else { [] }
 }
 
 test "a small district's empty return isn't a finding" {
