@@ -11,14 +11,16 @@ pub type Triangle {
 }
   claim @registered.size == @months.size
 
-// Whether a cell's events occurred in the period, and were registered at this position in it.
+// Whether a cell's events were registered at this position in the period, and aren't known to be
+// from before it.
 spec fn is_in_return(cell: Cell, event: Event, period: Period, at: Int) -> Bool {
   cell is :registration(row)
     and row.event == event
-    and row.occurred.is_real()
     and row.registered.is_real()
-    and 0 <= period.position_of(row.occurred) <= at
     and period.position_of(row.registered) == at
+    and (not row.occurred.is_real()
+      or period.is_stock_month(row.occurred)
+      or period.position_of(row.occurred) >= 0)
 }
 
 pub spec fn events_in_return(cells: [Counted], event: Event, period: Period, at: Int) -> Int {
