@@ -43,6 +43,8 @@
   given as many more months as the first lost to the start of the period, until a third is due.
 - A combined area may be as slow as the slowest usual delay of any district in it whose months
   average the minimum size. A smaller district lends it its typical delay.
+- A return's count has the events whose month of occurrence is faulty, but not those from before
+  `--from`.
 - A thin return isn't missing if half of what it lacks has come since, or may still come. So a slow
   district's latest return isn't judged until later. Nor is it missing if it has what's typical,
   less all that the slowest usual delay may still have out.

@@ -9,8 +9,9 @@ import ./series { Month, Series }
 // How long after a thin return a thick one may make up for it.
 const catch_up_months = 12
 
-// `backlog` is the events that had occurred by the month's end, and were registered later.
-type Return { registered: Int, usual: Size, backlog: Int }
+// `backlog` is the events that had occurred by the month's end, and were registered later. Like
+// `usual` and `dated`, it leaves out those whose month of occurrence is faulty.
+type Return { registered: Int, dated: Size, usual: Size, backlog: Int }
 
 // The events of one month of occurrence that are typically in these returns, in shares of an event.
 spec fn typical_part(series: Series, month: Int, first: Int, last: Int) -> Int {
@@ -62,14 +63,15 @@ fn returns(series: Series) -> List<Return> {
   var backlog = 0, all = List<Return>()
   for at, lags in series.triangle.months {
     registered = series.triangle.registered[at]
-    backlog += lags.sum() - registered
-    all.push(Return { registered, usual: usual_return(series, at), backlog })
+    dated = series.triangle.dated(at)
+    backlog += lags.sum() - dated
+    all.push(Return { registered, dated, usual: usual_return(series, at), backlog })
   }
 
   all
 }
 
-fn Return.surplus(self) -> Int { @registered - @usual }
+fn Return.surplus(self) -> Int { @dated - @usual }
 
 fn Return.fewest(self, criteria: Criteria) -> Int { chance.lowest(criteria.lowered(@usual)) }
 

@@ -7,9 +7,10 @@ import ./dates
 pub type Triangle {
   pub readonly months: List<List<Size>>,  // Each month's list ends at its longest lag.
   pub readonly registered: List<Size>,    // how many events were registered in each month
+  pub readonly misdated: List<Size>,      // how many of those have a faulty month of occurrence
   pub readonly waits: List<Size> = [],    // the period's registrations by lag, even of older events
 }
-  claim @registered.size == @months.size
+  claim @registered.size == @months.size and @misdated.size == @months.size
 
 // Whether a cell's events were registered at this position in the period, and aren't known to be
 // from before it.
@@ -28,7 +29,8 @@ pub spec fn events_in_return(cells: [Counted], event: Event, period: Period, at:
 }
 
 pub fn Triangle.new(period: Period) -> Triangle {
-  Triangle { months: List.filled(period.size(), []), registered: List.filled(period.size(), 0) }
+  zeros = List<Size>.filled(period.size(), 0)
+  Triangle { months: List.filled(period.size(), []), registered: zeros, misdated: zeros }
 }
 
 pub fn Triangle.of(counts: Counts, event: Event, period: Period) -> Triangle {
@@ -42,8 +44,8 @@ pub fn Triangle.of(counts: Counts, event: Event, period: Period) -> Triangle {
   triangle
 }
 
-// Leaves out rows with faulty dates, which say nothing about delay. Events from before the period
-// are only in `waits`, as the tables hold only those of them that were late.
+// Rows with faulty dates say nothing about delay, so they only count for their return. Events from
+// before the period are only in `waits`, as the tables hold only those of them that were late.
 pub fn Triangle.add_all(edit self, counts: Counts, event: Event, period: Period) {
   claim @months.size == old @months.size
   claim if @months.size == period.size() {
@@ -62,7 +64,15 @@ pub fn Triangle.add_all(edit self, counts: Counts, event: Event, period: Period)
 
     :registration(row) = cell else continue
     if row.event != event or count == 0 { continue }
-    (occurred, registered) = dates.sound_months(row, period) else continue
+    (occurred, registered) = dates.sound_months(row, period) else {
+      if period.dating(row.registered) is :month(month) and period.first <= month <= period.last {
+        @registered[period.position(month)] += count
+        @misdated[period.position(month)] += count
+      }
+
+      continue
+    }
+
     lag = occurred.months_until(registered)
     if occurred >= period.first {
       @add(period.position(occurred), lag, count)
@@ -97,11 +107,14 @@ pub fn Triangle.has_months_of(self, size: Int) -> Bool {
   busy > 0 and @total() / busy >= size
 }
 
-// The months in which anything was registered.
+// The events of a return that are in `months`.
+pub fn Triangle.dated(self, at: Size) -> Size { @registered[at] - @misdated[at] }
+
+// The months in which any of those were registered.
 pub fn Triangle.returns(self) -> List<Size> {
   var positions = List<Size>()
-  for at, count in @registered {
-    if count > 0 { positions.push(at) }
+  for at in 0..@months.size {
+    if @dated(at) > 0 { positions.push(at) }
   }
 
   positions
