@@ -75,6 +75,18 @@ spec fn Country.allows_for(self, delay: Delay, district: Counts, event: Event) -
   }
 }
 
+fn Country.allow_for(self, edit delay: Delay, district: Counts, event: Event) {
+  claim @allows_for(delay, district, event)
+  claim every lag: Size { delay.slowest_share(lag) <= (old delay).slowest_share(lag) }
+
+  own = Triangle.of(district, event, @period)
+  if own.has_months_of(@criteria.min_size) {
+    delay.allow_for(Delay.learn(own))
+  } else if own.total() >= @criteria.min_size {
+    delay.allow_for(Delay.learn(own).steady())
+  }
+}
+
 fn Country.learn_delay(self, area: Area, event: Event, triangle: Triangle) -> Delay {
   // An area is allowed its own slowest usual delay, and that of each district whose months are of
   // the minimum size. A smaller district's slowest is mostly luck, so its typical one is allowed.
@@ -90,13 +102,10 @@ fn Country.learn_delay(self, area: Area, event: Event, triangle: Triangle) -> De
   if area.districts.size == 1 { return delay }
 
   // After a merger, the slowest district's office may be the one that registers everything.
-  for district in area.districts {
-    own = Triangle.of(district.counts, event, @period)
-    if own.has_months_of(@criteria.min_size) {
-      delay.allow_for(Delay.learn(own))
-    } else if own.total() >= @criteria.min_size {
-      delay.allow_for(Delay.learn(own).steady())
-    }
+  for done, district in area.districts {
+    invariant every each in area.districts[..done] { @allows_for(delay, each.counts, event) }
+
+    @allow_for(edit delay, district.counts, event)
   }
 
   delay
