@@ -28,6 +28,11 @@ test "a lost return is found, though no month of occurrence looks short" {
   expect found.observed == 0 and found.expected.has(600)
 }
 
+test "so is one of the period's first" {
+  expect subjects(slow_district(month => if month == 3 { none } else { month }))
+    == ["deaths registered in 2018-04"]
+}
+
 test "the last return is called missing in a fast district, but may yet come in a slow one" {
   expect subjects(monthly_series(36, month => if month == 35 { [] } else { [190, 10] }))
     == ["deaths registered in 2020-12"]
