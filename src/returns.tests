@@ -171,3 +171,22 @@ test "no return is missing if every event is drawn from one delay, and sent in b
   expect subjects(series).is_empty()
   expect short_months.check(series, Criteria {}, edit skipped).is_empty()
 }
+
+type Position = Int where 0 <= it <= 29
+type Lags = Int where 1 <= it <= 6
+
+test "a lost return is found wherever it is, and an office that slows down there has lost none" (
+  lags: Lags,
+  at: Position,
+) {
+  lost = monthly_series(48, month => {
+    List.filled_by(lags, lag => if month + lag == at { 0 } else { 10 * days(month) })
+  })
+
+  expect subjects(lost) == ["deaths registered in {lost.period.month(at)}"]
+  slower = monthly_series(48, month => {
+    List.filled(if month < at { 0 } else { lags }, 0) + [10 * days(month)]
+  })
+
+  expect subjects(slower).is_empty()
+}
