@@ -117,7 +117,17 @@ fn held_back(earlier: [Return], last: Return) -> Int {
 // Thin returns are only late if half of what they lack has come since, or may still come.
 fn is_only_late(series: Series, all: [Return], first: Size, end: Size) -> Bool {
   lacking = -all[first..end].sum(each => each.surplus())
-  come_since = max(caught_up(all[end..]), held_back(all[..first], all[end - 1]))
+  var held = held_back(all[..first], all[end - 1])
+
+  // The backlog starts from none with the period, and grows by itself until the first month is
+  // settled. For three times that long its median is too low, so its growth only counts as far as
+  // the events of the months so far are really there.
+  if not series.delay.is_settled(first / 3) {
+    absent = series.months[..end].sum(month => month.due(month.usual else 0) - month.found)
+    held = min(held, lacking - absent)
+  }
+
+  come_since = max(caught_up(all[end..]), held)
   (come_since + still_to_come(series.months[..end])) * 2 >= lacking
 }
 
