@@ -49,6 +49,19 @@ test "people in the wrong age group are found, though the total is right" {
   ]
 }
 
+// Rows for bands of five years from age 0.
+fn bands(year: Int, counts: [Int]) -> Text {
+  List.filled_by(counts.size, at => "A,{year},{5 * at}-{5 * at + 4},{counts[at]}\n").join("")
+}
+
+const no_events = ["birth,A,30,2021-01,2021-01,0"]
+
+test "people who grow younger are found, though each band could balance alone" {
+  population = bands(2021, [1000, 1000, 1000, 1000, 0]) + bands(2022, [800, 1900, 800, 400, 100])
+  expect summaries(balance(no_events, population))
+    == ["age_group: population aged 10+ on 1 January 2022: 1300 not 2000..3000"]
+}
+
 test "an age group that has lost its row is found" {
   expect summaries(balance(sound_events, "{opening}A,2022,0,4\nA,2022,2+,88"))[1]
     == "age_group: population aged 1 on 1 January 2022: 0 not 9..10"
