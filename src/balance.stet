@@ -160,13 +160,23 @@ spec fn is_reported(findings: [Finding], area: Books, group: Cohorts, criteria: 
     or any finding in findings { calls_unbalanced(finding, area.span, group) }
 }
 
+spec fn has_finding(findings: [Finding], span: Span) -> Bool {
+  any finding in findings {
+    finding.comparison.subject is :population(_, group) and calls_unbalanced(finding, span, group)
+  }
+}
+
 // That's the whole population, and each age group of the later one if there's an earlier one too.
+// Nor does a span pass if the people of one of those groups and all who are older can't balance.
 pub spec fn misses_none(findings: [Finding], area: Books, criteria: Criteria) -> Bool {
   is_reported(findings, area, area.span.everybody(), criteria) and every ages: Ages {
     if ages != unstated
         and area.counts.cells.has(:population(area.span.end, ages))
         and area.counts.has_population(area.span.start) {
-      is_reported(findings, area, cohorts.on_new_year(area.span.end, ages), criteria)
+      group = cohorts.on_new_year(area.span.end, ages)
+      is_reported(findings, area, group, criteria)
+        and (not area.is_unbalanced(group.and_older(), criteria)
+          or has_finding(findings, area.span))
     }
   }
 }

@@ -169,3 +169,25 @@ test "real people always balance, and one who's added to the end never does" (
   expect balance([rows], population, moves).is_empty()
   expect balance([rows], "{population}A,2022,3,1", moves)[0].discrepancy() == 1
 }
+
+type Band = Int where 0 <= it <= 4
+
+test "with no events, bands balance just if some of each could have moved up to the next" (
+  before: [u8; 4],
+  moves: List<(Band, Band)>,
+) {
+  opened = List.filled_by(5, at => Int(before.get(at) else 0))
+  var closed = copy opened
+  for (from, to) in moves {
+    moved = closed[from].ceil_div(2)
+    closed[from] -= moved
+    closed[to] += moved
+  }
+
+  is_possible = [0, 1, 2, 3].all(at => {
+    moved_up = opened[..at + 1].sum() - closed[..at + 1].sum()
+    0 <= moved_up <= opened[at]
+  })
+
+  expect balance(no_events, bands(2021, opened) + bands(2022, closed)).is_empty() == is_possible
+}

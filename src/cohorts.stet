@@ -20,6 +20,8 @@ pub fn Cohorts.is_within(self, other: Cohorts) -> Bool {
   other.first <= @first and @last <= other.last
 }
 
+pub fn Cohorts.and_older(self) -> Cohorts { Cohorts { first: min(@first, long_ago), last: @last } }
+
 pub spec fn has_age(ages: Ages, age: Int) -> Bool {
   ages.low <= age and (age <= ages.high or ages.high == no_limit)
 }
