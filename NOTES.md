@@ -54,6 +54,8 @@
 - A population is balanced against the previous year for which any district has one, however long
   ago that is. An area that lacks a year which others have gets a finding, and an area with no
   population at all is listed as not checked.
+- If a population and each of its age groups balance, so must everyone from each group's age up.
+  Only the widest such gap is reported.
 - The room for late registrations goes by the longest waits in the tables, so rows that occurred
   before `--from` and were registered since then widen it.
 - An event whose year is in doubt may or may not count toward a population, and widens its range.

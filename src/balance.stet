@@ -139,6 +139,15 @@ fn judge(
   proved require every tally: Tally { weigh_lines(lines, tally) == area.total(tally) }
   claim (result is not none) == area.is_unbalanced(group, criteria)
   claim if result is some(finding) { calls_unbalanced(finding, span, group) }
+  claim if result is some(finding) { is_justified(finding, area, criteria) }
+
+  prove every way: Truth {
+    not area.is_unbalanced(group, criteria) or not way.explains(area, group, criteria)
+  } by {
+    if way.explains(area, group, criteria) {
+      truth.true_figures_balance(area, group, criteria, way)
+    }
+  }
 
   prove entries.sum(entry => entry.effect(group).low)
     == weigh_lines(lines, Tally { group, sum: :least })
@@ -201,14 +210,26 @@ pub fn check(flows: Flows, span: Span, late: Late, criteria: Criteria) -> List<F
     invariant every each in groups[..done] { is_reported(found, area, each, criteria) }
 
     finding = judge(lines, entries, span, group, criteria, proof_only(area)) else continue
-    prove every way: Truth { not way.explains(area, group, criteria) } by {
-      if way.explains(area, group, criteria) {
-        truth.true_figures_balance(area, group, criteria, way)
-      }
-    }
-
     found.push(finding)
   }
 
-  found
+  if not found.is_empty() { return found }
+
+  // A band may hold anyone from two earlier ones, so each may balance alone though people have
+  // grown younger. That shows in all who are above some age, and the widest gap stands for the
+  // rest.
+  var worst: Finding? = none
+  for done, each in groups {
+    invariant if worst is some(finding) {
+      is_justified(finding, area, criteria)
+    } else {
+      every passed in groups[..done] { not area.is_unbalanced(passed.and_older(), criteria) }
+    }
+
+    finding =
+      judge(lines, entries, span, each.and_older(), criteria, proof_only(area)) else continue
+    if finding.discrepancy().abs() > (worst?.discrepancy().abs() else 0) { worst = finding }
+  }
+
+  if worst is some(finding) { [finding] } else { [] }
 }
