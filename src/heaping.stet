@@ -102,9 +102,15 @@ spec fn round_below(counts: Counts, year: Year, measure: Measure, end: Int) -> I
     .sum(age => if age % 5 == 0 { people_aged(counts, year, measure, age) } else { 0 })
 }
 
+spec fn is_band_over(ages: Ages, first: Int, last: Int) -> Bool {
+  ages.low != ages.high and ages != unstated and ages.low <= last and first <= ages.high
+}
+
+// Bands such as 1-4 and 100+ don't count, as they have none of the ages that are tested.
 spec fn has_no_bands(counts: Counts, year: Year, measure: Measure) -> Bool {
   every ages: Ages {
-    ages.low == ages.high or ages == unstated or people(counts.entries(), year, measure, ages) == 0
+    not is_band_over(ages, youngest(measure), oldest(measure))
+      or people(counts.entries(), year, measure, ages) == 0
   }
 }
 
@@ -145,7 +151,7 @@ fn count_at(profile: Profile, age: Age) -> Size { profile.get(Ages.only(age)) el
 // hidden in a band, as they are where single ages give way to an open group.
 fn people_around(profile: Profile, round: Age) -> Int? {
   claim if result is none {
-    any ages, count in profile { ages.low != ages.high and ages != unstated and count > 0 }
+    any ages, count in profile { is_band_over(ages, round - 2, round + 2) and count > 0 }
   }
 
   single = count_at(profile, round - 2)
@@ -156,7 +162,7 @@ fn people_around(profile: Profile, round: Age) -> Int? {
   var banded = 0
   for ages, count in profile {
     invariant banded == 0
-      or any band, people in profile { band.low != band.high and band != unstated and people > 0 }
+      or any band, people in profile { is_band_over(band, round - 2, round + 2) and people > 0 }
 
     if ages == unstated or ages.high < round - 2 or ages.low > round + 2 { continue }
     if ages.low != ages.high { banded += count }
