@@ -27,12 +27,14 @@ check_country() {
 make_country="$(dirname "$0")/../demo/make_country.py"
 
 # Every planted fault is found, and nothing else is. Birch's lost return held births from both 2021
-# and 2022, so two of its populations can't be reconciled.
+# and 2022, so two of its populations can't be reconciled. Nor can Ash's oldest people, since the
+# ages at which they died were rounded.
 python3 "$make_country" faulty
 check_country 1 faulty
 grep -E '^(Ash|Birch|Cliff|Dale|Fen|Glen|Whole|  [a-z].*: [a-z])' out > headings
 diff - headings <<'END'
 Ash
+  age group doesn't add up: population aged 95+ on 1 January 2022
   rounded ages: deaths in 2021
 Birch
   missing return: births registered in 2022-04
