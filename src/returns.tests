@@ -76,6 +76,21 @@ test "an office that reports in batches isn't missing the months between" {
   expect subjects(series).is_empty()
 }
 
+test "nor is it if its latest batch is from a quiet season" {
+  series =
+    monthly_series(32, month => List.filled(1 - month % 2, 0) + [if month < 30 { 40 } else { 29 }])
+  expect subjects(series).is_empty()
+}
+
+test "but a batch that never came is missing" {
+  every = each(2, 3, 6)
+  series = monthly_series(48, month => {
+    if 24 <= month < 24 + every { [] } else { List.filled(every - 1 - month % every, 0) + [500] }
+  })
+
+  expect subjects(series).size == 1
+}
+
 test "a slow office that reports every other month has lost nothing in its first year" {
   series = monthly_series(12, month => List.filled_by(7, lag => if (month + lag) % 2 == 1 {
     40
