@@ -205,3 +205,22 @@ test "a lost return is found wherever it is, and an office that slows down there
 
   expect subjects(slower).is_empty()
 }
+
+// A month of this size may be 35% short by season and luck together.
+type Usual = Int where 30 <= it <= 500
+type Season = Int where 65 <= it <= 125
+
+test "an office that sends every batch on time is missing none, whatever the season" (
+  usual: Usual,
+  every: Batch,
+  months: Months,
+  percent: Season,
+) {
+  last_batch = (24 + months) / every * every - every
+  series = monthly_series(24 + months, month => {
+    count = if month < last_batch { usual } else { usual * percent / 100 }
+    List.filled(every - 1 - month % every, 0) + [count]
+  })
+
+  expect subjects(series).is_empty()
+}
