@@ -48,6 +48,7 @@
 - A thin return isn't missing if half of what it lacks has come since, or may still come. So a slow
   district's latest return isn't judged until later. Nor is it missing if it has what's typical,
   less all that the slowest usual delay may still have out.
+- An office that reports in batches is never missing a return during its median pause between them.
 - Short months in a row make one finding, and so do missing returns in a row.
 - Rounding is tested at ages 23 to 97, and 18 to 47 for mothers. Up to 22% may end in 0 or 5 before
   luck is allowed for. Ages in bands aren't tested for it.

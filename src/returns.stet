@@ -114,8 +114,20 @@ fn held_back(earlier: [Return], last: Return) -> Int {
   last.backlog - (backlogs.get(backlogs.size / 2) else 0)
 }
 
-// Thin returns are only late if half of what they lack has come since, or may still come.
+// How many months an office usually lets pass between the returns that hold most of its events.
+fn usual_pause(all: [Return]) -> Int {
+  var pauses = List<Int>(), pause = 0
+  for each in all {
+    if each.dated * 2 > each.usual { pauses.push(replace(edit pause, 0)) } else { pause += 1 }
+  }
+
+  pauses.sorted().get(pauses.size / 2) else 0
+}
+
+// Thin returns are only late if they're the usual pause between two batches, or if half of what
+// they lack has come since or may still come.
 fn is_only_late(series: Series, all: [Return], first: Size, end: Size) -> Bool {
+  if end - first <= series.delay.silence() and end - first <= usual_pause(all) { return true }
   lacking = -all[first..end].sum(each => each.surplus())
   var held = held_back(all[..first], all[end - 1])
 
