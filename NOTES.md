@@ -10,13 +10,33 @@
   optional table, and without that table it's taken to be zero.
 - **Is a return missing if it's thin because its events were registered early?** The spec only
   excuses lateness, so it's reported, even though no event is lost.
+- **Should each district of a combined area have its own total checked?** Today they're added up,
+  so a right total is called wrong if a neighbor has none, and errors of +2 and -2 cancel. Checking
+  each would accuse totals that were restated for new boundaries. One that's restated for a change
+  before `--from`, as an earlier population's may be, is accused today.
+- **Must every district have a population for the same years?** Today one city's extra census gives
+  every other area two findings, since a cell with no row is zero. Each area could be balanced over
+  its own years instead, but then a lost year of population would pass.
+- **How much room should late registrations get?** It's an estimate, which errs toward too much: an
+  office that reports yearly gets about a year's events even just after its return. But it can't
+  allow for delays longer than any in the tables, and then true figures get a finding.
+- **Is a date such as 1901-01 or 1911-11 a placeholder?** Within 120 years of `--from` it's believed,
+  as a birth may be registered in old age. Such rows aren't reported, and they widen that room.
+- **Should two swollen months in a row be reported?** A swollen June and July hide each other, as
+  do a December and January, since each is compared with its neighbors to spare a hard winter.
+- **Should a doubtful return be reported, or excused?** Today it's excused. So a slow district's lost
+  return can pass if it's one of the period's first three and the season is busy, or if a fifth of
+  the district's events take years and as many as it lacks may still come.
+- **Should "Not checked" name the areas?** It only counts them. So without a population, an area
+  that sent one month's births or none, and then stopped, has no finding and isn't named.
 
 ## Rules that must always hold
 1. Combining districts preserves every count exactly.
 2. A recent month is never called deficient when its shortfall fits the district's usual delay.
 3. Groups below the minimum size get arithmetic checks only, and are never accused of statistical
    oddities.
-4. Figures that could all be true are never said to break the population arithmetic.
+4. Figures that could all be true are never said to break the population arithmetic, unless more
+   events are still unregistered than the delays in the tables suggest.
 5. Every finding gives the cells involved, the expected range and the size of the discrepancy, and
    its count really is outside that range.
 6. A row that can't be read stops the run. It's never skipped or guessed at.

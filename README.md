@@ -44,7 +44,7 @@ An age is like `42`, `40-44`, `85+` or `unknown`.
 
 | Option | |
 |-|-|
-| `--from`, `--as-of` | The first month that the tables cover in full, and the last month of registration in them. Both are needed. |
+| `--from`, `--as-of` | The first month that the tables cover in full, and the last month of registration in them. Both are needed. Keep older events that were registered since `--from` in the table, as they show the longest delays. |
 | `--min-size 30` | A smaller group gets arithmetic checks only. |
 | `--variation 25` | The percent by which seasons and trends may really move a month. Lower it to find smaller gaps. |
 | `--unrecorded-moves 0` | The percent of people who may move in a year without being in the migration table. |
@@ -60,7 +60,7 @@ several findings, as when a lost return also breaks the population arithmetic.
 | placeholder date, impossible date | A month such as `2021-00` or `9999-99`, a registration before its event, or a date after the cut-off. |
 | wrong total | A stated total isn't the sum of its cells. |
 | population doesn't add up | It isn't the last one, plus births and arrivals, less deaths and departures. There's room for events that may not be registered yet. |
-| age group doesn't add up | The same, following each age group as it grows older. |
+| age group doesn't add up | The same, following each age group as it grows older, or everyone above an age. |
 
 | Statistical, from the minimum size up | |
 |-|-|
@@ -83,7 +83,8 @@ them.
 - **Nothing is called deficient if it fits the delay that was learned.** A short month has fewer
   events than the slowest usual delay would have brought. Missing returns hold fewer than is
   typical, even after taking off all that this delay may still have out. Those counts are the
-  tables' own. Learning the delay and a month's usual size is only tested.
+  tables' own, less any events from before `--from`. Learning the delay and a month's usual size is
+  only tested, and so is sparing the pause between an office's batches.
 - **No statistical finding is about a group below the minimum size.** For rounded ages, that's the
   people whom the tables give a single age in the tested range. For a month or a return it's the
   usual size, and working out a month's is only tested.
@@ -92,17 +93,21 @@ them.
   span. That includes unrecorded moves up to `--unrecorded-moves` a year, and late registrations up
   to the room that's left for them. That room is an estimate, and is only tested, so a district with
   far more still to come than usual can get a finding. src/truth.stet defines true figures.
-- **A date or a total is only reported if it's wrong.**
+- **A date is only reported if it's impossible or is one of the placeholders in NOTES.md,** and a
+  total only if it isn't the sum of its area's cells. A combined area's stated totals are added up
+  first, so a right one is reported if another is missing, and two wrong ones can cancel.
 - **These are always reported:**
   - a month of occurrence that has an event with a placeholder or impossible date
   - a stated total, of an area or the country, for a covered year, that isn't the sum of its cells
   - a population, or one of its age groups, that's further from balancing than its cells' ranges and
     the rooms above allow. The area has to have a population, the period has to cover the span,
-    and an age group needs a population at both ends of it
+    and an age group needs a population at both ends of it. If everyone from some group's age up is
+    that far from balancing, the span has a finding too
   - an empty month of the minimum size, if 18 events were due after allowing for seasons
   - empty returns like that between sound ones, unless they're taken to be only late. Deciding
     that is only tested
-  - a year of the minimum size with no ages in bands, if more than 22% are round beyond luck
+  - a year of the minimum size, if more than 22% are round beyond luck and no band has any of the
+    tested ages. So `100+` is covered, but with `85+` a population's rounding is only tested
   - a January, June, July or December of the minimum size that's above the usual month and both its
     neighbors, beyond seasons and luck
 - **Every finding has cells, and a count that's outside its range** by just the discrepancy that's
