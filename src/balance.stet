@@ -216,8 +216,7 @@ pub fn check(flows: Flows, span: Span, late: Late, criteria: Criteria) -> List<F
   if not found.is_empty() { return found }
 
   // A band may hold anyone from two earlier ones, so each may balance alone though people have
-  // grown younger. That shows in all who are above some age, and the widest gap stands for the
-  // rest.
+  // grown younger. That shows in everyone above some age. Only the widest gap is reported.
   var worst: Finding? = none
   for done, each in groups {
     invariant if worst is some(finding) {

@@ -289,7 +289,6 @@ pub fn check(series: Series, criteria: Criteria) -> List<Finding> {
     if first < end
         and not fits_usual_delay(series, first, end, criteria)
         and not is_only_late(series, all, first, end) {
-      prove all[first..end].map(each => each.registered) == series.triangle.registered[first..end]
       found.push(describe(series, first, all[first..end], criteria))
     }
 

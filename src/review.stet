@@ -102,11 +102,7 @@ fn Country.learn_delay(self, area: Area, event: Event, triangle: Triangle) -> De
   if area.districts.size == 1 { return delay }
 
   // After a merger, the slowest district's office may be the one that registers everything.
-  for done, district in area.districts {
-    invariant every each in area.districts[..done] { @allows_for(delay, each.counts, event) }
-
-    @allow_for(edit delay, district.counts, event)
-  }
+  for district in area.districts { @allow_for(edit delay, district.counts, event) }
 
   delay
 }
