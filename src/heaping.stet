@@ -209,6 +209,12 @@ fn check_profile(
     cells.push(Figure { what: measure.plural, ages: Ages.only(round), occurred: "{year}", count })
   }
 
+  // Unless a band hid some, the loop has counted everyone of a tested age.
+  prove if has_no_bands(counts, year, measure) {
+    group_size == people_below(counts, year, measure, oldest(measure) + 1)
+      and cells.sum(cell => cell.count) == round_below(counts, year, measure, oldest(measure) + 1)
+  }
+
   if group_size < criteria.min_size {
     skipped.increment(Skip.small_age_group)
     return none
