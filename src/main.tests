@@ -71,6 +71,120 @@ test "totals may be restated for new boundaries, and the nation's is checked too
   })
 }
 
+const births_2021 = "birth,Ash,unknown,2021-03,2021-03,10\nbirth,Birch,unknown,2021-04,2021-04,20"
+const births_2022 = "birth,Ash,unknown,2022-03,2022-03,11\nbirth,Birch,unknown,2022-04,2022-04,21"
+
+// Ash and Birch changed their boundary in July 2021.
+fn run_with_totals(as_of: Str, rows: [Str]) -> CommandResult {
+  write_file("changes.csv", "month,from,to\n2021-07,Ash,Birch\n")
+  write_file("totals.csv", "district,year,measure,total\n{rows.join("\n")}")
+  run_command(
+    "events.csv --from 2021-01 --as-of {as_of} --boundaries changes.csv --totals totals.csv"
+  )
+}
+
+test "a district's right total passes, though its neighbor states none" with scenarios {
+  with_events(births_2021, () => {
+    expect run_with_totals("2021-12", ["Ash,2021,birth,10"]) == CommandResult {
+      exit_code: 0,
+      stdout: """
+        Checked 2 districts, from 2021-01 to 2021-12.
+        Combined for boundary changes: Ash + Birch
+
+        Not checked
+          areas with no population to balance: 1
+          years with too few single ages to test for rounding: 1
+          months of births or deaths below the minimum size: 12
+          months of births or deaths with too little history to compare: 12
+
+        0 findings.
+
+        """,
+    }
+  })
+}
+
+test "wrong totals don't cancel after the year of the last boundary change" with scenarios {
+  with_events("{births_2021}\n{births_2022}", () => {
+    stated = [
+      "Birch,2022,birth,19",
+      "Ash,2022,birth,13",
+      "Ash,2021,birth,12",
+      "Birch,2021,birth,18",
+      "*,2022,birth,32",
+    ]
+
+    expect run_with_totals("2022-12", stated) == CommandResult {
+      exit_code: 1,
+      stdout: """
+        Checked 2 districts, from 2021-01 to 2022-12.
+        Combined for boundary changes: Ash + Birch
+
+        Ash + Birch
+          wrong total: births in 2022 (Ash)
+            Found 13, expected 11: 2 too many.
+            The stated total isn't the sum of its cells.
+              stated total of births 2022: 13
+              births 2022: 11
+          wrong total: births in 2022 (Birch)
+            Found 19, expected 21: 2 too few.
+            The stated total isn't the sum of its cells.
+              stated total of births 2022: 19
+              births 2022: 21
+
+        Not checked
+          areas with no population to balance: 1
+          years with too few single ages to test for rounding: 2
+          months of births or deaths below the minimum size: 24
+          months of births or deaths with too little history to compare: 24
+
+        2 findings.
+
+        """,
+    }
+  })
+}
+
+test "a wrong total is the area's until that year ends, and then its district's" with scenarios {
+  with_events("{births_2021}\n{births_2022}", () => {
+    stated = [
+      "Ash,2021,birth,12",
+      "Birch,2021,birth,20",
+      "Ash,2022,birth,11",
+      "Birch,2022,birth,25",
+    ]
+
+    expect run_with_totals("2022-12", stated) == CommandResult {
+      exit_code: 1,
+      stdout: """
+        Checked 2 districts, from 2021-01 to 2022-12.
+        Combined for boundary changes: Ash + Birch
+
+        Ash + Birch
+          wrong total: births in 2021
+            Found 32, expected 30: 2 too many.
+            The stated total isn't the sum of its cells.
+              stated total of births 2021: 32
+              births 2021: 30
+          wrong total: births in 2022 (Birch)
+            Found 25, expected 21: 4 too many.
+            The stated total isn't the sum of its cells.
+              stated total of births 2022: 25
+              births 2022: 21
+
+        Not checked
+          areas with no population to balance: 1
+          years with too few single ages to test for rounding: 2
+          months of births or deaths below the minimum size: 24
+          months of births or deaths with too little history to compare: 24
+
+        2 findings.
+
+        """,
+    }
+  })
+}
+
 test "--min-size spares a group, and the report says that it wasn't checked" with scenarios {
   with_events("death,Ash,60,2021-01,2021-02,50", () => {
     expect run_command("events.csv {year_2021}").stdout.contains("rounded ages: deaths in 2021")
