@@ -1,4 +1,7 @@
+import ./counts { Registry }
+import ./criteria { Criteria }
 import ./fixtures { events, only_district, period, summaries }
+import ./review
 import ./tables
 
 fn check_totals(rows: Str, edit skipped: Skipped) -> List<Text> {
@@ -36,4 +39,100 @@ test "a total for a year that the tables don't cover is counted as unchecked" {
   rows = "A,2020,birth,5\nA,2023,birth,5\nA,2022,population,5"
   expect check_totals(rows, edit skipped).is_empty()
   expect skipped[:uncovered_total] == 3
+}
+
+type Code = Int where 0 <= it <= 5
+type ChangeYear = Int where 2019 <= it <= 2024
+type Error = Int where -1 <= it <= 1
+
+data Change { year: ChangeYear, is_in_january: Bool, from: Code, to: Code }
+
+const drawn_years = [2020, 2021, 2022]
+
+// Codes above 3 have no counts.
+const counted_codes = [0, 1, 2, 3]
+
+fn cells_of(code: Int, year: Int, measure: Measure) -> Int {
+  100 * (code + 1) + 10 * (year - 2020) + Int(measure)
+}
+
+// A country that's reviewed from 2020 to 2022. Each total is either left out, or off by its error.
+data Yearbook { changes: List<Change>, errors: [[[Error?; 3]; 3]; 4] }
+
+fn Yearbook.stated(self, code: Int, year: Int, measure: Measure) -> Int? {
+  cells_of(code, year, measure) + try @errors[code][year - 2020][Int(measure)]
+}
+
+fn Yearbook.registry(self) -> Registry {
+  var rows = "", people = "", stated = "", changes = ""
+  for code in counted_codes.reversed() {
+    for year in drawn_years.reversed() {
+      for measure in Measure.all {
+        count = cells_of(code, year, measure)
+        if measure == :population {
+          people.add("{code},{year},,{count}\n")
+        } else {
+          rows.add("{measure.name},{code},,{year}-03,{year}-03,{count}\n")
+        }
+
+        if @stated(code, year, measure) is some(total) {
+          stated.add("{code},{year},{measure.name},{total}\n")
+        }
+      }
+    }
+  }
+
+  for change in @changes {
+    month = if change.is_in_january { "01" } else { "12" }
+    changes.add("{change.year}-{month},{change.from},{change.to}\n")
+  }
+
+  var registry = events([rows])
+  tables.read_population(edit registry, "district,year,age,count\n{people}")
+  tables.read_totals(edit registry, "district,year,measure,total\n{stated}")
+  tables.read_boundaries(edit registry, "month,from,to\n{changes}")
+  registry
+}
+
+// The year of the last change that a chain of them leads to from this district.
+fn Yearbook.last_change(self, code: Int) -> Int {
+  var linked = Set.of([code]), last = 0
+  for _ in 0..6 {
+    for change in @changes {
+      if change.year >= 2020 and (linked.has(change.from) or linked.has(change.to)) {
+        linked.extend([change.from, change.to])
+        last = max(last, change.year)
+      }
+    }
+  }
+
+  last
+}
+
+// The model of one area's findings about one year and measure.
+fn Yearbook.wrong_totals(self, codes: [Int], year: Int, measure: Measure) -> List<Text> {
+  title = "stated_total: {measure.plural} in {year}"
+  each_wrong = codes.filter_map(code => {
+    (total, sum) = (try @stated(code, year, measure), cells_of(code, year, measure))
+    if total == sum { none } else { "{title} ({code}): {total} not {sum}..{sum}" }
+  })
+
+  if each_wrong.is_empty() { return [] }
+  if codes.size > 1 and year > @last_change(codes[0]) { return each_wrong }
+  total = codes.sum(code => @stated(code, year, measure) else 0)
+  sum = codes.sum(code => cells_of(code, year, measure))
+  if total == sum { [] } else { ["{title}: {total} not {sum}..{sum}"] }
+}
+
+test "each total is judged by its own district's cells, unless it may have been restated" (
+  yearbook: Yearbook,
+) {
+  reviewed = review.review(yearbook.registry(), period("2020-01", "2022-12"), Criteria {})
+  for area in reviewed.areas {
+    codes = area.districts.map(name => name.to_int() else panic("that's a code"))
+    expect summaries(area.findings.filter(finding => finding.comparison.check == :stated_total))
+      == drawn_years.flat_map(
+        year => Measure.all.flat_map(measure => yearbook.wrong_totals(codes, year, measure))
+      )
+  }
 }
