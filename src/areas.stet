@@ -1,12 +1,18 @@
 // Combines districts into areas whose outer boundary never moved, so that their counts can be
 // compared from year to year. Nothing is apportioned: an area's count is the sum of its districts'.
 import graph { UnionFind }
+import time { Year }
 import ./calendar { Period }
 import ./counts { BoundaryChange, Cell, Counts, Registry }
 
 pub data District { name: Text, counts: Counts }
 
-pub data Area { districts: List<District> }
+// `last_change` is the year of the latest boundary change that's linked to its districts.
+pub data Area { districts: List<District>, last_change: Year? }
+
+pub fn Area.has_changed_since(self, year: Int) -> Bool {
+  @last_change is some(last) and last >= year
+}
 
 pub spec fn total(districts: [District], cell: Cell) -> Int {
   districts.sum(district => district.counts.get(cell))
@@ -35,6 +41,20 @@ spec fn is_linked(changes: [BoundaryChange], period: Period, a: Text, b: Text) -
     or (last.month >= period.first
       and ((is_linked(rest, period, a, last.from) and is_linked(rest, period, last.to, b))
         or (is_linked(rest, period, a, last.to) and is_linked(rest, period, last.from, b))))
+}
+
+// Whether a chain leads from the district to a change in this year or a later one.
+pub spec fn is_redrawn_since(
+  changes: [BoundaryChange],
+  period: Period,
+  district: Text,
+  year: Int,
+) -> Bool {
+  any change in changes {
+    change.month >= period.first
+      and change.month.year >= year
+      and is_linked(changes, period, district, change.from)
+  }
 }
 
 // Numbers districts by name, and merges their sets.
@@ -87,18 +107,16 @@ fn Links.add(edit self, change: BoundaryChange) {
   _ = @sets.union(from, to)
 }
 
-// Gives each district the position of the first one that it's linked to by any chain of changes.
-// The chain may pass through a district that has no counts.
-fn first_linked(districts: [District], changes: [BoundaryChange], period: Period) -> List<Size> {
+// Numbers the districts by their positions, and joins those that any chain of changes links. The
+// chain may pass through a district that has no counts.
+fn Links.of(districts: [District], changes: [BoundaryChange], period: Period) -> Links {
   proved require every j in 0..districts.size {
     every i in 0..j { districts[i].name != districts[j].name }
   }
 
-  claim result.size == districts.size
-  claim every i, a in districts {
-    every j, b in districts {
-      (result[i] == result[j]) == is_linked(changes, period, a.name, b.name)
-    }
+  claim every at, district in districts { result.numbers.get(district.name) == at }
+  claim every a: Text {
+    every b: Text { result.joins(a, b) == is_linked(changes, period, a, b) }
   }
 
   var links = Links {}
@@ -126,7 +144,46 @@ fn first_linked(districts: [District], changes: [BoundaryChange], period: Period
     if change.month >= period.first { links.add(change) }
   }
 
-  links.sets.labels(districts.size)
+  links
+}
+
+spec fn Links.joins_change_since(
+  self,
+  changes: [BoundaryChange],
+  period: Period,
+  name: Text,
+  year: Int,
+) -> Bool {
+  any change in changes {
+    change.month >= period.first and change.month.year >= year and @joins(name, change.from)
+  }
+}
+
+// The year of each set's last change, by the set's smallest number.
+fn Links.last_changes(self, changes: [BoundaryChange], period: Period) -> Map<Size, Year> {
+  claim every name, number in @numbers {
+    every year: Year {
+      (result.get(@sets.smallest_in_set(number)) is some(last) and last >= year)
+        == @joins_change_since(changes, period, name, year)
+    }
+  }
+
+  firsts = @sets.labels(@numbers.size)
+  var years = Map<Size, Year>()
+  for done, change in changes {
+    invariant every name, number in @numbers {
+      every year: Year {
+        (years.get(@sets.smallest_in_set(number)) is some(last) and last >= year)
+          == @joins_change_since(changes[..done], period, name, year)
+      }
+    }
+
+    if change.month < period.first { continue }
+    edit last = years.get_or_insert(firsts[@numbers[change.from]], change.month.year)
+    last = max(last, change.month.year)
+  }
+
+  years
 }
 
 // Each district is in an area with its own counts, and shares it with just those it's linked to.
@@ -152,6 +209,14 @@ pub spec fn are_areas_of(areas: [Area], registry: Registry, period: Period) -> B
     }
 }
 
+pub spec fn knows_last_change(area: Area, changes: [BoundaryChange], period: Period) -> Bool {
+  every district in area.districts {
+    every year: Year {
+      area.has_changed_since(year) == is_redrawn_since(changes, period, district.name, year)
+    }
+  }
+}
+
 // Returns the areas in the order of their names.
 pub fn group(take registry: Registry, period: Period) -> List<Area> {
   // No count is lost or counted twice, whatever the changes are.
@@ -161,20 +226,25 @@ pub fn group(take registry: Registry, period: Period) -> List<Area> {
   }
 
   claim are_areas_of(result, old registry, period)
+  claim every area in result { knows_last_change(area, (old registry).changes, period) }
 
   var districts = registry.districts.map((name, counts) => District { name, counts })
   districts.sort_by(district => district.name[..])
+  links = Links.of(districts, registry.changes, period)
   gather(
     districts,
-    first_linked(districts, registry.changes, period),
+    links.sets.labels(districts.size),
+    links.last_changes(registry.changes, period),
     proof_only(registry.changes),
     proof_only(period),
   )
 }
 
+// `firsts` gives each district the position of the first one that it's linked to.
 fn gather(
   take districts: List<District>,
   firsts: [Size],
+  last_changes: Map<Size, Year>,
   changes: ProofOnly<List<BoundaryChange>>,
   period: ProofOnly<Period>,
 ) -> List<Area> {
@@ -193,7 +263,9 @@ fn gather(
 
   claim every area in result {
     every district in area.districts {
-      any each in old districts { identical(each, district) }
+      any at, each in old districts {
+        identical(each, district) and area.last_change == last_changes.get(firsts[at])
+      }
     }
   }
 
@@ -209,13 +281,18 @@ fn gather(
     result.sum(area => total(area.districts, cell)) == total(old districts, cell)
   }
 
-  var areas = List.filled(districts.size, Area { districts: [] })
+  var areas = List.filled_by(districts.size, first => Area {
+    districts: [],
+    last_change: last_changes.get(first),
+  })
+
   for at, district in take districts {
     invariant every cell: Cell {
       areas.sum(area => total(area.districts, cell)) == total((old districts)[..at], cell)
     }
 
     invariant areas.size == firsts.size
+    invariant every first, area in areas { area.last_change == last_changes.get(first) }
     invariant every first, area in areas {
       every each in area.districts {
         any i in 0..at { firsts[i] == first and identical((old districts)[i], each) }

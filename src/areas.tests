@@ -30,6 +30,16 @@ test "only a change from before the period is left out" {
   expect names_after("{each("2021-01", "2030-01")},A,B") == ["A+B", "C", "D"]
 }
 
+fn last_changes_after(changes: Str) -> List<Year?> {
+  rows = ["A", "B", "C"].map(name => "birth,{name},30,2021-01,2021-01,1")
+  areas_after(changes, rows.map(row => row[..])).map(area => area.last_change)
+}
+
+test "an area's last change is its latest, even after the cut-off or among districts with no counts" {
+  expect last_changes_after("2030-01,B,A\n2021-06,A,B\n2020-12,C,X") == [2030, none]
+  expect last_changes_after("2023-01,X,Y\n2021-06,B,C\n2021-07,C,Y\n2024-01,P,Q") == [none, 2023]
+}
+
 test "the same cell is added up, and the others are kept" {
   [area] = areas_after("2021-06,A,B", [
     "birth,A,30,2021-01,2021-01,2",
