@@ -10,10 +10,6 @@
   optional table, and without that table it's taken to be zero.
 - **Is a return missing if it's thin because its events were registered early?** The spec only
   excuses lateness, so it's reported, even though no event is lost.
-- **Should each district of a combined area have its own total checked?** Today they're added up,
-  so a right total is called wrong if a neighbor has none, and errors of +2 and -2 cancel. Checking
-  each would accuse totals that were restated for new boundaries. One that's restated for a change
-  before `--from`, as an earlier population's may be, is accused today.
 - **Must every district have a population for the same years?** Today one city's extra census gives
   every other area two findings, since a cell with no row is zero. Each area could be balanced over
   its own years instead, but then a lost year of population would pass.
@@ -40,6 +36,10 @@
 5. Every finding gives the cells involved, the expected range and the size of the discrepancy, and
    its count really is outside that range.
 6. A row that can't be read stops the run. It's never skipped or guessed at.
+7. If every stated total of an area's districts equals that district's own cells, none of them is
+   called wrong.
+8. After the year of an area's last boundary change, every covered total that differs from its
+   district's cells is reported.
 
 ## Other rules that a user would notice
 - A month is a placeholder if it's blank, its year is 0000 or 9999, or its month isn't 01 to 12.
@@ -49,8 +49,12 @@
 - A table's counts may add up to a trillion at most, and none may be negative.
 - A boundary change from before `--from` combines nothing. Every later one does, even after the
   cut-off, since totals may be restated for it.
-- Stated totals go by year of occurrence, and are compared for a whole area. So if one district of a
-  combined area has a total for a year, the others that existed then need one too.
+- An area's last boundary change is the latest that a chain of them links to it, even if that's
+  after the cut-off or between districts that have no counts.
+- Stated totals go by year of occurrence. Where a combined area's are added up, a district that
+  states none counts as zero. One that's restated for a change before `--from`, as an earlier
+  population's may be, is called wrong.
+- An area's wrong totals are listed by year, then measure, then district as in its heading.
 - A month's usual size is the median of the 24 nearest settled months that aren't empty, adjusted
   for its days. Each one's events are first spread over the empty months that are nearest to it.
 - A month is settled once 90% of it is typically in, unless it's empty and none of it is due yet. An

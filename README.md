@@ -55,6 +55,12 @@ An age is like `42`, `40-44`, `85+` or `unknown`.
 Districts that are linked by boundary changes are checked as one area. One fault may show up in
 several findings, as when a lost return also breaks the population arithmetic.
 
+A stated total is first compared with its own district's cells, and if all of an area's agree for a
+year and measure, there's no finding. Otherwise, after the year of the area's last boundary change,
+each wrong one is a finding, as in `wrong total: births in 2022 (Ash)`. Up to and in that year they
+may have been restated, so they're added up and compared for the whole area. Errors can still cancel
+there.
+
 | Arithmetic, for any group | |
 |-|-|
 | placeholder date, impossible date | A month such as `2021-00` or `9999-99`, a registration before its event, or a date after the cut-off. |

@@ -22,7 +22,8 @@ fn finding_text(finding: Finding) -> Text {
   found = finding.comparison
   discrepancy = finding.discrepancy()
   size = "{discrepancy.abs().with_commas()} too {if discrepancy < 0 { "few" } else { "many" }}"
-  var text = "  {found.check.title}: {found.subject}\n"
+  subject = printf.replace_control_chars("{found.subject}")  // It may name a district.
+  var text = "  {found.check.title}: {subject}\n"
   text.add(
     "    Found {found.observed.with_commas()}, expected {range_text(found.expected)}: {size}.\n"
   )

@@ -76,3 +76,12 @@ test "a population lists its ledger, and shows how many more died than were ther
 test "a district's name can't drive the terminal" {
   expect not printed(["birth,A\u{1b}[2J,30,2018-00,2018-03,1"]).contains("\u{1b}")
 }
+
+test "nor can it in the title of its own wrong total" {
+  var registry = events(["birth,B,30,2019-03,2019-03,1"])
+  tables.read_boundaries(edit registry, "month,from,to\n2018-06,A\u{1b}[2J,B")
+  tables.read_totals(edit registry, "district,year,measure,total\nA\u{1b}[2J,2019,birth,1")
+  whole = text(review.review(registry, first_months(36), Criteria {}), false)
+  expect whole.contains("  wrong total: births in 2019 (A\u{fffd}[2J)\n")
+  expect not whole.contains("\u{1b}")
+}

@@ -176,15 +176,21 @@ fn Country.check_balance(self, figures: Figures, edit skipped: Skipped) -> List<
   found
 }
 
-fn Country.check_figures(self, figures: Figures, edit skipped: Skipped) -> List<Finding> {
+fn Country.check_figures(
+  self,
+  area: Area,
+  figures: Figures,
+  edit skipped: Skipped,
+) -> List<Finding> {
+  proved require identical(figures.counts, area.combined())
   claim spares_small_groups(result, @criteria.min_size)
-  claim every finding in result { @justifies(finding, figures) }
-  claim @misses_none(result, figures)
+  claim every finding in result { @justifies(finding, area, figures) }
+  claim @misses_none(result, area, figures)
 
   counts = figures.counts
   births = @check_months(counts, figures.births, edit skipped)
   deaths = @check_months(counts, figures.deaths, edit skipped)
-  stated = totals.check(counts, Sums.of(counts), @period, @population_years, edit skipped)
+  stated = totals.check_area(area, counts, @period, @population_years, edit skipped)
   unbalanced = @check_balance(figures, edit skipped)
   rounded = heaping.check(counts, @period, @criteria, edit skipped)
 
@@ -205,7 +211,7 @@ fn Country.check_area(self, area: Area) -> Section {
 
   figures = @figures(area)
   var skipped = Skipped()
-  found = @check_figures(figures, edit skipped)
+  found = @check_figures(area, figures, edit skipped)
   var delays = List<(Event, Delay)>()
   for event in Event.all {
     series = if event == :birth { figures.births } else { figures.deaths }

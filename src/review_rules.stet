@@ -25,10 +25,10 @@ spec fn Country.justifies_balance(self, finding: Finding, figures: Figures) -> B
 }
 
 // Each of these names its own kinds of finding, so one kind can't pass as another.
-spec fn Country.justifies(self, finding: Finding, figures: Figures) -> Bool {
+spec fn Country.justifies(self, finding: Finding, area: Area, figures: Figures) -> Bool {
   @justifies_monthly(finding, figures.counts, figures.births)
     or @justifies_monthly(finding, figures.counts, figures.deaths)
-    or totals.is_justified(finding, figures.counts, Sums.of(figures.counts))
+    or totals.is_justified_in(finding, area)
     or @justifies_balance(finding, figures)
     or heaping.is_justified(finding, figures.counts, @criteria)
 }
@@ -46,28 +46,22 @@ spec fn Country.misses_no_span(self, found: [Finding], figures: Figures) -> Bool
     or every span in @spans { balance.misses_none(found, @books(figures, span), @criteria) }
 }
 
-spec fn Country.misses_none(self, found: [Finding], figures: Figures) -> Bool {
+spec fn Country.misses_none(self, found: [Finding], area: Area, figures: Figures) -> Bool {
   @misses_no_month(found, figures.counts, figures.births)
     and @misses_no_month(found, figures.counts, figures.deaths)
-    and totals.misses_none(
-      found,
-      figures.counts,
-      Sums.of(figures.counts),
-      @period,
-      @population_years,
-    )
+    and totals.misses_none_in(found, area, @period, @population_years)
     and @misses_no_span(found, figures)
     and heaping.misses_none(found, figures.counts, @period, @criteria)
 }
 
 spec fn Country.accuses_fairly(self, found: [Finding], area: Area) -> Bool {
   opaque
-  every finding in found { @justifies(finding, @figures(area)) }
+  every finding in found { @justifies(finding, area, @figures(area)) }
 }
 
 spec fn Country.overlooks_nothing(self, found: [Finding], area: Area) -> Bool {
   opaque
-  @misses_none(found, @figures(area))
+  @misses_none(found, area, @figures(area))
 }
 
 // The findings are just the national totals that aren't the sum of every district's cells.

@@ -9,6 +9,7 @@ import ./ledger { Span }
 pub type Subject =
   | dated(Event, WrittenMonth)
   | year(Measure, Year)
+  | district_year(Text, Measure, Year)  // for one district of a combined area
   | occurred(Event, Period)
   | registered(Event, Period)
   | population(Span, Cohorts)  // at the span's end
@@ -34,6 +35,7 @@ pub Subject is Shown {
     match self {
       :dated(event, month) => "{event.plural} dated {month}"
       :year(measure, year) => "{measure.plural} in {year}"
+      :district_year(district, measure, year) => "{measure.plural} in {year} ({district})"
       :occurred(event, months) => "{event.plural} in {months_text(months)}"
       :registered(event, months) => "{event.plural} registered in {months_text(months)}"
       :population(span, group) if group == span.everybody() => "population on 1 January {span.end}"

@@ -1,8 +1,10 @@
 // Checks the totals that the yearbook is going to print against the cells that they sum up.
 import time { Year, YearMonth }
+import ./areas { Area, District }
 import ./calendar { Period }
 import ./counts { Cell, Counted, Counts, Measure }
 import ./findings { Comparison, Figure, Finding, Range, Skip, Skipped }
+import ./subjects { Subject }
 
 // Events go by the year in which they occurred.
 spec fn counts_toward(cell: Cell, measure: Measure, year: Year) -> Bool {
@@ -55,22 +57,85 @@ pub fn Sums.add(edit self, counts: Counts) {
   }
 }
 
-fn is_covered(measure: Measure, year: Year, period: Period, population_years: [Year]) -> Bool {
-  if measure == :population { return population_years.has(year) }
-  period.first <= YearMonth { year, month: 1 } <= period.last
+pub spec fn is_covered(
+  measure: Measure,
+  year: Year,
+  period: Period,
+  population_years: [Year],
+) -> Bool {
+  if measure == :population { population_years.has(year) } else { period.has_january(year) }
 }
 
-spec fn calls_wrong(finding: Finding, measure: Measure, year: Year) -> Bool {
-  finding.comparison.check == :stated_total and finding.comparison.subject == :year(measure, year)
+data Total { year: Year, measure: Measure, stated: Size }
+
+// The totals that can be checked, by year and then by measure.
+fn covered_totals(
+  stated: Counts,
+  period: Period,
+  population_years: [Year],
+  edit skipped: Skipped,
+) -> List<Total> {
+  claim every total: Total {
+    result.has(total)
+      == (stated.cells.get(:stated_total(total.measure, total.year)) == total.stated
+        and is_covered(total.measure, total.year, period, population_years))
+  }
+
+  var totals = List<Total>()
+  for cell, count in stated.cells {
+    :stated_total(measure, year) = cell else continue
+    has_cells = if measure == :population {
+      population_years.has(year)
+    } else {
+      period.first <= YearMonth { year, month: 1 } <= period.last
+    }
+
+    if has_cells {
+      totals.push(Total { year, measure, stated: count })
+    } else {
+      skipped.increment(Skip.uncovered_total)
+    }
+  }
+
+  totals.sort_by(total => (total.year, Int(total.measure)))
+  totals
+}
+
+spec fn calls_wrong(finding: Finding, subject: Subject) -> Bool {
+  finding.comparison.check == :stated_total and finding.comparison.subject == subject
+}
+
+spec fn sets_beside(finding: Finding, stated: Int, sum: Int) -> Bool {
+  finding.comparison.check == :stated_total
+    and finding.comparison.observed == stated
+    and finding.comparison.expected.low == sum
+    and finding.comparison.expected.high == sum
+}
+
+fn compare(subject: Subject, total: Total, sum: Size) -> Finding? {
+  claim (result is none) == (total.stated == sum)
+  claim if result is some(found) { found.discrepancy() == total.stated - sum }
+
+  if total.stated == sum { return none }
+  (what, year) = (total.measure.plural, "{total.year}")
+  Finding(Comparison {
+    check: :stated_total,
+    subject,
+    cells: [
+      Figure { what: "stated total of {what}", occurred: year, count: total.stated },
+      Figure { what, occurred: year, count: sum },
+    ],
+    observed: total.stated,
+    expected: Range.exactly(sum),
+    reason: "The stated total isn't the sum of its cells.",
+  })
 }
 
 // The finding sets a total that was stated beside the sum of its cells.
 pub spec fn is_justified(finding: Finding, stated: Counts, sums: Sums) -> Bool {
   finding.comparison.subject is :year(measure, year)
-    and finding.comparison.check == :stated_total
     and stated.cells.get(:stated_total(measure, year)) is some(total)
-    and finding.comparison.observed == total
-    and finding.comparison.expected == Range.exactly(sums.get(measure, year))
+    and sets_beside(finding, total, sums.get(measure, year))
 }
 
 pub spec fn misses_none(
@@ -82,17 +147,14 @@ pub spec fn misses_none(
 ) -> Bool {
   every cell, total in stated.cells {
     if cell is :stated_total(measure, year)
-        and (if measure == :population {
-          population_years.has(year)
-        } else {
-          period.has_january(year)
-        })
+        and is_covered(measure, year, period, population_years)
         and total != sums.get(measure, year) {
-      any finding in findings { calls_wrong(finding, measure, year) }
+      any finding in findings { calls_wrong(finding, :year(measure, year)) }
     }
   }
 }
 
+// Checks the country's totals. An area's are for `check_area`.
 pub fn check(
   stated: Counts,
   sums: Sums,
@@ -104,48 +166,113 @@ pub fn check(
   claim every finding in result { is_justified(finding, stated, sums) }
   claim misses_none(result, stated, sums, period, population_years)
 
-  var totals = stated.cells.filter_map((cell, total) => {
-    if cell is :stated_total(measure, year) { (year, measure, total) } else { none }
+  covered_totals(stated, period, population_years, edit skipped).filter_map(total => {
+    compare(:year(total.measure, total.year), total, sums.get(total.measure, total.year))
   })
-
-  totals.sort_by(((year, measure, _)) => (year, Int(measure)))
-  prove every cell, total in stated.cells {
-    if cell is :stated_total(measure, year) { totals.has((year, measure, total)) }
-  }
-
-  var found = List<Finding>()
-  for done, (year, measure, total) in totals {
-    invariant every each in totals[..done] {
-      if is_covered(each.1, each.0, period, population_years)
-          and each.2 != sums.get(each.1, each.0) {
-        any finding in found { calls_wrong(finding, each.1, each.0) }
-      }
-    }
-
-    if is_covered(measure, year, period, population_years) {
-      found.push(compare(measure, year, total, sums.get(measure, year)) else continue)
-    } else {
-      skipped.increment(Skip.uncovered_total)
-    }
-  }
-
-  found
 }
 
-fn compare(measure: Measure, year: Year, total: Size, sum: Size) -> Finding? {
-  claim (result is none) == (total == sum)
-  claim if result is some(found) { found.discrepancy() == total - sum }
+// The district states a total, and it isn't the sum of the district's own cells.
+pub spec fn is_wrong(district: District, measure: Measure, year: Year) -> Bool {
+  district.counts.cells.get(:stated_total(measure, year)) is some(total)
+    and total != true_total(district.counts.entries(), measure, year)
+}
 
-  if total == sum { return none }
-  Finding(Comparison {
-    check: :stated_total,
-    subject: :year(measure, year),
-    cells: [
-      Figure { what: "stated total of {measure.plural}", occurred: "{year}", count: total },
-      Figure { what: measure.plural, occurred: "{year}", count: sum },
-    ],
-    observed: total,
-    expected: Range.exactly(sum),
-    reason: "The stated total isn't the sum of its cells.",
-  })
+spec fn true_area_total(area: Area, measure: Measure, year: Year) -> Int {
+  area.districts.sum(district => true_total(district.counts.entries(), measure, year))
+}
+
+// Until its last boundary change, a combined area's totals may have been restated.
+spec fn is_judged_whole(area: Area, year: Year) -> Bool {
+  area.districts.size == 1 or area.has_changed_since(year)
+}
+
+// Some district's total is wrong, and the finding has either its figures or the whole area's.
+pub spec fn is_justified_in(finding: Finding, area: Area) -> Bool {
+  match finding.comparison.subject {
+    :year(measure, year) => is_judged_whole(area, year)
+      and (any district in area.districts { is_wrong(district, measure, year) })
+      and sets_beside(
+        finding,
+        areas.total(area.districts, :stated_total(measure, year)),
+        true_area_total(area, measure, year),
+      )
+    :district_year(name, measure, year) => not is_judged_whole(area, year)
+      and any district in area.districts {
+        district.name == name
+          and is_wrong(district, measure, year)
+          and sets_beside(
+            finding,
+            district.counts.get(:stated_total(measure, year)),
+            true_total(district.counts.entries(), measure, year),
+          )
+      }
+    else => false
+  }
+}
+
+spec fn reports_wrong(findings: [Finding], area: Area, measure: Measure, year: Year) -> Bool {
+  every district in area.districts {
+    if is_wrong(district, measure, year) {
+      if is_judged_whole(area, year) {
+        areas.total(area.districts, :stated_total(measure, year))
+            == true_area_total(area, measure, year)
+          or any finding in findings { calls_wrong(finding, :year(measure, year)) }
+      } else {
+        any finding in findings {
+          calls_wrong(finding, :district_year(district.name, measure, year))
+        }
+      }
+    }
+  }
+}
+
+pub spec fn misses_none_in(
+  findings: [Finding],
+  area: Area,
+  period: Period,
+  population_years: [Year],
+) -> Bool {
+  every key: (Measure, Year) {
+    if is_covered(key.0, key.1, period, population_years) {
+      reports_wrong(findings, area, key.0, key.1)
+    }
+  }
+}
+
+// `total` is what the area's districts state between them, and `sums` has each one's own cells.
+fn check_districts(area: Area, sums: [Sums], total: Total) -> List<Finding> {
+  (measure, year) = (total.measure, total.year)
+  var found = List<Finding>()
+  for at, district in area.districts {
+    stated = district.counts.cells.get(:stated_total(measure, year)) else continue
+    subject = Subject.district_year(district.name, measure, year)
+    found.push(
+      compare(subject, Total { year, measure, stated }, sums[at].get(measure, year)) else continue
+    )
+  }
+
+  if found.is_empty() or (area.districts.size > 1 and not area.has_changed_since(year)) {
+    return found
+  }
+
+  // Totals may have been restated for new boundaries, so it's only their sum that has to be right.
+  whole = compare(:year(measure, year), total, sums.sum(each => each.get(measure, year)))
+  if whole is some(finding) { [finding] } else { [] }
+}
+
+pub fn check_area(
+  area: Area,
+  combined: Counts,
+  period: Period,
+  population_years: [Year],
+  edit skipped: Skipped,
+) -> List<Finding> {
+  proved require identical(combined, area.combined())
+  claim every finding in result { not finding.comparison.check.is_statistical }
+  claim every finding in result { is_justified_in(finding, area) }
+  claim misses_none_in(result, area, period, population_years)
+
+  sums = area.districts.map(district => Sums.of(district.counts))
+  covered_totals(combined, period, population_years, edit skipped)
+    .flat_map(total => check_districts(area, sums, total))
 }

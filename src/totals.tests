@@ -41,6 +41,20 @@ test "a total for a year that the tables don't cover is counted as unchecked" {
   expect skipped[:uncovered_total] == 3
 }
 
+test "such a total is counted once for an area, however many of its districts state one" {
+  var registry = events([])
+  tables.read_boundaries(edit registry, "month,from,to\n2021-06,A,B")
+  tables.read_totals(edit registry, """
+    district,year,measure,total
+    A,2023,birth,5
+    B,2023,birth,5
+    C,2023,birth,5
+    """)
+  reviewed = review.review(registry, period("2021-01", "2022-03"), Criteria {})
+  expect reviewed.finding_count() == 0
+  expect reviewed.areas.map(area => area.skipped[:uncovered_total]) == [1, 1]
+}
+
 type Code = Int where 0 <= it <= 5
 type ChangeYear = Int where 2019 <= it <= 2024
 type Error = Int where -1 <= it <= 1
