@@ -18,13 +18,16 @@ pub spec fn total(districts: [District], cell: Cell) -> Int {
   districts.sum(district => district.counts.get(cell))
 }
 
-pub fn Area.combined(self) -> Counts {
-  claim every cell: Cell { result.get(cell) == total(@districts, cell) }
-
-  // A row of zero is kept too, since a stated total or a population of 0 is still checked.
-  claim every cell: Cell {
-    result.cells.has(cell) == any district in @districts { district.counts.cells.has(cell) }
+// A row of zero is kept too, since a stated total or a population of 0 is still checked.
+pub spec fn Area.adds_up_to(self, sum: Counts) -> Bool {
+  every cell: Cell {
+    sum.get(cell) == total(@districts, cell)
+      and sum.cells.has(cell) == any district in @districts { district.counts.cells.has(cell) }
   }
+}
+
+pub fn Area.combined(self) -> Counts {
+  claim @adds_up_to(result)
 
   var sum = Counts.new()
   for district in @districts { sum.add_all(district.counts) }

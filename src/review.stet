@@ -126,7 +126,7 @@ fn Country.late(self, births: Series, deaths: Series, span: Span) -> Late {
 type Figures { counts: Counts, births: Series, deaths: Series }
 
 fn Country.figures(self, area: Area) -> Figures {
-  claim identical(result.counts, area.combined())
+  claim identical(result.counts, area.combined()) and area.adds_up_to(result.counts)
   claim identical(result.births, @series(area, result.counts, :birth))
   claim identical(result.deaths, @series(area, result.counts, :death))
 
@@ -182,7 +182,7 @@ fn Country.check_figures(
   figures: Figures,
   edit skipped: Skipped,
 ) -> List<Finding> {
-  proved require identical(figures.counts, area.combined())
+  proved require area.adds_up_to(figures.counts)
   claim spares_small_groups(result, @criteria.min_size)
   claim every finding in result { @justifies(finding, area, figures) }
   claim @misses_none(result, area, figures)

@@ -83,6 +83,13 @@ fn covered_totals(
 
   var totals = List<Total>()
   for cell, count in stated.cells {
+    invariant every each: Total {
+      totals.has(each)
+        == (stated.cells.get(:stated_total(each.measure, each.year)) == each.stated
+          and not _rest.has(:stated_total(each.measure, each.year))
+          and is_covered(each.measure, each.year, period, population_years))
+    }
+
     :stated_total(measure, year) = cell else continue
     has_cells = if measure == :population {
       population_years.has(year)
@@ -166,7 +173,15 @@ pub fn check(
   claim every finding in result { is_justified(finding, stated, sums) }
   claim misses_none(result, stated, sums, period, population_years)
 
-  covered_totals(stated, period, population_years, edit skipped).filter_map(total => {
+  totals = covered_totals(stated, period, population_years, edit skipped)
+  prove every cell, count in stated.cells {
+    if cell is :stated_total(measure, year)
+        and is_covered(measure, year, period, population_years) {
+      totals.has(Total { year, measure, stated: count })
+    }
+  }
+
+  totals.filter_map(total => {
     compare(:year(total.measure, total.year), total, sums.get(total.measure, total.year))
   })
 }
@@ -186,6 +201,16 @@ spec fn is_judged_whole(area: Area, year: Year) -> Bool {
   area.districts.size == 1 or area.has_changed_since(year)
 }
 
+spec fn accuses(finding: Finding, district: District, measure: Measure, year: Year) -> Bool {
+  is_wrong(district, measure, year)
+    and calls_wrong(finding, :district_year(district.name, measure, year))
+    and sets_beside(
+      finding,
+      district.counts.get(:stated_total(measure, year)),
+      true_total(district.counts.entries(), measure, year),
+    )
+}
+
 // Some district's total is wrong, and the finding has either its figures or the whole area's.
 pub spec fn is_justified_in(finding: Finding, area: Area) -> Bool {
   match finding.comparison.subject {
@@ -196,16 +221,8 @@ pub spec fn is_justified_in(finding: Finding, area: Area) -> Bool {
         areas.total(area.districts, :stated_total(measure, year)),
         true_area_total(area, measure, year),
       )
-    :district_year(name, measure, year) => not is_judged_whole(area, year)
-      and any district in area.districts {
-        district.name == name
-          and is_wrong(district, measure, year)
-          and sets_beside(
-            finding,
-            district.counts.get(:stated_total(measure, year)),
-            true_total(district.counts.entries(), measure, year),
-          )
-      }
+    :district_year(_, measure, year) => not is_judged_whole(area, year)
+      and any district in area.districts { accuses(finding, district, measure, year) }
     else => false
   }
 }
@@ -239,11 +256,35 @@ pub spec fn misses_none_in(
   }
 }
 
+spec fn has_sums_of(sums: [Sums], area: Area) -> Bool {
+  sums.size == area.districts.size and every at, district in area.districts {
+    every key: (Measure, Year) {
+      sums[at].get(key.0, key.1) == true_total(district.counts.entries(), key.0, key.1)
+    }
+  }
+}
+
 // `total` is what the area's districts state between them, and `sums` has each one's own cells.
 fn check_districts(area: Area, sums: [Sums], total: Total) -> List<Finding> {
+  proved require has_sums_of(sums, area)
+  proved require total.stated
+    == areas.total(area.districts, :stated_total(total.measure, total.year))
+  claim every finding in result { is_justified_in(finding, area) }
+  claim reports_wrong(result, area, total.measure, total.year)
+
   (measure, year) = (total.measure, total.year)
   var found = List<Finding>()
   for at, district in area.districts {
+    invariant every finding in found {
+      any each in area.districts { accuses(finding, each, measure, year) }
+    }
+
+    invariant every each in area.districts[..at] {
+      if is_wrong(each, measure, year) {
+        any finding in found { accuses(finding, each, measure, year) }
+      }
+    }
+
     stated = district.counts.cells.get(:stated_total(measure, year)) else continue
     subject = Subject.district_year(district.name, measure, year)
     found.push(
@@ -267,12 +308,32 @@ pub fn check_area(
   population_years: [Year],
   edit skipped: Skipped,
 ) -> List<Finding> {
-  proved require identical(combined, area.combined())
+  proved require area.adds_up_to(combined)
   claim every finding in result { not finding.comparison.check.is_statistical }
   claim every finding in result { is_justified_in(finding, area) }
   claim misses_none_in(result, area, period, population_years)
 
   sums = area.districts.map(district => Sums.of(district.counts))
-  covered_totals(combined, period, population_years, edit skipped)
-    .flat_map(total => check_districts(area, sums, total))
+  totals = covered_totals(combined, period, population_years, edit skipped)
+  prove every key: (Measure, Year) {
+    every district in area.districts {
+      if is_covered(key.0, key.1, period, population_years) and is_wrong(district, key.0, key.1) {
+        totals.has(Total {
+          year: key.1,
+          measure: key.0,
+          stated: combined.cells.get(:stated_total(key.0, key.1)) else 0,
+        })
+      }
+    }
+  }
+
+  var found = List<Finding>()
+  for done, total in totals {
+    invariant every finding in found { is_justified_in(finding, area) }
+    invariant every each in totals[..done] { reports_wrong(found, area, each.measure, each.year) }
+
+    found.append(check_districts(area, sums, total))
+  }
+
+  found
 }
