@@ -261,6 +261,161 @@ test "a district whose population is missing for a year gets one finding" with s
   })
 }
 
+const births_with_cedar = "{births_2021}\nbirth,Cedar,unknown,2021-05,2021-05,5"
+
+// Each population is a district, a year and a count.
+fn run_with_populations(populations: [(Str, Int, Int)], options: Str = "") -> CommandResult {
+  rows = populations.map(((district, year, count)) => "{district},{year},unknown,{count}")
+  write_file("people.csv", "district,year,age,count\n{rows.join("\n")}")
+  run_command("events.csv --from 2021-01 --as-of 2023-12 --population people.csv {options}")
+}
+
+test "one city's extra census accuses nobody else, nor any total for that year" with scenarios {
+  with_events(births_2021, () => {
+    write_file(
+      "totals.csv",
+      """
+        district,year,measure,total
+        Ash,2022,population,110
+        Birch,2022,population,220
+        *,2022,population,330
+        """,
+    )
+    populations = [
+      ("Ash", 2021, 100),
+      ("Ash", 2023, 110),
+      ("Birch", 2021, 200),
+      ("Birch", 2022, 220),
+      ("Birch", 2023, 220),
+    ]
+
+    expect run_with_populations(populations, "--totals totals.csv") == CommandResult {
+      exit_code: 0,
+      stdout: """
+        Checked 2 districts, from 2021-01 to 2023-12.
+
+        Not checked
+          stated totals for years that the tables don't cover: 2
+          years with too few single ages to test for rounding: 7
+          months of births or deaths with too little history to compare: 144
+          extra years of population that an area lacks: 1
+
+        0 findings.
+
+        """,
+    }
+  })
+}
+
+test "an area is balanced over its own extra year, and the others across it" with scenarios {
+  with_events(births_2021, () => {
+    populations = [
+      ("Ash", 2021, 100),
+      ("Ash", 2023, 90),
+      ("Birch", 2021, 200),
+      ("Birch", 2022, 210),
+      ("Birch", 2023, 210),
+    ]
+
+    expect run_with_populations(populations) == CommandResult {
+      exit_code: 1,
+      stdout: """
+        Checked 2 districts, from 2021-01 to 2023-12.
+
+        Ash
+          population doesn't add up: population on 1 January 2023
+            Found 90, expected 110: 20 too few.
+            It doesn't follow from that of 2021 and the births, deaths and moves since.
+              population 2021: 100
+              births 2021: 10
+              population 2023: 90
+
+        Birch
+          population doesn't add up: population on 1 January 2022
+            Found 210, expected 220: 10 too few.
+            It doesn't follow from that of 2021 and the births, deaths and moves since.
+              population 2021: 200
+              births 2021: 20
+              population 2022: 210
+
+        Not checked
+          years with too few single ages to test for rounding: 7
+          months of births or deaths with too little history to compare: 144
+          extra years of population that an area lacks: 1
+
+        2 findings.
+
+        """,
+    }
+  })
+}
+
+test "an area that lacks a year which most areas have gets a finding" with scenarios {
+  with_events(births_with_cedar, () => {
+    populations = [
+      ("Ash", 2021, 100),
+      ("Birch", 2021, 200),
+      ("Birch", 2022, 220),
+      ("Cedar", 2021, 50),
+      ("Cedar", 2022, 55),
+    ]
+
+    expect run_with_populations(populations) == CommandResult {
+      exit_code: 1,
+      stdout: """
+        Checked 3 districts, from 2021-01 to 2023-12.
+
+        Ash
+          population doesn't add up: population on 1 January 2022
+            Found 0, expected 110: 110 too few.
+            It doesn't follow from that of 2021 and the births, deaths and moves since.
+              population 2021: 100
+              births 2021: 10
+              population 2022: 0
+
+        Not checked
+          years with too few single ages to test for rounding: 8
+          months of births or deaths with too little history to compare: 216
+
+        1 finding.
+
+        """,
+    }
+  })
+}
+
+test "an extra year isn't an area's own unless all of its districts have it" with scenarios {
+  with_events(births_with_cedar, () => {
+    write_file("changes.csv", "month,from,to\n2021-07,Ash,Birch\n")
+    populations = [
+      ("Ash", 2021, 100),
+      ("Ash", 2023, 105),
+      ("Birch", 2021, 200),
+      ("Birch", 2022, 225),
+      ("Birch", 2023, 225),
+      ("Cedar", 2021, 50),
+      ("Cedar", 2023, 55),
+    ]
+
+    expect run_with_populations(populations, "--boundaries changes.csv") == CommandResult {
+      exit_code: 0,
+      stdout: """
+        Checked 3 districts, from 2021-01 to 2023-12.
+        Combined for boundary changes: Ash + Birch
+
+        Not checked
+          years with too few single ages to test for rounding: 7
+          months of births or deaths below the minimum size: 36
+          months of births or deaths with too little history to compare: 108
+          extra years of population that an area lacks: 2
+
+        0 findings.
+
+        """,
+    }
+  })
+}
+
 test "a period that runs backward is refused" with scenarios {
   with_events("", () => {
     result = run_command("events.csv --from 2021-02 --as-of 2021-01")
