@@ -10,9 +10,6 @@
   optional table, and without that table it's taken to be zero.
 - **Is a return missing if it's thin because its events were registered early?** The spec only
   excuses lateness, so it's reported, even though no event is lost.
-- **Must every district have a population for the same years?** Today one city's extra census gives
-  every other area two findings, since a cell with no row is zero. Each area could be balanced over
-  its own years instead, but then a lost year of population would pass.
 - **How much room should late registrations get?** It's an estimate, which errs toward too much: an
   office that reports yearly gets about a year's events even just after its return. But it can't
   allow for delays longer than any in the tables, and then true figures get a finding.
@@ -40,6 +37,8 @@
    called wrong.
 8. After the year of an area's last boundary change, every covered total that differs from its
    district's cells is reported.
+9. No area is accused for lacking an extra year of population. One that has some population and
+   lacks a general year is balanced as if that year's were zero.
 
 ## Other rules that a user would notice
 - A month is a placeholder if it's blank, its year is 0000 or 9999, or its month isn't 01 to 12.
@@ -76,9 +75,12 @@
 - Short months in a row make one finding, and so do missing returns in a row.
 - Rounding is tested at ages 23 to 97, and 18 to 47 for mothers. Up to 22% may end in 0 or 5 before
   luck is allowed for. Ages in bands aren't tested for it.
-- A population is balanced against the previous year for which any district has one, however long
-  ago that is. An area that lacks a year which others have gets a finding, and an area with no
-  population at all is listed as not checked.
+- A population is balanced against the area's previous general or own year, however long ago that
+  is. A row of zero counts as a row for its year.
+- An area with no population at all, or with no span that the period covers, is one of the "areas
+  with no population to balance". The first kind has no spans, and lacks no extra years.
+- A span that the period doesn't cover is counted once, however many areas have it. A stated total
+  that isn't covered is counted once for each area, and once for the country.
 - If a population and each of its age groups balance, so must everyone from each group's age up.
   Only the widest such gap is reported.
 - The room for late registrations goes by the longest waits in the tables, so rows that occurred

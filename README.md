@@ -61,6 +61,13 @@ each wrong one is a finding, as in `wrong total: births in 2022 (Ash)`. Up to an
 may have been restated, so they're added up and compared for the whole area. Errors can still cancel
 there.
 
+A year of population is *general* if more than half of the areas that have any population have a row
+for it. Otherwise it's *extra*, as one city's census is, and it's an area's *own* if every one of its
+districts has a row for it. An area's populations are balanced, and their stated totals compared,
+for the general years and its own. The country's totals are compared for the general years. So a
+year that half of the areas or more have lost is taken for an extra one, and is only counted under
+"Not checked". Every population is tested for rounded ages.
+
 | Arithmetic, for any group | |
 |-|-|
 | placeholder date, impossible date | A month such as `2021-00` or `9999-99`, a registration before its event, or a date after the cut-off. |

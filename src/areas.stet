@@ -221,15 +221,15 @@ pub spec fn knows_last_change(area: Area, changes: [BoundaryChange], period: Per
 }
 
 // Returns the areas in the order of their names.
-pub fn group(take registry: Registry, period: Period) -> List<Area> {
+pub fn group(registry: Registry, period: Period) -> List<Area> {
   // No count is lost or counted twice, whatever the changes are.
   claim every cell: Cell {
     result.sum(area => total(area.districts, cell))
-      == (old registry).districts.values().sum(counts => counts.get(cell))
+      == registry.districts.values().sum(counts => counts.get(cell))
   }
 
-  claim are_areas_of(result, old registry, period)
-  claim every area in result { knows_last_change(area, (old registry).changes, period) }
+  claim are_areas_of(result, registry, period)
+  claim every area in result { knows_last_change(area, registry.changes, period) }
 
   var districts = registry.districts.map((name, counts) => District { name, counts })
   districts.sort_by(district => district.name[..])

@@ -7,7 +7,7 @@ import ./calendar { Period }
 import ./chance
 import ./cohorts { Cohorts, Entry }
 import ./criteria { Criteria }
-import ./findings { Comparison, Figure, Finding, Range, Skip, Skipped }
+import ./findings { Comparison, Figure, Finding, Range }
 import ./ledger { Flows, Late, Line, Source, Span, weigh_lines }
 import ./truth { Truth }
 
@@ -21,8 +21,9 @@ pub spec fn is_due(span: Span, population_years: [Year], period: Period) -> Bool
     }
 }
 
-// The spans between one population and the next, if the period has all of their events.
-pub fn spans(population_years: [Year], period: Period, edit skipped: Skipped) -> List<Span> {
+// The spans between one population and the next, if the period has all of their events. The rest
+// are added to `uncovered`.
+pub fn spans(population_years: [Year], period: Period, edit uncovered: Set<Span>) -> List<Span> {
   claim every span: Span { result.has(span) == is_due(span, population_years, period) }
 
   var covered = List<Span>()
@@ -32,7 +33,7 @@ pub fn spans(population_years: [Year], period: Period, edit skipped: Skipped) ->
         and YearMonth { year: span.end - 1, month: 12 } <= period.last {
       covered.push(span)
     } else {
-      skipped.increment(Skip.uncovered_population)
+      uncovered.add(span)
     }
   }
 

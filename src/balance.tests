@@ -15,12 +15,13 @@ fn balance(
   migration: Str = "",
   criteria: Criteria = Criteria {},
 ) -> List<Finding> {
-  var registry = events(rows), skipped = Skipped()
+  var registry = events(rows), uncovered = Set<Span>()
   tables.read_population(edit registry, "district,year,age,count\n{population}")
   tables.read_migration(edit registry, "district,year,age,arrivals,departures\n{migration}")
   covered = period("2021-01", "2024-12")
-  flows = Flows.of(only_district(registry), covered)
-  spans(registry.population_years(), covered, edit skipped)
+  counts = only_district(registry)
+  flows = Flows.of(counts, covered)
+  spans(counts.population_years().keys().sorted(), covered, edit uncovered)
     .flat_map(span => check(flows, span, Late {}, criteria))
 }
 
@@ -110,10 +111,10 @@ test "populations may be several years apart" {
 }
 
 test "a span is skipped unless the period has all of its events" {
-  var skipped = Skipped()
-  expect spans([2020, 2021, 2022, 2023], period("2020-02", "2022-11"), edit skipped)
+  var uncovered = Set<Span>()
+  expect spans([2020, 2021, 2022, 2023], period("2020-02", "2022-11"), edit uncovered)
     == [Span { start: 2021, end: 2022 }]
-  expect skipped[:uncovered_population] == 2
+  expect uncovered.keys() == [Span { start: 2020, end: 2021 }, Span { start: 2022, end: 2023 }]
 }
 
 type Fate = stays | dies(had_birthday: Bool) | leaves(had_birthday: Bool)

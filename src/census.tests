@@ -2,7 +2,6 @@ import ./counts { Registry }
 import ./criteria { Criteria }
 import ./findings { Finding, Skip }
 import ./fixtures { events, period }
-import ./report
 import ./review { Review }
 import ./tables
 
@@ -16,6 +15,39 @@ fn Review.unchecked(self, skip: Skip) -> Int {
 
 fn titles(findings: [Finding]) -> List<Text> {
   findings.map(finding => "{finding.comparison.check.name}: {finding.comparison.subject}")
+}
+
+test "an area's own extra year is balanced by age too" {
+  var registry = events([])
+  tables.read_population(edit registry, """
+    district,year,age,count
+    Ash,2020,11,9000
+    Ash,2021,11,9000
+    Ash,2022,12,9000
+    Elm,2020,11,9000
+    Elm,2022,13,9000
+    """)
+  reviewed = review_2020_to_2022(registry)
+  expect titles(reviewed.areas[0].findings) == [
+    "age_group: population aged 11 on 1 January 2021",
+    "age_group: population aged 12 on 1 January 2021",
+  ]
+  expect reviewed.finding_count() == 2
+}
+
+test "an extra year is tested for rounded ages, even if it isn't the area's own" {
+  var registry = events([])
+  tables.read_boundaries(edit registry, "month,from,to\n2021-06,Ash,Birch")
+  tables.read_population(edit registry, """
+    district,year,age,count
+    Ash,2020,,900
+    Ash,2021,40,900
+    Birch,2020,,5
+    Elm,2020,,5
+    """)
+  reviewed = review_2020_to_2022(registry)
+  expect titles(reviewed.areas[0].findings) == ["rounded_ages: population in 2021"]
+  expect reviewed.unchecked(:no_population) == 2 and reviewed.unchecked(:lacked_extra_year) == 2
 }
 
 const drawn_years = [2019, 2020, 2021, 2022, 2023, 2024]
@@ -119,11 +151,5 @@ test "each area is judged by the general years and its own, whichever years the 
   expect reviewed.unchecked(:uncovered_total) == uncovered_totals
   expect reviewed.unchecked(:uncovered_population) == uncovered_spans.size
   expect reviewed.unchecked(:no_population) == unbalanced_areas
-  lacked_line = "  extra years of population that an area lacks: {lacked_years}\n\n"
-  printed = report.text(reviewed, false)
-  expect if lacked_years == 0 {
-    not printed.contains("extra years")
-  } else {
-    printed.contains(lacked_line)
-  }
+  expect reviewed.unchecked(:lacked_extra_year) == lacked_years
 }

@@ -62,6 +62,24 @@ pub fn Counts.add_all(edit self, other: Counts) {
   for cell, count in other.cells { @add(cell, count) }
 }
 
+// The years that have a row of population, even if it's zero.
+pub fn Counts.population_years(self) -> Set<Year> {
+  claim every year: Year { result.has(year) == @has_population(year) }
+
+  var years = Set<Year>()
+  for cell, _ in @cells {
+    invariant every year: Year {
+      years.has(year) == any done, _ in @cells {
+        not _rest.has(done) and done is :population(counted, _) and counted == year
+      }
+    }
+
+    if cell is :population(year, _) { _ = years.add(year) }
+  }
+
+  years
+}
+
 // Some or all of one district's territory passed to another, from the start of this month.
 pub data BoundaryChange { month: YearMonth, from: Text, to: Text }
 
@@ -73,41 +91,4 @@ pub data Registry {
 
 pub fn Registry.add(edit self, district: Str, cell: Cell, count: Count) {
   @districts.get_or_insert(district, Counts.new()).add(cell, count)
-}
-
-fn Counts.add_population_years(self, edit years: Set<Year>) {
-  claim every year: Year {
-    years.has(year) == ((old years).has(year) or @has_population(year))
-  }
-
-  for cell, _ in @cells {
-    invariant every year: Year {
-      years.has(year)
-        == ((old years).has(year) or any done, _ in @cells {
-          not _rest.has(done) and done is :population(counted, _) and counted == year
-        })
-    }
-
-    if cell is :population(year, _) { _ = years.add(year) }
-  }
-}
-
-// The years for which any district has a population, in order.
-pub fn Registry.population_years(self) -> List<Year> {
-  claim result.is_sorted()
-  claim every year: Year {
-    result.has(year) == any _, counts in @districts { counts.has_population(year) }
-  }
-
-  var years = Set<Year>()
-  for _, counts in @districts {
-    invariant every year: Year {
-      years.has(year)
-        == any done, each in @districts { not _rest.has(done) and each.has_population(year) }
-    }
-
-    counts.add_population_years(edit years)
-  }
-
-  years.keys().sorted()
 }

@@ -22,6 +22,7 @@ pub table Skip         | text: Str {
   small_age_group      | "years with too few single ages to test for rounding"
   small_month          | "months of births or deaths below the minimum size"
   no_history           | "months of births or deaths with too little history to compare"
+  lacked_extra_year    | "extra years of population that an area lacks"
 }
 
 pub type Skipped = Map<Skip, Int>

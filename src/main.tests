@@ -252,12 +252,15 @@ test "so does one whose latest events take longer than the period, as its older 
 
 test "a district whose population is missing for a year gets one finding" with scenarios {
   with_events("", () => {
-    write_file(
-      "people.csv",
-      "district,year,age,count\nAsh,2021,1,9\nAsh,2021,2,9\nElm,2021,1,5\nElm,2022,2,5",
-    )
-    output = run_command("events.csv {year_2021} --population people.csv").stdout
+    people = "district,year,age,count\nAsh,2021,1,9\nAsh,2021,2,9\nElm,2021,1,5\nElm,2022,2,5"
+    command = "events.csv {year_2021} --population people.csv"
+    write_file("people.csv", "{people}\nOak,2021,1,5\nOak,2022,2,5")
+    output = run_command(command).stdout
     expect output.contains("Found 0, expected 18") and output.ends_with("\n1 finding.\n")
+
+    // A year that half of the areas have lost is taken for an extra one.
+    write_file("people.csv", people)
+    expect run_command(command).stdout.ends_with("that an area lacks: 1\n\n0 findings.\n")
   })
 }
 

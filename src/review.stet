@@ -7,6 +7,7 @@ import ./balance
 import ./books { Books }
 import ./bunched_months
 import ./calendar { Period }
+import ./census { Census }
 import ./counts { Counts, Event, Measure, Registry }
 import ./criteria { Criteria }
 import ./dates
@@ -36,14 +37,7 @@ pub fn Review.finding_count(self) -> Int {
 }
 
 // What the check of one area needs to know about the whole country.
-type Country {
-  period: Period,
-  criteria: Criteria,
-  population_years: List<Year>,
-  spans: List<Span>,
-  delays: Map<Event, Delay>,
-  skipped: Skipped,
-}
+type Country { period: Period, criteria: Criteria, census: Census, delays: Map<Event, Delay> }
 
 fn national_delay(registry: Registry, event: Event, period: Period) -> Delay {
   var triangle = Triangle.new(period)
@@ -51,18 +45,15 @@ fn national_delay(registry: Registry, event: Event, period: Period) -> Delay {
   Delay.learn(triangle)
 }
 
-fn Country.of(registry: Registry, period: Period, criteria: Criteria) -> Country {
+fn Country.of(registry: Registry, all: [Area], period: Period, criteria: Criteria) -> Country {
   claim result.period == period and result.criteria == criteria
-  claim result.population_years == registry.population_years()
-  claim every span: Span {
-    result.spans.has(span) == balance.is_due(span, result.population_years, period)
+  claim every year: Year {
+    result.census.general.has(year) == census.is_general(year, all)
+      and result.census.extra.has(year) == census.is_extra(year, all)
   }
 
-  var skipped = Skipped()
-  population_years = registry.population_years()
-  spans = balance.spans(population_years, period, edit skipped)
   delays = Map.of(Event.all, event => (event, national_delay(registry, event, period)))
-  Country { period, criteria, population_years, spans, delays, skipped }
+  Country { period, criteria, census: Census.of(all), delays }
 }
 
 spec fn Country.allows_for(self, delay: Delay, district: Counts, event: Event) -> Bool {
@@ -122,18 +113,20 @@ fn Country.late(self, births: Series, deaths: Series, span: Span) -> Late {
   }
 }
 
-// An area's combined counts, and its births and deaths month by month.
-type Figures { counts: Counts, births: Series, deaths: Series }
+// An area's combined counts, its births and deaths month by month, and the years of population that
+// it's judged by.
+type Figures { counts: Counts, births: Series, deaths: Series, population_years: List<Year> }
 
 fn Country.figures(self, area: Area) -> Figures {
   claim identical(result.counts, area.combined()) and area.adds_up_to(result.counts)
   claim identical(result.births, @series(area, result.counts, :birth))
   claim identical(result.deaths, @series(area, result.counts, :death))
+  claim result.population_years == @census.years_of(area)
 
   counts = area.combined()
   births = @series(area, counts, :birth)
   deaths = @series(area, counts, :death)
-  Figures { counts, births, deaths }
+  Figures { counts, births, deaths, population_years: @census.years_of(area) }
 }
 
 fn Country.check_months(
@@ -152,21 +145,30 @@ fn Country.check_months(
     + bunched_months.check(series, @criteria)
 }
 
-fn Country.check_balance(self, figures: Figures, edit skipped: Skipped) -> List<Finding> {
+fn Country.check_balance(
+  self,
+  figures: Figures,
+  edit skipped: Skipped,
+  edit uncovered: Set<Span>,
+) -> List<Finding> {
   claim spares_small_groups(result, @criteria.min_size)
   claim every finding in result { @justifies_balance(finding, figures) }
   claim @misses_no_span(result, figures)
 
   flows = Flows.of(figures.counts, @period)
-  if @spans.is_empty() or not flows.has_population() {
+  if not flows.has_population() {
     skipped.increment(Skip.no_population)
     return []
   }
 
+  skipped[:lacked_extra_year] = @census.lacking(figures.population_years)
+  spans = balance.spans(figures.population_years, @period, edit uncovered)
+  if spans.is_empty() { skipped.increment(Skip.no_population) }
+
   var found = List<Finding>()
-  for done, span in @spans {
+  for done, span in spans {
     invariant every finding in found { @justifies_balance(finding, figures) }
-    invariant every each in @spans[..done] {
+    invariant every each in spans[..done] {
       balance.misses_none(found, @books(figures, each), @criteria)
     }
 
@@ -181,6 +183,7 @@ fn Country.check_figures(
   area: Area,
   figures: Figures,
   edit skipped: Skipped,
+  edit uncovered: Set<Span>,
 ) -> List<Finding> {
   proved require area.adds_up_to(figures.counts)
   claim spares_small_groups(result, @criteria.min_size)
@@ -190,8 +193,8 @@ fn Country.check_figures(
   counts = figures.counts
   births = @check_months(counts, figures.births, edit skipped)
   deaths = @check_months(counts, figures.deaths, edit skipped)
-  stated = totals.check_area(area, counts, @period, @population_years, edit skipped)
-  unbalanced = @check_balance(figures, edit skipped)
+  stated = totals.check_area(area, counts, @period, figures.population_years, edit skipped)
+  unbalanced = @check_balance(figures, edit skipped, edit uncovered)
   rounded = heaping.check(counts, @period, @criteria, edit skipped)
 
   // Whatever one check found is still there once they're all put together.
@@ -204,14 +207,15 @@ fn Country.check_figures(
   births + deaths + stated + unbalanced + rounded
 }
 
-fn Country.check_area(self, area: Area) -> Section {
+// The spans that the period doesn't cover are added to `uncovered`, as each is only counted once.
+fn Country.check_area(self, area: Area, edit uncovered: Set<Span>) -> Section {
   claim spares_small_groups(result.findings, @criteria.min_size)
   claim result.districts == area.districts.map(district => district.name)
   claim @accuses_fairly(result.findings, area) and @overlooks_nothing(result.findings, area)
 
   figures = @figures(area)
   var skipped = Skipped()
-  found = @check_figures(area, figures, edit skipped)
+  found = @check_figures(area, figures, edit skipped, edit uncovered)
   var delays = List<(Event, Delay)>()
   for event in Event.all {
     series = if event == :birth { figures.births } else { figures.deaths }
@@ -241,15 +245,15 @@ fn Country.check_nation(self, registry: Registry) -> Section {
   claim spares_small_groups(result.findings, @criteria.min_size)
   claim @judges_nation(result.findings, registry)
 
-  var skipped = copy @skipped
+  var skipped = Skipped()
   sums = national_sums(registry)
-  found = totals.check(registry.national_totals, sums, @period, @population_years, edit skipped)
+  found = totals.check(registry.national_totals, sums, @period, @census.general, edit skipped)
   Section { districts: [], findings: found, skipped }
 }
 
 pub fn review(take registry: Registry, period: Period, criteria: Criteria) -> Review {
-  spec country = Country.of(old registry, period, criteria)
   spec grouped = areas.group(old registry, period)
+  spec country = Country.of(old registry, grouped, period, criteria)
 
   // Groups below the minimum size are never accused of statistical oddities.
   claim every area in result.areas { spares_small_groups(area.findings, criteria.min_size) }
@@ -268,11 +272,11 @@ pub fn review(take registry: Registry, period: Period, criteria: Criteria) -> Re
   claim every at, area in grouped { country.overlooks_nothing(result.areas[at].findings, area) }
   claim country.judges_nation(result.nation.findings, old registry)
 
-  checker = Country.of(registry, period, criteria)
-  nation = checker.check_nation(registry)
   all = areas.group(registry, period)
+  checker = Country.of(registry, all, period, criteria)
+  var nation = checker.check_nation(registry)
   prove identical(checker, country) and identical(all, grouped)
-  var sections = List<Section>()
+  var sections = List<Section>(), uncovered = Set<Span>()
   for done, area in all {
     // Each section so far is fair to its area, and overlooks nothing in it.
     invariant sections.size == done
@@ -281,8 +285,9 @@ pub fn review(take registry: Registry, period: Period, criteria: Criteria) -> Re
       country.overlooks_nothing(sections[at].findings, grouped[at])
     }
 
-    sections.push(checker.check_area(area))
+    sections.push(checker.check_area(area, edit uncovered))
   }
 
+  nation.skipped[:uncovered_population] = uncovered.size
   Review { period, areas: sections, nation }
 }

@@ -19,9 +19,9 @@ spec fn Country.justifies_monthly(self, finding: Finding, counts: Counts, series
 }
 
 spec fn Country.justifies_balance(self, finding: Finding, figures: Figures) -> Bool {
-  any span in @spans {
-    balance.is_justified(finding, @books(figures, span), @criteria)
-  }
+  finding.comparison.subject is :population(span, _)
+    and balance.is_due(span, figures.population_years, @period)
+    and balance.is_justified(finding, @books(figures, span), @criteria)
 }
 
 // Each of these names its own kinds of finding, so one kind can't pass as another.
@@ -42,14 +42,17 @@ spec fn Country.misses_no_month(self, found: [Finding], counts: Counts, series: 
 
 // An area with no population at all is listed as not checked.
 spec fn Country.misses_no_span(self, found: [Finding], figures: Figures) -> Bool {
-  (every year: Year { not figures.counts.has_population(year) })
-    or every span in @spans { balance.misses_none(found, @books(figures, span), @criteria) }
+  (every year: Year { not figures.counts.has_population(year) }) or every span: Span {
+    if balance.is_due(span, figures.population_years, @period) {
+      balance.misses_none(found, @books(figures, span), @criteria)
+    }
+  }
 }
 
 spec fn Country.misses_none(self, found: [Finding], area: Area, figures: Figures) -> Bool {
   @misses_no_month(found, figures.counts, figures.births)
     and @misses_no_month(found, figures.counts, figures.deaths)
-    and totals.misses_none_in(found, area, @period, @population_years)
+    and totals.misses_none_in(found, area, @period, figures.population_years)
     and @misses_no_span(found, figures)
     and heaping.misses_none(found, figures.counts, @period, @criteria)
 }
@@ -67,7 +70,7 @@ spec fn Country.overlooks_nothing(self, found: [Finding], area: Area) -> Bool {
 // The findings are just the national totals that aren't the sum of every district's cells.
 spec fn Country.judges_nation(self, found: [Finding], registry: Registry) -> Bool {
   stated = registry.national_totals
-  totals.misses_none(found, stated, national_sums(registry), @period, @population_years)
+  totals.misses_none(found, stated, national_sums(registry), @period, @census.general)
     and every finding in found {
       totals.is_justified(finding, stated, national_sums(registry))
     }
