@@ -41,10 +41,25 @@ pub fn Census.of(country: [Area]) -> Census {
   claim every year: Year { result.extra.has(year) == is_extra(year, country) }
 
   var areas_by_year = Map<Year, Int>(), populated = 0
-  for area in country {
+  for done, area in country {
+    invariant populated == country[..done].count(each => has_any_row(each))
+    invariant every year: Year {
+      (areas_by_year.get(year) else 0) == country[..done].count(each => has_row(each, year))
+        and areas_by_year.has(year) == any each in country[..done] { has_row(each, year) }
+    }
+
     years = years_with_row(area)
     if not years.is_empty() { populated += 1 }
-    for year in years { areas_by_year.increment(year) }
+    spec before = areas_by_year
+    for year in years {
+      invariant every each: Year {
+        is_done = years.has(each) and not _rest.has(each)
+        areas_by_year.get(each)
+          == if is_done { (before.get(each) else 0) + 1 } else { before.get(each) }
+      }
+
+      areas_by_year.increment(year)
+    }
   }
 
   years = areas_by_year.keys().sorted()
@@ -62,7 +77,13 @@ pub fn Census.years_of(self, area: Area) -> List<Year> {
   }
 
   var own = copy @extra
-  for district in area.districts {
+  for done, district in area.districts {
+    invariant every year: Year {
+      own.has(year)
+        == (@extra.has(year)
+          and every each in area.districts[..done] { each.counts.has_population(year) })
+    }
+
     if own.is_empty() { break }
     years = district.counts.population_years()
     own.retain(year => years.has(year))
