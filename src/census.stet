@@ -21,7 +21,7 @@ pub spec fn is_extra(year: Year, country: [Area]) -> Bool {
   not is_general(year, country) and any area in country { has_row(area, year) }
 }
 
-pub spec fn has_in_full(area: Area, year: Year) -> Bool {
+spec fn has_in_full(area: Area, year: Year) -> Bool {
   every district in area.districts { district.counts.has_population(year) }
 }
 
@@ -69,12 +69,14 @@ pub fn Census.of(country: [Area]) -> Census {
   }
 }
 
+pub spec fn Census.binds(self, area: Area, year: Year) -> Bool {
+  @general.has(year) or (@extra.has(year) and has_in_full(area, year))
+}
+
 // The general years and the area's own extra ones, in order.
 pub fn Census.years_of(self, area: Area) -> List<Year> {
   claim result.is_sorted()
-  claim every year: Year {
-    result.has(year) == (@general.has(year) or (@extra.has(year) and has_in_full(area, year)))
-  }
+  claim every year: Year { result.has(year) == @binds(area, year) }
 
   var own = copy @extra
   for done, district in area.districts {

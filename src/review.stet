@@ -212,6 +212,9 @@ fn Country.check_area(self, area: Area, edit uncovered: Set<Span>) -> Section {
   claim spares_small_groups(result.findings, @criteria.min_size)
   claim result.districts == area.districts.map(district => district.name)
   claim @accuses_fairly(result.findings, area) and @overlooks_nothing(result.findings, area)
+  claim spares_right_totals(result.findings, area)
+  claim @reports_wrong_totals(result.findings, area)
+  claim @spares_lacked_years(result.findings, area)
 
   figures = @figures(area)
   var skipped = Skipped()
@@ -272,6 +275,16 @@ pub fn review(take registry: Registry, period: Period, criteria: Criteria) -> Re
   claim every at, area in grouped { country.overlooks_nothing(result.areas[at].findings, area) }
   claim country.judges_nation(result.nation.findings, old registry)
 
+  // If each total that an area's districts state is right, none is called wrong. After the year of
+  // its last boundary change, each wrong one is.
+  claim every at, area in grouped { spares_right_totals(result.areas[at].findings, area) }
+  claim every at, area in grouped {
+    country.reports_wrong_totals(result.areas[at].findings, area)
+  }
+
+  // No area is accused for lacking an extra year of population.
+  claim every at, area in grouped { country.spares_lacked_years(result.areas[at].findings, area) }
+
   all = areas.group(registry, period)
   checker = Country.of(registry, all, period, criteria)
   var nation = checker.check_nation(registry)
@@ -283,6 +296,12 @@ pub fn review(take registry: Registry, period: Period, criteria: Criteria) -> Re
     invariant every at in 0..done { country.accuses_fairly(sections[at].findings, grouped[at]) }
     invariant every at in 0..done {
       country.overlooks_nothing(sections[at].findings, grouped[at])
+    }
+
+    invariant every at in 0..done {
+      spares_right_totals(sections[at].findings, grouped[at])
+        and country.reports_wrong_totals(sections[at].findings, grouped[at])
+        and country.spares_lacked_years(sections[at].findings, grouped[at])
     }
 
     sections.push(checker.check_area(area, edit uncovered))

@@ -28,7 +28,8 @@ spec fn Country.justifies_balance(self, finding: Finding, figures: Figures) -> B
 spec fn Country.justifies(self, finding: Finding, area: Area, figures: Figures) -> Bool {
   @justifies_monthly(finding, figures.counts, figures.births)
     or @justifies_monthly(finding, figures.counts, figures.deaths)
-    or totals.is_justified_in(finding, area)
+    or (totals.is_justified_in(finding, area)
+      and totals.is_about_covered(finding, @period, figures.population_years))
     or @justifies_balance(finding, figures)
     or heaping.is_justified(finding, figures.counts, @criteria)
 }
@@ -67,12 +68,56 @@ spec fn Country.overlooks_nothing(self, found: [Finding], area: Area) -> Bool {
   @misses_none(found, area, @figures(area))
 }
 
+// The next three say what must never happen to an area, without going by how it's checked.
+spec fn spares_right_totals(found: [Finding], area: Area) -> Bool {
+  opaque
+  (every finding in found { finding.comparison.check != :stated_total })
+    or any district in area.districts {
+      any key: (Measure, Year) { totals.is_wrong(district, key.0, key.1) }
+    }
+}
+
+spec fn Country.reports_wrong_totals(self, found: [Finding], area: Area) -> Bool {
+  opaque
+  every district in area.districts {
+    every key: (Measure, Year) {
+      (measure, year) = key
+      is_covered = if measure == :population {
+        @census.binds(area, year)
+      } else {
+        @period.has_january(year)
+      }
+
+      if is_covered
+          and not area.has_changed_since(year)
+          and totals.is_wrong(district, measure, year) {
+        any finding in found {
+          totals.accuses_district(finding, area, district, measure, year)
+        }
+      }
+    }
+  }
+}
+
+spec fn Country.spares_lacked_years(self, found: [Finding], area: Area) -> Bool {
+  opaque
+  every finding in found {
+    match finding.comparison.subject {
+      :population(span, _) => @census.binds(area, span.start) and @census.binds(area, span.end)
+      :year(:population, year) | :district_year(_, :population, year) =>
+        finding.comparison.check == :rounded_ages or @census.binds(area, year)
+      else => true
+    }
+  }
+}
+
 // The findings are just the national totals that aren't the sum of every district's cells.
 spec fn Country.judges_nation(self, found: [Finding], registry: Registry) -> Bool {
   stated = registry.national_totals
   totals.misses_none(found, stated, national_sums(registry), @period, @census.general)
     and every finding in found {
       totals.is_justified(finding, stated, national_sums(registry))
+        and totals.is_about_covered(finding, @period, @census.general)
     }
 }
 

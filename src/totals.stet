@@ -66,6 +66,17 @@ pub spec fn is_covered(
   if measure == :population { population_years.has(year) } else { period.has_january(year) }
 }
 
+pub spec fn is_about(finding: Finding, measure: Measure, year: Year) -> Bool {
+  finding.comparison.check == :stated_total
+    and finding.comparison.subject is :year(what, when) | :district_year(_, what, when)
+    and (what, when) == (measure, year)
+}
+
+pub spec fn is_about_covered(finding: Finding, period: Period, population_years: [Year]) -> Bool {
+  finding.comparison.subject is :year(measure, year) | :district_year(_, measure, year)
+    and is_covered(measure, year, period, population_years)
+}
+
 data Total { year: Year, measure: Measure, stated: Size }
 
 // The totals that can be checked, by year and then by measure.
@@ -171,6 +182,7 @@ pub fn check(
 ) -> List<Finding> {
   claim every finding in result { not finding.comparison.check.is_statistical }
   claim every finding in result { is_justified(finding, stated, sums) }
+  claim every finding in result { is_about_covered(finding, period, population_years) }
   claim misses_none(result, stated, sums, period, population_years)
 
   totals = covered_totals(stated, period, population_years, edit skipped)
@@ -227,6 +239,18 @@ pub spec fn is_justified_in(finding: Finding, area: Area) -> Bool {
   }
 }
 
+// A district that stands alone is only named in its heading.
+pub spec fn accuses_district(
+  finding: Finding,
+  area: Area,
+  district: District,
+  measure: Measure,
+  year: Year,
+) -> Bool {
+  if area.districts.size == 1 { return calls_wrong(finding, :year(measure, year)) }
+  calls_wrong(finding, :district_year(district.name, measure, year))
+}
+
 spec fn reports_wrong(findings: [Finding], area: Area, measure: Measure, year: Year) -> Bool {
   every district in area.districts {
     if is_wrong(district, measure, year) {
@@ -270,6 +294,7 @@ fn check_districts(area: Area, sums: [Sums], total: Total) -> List<Finding> {
   proved require total.stated
     == areas.total(area.districts, :stated_total(total.measure, total.year))
   claim every finding in result { is_justified_in(finding, area) }
+  claim every finding in result { is_about(finding, total.measure, total.year) }
   claim reports_wrong(result, area, total.measure, total.year)
 
   (measure, year) = (total.measure, total.year)
@@ -311,6 +336,7 @@ pub fn check_area(
   proved require area.adds_up_to(combined)
   claim every finding in result { not finding.comparison.check.is_statistical }
   claim every finding in result { is_justified_in(finding, area) }
+  claim every finding in result { is_about_covered(finding, period, population_years) }
   claim misses_none_in(result, area, period, population_years)
 
   sums = area.districts.map(district => Sums.of(district.counts))
@@ -330,6 +356,7 @@ pub fn check_area(
   var found = List<Finding>()
   for done, total in totals {
     invariant every finding in found { is_justified_in(finding, area) }
+    invariant every finding in found { is_about_covered(finding, period, population_years) }
     invariant every each in totals[..done] { reports_wrong(found, area, each.measure, each.year) }
 
     found.append(check_districts(area, sums, total))
