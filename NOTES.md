@@ -1,27 +1,12 @@
 # Notes
 
 ## Open questions
-- **Is a date such as 9999-99 an arithmetic matter or a statistical one?** It's taken as arithmetic,
-  since it's wrong whatever the odds, so it's reported in a group of any size.
-- **What is a "group", and what is the minimum size?** A group is whatever one test looks at: a
-  month's usual events, or a year's people in the ages that are tested. The minimum is 30 unless
-  the user sets another. So a district with 10 deaths a month is never told that a month is short.
-- **The spec doesn't mention migration,** but no district's population adds up without it. It's an
-  optional table, and without that table it's taken to be zero.
-- **Is a return missing if it's thin because its events were registered early?** The spec only
-  excuses lateness, so it's reported, even though no event is lost.
-- **How much room should late registrations get?** It's an estimate, which errs toward too much: an
-  office that reports yearly gets about a year's events even just after its return. But it can't
-  allow for delays longer than any in the tables, and then true figures get a finding.
-- **Is a date such as 1901-01 or 1911-11 a placeholder?** Within 120 years of `--from` it's believed,
-  as a birth may be registered in old age. Such rows aren't reported, and they widen that room.
-- **Should two swollen months in a row be reported?** A swollen June and July hide each other, as
-  do a December and January, since each is compared with its neighbors to spare a hard winter.
-- **Should a doubtful return be reported, or excused?** Today it's excused. So a slow district's lost
-  return can pass if it's one of the period's first three and the season is busy, or if a fifth of
-  the district's events take years and as many as it lacks may still come.
-- **Should "Not checked" name the areas?** It only counts them. So without a population, an area
-  that sent one month's births or none, and then stopped, has no finding and isn't named.
+- **Should a district that was abolished, or doesn't exist yet, stop an extra year from being its
+  area's own?** Today it does, since every district needs a row. So after a merger into a new name,
+  the area's extra census is never balanced, and is only counted under "Not checked".
+- **Should one district's row make its whole area count toward a general year?** Today it does. So
+  if the tables hold just Ash + Birch, Birch's extra census is general, and the area gets findings
+  for the people of Ash that it lacks.
 
 ## Rules that must always hold
 1. Combining districts preserves every count exactly.
@@ -44,6 +29,12 @@
 - A month is a placeholder if it's blank, its year is 0000 or 9999, or its month isn't 01 to 12.
   So are 1899-12, 1900-01 and 1970-01, if they're before `--from`, and so is any year more than
   120 before `--from`'s.
+- Any other old date, such as 1901-01 or 1911-11, is believed, as a birth may be registered in old
+  age. Such rows aren't reported, and they widen the room for late registrations.
+- A date such as 9999-99 is an arithmetic matter, so it's reported in a group of any size.
+- A group is whatever one test looks at: a month's usual events, or a year's people in the ages that
+  are tested. So a district with 10 deaths a month is never told that a month is short.
+- Without a migration table, migration is taken to be zero.
 - An age of 999, or a blank one, is unknown. A cell with no row counts as zero.
 - A table's counts may add up to a trillion at most, and none may be negative.
 - A boundary change from before `--from` combines nothing. Every later one does, even after the
@@ -71,8 +62,14 @@
 - A thin return isn't missing if half of what it lacks has come since, or may still come. So a slow
   district's latest return isn't judged until later. Nor is it missing if it has what's typical,
   less all that the slowest usual delay may still have out.
+- A return that's thin because its events were registered early is reported, though none is lost.
+- A doubtful return is excused. So a slow district's lost return can pass if it's one of the
+  period's first three and the season is busy, or if a fifth of the district's events take years and
+  as many as it lacks may still come.
 - An office that reports in batches is never missing a return during its median pause between them.
 - Short months in a row make one finding, and so do missing returns in a row.
+- A swollen June and July hide each other, as do a December and January, since each is compared with
+  its neighbors to spare a hard winter.
 - Rounding is tested at ages 23 to 97, and 18 to 47 for mothers. Up to 22% may end in 0 or 5 before
   luck is allowed for. Ages in bands aren't tested for it.
 - A population is balanced against the area's previous general or own year, however long ago that
@@ -83,10 +80,15 @@
   that isn't covered is counted once for each area, and once for the country.
 - If a population and each of its age groups balance, so must everyone from each group's age up.
   Only the widest such gap is reported.
-- The room for late registrations goes by the longest waits in the tables, so rows that occurred
-  before `--from` and were registered since then widen it.
+- The room for late registrations is an estimate, which errs toward too much: an office that reports
+  yearly gets about a year's events even just after its return. But it can't allow for delays longer
+  than any in the tables, and then true figures get a finding.
+- That room goes by the longest waits in the tables, so rows that occurred before `--from` and were
+  registered since then widen it.
 - An event whose year is in doubt may or may not count toward a population, and widens its range.
   Its year is in doubt if it's a placeholder, or is after the cut-off or the event's registration.
 - Unrecorded moves are a percent of the people who are surely in a group, at whichever end of the
   span it's larger, for each year of the span. Luck is allowed on top.
 - The discrepancy is the distance to the nearest end of the expected range.
+- "Not checked" counts areas, and doesn't name them. So without a population, an area that sent one
+  month's births or none, and then stopped, has no finding and isn't named.

@@ -106,16 +106,22 @@ them.
   span. That includes unrecorded moves up to `--unrecorded-moves` a year, and late registrations up
   to the room that's left for them. That room is an estimate, and is only tested, so a district with
   far more still to come than usual can get a finding. src/truth.stet defines true figures.
-- **A date is only reported if it's impossible or is one of the placeholders in NOTES.md,** and a
-  total only if it isn't the sum of its area's cells. A combined area's stated totals are added up
-  first, so a right one is reported if another is missing, and two wrong ones can cancel.
+- **A date is only reported if it's impossible or is one of the placeholders in NOTES.md.**
+- **If every total that an area's districts state for a year and measure is the sum of that
+  district's own cells, none is called wrong.** A finding that names a district has that district's
+  figures, and is for a year after the area's last boundary change. The country's total is only
+  reported if it isn't the sum of all the cells.
+- **No area is accused for lacking an extra year.** Its populations are only balanced, and their
+  totals compared, for the general years and its own, and the country's for the general years.
 - **These are always reported:**
   - a month of occurrence that has an event with a placeholder or impossible date
-  - a stated total, of an area or the country, for a covered year, that isn't the sum of its cells
+  - a stated total for a covered year that isn't the sum of its cells. Up to and in the year of a
+    combined area's last boundary change, that's only if the area's totals don't add up either
   - a population, or one of its age groups, that's further from balancing than its cells' ranges and
-    the rooms above allow. The area has to have a population, the period has to cover the span,
-    and an age group needs a population at both ends of it. If everyone from some group's age up is
-    that far from balancing, the span has a finding too
+    the rooms above allow, from one of the area's general or own years to the next. The area has to
+    have a population, the period has to cover the span, and an age group needs a population at
+    both ends of it. If everyone from some group's age up is that far from balancing, the span has
+    a finding too
   - an empty month of the minimum size, if 18 events were due after allowing for seasons
   - empty returns like that between sound ones, unless they're taken to be only late. Deciding
     that is only tested
@@ -127,7 +133,8 @@ them.
   given. Which cells are listed, and the range that's printed, are otherwise only tested.
 
 Also only tested: reading the tables and stopping at a bad row, the options, the odds behind "luck",
-months and returns that are thin but not empty being found, the list of what wasn't checked, and
-printing. The tests use examples, generated tables and lives, and the made-up country, where every
-planted fault has to be found and nothing else. Overflow and indexes are checked at run time, and
-would stop the program. None of it has been tried on a real registry's data.
+months and returns that are thin but not empty being found, the order of the findings, the list of
+what wasn't checked, and printing. The tests use examples, generated tables and lives, and the
+made-up country, where every planted fault has to be found and nothing else. Overflow and indexes
+are checked at run time, and would stop the program. None of it has been tried on a real registry's
+data.
