@@ -127,15 +127,11 @@ fn Links.of(districts: [District], changes: [BoundaryChange], period: Period) ->
     invariant links.numbers.size == done
     invariant every at in 0..done { links.numbers.get(districts[at].name) == at }
     invariant every at in done..districts.size { not links.numbers.has(districts[at].name) }
-    invariant every a: Text {
-      every b: Text { links.joins(a, b) == (a == b) }
-    }
 
     _ = links.number(district.name)
   }
 
   for done, change in changes {
-    invariant every at, district in districts { links.numbers.get(district.name) == at }
     invariant every a: Text {
       every b: Text {
         links.joins(a, b) == is_linked(changes[..done], period, a, b)

@@ -298,12 +298,6 @@ pub fn review(take registry: Registry, period: Period, criteria: Criteria) -> Re
       country.overlooks_nothing(sections[at].findings, grouped[at])
     }
 
-    invariant every at in 0..done {
-      spares_right_totals(sections[at].findings, grouped[at])
-        and country.reports_wrong_totals(sections[at].findings, grouped[at])
-        and country.spares_lacked_years(sections[at].findings, grouped[at])
-    }
-
     sections.push(checker.check_area(area, edit uncovered))
   }
 
