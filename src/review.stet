@@ -288,6 +288,7 @@ pub fn review(take registry: Registry, period: Period, criteria: Criteria) -> Re
   all = areas.group(registry, period)
   checker = Country.of(registry, all, period, criteria)
   var nation = checker.check_nation(registry)
+  drop(registry)  // The areas have their own copy of its counts.
   prove identical(checker, country) and identical(all, grouped)
   var sections = List<Section>(), uncovered = Set<Span>()
   for done, area in all {
