@@ -1,12 +1,7 @@
 # Notes
 
 ## Open questions
-- **Should a district that was abolished, or doesn't exist yet, stop an extra year from being its
-  area's own?** Today it does, since every district needs a row. So after a merger into a new name,
-  the area's extra census is never balanced, and is only counted under "Not checked".
-- **Should one district's row make its whole area count toward a general year?** Today it does. So
-  if the tables hold just Ash + Birch, Birch's extra census is general, and the area gets findings
-  for the people of Ash that it lacks.
+None.
 
 ## Rules that must always hold
 1. Combining districts preserves every count exactly.
@@ -24,6 +19,11 @@
    district's cells is reported.
 9. No area is accused for lacking an extra year of population. One that has some population and
    lacks a general year is balanced as if that year's were zero.
+10. An area that has at least `--lowest-rate` percent of its norm is never said to have too few for
+    its population.
+11. No run of empty returns, and no year with too few for the population, is reported if it's a
+    group below the minimum size, or if its shortfall fits the usual delay.
+12. If some area has births, or deaths, every area that has none is named in the report.
 
 ## Other rules that a user would notice
 - A month is a placeholder if it's blank, its year is 0000 or 9999, or its month isn't 01 to 12.
@@ -32,8 +32,9 @@
 - Any other old date, such as 1901-01 or 1911-11, is believed, as a birth may be registered in old
   age. Such rows aren't reported, and they widen the room for late registrations.
 - A date such as 9999-99 is an arithmetic matter, so it's reported in a group of any size.
-- A group is whatever one test looks at: a month's usual events, or a year's people in the ages that
-  are tested. So a district with 10 deaths a month is never told that a month is short.
+- A group is whatever one test looks at: a month's usual events, those of a run of empty returns, a
+  year's norm, or a year's people in the ages that are tested. So a district with 10 deaths a month
+  is never told that a month is short, but may be told that four returns in a row are missing.
 - Without a migration table, migration is taken to be zero.
 - An age of 999, or a blank one, is unknown. A cell with no row counts as zero.
 - A table's counts may add up to a trillion at most, and none may be negative.
@@ -68,12 +69,19 @@
   as many as it lacks may still come.
 - An office that reports in batches is never missing a return during its median pause between them.
 - Short months in a row make one finding, and so do missing returns in a row.
+- An unbroken run of empty returns, of which some are usually below the minimum size, is judged as
+  one group at its full length. Variation and luck are allowed once, on the sum of their usual
+  sizes, and every excuse above applies. It adds nothing if one of them is already reported.
 - A swollen June and July hide each other, as do a December and January, since each is compared with
   its neighbors to spare a hard winter.
 - Rounding is tested at ages 23 to 97, and 18 to 47 for mothers. Up to 22% may end in 0 or 5 before
   luck is allowed for. Ages in bands aren't tested for it.
 - A population is balanced against the area's previous general or own year, however long ago that
   is. A row of zero counts as a row for its year.
+- A district that was abolished, or doesn't exist yet, still needs a row for an extra year to be its
+  area's own. So after a merger into a new name, the area's extra census is never balanced.
+- One district's row makes its whole area count toward a general year. So if the tables hold just
+  Ash + Birch, Birch's extra census is general, and the area gets findings for lacking Ash's people.
 - An area with no population at all, or with no span that the period covers, is one of the "areas
   with no population to balance". The first kind has no spans, and lacks no extra years.
 - A span that the period doesn't cover is counted once, however many areas have it. A stated total
@@ -90,5 +98,18 @@
 - Unrecorded moves are a percent of the people who are surely in a group, at whichever end of the
   span it's larger, for each year of the span. Luck is allowed on top.
 - The discrepancy is the distance to the nearest end of the expected range.
-- "Not checked" counts areas, and doesn't name them. So without a population, an area that sent one
-  month's births or none, and then stopped, has no finding and isn't named.
+- For a norm, an area's population is that of its nearest general or own year, the earlier on a tie.
+  If it has none, or that's zero, it takes no part, and neither do its events. Nearness goes by the
+  years' numbers, so 2020 and 2022 are equally near to 2021.
+- A norm's events count as for a stated total, so a faulty month doesn't take one out of its year.
+- The low end of a norm's range is the part of it that the area's slowest usual delay has in by the
+  cut-off, with the twelve months weighed equally, then `--lowest-rate` percent of that, and then
+  less luck. Each step rounds down. The high end is as for a month, and is never enforced.
+- An area that has no births, or no deaths, is given the whole country's delay for its norm. So is
+  one whose own are all misdated or from before `--from`, as no delay is learned from those.
+- Years with too few for the population come last in an area, births first, and then by year.
+- An area has too little history of births, or of deaths, if its months have no usual size, or
+  together hold fewer events than the minimum size. Its empty returns then aren't added up, and it's
+  named after the counts in "Not checked", in the report's order.
+- If the events table counts no births, or no deaths, one line before those names says so, and no
+  area is named for them. Events of any date count there, and a row of zero doesn't.
