@@ -80,6 +80,11 @@ pub fn Counts.population_years(self) -> Set<Year> {
   years
 }
 
+// Events of any date count, and a row of zero doesn't.
+pub fn Counts.has_events(self, event: Event) -> Bool {
+  @cells.any((cell, count) => cell is :registration(row) and row.event == event and count > 0)
+}
+
 // Some or all of one district's territory passed to another, from the start of this month.
 pub data BoundaryChange { month: YearMonth, from: Text, to: Text }
 

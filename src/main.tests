@@ -30,6 +30,9 @@ test "a finding gives its cells, its range and its size" with scenarios {
           areas with no population to balance: 2
           years with too few single ages to test for rounding: 2
           months of births or deaths with too little history to compare: 48
+          the events table has no deaths
+          Ash: too little history of births to tell if a return is missing
+          Elm: too little history of births to tell if a return is missing
 
         1 finding.
 
@@ -96,6 +99,7 @@ test "a district's right total passes, though its neighbor states none" with sce
           years with too few single ages to test for rounding: 1
           months of births or deaths below the minimum size: 12
           months of births or deaths with too little history to compare: 12
+          the events table has no deaths
 
         0 findings.
 
@@ -137,6 +141,7 @@ test "wrong totals don't cancel after the year of the last boundary change" with
           years with too few single ages to test for rounding: 2
           months of births or deaths below the minimum size: 24
           months of births or deaths with too little history to compare: 24
+          the events table has no deaths
 
         2 findings.
 
@@ -177,6 +182,7 @@ test "a wrong total is the area's until that year ends, and then its district's"
           years with too few single ages to test for rounding: 2
           months of births or deaths below the minimum size: 24
           months of births or deaths with too little history to compare: 24
+          the events table has no deaths
 
         2 findings.
 
@@ -260,7 +266,14 @@ test "a district whose population is missing for a year gets one finding" with s
 
     // A year that half of the areas have lost is taken for an extra one.
     write_file("people.csv", people)
-    expect run_command(command).stdout.ends_with("that an area lacks: 1\n\n0 findings.\n")
+    expect run_command(command).stdout.ends_with("""
+        extra years of population that an area lacks: 1
+        the events table has no births
+        the events table has no deaths
+
+      0 findings.
+
+      """)
   })
 }
 
@@ -302,6 +315,9 @@ test "one city's extra census accuses nobody else, nor any total for that year" 
           years with too few single ages to test for rounding: 7
           months of births or deaths with too little history to compare: 144
           extra years of population that an area lacks: 1
+          the events table has no deaths
+          Ash: too little history of births to tell if a return is missing
+          Birch: too little history of births to tell if a return is missing
 
         0 findings.
 
@@ -345,6 +361,9 @@ test "an area is balanced over its own extra year, and the others across it" wit
           years with too few single ages to test for rounding: 7
           months of births or deaths with too little history to compare: 144
           extra years of population that an area lacks: 1
+          the events table has no deaths
+          Ash: too little history of births to tell if a return is missing
+          Birch: too little history of births to tell if a return is missing
 
         2 findings.
 
@@ -379,6 +398,10 @@ test "an area that lacks a year which most areas have gets a finding" with scena
         Not checked
           years with too few single ages to test for rounding: 8
           months of births or deaths with too little history to compare: 216
+          the events table has no deaths
+          Ash: too little history of births to tell if a return is missing
+          Birch: too little history of births to tell if a return is missing
+          Cedar: too little history of births to tell if a return is missing
 
         1 finding.
 
@@ -411,6 +434,8 @@ test "an extra year isn't an area's own unless all of its districts have it" wit
           months of births or deaths below the minimum size: 36
           months of births or deaths with too little history to compare: 108
           extra years of population that an area lacks: 2
+          the events table has no deaths
+          Cedar: too little history of births to tell if a return is missing
 
         0 findings.
 

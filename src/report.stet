@@ -40,13 +40,22 @@ fn section_text(heading: Str, section: Section) -> Text {
   "\n{heading}\n{section.findings.map(finding => finding_text(finding)).join("")}"
 }
 
+fn short_history_line(area: Section) -> Text? {
+  if area.short_history.is_empty() { return none }
+  events = area.short_history.map(event => event.plural).join(" and ")
+  "  {area_name(area)}: too little history of {events} to tell if a return is missing\n"
+}
+
 fn skipped_text(reviewed: Review) -> Text {
-  lines = Skip.all.filter_map(skip => {
+  counts = Skip.all.filter_map(skip => {
     count = reviewed.areas.sum(area => area.skipped.get(skip) else 0)
       + (reviewed.nation.skipped.get(skip) else 0)
     if count == 0 { none } else { "  {skip.text}: {count.with_commas()}\n" }
   })
 
+  lines = counts
+    + reviewed.absent.map(event => "  the events table has no {event.plural}\n")
+    + reviewed.areas.filter_map(area => short_history_line(area))
   if lines.is_empty() { "" } else { "\nNot checked\n{lines.join("")}" }
 }
 

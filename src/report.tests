@@ -85,3 +85,49 @@ test "nor can it in the title of its own wrong total" {
   expect whole.contains("  wrong total: births in 2019 (A\u{fffd}[2J)\n")
   expect not whole.contains("\u{1b}")
 }
+
+// The lines of "Not checked" that aren't counts.
+fn unjudged(rows: [Str], criteria: Criteria = Criteria {}) -> List<Text> {
+  whole = text(review.review(events(rows), first_months(36), criteria), false)
+  listed = whole.cut_text("\nNot checked\n").1 else ""
+  listed.lines().filter_map(line => {
+    if line.contains("events table") or line.ends_with("missing") { "{line.trim()}" } else { none }
+  })
+}
+
+fn named(area: Str, kinds: Str) -> Text {
+  "{area}: too little history of {kinds} to tell if a return is missing"
+}
+
+test "areas with too little history are named in order, each for what it lacks" {
+  rows = [
+    "birth,D,,2018-01,2018-01,0",
+    monthly_rows("C", 36, _ => [1]),
+    monthly_rows("B", 36, _ => [1]).replace("death", "birth"),
+    monthly_rows("A", 36, _ => [1]),
+    monthly_rows("A", 36, _ => [1]).replace("death", "birth"),
+  ]
+
+  expect unjudged(rows)
+    == [named("B", "deaths"), named("C", "births"), named("D", "births and deaths")]
+}
+
+test "a history needs the minimum size in all, and months that have a usual size" {
+  no_births = "the events table has no births"
+  rows = monthly_rows("A", 36, _ => [1])
+  expect unjudged([rows], Criteria { min_size: 36 }) == [no_births]
+  expect unjudged([rows], Criteria { min_size: 37 }) == [no_births, named("A", "deaths")]
+  expect unjudged(["death,A,,2018-01,2018-01,5000"]) == [no_births, named("A", "deaths")]
+}
+
+test "a table with no events says so, and names nobody" {
+  neither: List<Text> = ["the events table has no births", "the events table has no deaths"]
+  expect unjudged([]) == neither
+  expect unjudged(["birth,A,,2018-01,2018-01,0", "death,A,,2018-01,2018-01,0"]) == neither
+}
+
+test "one death of any date is enough for the areas without deaths to be named" {
+  dates = each("2018-01,2018-01", "9999-99,", "2001-01,2001-01", "2030-01,2030-01")
+  expect unjudged(["death,A,,{dates},1", "death,B,,{dates},0"])
+    == ["the events table has no births", named("A", "deaths"), named("B", "deaths")]
+}

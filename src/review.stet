@@ -27,17 +27,25 @@ pub data Section {
   findings: List<Finding>,
   skipped: Skipped,
   delays: List<(Event, Delay)> = [],
+  short_history: List<Event> = [],  // those of which it has too few to tell if a return is missing
 }
 
-// `nation` has the findings about national totals, and lists no districts.
-pub data Review { period: Period, areas: List<Section>, nation: Section }
+// `nation` has the findings about national totals, and lists no districts. `absent` has the kinds
+// of event that no district has, for which no area is said to have a short history.
+pub data Review { period: Period, areas: List<Section>, nation: Section, absent: List<Event> }
 
 pub fn Review.finding_count(self) -> Int {
   @areas.sum(area => area.findings.size) + @nation.findings.size
 }
 
 // What the check of one area needs to know about the whole country.
-type Country { period: Period, criteria: Criteria, census: Census, delays: Map<Event, Delay> }
+type Country {
+  period: Period,
+  criteria: Criteria,
+  census: Census,
+  delays: Map<Event, Delay>,
+  absent: List<Event>,
+}
 
 fn national_delay(registry: Registry, event: Event, period: Period) -> Delay {
   var triangle = Triangle.new(period)
@@ -53,7 +61,11 @@ fn Country.of(registry: Registry, all: [Area], period: Period, criteria: Criteri
   }
 
   delays = Map.of(Event.all, event => (event, national_delay(registry, event, period)))
-  Country { period, criteria, census: Census.of(all), delays }
+  absent = Event.all.filter(event => {
+    not registry.districts.any((_, counts) => counts.has_events(event))
+  })
+
+  Country { period, criteria, census: Census.of(all), delays, absent }
 }
 
 spec fn Country.allows_for(self, delay: Delay, district: Counts, event: Event) -> Bool {
@@ -219,10 +231,13 @@ fn Country.check_area(self, area: Area, edit uncovered: Set<Span>) -> Section {
   figures = @figures(area)
   var skipped = Skipped()
   found = @check_figures(area, figures, edit skipped, edit uncovered)
-  var delays = List<(Event, Delay)>()
+  var delays = List<(Event, Delay)>(), short_history = List<Event>()
   for event in Event.all {
     series = if event == :birth { figures.births } else { figures.deaths }
     if series.triangle.total() > 0 { delays.push((event, series.delay)) }
+    if not @absent.has(event) and not series.has_history(@criteria.min_size) {
+      short_history.push(event)
+    }
   }
 
   Section {
@@ -230,6 +245,7 @@ fn Country.check_area(self, area: Area, edit uncovered: Set<Span>) -> Section {
     findings: found,
     skipped,
     delays,
+    short_history,
   }
 }
 
@@ -303,5 +319,5 @@ pub fn review(take registry: Registry, period: Period, criteria: Criteria) -> Re
   }
 
   nation.skipped[:uncovered_population] = uncovered.size
-  Review { period, areas: sections, nation }
+  Review { period, areas: sections, nation, absent: checker.absent }
 }

@@ -141,6 +141,11 @@ pub fn Series.new(
   Series { event, period, triangle, delay, months }
 }
 
+// Whether there's enough to tell if a return is missing.
+pub fn Series.has_history(self, min_size: Int) -> Bool {
+  @months.any(month => month.usual is not none) and @months.sum(month => month.found) >= min_size
+}
+
 pub fn Series.figure(self, month: Size) -> Figure {
   Figure { what: @event.plural, occurred: "{@period.month(month)}", count: @months[month].found }
 }
