@@ -1,7 +1,11 @@
 # Notes
 
 ## Open questions
-None.
+- **Should a month's delay also be learned from events before `--from`?** Today only the room for
+  late registrations goes by those. So if a third of a yearly office's events take 15 to 26 months,
+  and the period's own have only had time to show 23, a true month can be called short. A January
+  that has its late events before its neighbors do can likewise be called a placeholder month.
+  Mending it would take away some of today's findings, which are to stay.
 
 ## Rules that must always hold
 1. Combining districts preserves every count exactly.
