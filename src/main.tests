@@ -1,6 +1,6 @@
 // These tests run the real main on a simulated machine.
 import server/scenarios { CommandResult, run_command, write_file }
-import ./fixtures { monthly_rows }
+import ./fixtures { monthly_rows, period }
 
 const events_header = "event,district,age,occurred,registered,count\n"
 
@@ -423,11 +423,20 @@ test "an extra year isn't an area's own unless all of its districts have it" wit
       ("Cedar", 2023, 55),
     ]
 
+    // The populations balance. The finding is for the births that stopped after two months.
+    silent = period("2021-05", "2023-12")
+    cells = List.filled_by(32, at => "      births registered {silent.month(at)}: 0")
     expect run_with_populations(populations, "--boundaries changes.csv") == CommandResult {
-      exit_code: 0,
+      exit_code: 1,
       stdout: """
         Checked 3 districts, from 2021-01 to 2023-12.
         Combined for boundary changes: Ash + Birch
+
+        Ash + Birch
+          missing return: births registered in 2021-05 to 2023-12
+            Found 0, expected 21 to 118: 21 too few.
+            About 64 are usual, and later returns don't make up for it.
+        {cells.join("\n")}
 
         Not checked
           years with too few single ages to test for rounding: 7
@@ -437,7 +446,104 @@ test "an extra year isn't an area's own unless all of its districts have it" wit
           the events table has no deaths
           Cedar: too little history of births to tell if a return is missing
 
-        0 findings.
+        1 finding.
+
+        """,
+    }
+  })
+}
+
+// A row for each month from `first` to `last`. They're registered `lag` months later, or all in
+// the month `sent`.
+fn steady(
+  event_and_district: Str,
+  first: Str,
+  last: Str,
+  count: Int,
+  lag: Int = 0,
+  sent: Str? = none,
+) -> Text {
+  months = period(first, last)
+  rows = List.filled_by(months.size(), at => {
+    registered = sent else "{months.month(at + lag)}"
+    "{event_and_district},unknown,{months.month(at)},{registered},{count}"
+  })
+
+  rows.join("\n")
+}
+
+test "a small area's empty returns are missing, unless they're too few or came late"
+    with scenarios {
+  rows = [
+    steady("birth,Ash", "2021-01", "2022-02", 10),
+    steady("birth,Ash", "2022-07", "2023-02", 10),
+    steady("birth,Ash", "2023-05", "2023-12", 10),
+    steady("birth,Birch", "2021-01", "2022-02", 10),
+    steady("birth,Birch", "2022-03", "2022-06", 10, sent: "2022-07"),
+    steady("birth,Birch", "2022-07", "2023-12", 10),
+  ]
+
+  with_events(rows.join("\n"), () => {
+    expect run_command("events.csv --from 2021-01 --as-of 2023-12") == CommandResult {
+      exit_code: 1,
+      stdout: """
+        Checked 2 districts, from 2021-01 to 2023-12.
+
+        Ash
+          missing return: births registered in 2022-03 to 2022-06
+            Found 0, expected 9 to 81: 9 too few.
+            About 40 are usual, and later returns don't make up for it.
+              births registered 2022-03: 0
+              births registered 2022-04: 0
+              births registered 2022-05: 0
+              births registered 2022-06: 0
+
+        Not checked
+          areas with no population to balance: 2
+          years with too few single ages to test for rounding: 6
+          months of births or deaths below the minimum size: 72
+          months of births or deaths with too little history to compare: 72
+          the events table has no deaths
+
+        1 finding.
+
+        """,
+    }
+  })
+}
+
+test "an area that stops is found, unless it's between batches or had barely begun" with scenarios {
+  rows = [
+    steady("death,Ash", "2021-01", "2022-08", 12),
+    steady("death,Birch", "2021-01", "2021-06", 12, sent: "2021-06"),
+    steady("death,Birch", "2021-07", "2021-12", 12, sent: "2021-12"),
+    steady("death,Birch", "2022-01", "2022-06", 12, sent: "2022-06"),
+    steady("death,Cedar", "2021-01", "2021-02", 14),
+  ]
+
+  with_events(rows.join("\n"), () => {
+    expect run_command("events.csv --from 2021-01 --as-of 2022-11") == CommandResult {
+      exit_code: 1,
+      stdout: """
+        Checked 3 districts, from 2021-01 to 2022-11.
+
+        Ash
+          missing return: deaths registered in 2022-09 to 2022-11
+            Found 0, expected 7 to 74: 7 too few.
+            About 36 are usual, and later returns don't make up for it.
+              deaths registered 2022-09: 0
+              deaths registered 2022-10: 0
+              deaths registered 2022-11: 0
+
+        Not checked
+          areas with no population to balance: 3
+          years with too few single ages to test for rounding: 5
+          months of births or deaths below the minimum size: 69
+          months of births or deaths with too little history to compare: 69
+          the events table has no births
+          Cedar: too little history of deaths to tell if a return is missing
+
+        1 finding.
 
         """,
     }

@@ -43,7 +43,7 @@ test "a swollen month gives its own cell" {
 }
 
 test "rounded ages list the round ages that have a row" {
-  rows = ["60,2018-03,2018-03,40", "61,2018-03,2018-03,5", "70,2018-04,2018-04,30"]
+  rows = ["60,2018-03,2018-03,40", "61,2018-03,2018-03,5", "70,2018-03,2018-03,30"]
   expect printed([rows.map(row => "death,A,{row}").join("\n")]) == """
     A
       rounded ages: deaths in 2018

@@ -178,32 +178,43 @@ spec fn calls_missing(finding: Finding, series: Series, first: Int, last: Int) -
     and series.period.position(months.last) == last
 }
 
-fn describe(series: Series, first: Size, run: [Return], criteria: Criteria) -> Finding {
-  proved require run.size > 0 and every each in run { each.is_thin(criteria) }
+// `groups` are what was tested: each of these returns, or all of them as one.
+fn describe(
+  series: Series,
+  first: Size,
+  end: Size,
+  groups: [Return],
+  criteria: Criteria,
+) -> Finding {
+  proved require first < end <= series.months.size
+  proved require groups.size > 0 and every each in groups { each.is_thin(criteria) }
   claim result.spares_small_group(criteria.min_size)
-  claim calls_missing(result, series, first, first + run.size - 1)
-  claim result.comparison.observed == run.sum(each => each.registered)
+  claim calls_missing(result, series, first, end - 1)
+  claim result.comparison.observed == groups.sum(each => each.registered)
 
-  var cells = List<Figure>(), observed = 0, expected = Range.exactly(0), group_size = run[0].usual
-  for offset, each in run {
-    invariant cells.size == offset and group_size >= criteria.min_size
-    invariant observed + offset <= expected.low
+  var observed = 0, expected = Range.exactly(0), group_size = groups[0].usual
+  for done, each in groups {
+    invariant group_size >= criteria.min_size and observed + done <= expected.low
 
-    month = series.period.month(first + offset)
-    cells.push(Figure { what: series.event.plural, registered: "{month}", count: each.registered })
     observed += each.registered
     expected = expected.plus(each.expected(criteria))
     group_size = min(group_size, each.usual)
   }
 
+  cells = List.filled_by(end - first, offset => Figure {
+    what: series.event.plural,
+    registered: "{series.period.month(first + offset)}",
+    count: series.triangle.registered[first + offset],
+  })
+
   Finding(Comparison {
     check: :missing_return,
-    subject: :registered(series.event, series.period.part(first, first + run.size - 1)),
+    subject: :registered(series.event, series.period.part(first, end - 1)),
     cells,
     observed,
     expected,
     group_size,
-    reason: "About {run.sum(each => each.usual).with_commas()} are usual, and later returns don't make up for it.",
+    reason: "About {groups.sum(each => each.usual).with_commas()} are usual, and later returns don't make up for it.",
   })
 }
 
@@ -257,12 +268,13 @@ pub spec fn misses_none(findings: [Finding], series: Series, criteria: Criteria)
   }
 }
 
-pub fn check(series: Series, criteria: Criteria) -> List<Finding> {
+// Thin returns in a row, each of which is usually of the minimum size.
+fn thin_runs(series: Series, all: [Return], criteria: Criteria) -> List<Finding> {
+  proved require all == returns(series)
   claim spares_small_groups(result, criteria.min_size)
   claim every finding in result { is_justified(finding, series, criteria) }
   claim misses_none(result, series, criteria)
 
-  all = returns(series)
   prove every at in 0..all.size {
     if is_empty(series, at, criteria) { all[at].is_thin(criteria) }
   }
@@ -289,11 +301,66 @@ pub fn check(series: Series, criteria: Criteria) -> List<Finding> {
     if first < end
         and not fits_usual_delay(series, first, end, criteria)
         and not is_only_late(series, all, first, end) {
-      found.push(describe(series, first, all[first..end], criteria))
+      found.push(describe(series, first, end, all[first..end], criteria))
     }
 
     first = end + 1
   }
 
   found
+}
+
+// The positions of the first and last returns that a finding of this module names.
+fn named_returns(finding: Finding, series: Series) -> (Int, Int) {
+  :registered(_, months) = finding.comparison.subject else panic("it's about returns")
+  (series.period.position(months.first), series.period.position(months.last))
+}
+
+fn is_reported(found: [Finding], series: Series, first: Size, end: Size) -> Bool {
+  found.any(finding => {
+    (earliest, latest) = named_returns(finding, series)
+    earliest < end and first <= latest
+  })
+}
+
+// Empty returns in a row, of which some are too small to judge alone. Each run is taken at its full
+// length, as one group.
+fn empty_runs(
+  series: Series,
+  all: [Return],
+  reported: [Finding],
+  criteria: Criteria,
+) -> List<Finding> {
+  if not series.has_history(criteria.min_size) { return [] }
+
+  var found = List<Finding>(), first = 0
+  for end in 0..all.size + 1 {
+    if end < all.size and all[end].registered == 0 { continue }
+    run = all[first..end]
+    if run.any(each => each.usual < criteria.min_size) {
+      group = Return { ..all[end - 1], usual: run.sum(each => each.usual) }
+      if group.is_thin(criteria)
+          and not is_reported(reported, series, first, end)
+          and not fits_usual_delay(series, first, end, criteria)
+          and not is_only_late(series, all, first, end) {
+        found.push(describe(series, first, end, [group], criteria))
+      }
+    }
+
+    first = end + 1
+  }
+
+  found
+}
+
+pub fn check(series: Series, criteria: Criteria) -> List<Finding> {
+  claim spares_small_groups(result, criteria.min_size)
+  claim every finding in result { is_justified(finding, series, criteria) }
+  claim misses_none(result, series, criteria)
+
+  all = returns(series)
+  thin = thin_runs(series, all, criteria)
+  (thin + empty_runs(series, all, thin, criteria)).sorted_by(
+    finding => named_returns(finding, series).0
+  )
 }

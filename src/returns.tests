@@ -161,6 +161,57 @@ test "a small district's empty return isn't a finding" {
   expect summaries(check(series, Criteria { min_size: 20 })).size == 1
 }
 
+// A prompt office with this many deaths a day, whose returns are lost in some months.
+fn losing(a_day: Int, is_lost: fn(Int) -> Bool) -> Series {
+  monthly_series(48, month => if is_lost(month) { [] } else { [a_day * days(month)] })
+}
+
+test "empty returns that are too small alone are judged on their sum, if that's large enough" {
+  series = losing(1, month => 14 <= month <= 16)
+  expect summaries(check(series, Criteria { min_size: each(32, 92) }))
+    == ["missing_return: deaths registered in 2019-03 to 2019-05: 0 not 36..160"]
+  expect check(series, Criteria { min_size: 93 }).is_empty()
+}
+
+test "nor are they missing if variation and luck could leave them empty" {
+  series = losing(1, month => 14 <= month <= 16)
+  expect check(series, Criteria { min_size: 40, variation: 81 }).size == 1
+  expect check(series, Criteria { min_size: 40, variation: 82 }).is_empty()
+}
+
+test "one event ends a run, so a small area's thin returns pass" {
+  series = monthly_series(48, month => if 14 <= month <= 24 { [month % 2] } else { [20] })
+  expect subjects(series).is_empty()
+}
+
+test "a run adds nothing if one of its returns is already reported" {
+  // January and March reach the minimum size of 30, and February doesn't.
+  expect subjects(losing(1, month => 12 <= month <= 14))
+    == ["deaths registered in 2019-01", "deaths registered in 2019-03"]
+}
+
+test "small runs are listed by month among the others" {
+  // The district is twice as large in the middle three of its nine years.
+  series = monthly_series(108, month => match month {
+    12..=14 | 54 | 96..=98 => []
+    36..=71 => [40]
+    else => [20]
+  })
+
+  expect subjects(series) == [
+    "deaths registered in 2019-01 to 2019-03",
+    "deaths registered in 2022-07",
+    "deaths registered in 2026-01 to 2026-03",
+  ]
+}
+
+test "an area with too little history has no run judged" {
+  // Its 61 deaths came in two months, which makes about 3 usual in each of the other 46.
+  series = losing(1, month => month is not 2 | 3)
+  expect check(series, Criteria { min_size: 61 }).size == 1
+  expect check(series, Criteria { min_size: 62 }).is_empty()
+}
+
 type Months = Int where 1 <= it <= 48
 type Batch = Int where 1 <= it <= 6
 

@@ -10,6 +10,12 @@ fn checks_found(reviewed: Review) -> List<Text> {
   reviewed.areas.flat_map(area => area.findings.map(finding => "{finding.comparison.check.name}"))
 }
 
+fn titles(reviewed: Review) -> List<Text> {
+  reviewed.areas.flat_map(area => {
+    area.findings.map(finding => "{finding.comparison.check.name}: {finding.comparison.subject}")
+  })
+}
+
 // For three years Ash is prompt and Elm is slow. Then Elm's office takes over both.
 fn merged_into_slow_office(months: Int) -> Registry {
   events([
@@ -145,25 +151,31 @@ test "one very late event in a village doesn't excuse the lost year of a city th
     == ["short_month", "missing_return", "population_total"]
 }
 
-test "a district of 20 deaths a year is accused of nothing statistical, however odd it is" {
+test "a district of 20 deaths a year is only accused of its lost year, however odd it is" {
   // They're all 60, they're all in January, and one year has none.
   rows = [2018, 2019, 2021, 2022, 2023, 2024, 2025, 2026].map(
     year => "death,A,60,{year}-01,{year}-01,20"
   )
   var registry = events([rows.join("\n")])
   tables.read_totals(edit registry, "district,year,measure,total\nA,2019,death,21")
-  expect checks_found(review(registry, first_months(108), Criteria {})) == ["stated_total"]
+  expect titles(review(registry, first_months(108), Criteria {}))
+    == ["missing_return: deaths registered in 2019-02 to 2020-12", "stated_total: deaths in 2019"]
+
+  // Those 23 returns usually hold 46 between them.
+  expect checks_found(review(registry, first_months(108), Criteria { min_size: 47 }))
+    == ["stated_total"]
 }
 
-test "nor is one of 10 deaths a month that dates them all January" {
+test "one of 10 deaths a month that dates them all January only lacks its last returns" {
   rows = monthly_rows("A", 96, at => if at % 12 == 0 { [120] } else { [] })
-  expect checks_found(review(events([rows]), first_months(96), Criteria {})) == []
+  expect titles(review(events([rows]), first_months(96), Criteria {}))
+    == ["missing_return: deaths registered in 2025-02 to 2025-12"]
 }
 
 type Years = Int where 1 <= it <= 10
 type PlaceholderMonth = Int where it == 1 or it == 6 or it == 7 or it == 12
 
-test "a small district is spared and a large one is found, whichever placeholders they write" (
+test "a small district's months are spared and a large one's found, whichever placeholders they write" (
   written: [PlaceholderMonth; 4],
   years: Years,
 ) {
@@ -172,8 +184,17 @@ test "a small district is spared and a large one is found, whichever placeholder
       a_quarter * written.count(month => month == at % 12 + 1),
     ])
 
-    found = checks_found(review(events([rows]), first_months(12 * years), Criteria {}))
-    if a_quarter == 30 { expect found == [] } else if years > 1 { expect found.has("short_month") }
+    reviewed = review(events([rows]), first_months(12 * years), Criteria {})
+    if a_quarter == 30 {
+      // It registers nothing in the other months, and a run of those may be large enough to judge.
+      for finding in reviewed.areas[0].findings {
+        found = finding.comparison
+        expect found.check == :missing_return and found.observed == 0
+        expect found.cells.size > 1 and found.group_size >= 30
+      }
+    } else if years > 1 {
+      expect checks_found(reviewed).has("short_month")
+    }
   }
 }
 
