@@ -2,16 +2,17 @@
 import ./ages { Ages }
 import ./subjects { Subject }
 
-pub table Check    | title: Str                  | is_statistical: Bool {
-  placeholder_date | "placeholder date"          | false
-  impossible_date  | "impossible date"           | false
-  stated_total     | "wrong total"               | false
-  population_total | "population doesn't add up" | false
-  age_group        | "age group doesn't add up"  | false
-  rounded_ages     | "rounded ages"              | true
-  short_month      | "missing events"            | true
-  missing_return   | "missing return"            | true
-  bunched_month    | "likely placeholder month"  | true
+pub table Check    | title: Str                   | is_statistical: Bool {
+  placeholder_date | "placeholder date"           | false
+  impossible_date  | "impossible date"            | false
+  stated_total     | "wrong total"                | false
+  population_total | "population doesn't add up"  | false
+  age_group        | "age group doesn't add up"   | false
+  rounded_ages     | "rounded ages"               | true
+  short_month      | "missing events"             | true
+  missing_return   | "missing return"             | true
+  bunched_month    | "likely placeholder month"   | true
+  too_few          | "too few for the population" | true
 }
 
 // Why something went unchecked. The report counts these, so that silence isn't taken for approval.

@@ -5,7 +5,9 @@ import system
 import time { YearMonth }
 import ./calendar { Period }
 import ./counts { Registry }
-import ./criteria { Criteria, MinSize, Percent, default_min_size, default_variation }
+import ./criteria {
+  Criteria, MinSize, Percent, default_lowest_rate, default_min_size, default_variation,
+}
 import ./report
 import ./review
 import ./tables
@@ -22,6 +24,7 @@ data Options {
   min_size: MinSize = default_min_size,  // smaller groups get arithmetic checks only
   variation: Percent = default_variation,  // the percent by which seasons may move a month
   unrecorded_moves: Percent = 0,  // the percent of people who may move in a year, unrecorded
+  lowest_rate: Percent = default_lowest_rate,  // the least percent of the other areas' rate
   delays: Bool,  // also print the reporting delays that were learned
 } where from <= as_of, "--from is after --as-of"
 
@@ -64,6 +67,7 @@ fn run(options: Options) -> u8 {
     min_size: options.min_size,
     variation: options.variation,
     unrecorded_moves: options.unrecorded_moves,
+    lowest_rate: options.lowest_rate,
   }
 
   reviewed = review.review(registry, period, criteria)

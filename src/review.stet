@@ -15,6 +15,7 @@ import ./delay { Delay }
 import ./findings { Finding, Skip, Skipped, spares_small_groups }
 import ./heaping
 import ./ledger { Flows, Late, Span }
+import ./norms { Annals, Norms }
 import ./outstanding
 import ./returns
 import ./series { Series }
@@ -44,6 +45,7 @@ type Country {
   criteria: Criteria,
   census: Census,
   delays: Map<Event, Delay>,
+  norms: Norms,
   absent: List<Event>,
 }
 
@@ -65,7 +67,8 @@ fn Country.of(registry: Registry, all: [Area], period: Period, criteria: Criteri
     not registry.districts.any((_, counts) => counts.has_events(event))
   })
 
-  Country { period, criteria, census: Census.of(all), delays, absent }
+  years = Census.of(all)
+  Country { period, criteria, census: years, delays, norms: Norms.of(all, years, period), absent }
 }
 
 spec fn Country.allows_for(self, delay: Delay, district: Counts, event: Event) -> Bool {
@@ -190,6 +193,17 @@ fn Country.check_balance(
   found
 }
 
+// An area that has no events to learn a delay from is given the whole country's.
+fn Country.delay_for_norm(self, series: Series) -> read Delay {
+  if series.triangle.total() > 0 { series.delay } else { @delays[series.event] }
+}
+
+fn Country.check_norms(self, area: Area, figures: Figures) -> List<Finding> {
+  annals = Annals.of(area, @census)
+  @norms.check(annals, :birth, @delay_for_norm(figures.births), @period, @criteria)
+    + @norms.check(annals, :death, @delay_for_norm(figures.deaths), @period, @criteria)
+}
+
 fn Country.check_figures(
   self,
   area: Area,
@@ -208,15 +222,16 @@ fn Country.check_figures(
   stated = totals.check_area(area, counts, @period, figures.population_years, edit skipped)
   unbalanced = @check_balance(figures, edit skipped, edit uncovered)
   rounded = heaping.check(counts, @period, @criteria, edit skipped)
+  too_few = @check_norms(area, figures)
 
   // Whatever one check found is still there once they're all put together.
-  spec all = births + deaths + stated + unbalanced + rounded
+  spec all = births + deaths + stated + unbalanced + rounded + too_few
   prove includes(all, births) and includes(all, deaths) and includes(all, stated)
   prove includes(all, unbalanced) and includes(all, rounded)
   proof still_no_month(self, all, births, counts, figures.births)
   proof still_no_month(self, all, deaths, counts, figures.deaths)
   proof still_no_span(self, all, unbalanced, figures)
-  births + deaths + stated + unbalanced + rounded
+  births + deaths + stated + unbalanced + rounded + too_few
 }
 
 // The spans that the period doesn't cover are added to `uncovered`, as each is only counted once.
