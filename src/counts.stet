@@ -9,6 +9,9 @@ pub const max_count = 1_000_000_000_000
 
 pub type Count = Int where 0 <= it <= max_count
 
+// An expected count. A norm is one count times another, so it may not fit in an Int.
+pub type Mean = i128 where 0 <= it <= 2 * max_count * max_count
+
 pub table Measure | plural: Str {
   birth           | "births"
   death           | "deaths"

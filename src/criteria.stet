@@ -1,4 +1,5 @@
 // The user's choices about what counts as a finding.
+import ./counts { Mean }
 
 pub type MinSize = Int where it >= 1
 pub type Percent = Int where 0 <= it <= 100
@@ -16,4 +17,4 @@ pub data Criteria {
 
 pub fn Criteria.lowered(self, usual: Size) -> Size { usual * (100 - @variation) / 100 }
 
-pub fn Criteria.raised(self, usual: Size) -> Size { (usual * (100 + @variation)).ceil_div(100) }
+pub fn Criteria.raised(self, usual: Mean) -> Mean { (usual * (100 + @variation) + 99) / 100 }

@@ -29,7 +29,7 @@ pub table Skip         | text: Str {
 pub type Skipped = Map<Skip, Int>
 
 // Both ends are included.
-pub data Range { low: Int, high: Int }
+pub data Range { low: i128, high: i128 }
 
 pub fn Range.exactly(count: Int) -> Range { Range { low: count, high: count } }
 
@@ -55,7 +55,7 @@ pub data Comparison {
   cells: List<Figure>,
   observed: Int,
   expected: Range,
-  group_size: Int = 0,  // how many people a statistical check rests on
+  group_size: i128 = 0,  // how many people a statistical check rests on
   reason: Text,
 }
 
@@ -79,7 +79,7 @@ pub spec fn spares_small_groups(findings: [Finding], min_size: Int) -> Bool {
 }
 
 // How far the count is from the nearest expected one. It's negative for a shortfall.
-pub fn Finding.discrepancy(self) -> Int {
+pub fn Finding.discrepancy(self) -> i128 {
   claim result != 0
     and @comparison.observed - result
       == if result < 0 { @comparison.expected.low } else { @comparison.expected.high }

@@ -5,7 +5,7 @@ import ./areas { Area }
 import ./calendar { Period }
 import ./census { Census }
 import ./chance
-import ./counts { Event }
+import ./counts { Event, Mean }
 import ./criteria { Criteria }
 import ./delay { Delay, whole }
 import ./findings { Comparison, Figure, Finding, Range }
@@ -82,8 +82,8 @@ fn shares_due(delay: Delay, year: Year, period: Period) -> Size {
   shares
 }
 
-fn expected(norm: Size, shares: Size, criteria: Criteria) -> Range {
-  due = Int(i128(norm) * shares / (12 * whole))
+fn expected(norm: Mean, shares: Size, criteria: Criteria) -> Range {
+  due = norm * shares / (12 * whole)
   Range {
     low: chance.lowest(due * criteria.lowest_rate / 100),
     high: chance.highest(criteria.raised(norm)),
@@ -102,7 +102,7 @@ fn Norms.check_year(
   own = annals.rate(event, year)
   others = @others(own, event, year)
   if others.people == 0 { return none }
-  norm = Int(i128(own.people) * others.events / others.people)
+  norm = i128(own.people) * others.events / others.people
   if norm < criteria.min_size { return none }
   range = expected(norm, shares, criteria)
   if own.events >= range.low { return none }
@@ -116,7 +116,7 @@ fn Norms.check_year(
     observed: own.events,
     expected: range,
     group_size: norm,
-    reason: "The other areas have {others.events.with_commas()} among {others.people.with_commas()} people, which would make about {norm.with_commas()} here.",
+    reason: "The other areas have {others.events.with_commas()} among {others.people.with_commas()} people, which would make about {norm.text().with_commas()} here.",
   })
 }
 

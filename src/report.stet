@@ -6,8 +6,8 @@ import ./findings { Figure, Finding, Range, Skip }
 import ./review { Review, Section }
 
 fn range_text(range: Range) -> Text {
-  if range.low == range.high { return range.low.with_commas() }
-  "{range.low.with_commas()} to {range.high.with_commas()}"
+  if range.low == range.high { return range.low.text().with_commas() }
+  "{range.low.text().with_commas()} to {range.high.text().with_commas()}"
 }
 
 fn figure_text(figure: Figure) -> Text {
@@ -21,7 +21,8 @@ fn figure_text(figure: Figure) -> Text {
 fn finding_text(finding: Finding) -> Text {
   found = finding.comparison
   discrepancy = finding.discrepancy()
-  size = "{discrepancy.abs().with_commas()} too {if discrepancy < 0 { "few" } else { "many" }}"
+  size =
+    "{discrepancy.abs().text().with_commas()} too {if discrepancy < 0 { "few" } else { "many" }}"
   subject = printf.replace_control_chars("{found.subject}")  // It may name a district.
   var text = "  {found.check.title}: {subject}\n"
   text.add(

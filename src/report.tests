@@ -131,3 +131,15 @@ test "one death of any date is enough for the areas without deaths to be named" 
   expect unjudged(["death,A,,{dates},1", "death,B,,{dates},0"])
     == ["the events table has no births", named("A", "deaths"), named("B", "deaths")]
 }
+
+test "the largest norm is printed exactly" {
+  rows = ["death,A,,2018-01,2018-01,1000000000000"]
+  expect printed(rows, "A,2018,,1\nB,2018,,999999999999") == """
+    B
+      too few for the population: deaths in 2018
+        Found 0, expected 299,999,999,997,509,109,769,981 to 1,250,000,000,003,222,135,955,000: 299,999,999,997,509,109,769,981 too few.
+        The other areas have 1,000,000,000,000 among 1 people, which would make about 999,999,999,999,000,000,000,000 here.
+          deaths 2018: 0
+          population 2018: 999,999,999,999
+    """
+}

@@ -73,7 +73,7 @@ fn returns(series: Series) -> List<Return> {
 
 fn Return.surplus(self) -> Int { @dated - @usual }
 
-fn Return.fewest(self, criteria: Criteria) -> Int { chance.lowest(criteria.lowered(@usual)) }
+fn Return.fewest(self, criteria: Criteria) -> i128 { chance.lowest(criteria.lowered(@usual)) }
 
 fn Return.expected(self, criteria: Criteria) -> Range {
   Range { low: @fewest(criteria), high: chance.highest(criteria.raised(@usual)) }
