@@ -275,3 +275,45 @@ test "an office that sends every batch on time is missing none, whatever the sea
 
   expect subjects(series).is_empty()
 }
+
+// A month of this size is always below the minimum.
+type Small = Int where 3 <= it <= 25
+type Gap = Int where 1 <= it <= 12
+
+test "a small area's lost run is found if it's large enough, and never if it was only late" (
+  usual: Small,
+  at: Position,
+  gap: Gap,
+) {
+  is_out = List.filled_by(48, month => at <= month < at + gap)
+  lost = monthly_series(48, month => if is_out[month] { [] } else { [usual] })
+  sum = lost.months[at..at + gap].sum(month => month.usual else panic("there's history"))
+  expect subjects(lost)
+    == if sum < 30 {
+      []
+    } else {
+      ["deaths registered in {lost.period.month(at)} to {lost.period.month(at + gap - 1)}"]
+    }
+
+  late = monthly_series(48, month => {
+    List.filled(if is_out[month] { at + gap - month } else { 0 }, 0) + [usual]
+  })
+
+  slower = monthly_series(48, month => List.filled(if month < at { 0 } else { gap }, 0) + [usual])
+  expect subjects(late).is_empty() and subjects(slower).is_empty()
+}
+
+type LongBatch = Int where 1 <= it <= 12
+
+test "a small office that sends every batch on time is missing none" (
+  usual: Small,
+  every: LongBatch,
+  first_return: Position,
+  months: Months,
+) {
+  series = monthly_series(months, month => {
+    List.filled((first_return - month).floor_mod(every), 0) + [usual]
+  })
+
+  expect subjects(series).is_empty()
+}

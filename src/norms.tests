@@ -1,0 +1,159 @@
+import ./counts { Registry }
+import ./criteria { Percent }
+import ./fixtures { events, first_months, monthly_rows, period, summaries }
+import ./review
+import ./tables
+import ./triangle { Triangle }
+
+fn with_people(take registry: Registry, rows: Str) -> Registry {
+  tables.read_population(edit registry, "district,year,age,count\n{rows}")
+  registry
+}
+
+// This check's findings, for each area.
+fn too_few(registry: Registry, covered: Period, criteria: Criteria) -> List<List<Text>> {
+  review.review(registry, covered, criteria).areas.map(area => {
+    summaries(area.findings.filter(finding => finding.comparison.check == :too_few))
+  })
+}
+
+// In 2019, A has 1,200 deaths among 100,000 people, and B has these rows.
+fn found_in_b(deaths: Str, people: Str, criteria: Criteria = Criteria {}) -> List<Text> {
+  registry = events(["death,A,,2019-05,2019-05,1200", deaths])
+  too_few(with_people(registry, people), period("2019-01", "2019-12"), criteria)[1]
+}
+
+const norm_of_600 = "too_few: deaths in 2019: 0 not 127..862"
+
+test "the nearest population counts, and the earlier of two" {
+  people = "A,2018,,100000\nA,2020,,100000\nB,2018,,50000\nB,2020,,100000"
+  expect found_in_b("", people) == [norm_of_600]
+  expect found_in_b("", people.replace("2018", "2017"))
+    == ["too_few: deaths in 2019: 0 not 285..1657"]
+}
+
+test "an area takes no part if its nearest population is zero, though another isn't" {
+  expect found_in_b("", "A,2019,,100000\nA,2020,,1\nB,2019,,0\nB,2020,,50000") == []
+  expect found_in_b("", "A,2019,,0\nA,2020,,1\nB,2019,,50000\nB,2020,,50000") == []
+}
+
+test "a norm has to reach the minimum size" {
+  people = "A,2019,,100000\nB,2019,,50000"
+  expect found_in_b("", people, Criteria { min_size: 600 }) == [norm_of_600]
+  expect found_in_b("", people, Criteria { min_size: 601 }) == []
+}
+
+test "events count for their year, whatever else is wrong with their dates" {
+  people = "A,2019,,100000\nB,2019,,50000"
+  expect found_in_b("death,B,,{each("2019-00,2019-05", "2019-05,2030-01")},127", people) == []
+  expect found_in_b("death,B,,{each("9999-99", "2018-12")},2019-05,127", people) == [norm_of_600]
+}
+
+test "an area with no delay of its own has the whole country's" {
+  // Only half of the second year's deaths are due, so that year's low end is for half of 600.
+  rows = [monthly_rows("A", 24, _ => List.filled(6, 0) + [100]), each("", "death,B,,,2019-01,5")]
+  registry = with_people(events(rows), "A,2018,,100000\nB,2018,,100000")
+  expect too_few(registry, first_months(24), Criteria {})[1]
+    == ["too_few: deaths in 2018: 0 not 285..1657", "too_few: deaths in 2019: 0 not 53..862"]
+}
+
+test "these findings come last in an area" {
+  registry = events(["death,A,,2019-05,2019-05,1200", "birth,B,,,2019-05,1"])
+  reviewed = review.review(
+    with_people(registry, "A,2019,,100000\nB,2019,40,50000"),
+    period("2019-01", "2019-12"),
+    Criteria {},
+  )
+
+  expect reviewed.areas[1].findings.map(finding => finding.comparison.check)
+    == [:placeholder_date, :rounded_ages, :too_few]
+}
+
+type People = Int where 0 <= it <= 3
+type Lag = Int where 0 <= it <= 3
+type Edge = Int where 0 <= it <= 2
+
+table Level | a_month: Int {
+  silent    | 0
+  thin      | 7
+  full      | 100
+}
+
+// `people` is for 2017 to 2021, and `deaths` for 2018 to 2020. Half of them wait for `lag` months.
+data Town { people: [People?; 5], deaths: [Level; 3], lag: Lag }
+
+const counted_years = [2017, 2018, 2019, 2020, 2021]
+
+fn Town.row(self, year: Int) -> Int? { @people[year - 2017].map(size => 10_007 * size) }
+
+fn Town.by_lag(self, month: Int) -> List<Int> {
+  count = @deaths.get(month / 12)?.a_month else 0
+  List.filled_by(@lag + 1, lag => if lag == 0 or lag == @lag { count } else { 0 })
+}
+
+fn Town.deaths_in(self, year: Int, months: Int) -> Int {
+  var count = 0
+  for month in 12 * (year - 2018)..12 * (year - 2017) {
+    count += @by_lag(month).first_items(months - month).sum()
+  }
+
+  count
+}
+
+fn Town.people_in(self, year: Int, towns: [Town]) -> Int {
+  populated = towns.count(town => town.people.any(row => row is not none))
+  for distance in 0..5 {
+    for counted in [year - distance, year + distance] {
+      if not counted_years.has(counted) { continue }
+      is_general = 2 * towns.count(town => town.row(counted) is not none) > populated
+      if is_general or @row(counted) is not none { return @row(counted) else 0 }
+    }
+  }
+
+  0
+}
+
+test "the findings are those of a plain model, which only takes the delays on trust" (
+  towns: [Town; 3],
+  starts_late: Bool,
+  edge: Edge,
+  lowest_rate: Percent,
+) {
+  months = 35 + edge
+  covered = first_months(months).part(if starts_late { 1 } else { 0 }, months - 1)
+  var rows = List<Text>(), people = ""
+  for code, town in towns {
+    rows.push(monthly_rows("{code}", months, month => town.by_lag(month)))
+    for year in counted_years {
+      if town.row(year) is some(count) { people.add("{code},{year},,{count}\n") }
+    }
+  }
+
+  registry = with_people(events(rows), people)
+  var national = Triangle.new(covered)
+  for _, counts in registry.districts { national.add_all(counts, :death, covered) }
+
+  found = too_few(registry, covered, Criteria { lowest_rate })
+  for code, town in towns {
+    own = Triangle.of(registry.districts["{code}"], :death, covered)
+    delay = Delay.learn(if own.total() > 0 { own } else { national })
+    var wanted = List<Text>()
+    for year in [2018, 2019, 2020] {
+      if (year == 2018 and starts_late) or (year == 2020 and months < 36) { continue }
+      others = (towns[..code] + towns[code + 1..]).filter(each => each.people_in(year, towns) > 0)
+      if others.is_empty() { continue }
+      norm = town.people_in(year, towns) * others.sum(each => each.deaths_in(year, months))
+        / others.sum(each => each.people_in(year, towns))
+      shares = List.filled_by(12, at => delay.slowest_share(months - 1 - 12 * (year - 2018) - at))
+      least = norm * shares.sum() / 120_000 * lowest_rate / 100
+      most = (norm * 5).ceil_div(4)
+      (low, high) = (least - (16 * least).isqrt(), most + (16 * most).isqrt() + 3)
+      count = town.deaths_in(year, months)
+      if norm >= 30 and count < low {
+        wanted.push("too_few: deaths in {year}: {count} not {low}..{high}")
+      }
+    }
+
+    expect found[code] == wanted
+  }
+}
