@@ -54,11 +54,14 @@ fn usual_return(series: Series, at: Size) -> Size {
   shares / whole
 }
 
-fn returns(series: Series) -> List<Return> {
-  claim result.size == series.months.size
-  claim every at, each in result {
+spec fn are_returns_of(all: [Return], series: Series) -> Bool {
+  all.size == series.months.size and every at, each in all {
     each.registered == series.triangle.registered[at] and each.usual == usual_size(series, at)
   }
+}
+
+fn returns(series: Series) -> List<Return> {
+  claim are_returns_of(result, series)
 
   var backlog = 0, all = List<Return>()
   for at, lags in series.triangle.months {
@@ -164,7 +167,7 @@ fn due_in(series: Series, first: Size, end: Size) -> Size {
 fn fits_usual_delay(series: Series, first: Size, end: Size, criteria: Criteria) -> Bool {
   require first < end <= series.months.size
   claim result or series.triangle.registered[first..end].sum() < least_due(series, first, end - 1)
-  claim if is_gap(series, first, end, criteria) { not result }
+  claim if is_unexplained(series, first, end, criteria) { not result }
 
   registered = series.triangle.registered[first..end].sum()
   registered >= chance.lowest(criteria.lowered(due_in(series, first, end)))
@@ -218,8 +221,28 @@ fn describe(
   })
 }
 
-// Each return that the finding names is usually of the minimum size, and together they hold less
-// than the usual delay can explain.
+spec fn usual_sum(series: Series, first: Int, end: Int) -> Int {
+  range_list(first, end).sum(at => usual_size(series, at))
+}
+
+spec fn has_nothing(series: Series, at: Int) -> Bool {
+  0 <= at < series.months.size and series.triangle.registered[at] == 0
+}
+
+// Empty returns at their full length, in an area that has enough history. Some are usually below
+// the minimum size, but together they reach it.
+spec fn is_one_group(series: Series, first: Int, end: Int, criteria: Criteria) -> Bool {
+  0 <= first < end <= series.months.size
+    and series.has_history(criteria.min_size)
+    and (every at in first..end { has_nothing(series, at) })
+    and not has_nothing(series, first - 1)
+    and not has_nothing(series, end)
+    and (any at in first..end { usual_size(series, at) < criteria.min_size })
+    and usual_sum(series, first, end) >= criteria.min_size
+}
+
+// The returns that the finding names are usually of the minimum size, each alone or as one group,
+// and together they hold less than the usual delay can explain.
 pub spec fn is_justified(finding: Finding, series: Series, criteria: Criteria) -> Bool {
   :registered(event, months) = finding.comparison.subject else return false
   first = series.period.position(months.first)
@@ -229,7 +252,8 @@ pub spec fn is_justified(finding: Finding, series: Series, criteria: Criteria) -
     and 0 <= first <= last < series.months.size
     and finding.comparison.observed == series.triangle.registered[first..last + 1].sum()
     and finding.comparison.observed < least_due(series, first, last)
-    and every at in first..=last { usual_size(series, at) >= criteria.min_size }
+    and ((every at in first..=last { usual_size(series, at) >= criteria.min_size })
+      or is_one_group(series, first, last + 1, criteria))
 }
 
 spec fn is_sound(series: Series, at: Int, criteria: Criteria) -> Bool {
@@ -244,18 +268,50 @@ spec fn is_empty(series: Series, at: Int, criteria: Criteria) -> Bool {
     and usual_size(series, at) * (100 - criteria.variation) >= 18 * 100
 }
 
-// Empty returns between sound ones, of which 18 events were due at the least.
+// Empty returns, of which 18 events were due at the least.
+spec fn is_unexplained(series: Series, first: Int, end: Int, criteria: Criteria) -> Bool {
+  (every at in first..end { has_nothing(series, at) })
+    and least_due(series, first, end - 1) * (100 - criteria.variation) >= 18 * 100
+}
+
+// Such returns between sound ones, each of which is large enough alone.
 spec fn is_gap(series: Series, first: Size, end: Size, criteria: Criteria) -> Bool {
   first < end <= series.months.size
     and is_sound(series, first - 1, criteria)
     and is_sound(series, end, criteria)
     and (every at in first..end { is_empty(series, at, criteria) })
-    and least_due(series, first, end - 1) * (100 - criteria.variation) >= 18 * 100
+    and is_unexplained(series, first, end, criteria)
 }
 
 // This takes `is_only_late` on trust, so that's left to the tests.
 spec fn is_plainly_missing(series: Series, first: Size, end: Size, criteria: Criteria) -> Bool {
   is_gap(series, first, end, criteria) and not is_only_late(series, returns(series), first, end)
+}
+
+// So does this, which is for returns that are only large enough together.
+spec fn is_plainly_silent(series: Series, first: Size, end: Size, criteria: Criteria) -> Bool {
+  is_one_group(series, first, end, criteria)
+    and usual_sum(series, first, end) * (100 - criteria.variation) >= 18 * 100
+    and is_unexplained(series, first, end, criteria)
+    and not is_only_late(series, returns(series), first, end)
+}
+
+spec fn calls_any_missing(finding: Finding, series: Series, first: Int, end: Int) -> Bool {
+  finding.comparison.check == :missing_return
+    and finding.comparison.subject is :registered(event, months)
+    and event == series.event
+    and series.period.position(months.first) < end
+    and first <= series.period.position(months.last)
+}
+
+pub spec fn misses_no_silence(findings: [Finding], series: Series, criteria: Criteria) -> Bool {
+  every end in 0..=series.months.size {
+    every first in 0..end {
+      if is_plainly_silent(series, first, end, criteria) {
+        any finding in findings { calls_any_missing(finding, series, first, end) }
+      }
+    }
+  }
 }
 
 pub spec fn misses_none(findings: [Finding], series: Series, criteria: Criteria) -> Bool {
@@ -270,7 +326,7 @@ pub spec fn misses_none(findings: [Finding], series: Series, criteria: Criteria)
 
 // Thin returns in a row, each of which is usually of the minimum size.
 fn thin_runs(series: Series, all: [Return], criteria: Criteria) -> List<Finding> {
-  proved require all == returns(series)
+  proved require identical(all, returns(series)) and are_returns_of(all, series)
   claim spares_small_groups(result, criteria.min_size)
   claim every finding in result { is_justified(finding, series, criteria) }
   claim misses_none(result, series, criteria)
@@ -323,6 +379,16 @@ fn is_reported(found: [Finding], series: Series, first: Size, end: Size) -> Bool
   })
 }
 
+// These empty returns as if they were one.
+fn as_one(series: Series, all: [Return], first: Size, end: Size) -> Return {
+  proved require first < end <= all.size
+  proved require are_returns_of(all, series)
+  claim result.usual == usual_sum(series, first, end)
+  claim result.registered == all[end - 1].registered
+
+  Return { ..all[end - 1], usual: all[first..end].sum(each => each.usual) }
+}
+
 // Empty returns in a row, of which some are too small to judge alone. Each run is taken at its full
 // length, as one group.
 fn empty_runs(
@@ -331,14 +397,30 @@ fn empty_runs(
   reported: [Finding],
   criteria: Criteria,
 ) -> List<Finding> {
+  proved require identical(all, returns(series)) and are_returns_of(all, series)
+  proved require every finding in reported { calls_any_missing(finding, series, 0, all.size) }
+  claim spares_small_groups(result, criteria.min_size)
+  claim every finding in result { is_justified(finding, series, criteria) }
+  claim misses_no_silence(reported + result, series, criteria)
+
   if not series.has_history(criteria.min_size) { return [] }
 
   var found = List<Finding>(), first = 0
   for end in 0..all.size + 1 {
+    invariant 0 <= first <= end and every at in first..end { has_nothing(series, at) }
+    invariant not has_nothing(series, first - 1)
+    invariant every finding in found { is_justified(finding, series, criteria) }
+    invariant every done in 0..end {
+      every start in 0..done {
+        if is_plainly_silent(series, start, done, criteria) {
+          any finding in reported + found { calls_any_missing(finding, series, start, done) }
+        }
+      }
+    }
+
     if end < all.size and all[end].registered == 0 { continue }
-    run = all[first..end]
-    if run.any(each => each.usual < criteria.min_size) {
-      group = Return { ..all[end - 1], usual: run.sum(each => each.usual) }
+    if all[first..end].any(each => each.usual < criteria.min_size) {
+      group = as_one(series, all, first, end)
       if group.is_thin(criteria)
           and not is_reported(reported, series, first, end)
           and not fits_usual_delay(series, first, end, criteria)
@@ -356,7 +438,7 @@ fn empty_runs(
 pub fn check(series: Series, criteria: Criteria) -> List<Finding> {
   claim spares_small_groups(result, criteria.min_size)
   claim every finding in result { is_justified(finding, series, criteria) }
-  claim misses_none(result, series, criteria)
+  claim misses_none(result, series, criteria) and misses_no_silence(result, series, criteria)
 
   all = returns(series)
   thin = thin_runs(series, all, criteria)

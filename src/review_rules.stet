@@ -38,6 +38,7 @@ spec fn Country.misses_no_month(self, found: [Finding], counts: Counts, series: 
   dates.misses_none(found, counts, series.event, @period)
     and short_months.misses_none(found, series, @criteria)
     and returns.misses_none(found, series, @criteria)
+    and returns.misses_no_silence(found, series, @criteria)
     and bunched_months.misses_none(found, series, @criteria)
 }
 
