@@ -19,8 +19,13 @@ fn spread(mean: Mean) -> Size {
   Size(low)
 }
 
+pub spec fn is_below_luck(count: Int, mean: Int) -> Bool {
+  count < mean and (mean - count) * (mean - count) > 16 * mean
+}
+
 pub fn lowest(mean: Mean) -> i128 {
   claim 0 <= result <= mean
+  claim every count: Size { (count < result) == is_below_luck(count, mean) }
 
   max(mean - spread(mean), 0)
 }

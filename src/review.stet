@@ -48,6 +48,7 @@ type Country {
   norms: Norms,
   absent: List<Event>,
 }
+  claim identical(@norms.census, @census) and @norms.period == @period
 
 fn national_delay(registry: Registry, event: Event, period: Period) -> Delay {
   var triangle = Triangle.new(period)
@@ -61,6 +62,8 @@ fn Country.of(registry: Registry, all: [Area], period: Period, criteria: Criteri
     result.census.general.has(year) == census.is_general(year, all)
       and result.census.extra.has(year) == census.is_extra(year, all)
   }
+
+  claim identical(result.norms.country, all)
 
   delays = Map.of(Event.all, event => (event, national_delay(registry, event, period)))
   absent = Event.all.filter(event => {
@@ -199,9 +202,13 @@ fn Country.delay_for_norm(self, series: Series) -> read Delay {
 }
 
 fn Country.check_norms(self, area: Area, figures: Figures) -> List<Finding> {
+  claim spares_small_groups(result, @criteria.min_size)
+  claim every finding in result { @justifies_too_few(finding, area, figures) }
+  claim @misses_no_year(result, area, figures)
+
   annals = Annals.of(area, @census)
-  @norms.check(annals, :birth, @delay_for_norm(figures.births), @period, @criteria)
-    + @norms.check(annals, :death, @delay_for_norm(figures.deaths), @period, @criteria)
+  @norms.check(annals, :birth, @delay_for_norm(figures.births), @criteria)
+    + @norms.check(annals, :death, @delay_for_norm(figures.deaths), @criteria)
 }
 
 fn Country.check_figures(
@@ -227,10 +234,11 @@ fn Country.check_figures(
   // Whatever one check found is still there once they're all put together.
   spec all = births + deaths + stated + unbalanced + rounded + too_few
   prove includes(all, births) and includes(all, deaths) and includes(all, stated)
-  prove includes(all, unbalanced) and includes(all, rounded)
+  prove includes(all, unbalanced) and includes(all, rounded) and includes(all, too_few)
   proof still_no_month(self, all, births, counts, figures.births)
   proof still_no_month(self, all, deaths, counts, figures.deaths)
   proof still_no_span(self, all, unbalanced, figures)
+  proof still_no_year(self, all, too_few, area, figures)
   births + deaths + stated + unbalanced + rounded + too_few
 }
 
@@ -242,6 +250,7 @@ fn Country.check_area(self, area: Area, edit uncovered: Set<Span>) -> Section {
   claim spares_right_totals(result.findings, area)
   claim @reports_wrong_totals(result.findings, area)
   claim @spares_lacked_years(result.findings, area)
+  claim @spares_lowest_rate(result.findings, area)
 
   figures = @figures(area)
   var skipped = Skipped()
@@ -315,6 +324,11 @@ pub fn review(take registry: Registry, period: Period, criteria: Criteria) -> Re
 
   // No area is accused for lacking an extra year of population.
   claim every at, area in grouped { country.spares_lacked_years(result.areas[at].findings, area) }
+
+  // An area that has `lowest_rate` percent of its norm is never said to have too few. The norm is
+  // worked out from all the other areas.
+  claim every at, area in grouped { country.spares_lowest_rate(result.areas[at].findings, area) }
+  claim identical(country.norms.country, grouped)
 
   all = areas.group(registry, period)
   checker = Country.of(registry, all, period, criteria)

@@ -24,6 +24,11 @@ spec fn Country.justifies_balance(self, finding: Finding, figures: Figures) -> B
     and balance.is_justified(finding, @books(figures, span), @criteria)
 }
 
+spec fn Country.justifies_too_few(self, finding: Finding, area: Area, figures: Figures) -> Bool {
+  @norms.justifies(finding, area, :birth, @delay_for_norm(figures.births), @criteria)
+    or @norms.justifies(finding, area, :death, @delay_for_norm(figures.deaths), @criteria)
+}
+
 // Each of these names its own kinds of finding, so one kind can't pass as another.
 spec fn Country.justifies(self, finding: Finding, area: Area, figures: Figures) -> Bool {
   @justifies_monthly(finding, figures.counts, figures.births)
@@ -32,6 +37,7 @@ spec fn Country.justifies(self, finding: Finding, area: Area, figures: Figures) 
       and totals.is_about_covered(finding, @period, figures.population_years))
     or @justifies_balance(finding, figures)
     or heaping.is_justified(finding, figures.counts, @criteria)
+    or @justifies_too_few(finding, area, figures)
 }
 
 spec fn Country.misses_no_month(self, found: [Finding], counts: Counts, series: Series) -> Bool {
@@ -51,12 +57,18 @@ spec fn Country.misses_no_span(self, found: [Finding], figures: Figures) -> Bool
   }
 }
 
+spec fn Country.misses_no_year(self, found: [Finding], area: Area, figures: Figures) -> Bool {
+  @norms.misses_none(found, area, :birth, @delay_for_norm(figures.births), @criteria)
+    and @norms.misses_none(found, area, :death, @delay_for_norm(figures.deaths), @criteria)
+}
+
 spec fn Country.misses_none(self, found: [Finding], area: Area, figures: Figures) -> Bool {
   @misses_no_month(found, figures.counts, figures.births)
     and @misses_no_month(found, figures.counts, figures.deaths)
     and totals.misses_none_in(found, area, @period, figures.population_years)
     and @misses_no_span(found, figures)
     and heaping.misses_none(found, figures.counts, @period, @criteria)
+    and @misses_no_year(found, area, figures)
 }
 
 spec fn Country.accuses_fairly(self, found: [Finding], area: Area) -> Bool {
@@ -69,7 +81,7 @@ spec fn Country.overlooks_nothing(self, found: [Finding], area: Area) -> Bool {
   @misses_none(found, area, @figures(area))
 }
 
-// The next three say what must never happen to an area, without going by how it's checked.
+// The next four say what must never happen to an area, without going by how it's checked.
 spec fn spares_right_totals(found: [Finding], area: Area) -> Bool {
   opaque
   (every finding in found { finding.comparison.check != :stated_total })
@@ -112,6 +124,20 @@ spec fn Country.spares_lacked_years(self, found: [Finding], area: Area) -> Bool 
   }
 }
 
+spec fn Country.spares_lowest_rate(self, found: [Finding], area: Area) -> Bool {
+  opaque
+  every finding in found {
+    every event: Event {
+      if finding.comparison.check == :too_few
+          and finding.comparison.subject is :year(measure, year)
+          and measure == event.measure {
+        totals.true_area_total(area, measure, year) * 100
+          < @norms.norm(area, event, year) * @criteria.lowest_rate
+      }
+    }
+  }
+}
+
 // The findings are just the national totals that aren't the sum of every district's cells.
 spec fn Country.judges_nation(self, found: [Finding], registry: Registry) -> Bool {
   stated = registry.national_totals
@@ -141,4 +167,15 @@ proof fn still_no_month(
 proof fn still_no_span(country: Country, found: [Finding], part: [Finding], figures: Figures) {
   require includes(found, part) and country.misses_no_span(part, figures)
   claim country.misses_no_span(found, figures)
+}
+
+proof fn still_no_year(
+  country: Country,
+  found: [Finding],
+  part: [Finding],
+  area: Area,
+  figures: Figures,
+) {
+  require includes(found, part) and country.misses_no_year(part, area, figures)
+  claim country.misses_no_year(found, area, figures)
 }

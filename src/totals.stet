@@ -204,7 +204,7 @@ pub spec fn is_wrong(district: District, measure: Measure, year: Year) -> Bool {
     and total != true_total(district.counts.entries(), measure, year)
 }
 
-spec fn true_area_total(area: Area, measure: Measure, year: Year) -> Int {
+pub spec fn true_area_total(area: Area, measure: Measure, year: Year) -> Int {
   area.districts.sum(district => true_total(district.counts.entries(), measure, year))
 }
 
