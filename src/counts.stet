@@ -83,8 +83,14 @@ pub fn Counts.population_years(self) -> Set<Year> {
   years
 }
 
+pub spec fn Counts.lacks(self, event: Event) -> Bool {
+  every row: Registration { row.event != event or @get(:registration(row)) == 0 }
+}
+
 // Events of any date count, and a row of zero doesn't.
 pub fn Counts.has_events(self, event: Event) -> Bool {
+  claim result == not @lacks(event)
+
   @cells.any((cell, count) => cell is :registration(row) and row.event == event and count > 0)
 }
 

@@ -18,7 +18,7 @@ import ./ledger { Flows, Late, Span }
 import ./norms { Annals, Norms }
 import ./outstanding
 import ./returns
-import ./series { Series }
+import ./series { Series, no_events_no_history }
 import ./short_months
 import ./totals { Sums, true_total }
 import ./triangle { Triangle }
@@ -64,6 +64,7 @@ fn Country.of(registry: Registry, all: [Area], period: Period, criteria: Criteri
   }
 
   claim identical(result.norms.country, all)
+  claim every event: Event { result.absent.has(event) == nobody_has(event, registry) }
 
   delays = Map.of(Event.all, event => (event, national_delay(registry, event, period)))
   absent = Event.all.filter(event => {
@@ -242,6 +243,26 @@ fn Country.check_figures(
   births + deaths + stated + unbalanced + rounded + too_few
 }
 
+fn Country.short_history(self, area: ProofOnly<Area>, figures: Figures) -> List<Event> {
+  proved require area.adds_up_to(figures.counts)
+  proved require figures.births.event == :birth and figures.births.is_true_to(figures.counts)
+  proved require figures.deaths.event == :death and figures.deaths.is_true_to(figures.counts)
+  claim @names_the_silent(result, area)
+
+  prove every event: Event {
+    if (every district in area.districts { district.counts.lacks(event) }) {
+      figures.counts.lacks(event)
+    }
+  }
+
+  proof no_events_no_history(figures.births, figures.counts, @criteria.min_size)
+  proof no_events_no_history(figures.deaths, figures.counts, @criteria.min_size)
+  Event.all.filter(event => {
+    series = if event == :birth { figures.births } else { figures.deaths }
+    not @absent.has(event) and not series.has_history(@criteria.min_size)
+  })
+}
+
 // The spans that the period doesn't cover are added to `uncovered`, as each is only counted once.
 fn Country.check_area(self, area: Area, edit uncovered: Set<Span>) -> Section {
   claim spares_small_groups(result.findings, @criteria.min_size)
@@ -251,17 +272,15 @@ fn Country.check_area(self, area: Area, edit uncovered: Set<Span>) -> Section {
   claim @reports_wrong_totals(result.findings, area)
   claim @spares_lacked_years(result.findings, area)
   claim @spares_lowest_rate(result.findings, area)
+  claim @names_the_silent(result.short_history, area)
 
   figures = @figures(area)
   var skipped = Skipped()
   found = @check_figures(area, figures, edit skipped, edit uncovered)
-  var delays = List<(Event, Delay)>(), short_history = List<Event>()
+  var delays = List<(Event, Delay)>()
   for event in Event.all {
     series = if event == :birth { figures.births } else { figures.deaths }
     if series.triangle.total() > 0 { delays.push((event, series.delay)) }
-    if not @absent.has(event) and not series.has_history(@criteria.min_size) {
-      short_history.push(event)
-    }
   }
 
   Section {
@@ -269,7 +288,7 @@ fn Country.check_area(self, area: Area, edit uncovered: Set<Span>) -> Section {
     findings: found,
     skipped,
     delays,
-    short_history,
+    short_history: @short_history(proof_only(area), figures),
   }
 }
 
@@ -329,6 +348,13 @@ pub fn review(take registry: Registry, period: Period, criteria: Criteria) -> Re
   // worked out from all the other areas.
   claim every at, area in grouped { country.spares_lowest_rate(result.areas[at].findings, area) }
   claim identical(country.norms.country, grouped)
+
+  // If some district has births, or deaths, every area that has none is named.
+  claim every event: Event { result.absent.has(event) == nobody_has(event, old registry) }
+  claim result.absent == country.absent
+  claim every at, area in grouped {
+    country.names_the_silent(result.areas[at].short_history, area)
+  }
 
   all = areas.group(registry, period)
   checker = Country.of(registry, all, period, criteria)

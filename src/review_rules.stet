@@ -81,7 +81,7 @@ spec fn Country.overlooks_nothing(self, found: [Finding], area: Area) -> Bool {
   @misses_none(found, area, @figures(area))
 }
 
-// The next four say what must never happen to an area, without going by how it's checked.
+// The next five say what must never happen to an area, without going by how it's checked.
 spec fn spares_right_totals(found: [Finding], area: Area) -> Bool {
   opaque
   (every finding in found { finding.comparison.check != :stated_total })
@@ -136,6 +136,20 @@ spec fn Country.spares_lowest_rate(self, found: [Finding], area: Area) -> Bool {
       }
     }
   }
+}
+
+spec fn Country.names_the_silent(self, named: [Event], area: Area) -> Bool {
+  opaque
+  every event: Event {
+    if not @absent.has(event)
+        and every district in area.districts { district.counts.lacks(event) } {
+      named.has(event)
+    }
+  }
+}
+
+spec fn nobody_has(event: Event, registry: Registry) -> Bool {
+  every _, counts in registry.districts { counts.lacks(event) }
 }
 
 // The findings are just the national totals that aren't the sum of every district's cells.

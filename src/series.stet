@@ -146,6 +146,19 @@ pub fn Series.has_history(self, min_size: Int) -> Bool {
   @months.any(month => month.usual is not none) and @months.sum(month => month.found) >= min_size
 }
 
+pub proof fn no_events_no_history(series: Series, counts: Counts, min_size: Int) {
+  require series.is_true_to(counts) and min_size >= 1
+  claim not counts.lacks(series.event) or not series.has_history(min_size)
+
+  if not counts.lacks(series.event) { return }
+  prove every cell in counts.entries() {
+    if cell.key is :registration(row) and row.event == series.event { cell.value == 0 }
+  }
+
+  prove every month in series.months { month.found == 0 }
+  prove series.months.sum(month => month.found) == 0
+}
+
 pub fn Series.figure(self, month: Size) -> Figure {
   Figure { what: @event.plural, occurred: "{@period.month(month)}", count: @months[month].found }
 }
