@@ -83,7 +83,8 @@ fn counted_in(lines: [Line], source: Source, group: Cohorts) -> Size {
 fn room_for_moves(lines: [Line], span: Span, group: Cohorts, criteria: Criteria) -> Size {
   if criteria.unrecorded_moves == 0 { return 0 }
   people = max(counted_in(lines, :opening, group), counted_in(lines, :closing, group))
-  Size(chance.highest((people * criteria.unrecorded_moves).ceil_div(100) * (span.end - span.start)))
+  moves: Size = (people * criteria.unrecorded_moves).ceil_div(100) * (span.end - span.start)
+  Size(chance.highest(moves))
 }
 
 spec fn calls_unbalanced(finding: Finding, span: Span, group: Cohorts) -> Bool {

@@ -118,10 +118,7 @@ fn total_rate(
   claim result.events == country.sum(area => events_of(area, census, event, year))
 
   var total = Rate {}
-  for done, annals in all {
-    invariant total.people == country[..done].sum(area => people_of(area, census, year))
-    invariant total.events == country[..done].sum(area => events_of(area, census, event, year))
-
+  for annals in all {
     rate = annals.rate(event, year)
     total = Rate { events: total.events + rate.events, people: total.people + rate.people }
   }
@@ -146,13 +143,7 @@ pub fn Norms.of(country: [Area], census: Census, period: Period) -> Norms {
   claim result.period == period
 
   var all = List<Annals>()
-  for done, area in country {
-    invariant all.size == done and every at, annals in all {
-      identical(annals.area, country[at]) and identical(annals.census, census)
-    }
-
-    all.push(Annals.of(area, census))
-  }
+  for area in country { all.push(Annals.of(area, census)) }
 
   var rates = Map<(Event, Year), Rate>()
   for year in full_years(period) {

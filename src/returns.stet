@@ -442,7 +442,9 @@ pub fn check(series: Series, criteria: Criteria) -> List<Finding> {
 
   all = returns(series)
   thin = thin_runs(series, all, criteria)
-  (thin + empty_runs(series, all, thin, criteria)).sorted_by(
-    finding => named_returns(finding, series).0
-  )
+  found = thin + empty_runs(series, all, thin, criteria)
+
+  // Sorting keeps what's true of every finding.
+  prove every finding in found { is_justified(finding, series, criteria) }
+  found.sorted_by(finding => named_returns(finding, series).0)
 }

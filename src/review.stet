@@ -255,6 +255,7 @@ fn Country.short_history(self, area: ProofOnly<Area>, figures: Figures) -> List<
     }
   }
 
+  // A series that has no events is below any minimum size.
   proof no_events_no_history(figures.births, figures.counts, @criteria.min_size)
   proof no_events_no_history(figures.deaths, figures.counts, @criteria.min_size)
   Event.all.filter(event => {
@@ -368,6 +369,15 @@ pub fn review(take registry: Registry, period: Period, criteria: Criteria) -> Re
     invariant every at in 0..done { country.accuses_fairly(sections[at].findings, grouped[at]) }
     invariant every at in 0..done {
       country.overlooks_nothing(sections[at].findings, grouped[at])
+    }
+
+    // The other promises are only here to make the proof quicker.
+    invariant every at in 0..done {
+      country.reports_wrong_totals(sections[at].findings, grouped[at])
+        and spares_right_totals(sections[at].findings, grouped[at])
+        and country.spares_lacked_years(sections[at].findings, grouped[at])
+        and country.spares_lowest_rate(sections[at].findings, grouped[at])
+        and country.names_the_silent(sections[at].short_history, grouped[at])
     }
 
     sections.push(checker.check_area(area, edit uncovered))

@@ -156,7 +156,6 @@ pub proof fn no_events_no_history(series: Series, counts: Counts, min_size: Int)
   }
 
   prove every month in series.months { month.found == 0 }
-  prove series.months.sum(month => month.found) == 0
 }
 
 pub fn Series.figure(self, month: Size) -> Figure {
