@@ -106,9 +106,11 @@
   If it has none, or that's zero, it takes no part, and neither do its events. Nearness goes by the
   years' numbers, so 2020 and 2022 are equally near to 2021.
 - A norm's events count as for a stated total, so a faulty month doesn't take one out of its year.
+- The other areas' figures are believed. So if a large one's population is far too low, it raises
+  the norms of the rest, and sound areas can be said to have too few.
 - The low end of a norm's range is the part of it that the area's slowest usual delay has in by the
   cut-off, with the twelve months weighed equally, then `--lowest-rate` percent of that, and then
-  less luck. Each step rounds down. The high end is as for a month, and is never enforced.
+  less luck. Each step rounds down. The high end is as for a month, but a count above it passes.
 - An area that has no births, or no deaths, is given the whole country's delay for its norm. So is
   one whose own are all misdated or from before `--from`, as no delay is learned from those.
 - Years with too few for the population come last in an area, births first, and then by year.

@@ -25,7 +25,7 @@ Each finding gives the count, the expected range, the discrepancy and the cells:
 
 The report ends with what couldn't be checked. The exit code is 0 for no findings, 1 for some, 2 for
 a bad option or table, and 3 if the output was lost. A thousand districts in 3.3 million rows take
-under 2 seconds and about 450 MB.
+a few seconds and about 450 MB.
 
 ## Tables
 
@@ -48,6 +48,7 @@ An age is like `42`, `40-44`, `85+` or `unknown`.
 | `--min-size 30` | A smaller group gets arithmetic checks only. |
 | `--variation 25` | The percent by which seasons and trends may really move a month. Lower it to find smaller gaps. |
 | `--unrecorded-moves 0` | The percent of people who may move in a year without being in the migration table. |
+| `--lowest-rate 30` | The least percent of the other areas' birth or death rate that an area may really have. With 0, no area has too few for its population. |
 | `--delays` | Also prints the reporting delays that were learned. |
 
 ## Findings
@@ -79,10 +80,21 @@ year that half of the areas or more have lost is taken for an extra one, and is 
 |-|-|
 | rounded ages | Too many of a year's mothers, deaths or population have an age that ends in 0 or 5. |
 | missing events | A month of occurrence has fewer events than even the district's slowest usual delay explains. |
-| missing return | Too little was registered in a month, and it hasn't come in since. |
+| missing return | Too little was registered in a month, and it hasn't come in since. Empty returns in a row are judged as one group, if some are too small to judge alone. |
 | likely placeholder month | A January, June, July or December is far above both the usual month and its neighbors. |
+| too few for the population | A year's births or deaths are below `--lowest-rate` percent of the area's norm, after allowing for its slowest usual delay. |
 
 A statistical range also allows four standard deviations for luck.
+
+An area's *norm* is its population, times the other areas' events that year, divided by their
+population. Each population is that of the area's nearest general or own year, and only years that
+the period covers from January to December are judged. Ages aren't allowed for, so only a gross
+shortfall shows. A small area's thin returns pass unless they're empty.
+
+An area has too little history of births, or of deaths, if its months have no usual size, or together
+hold fewer events than the minimum size. Its empty returns then can't be judged together, so it's
+named under "Not checked", though it's still compared with its norm. If the events table has no
+births at all, or no deaths, one line says so instead.
 
 ## What's proved
 
@@ -96,11 +108,18 @@ them.
 - **Nothing is called deficient if it fits the delay that was learned.** A short month has fewer
   events than the slowest usual delay would have brought. Missing returns hold fewer than is
   typical, even after taking off all that this delay may still have out. Those counts are the
-  tables' own, less any events from before `--from`. Learning the delay and a month's usual size is
-  only tested, and so is sparing the pause between an office's batches.
+  tables' own, less any events from before `--from`. A year with too few for its population has
+  fewer than the slowest usual delay would have brought of its norm. Learning the delay and a
+  month's usual size is only tested, and so are sparing the pause between an office's batches and
+  giving the country's delay to an area that has none.
 - **No statistical finding is about a group below the minimum size.** For rounded ages, that's the
   people whom the tables give a single age in the tested range. For a month or a return it's the
-  usual size, and working out a month's is only tested.
+  usual size, and working out a month's is only tested. For a run of empty returns it's the sum of
+  theirs, and for a year with too few it's the norm.
+- **An area that has `--lowest-rate` percent of its norm is never said to have too few for its
+  population.** The norm is the one that's defined above, rounded down, from the tables' own counts.
+- **If some area has births, or deaths, every area that has none is listed as having too little
+  history of them.** Which other areas are listed is only tested, and so is printing the list.
 - **Figures that could all be true are never said to break the population arithmetic,** whichever
   years of birth the people in the cells have, and whichever events of a doubtful year belong to the
   span. That includes unrecorded moves up to `--unrecorded-moves` a year, and late registrations up
@@ -125,6 +144,11 @@ them.
   - an empty month of the minimum size, if 18 events were due after allowing for seasons
   - empty returns like that between sound ones, unless they're taken to be only late. Deciding
     that is only tested
+  - a run of empty returns that only reaches the minimum size together, or at least one of them, if
+    18 events were usual and due after allowing for seasons. The area has to have enough history,
+    and the run mustn't be taken to be only late. Deciding those is only tested
+  - a full year whose norm is of the minimum size, and whose count is below `--lowest-rate` percent
+    of the part that's due, beyond luck
   - a year of the minimum size, if more than 22% are round beyond luck and no band has any of the
     tested ages. So `100+` is covered, but with `85+` a population's rounding is only tested
   - a January, June, July or December of the minimum size that's above the usual month and both its
@@ -133,8 +157,8 @@ them.
   given. Which cells are listed, and the range that's printed, are otherwise only tested.
 
 Also only tested: reading the tables and stopping at a bad row, the options, the odds behind "luck",
-months and returns that are thin but not empty being found, the order of the findings, the list of
-what wasn't checked, and printing. The tests use examples, generated tables and lives, and the
+months and returns that are thin but not empty being found, the order of the findings, that no return
+is reported twice, the counts of what wasn't checked, and printing. The tests use examples, generated tables and lives, and the
 made-up country, where every planted fault has to be found and nothing else. Overflow and indexes
 are checked at run time, and would stop the program. None of it has been tried on a real registry's
 data.
