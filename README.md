@@ -91,10 +91,10 @@ population. Each population is that of the area's nearest general or own year, a
 the period covers from January to December are judged. Ages aren't allowed for, so only a gross
 shortfall shows. A small area's thin returns pass unless they're empty.
 
-An area has too little history of births, or of deaths, if its months have no usual size, or together
-hold fewer events than the minimum size. Its empty returns then can't be judged together, so it's
-named under "Not checked", though it's still compared with its norm. If the events table has no
-births at all, or no deaths, one line says so instead.
+An area has too little history of births, or of deaths, if its months have no usual size, or
+together hold fewer events than the minimum size. Its empty returns then can't be judged together,
+so it's named under "Not checked", though it's still compared with its norm. If the events table has
+no births at all, or no deaths, one line says so instead.
 
 ## What's proved
 
@@ -157,8 +157,8 @@ them.
   given. Which cells are listed, and the range that's printed, are otherwise only tested.
 
 Also only tested: reading the tables and stopping at a bad row, the options, the odds behind "luck",
-months and returns that are thin but not empty being found, the order of the findings, that no return
-is reported twice, the counts of what wasn't checked, and printing. The tests use examples, generated tables and lives, and the
-made-up country, where every planted fault has to be found and nothing else. Overflow and indexes
-are checked at run time, and would stop the program. None of it has been tried on a real registry's
-data.
+months and returns that are thin but not empty being found, the order of the findings, that no
+return is reported twice, the counts of what wasn't checked, and printing. The tests use examples,
+generated tables and lives, and the made-up country, where every planted fault has to be found and
+nothing else. Overflow and indexes are checked at run time, and would stop the program. None of it
+has been tried on a real registry's data.

@@ -175,7 +175,7 @@ test "one of 10 deaths a month that dates them all January only lacks its last r
 type Years = Int where 1 <= it <= 10
 type PlaceholderMonth = Int where it == 1 or it == 6 or it == 7 or it == 12
 
-test "a small district's months are spared and a large one's found, whichever placeholders they write" (
+test "a small district's months are spared and a large one's found, whatever the placeholders" (
   written: [PlaceholderMonth; 4],
   years: Years,
 ) {
