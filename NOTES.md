@@ -1,11 +1,7 @@
 # Notes
 
 ## Open questions
-- **Should a month's delay also be learned from events before `--from`?** Today only the room for
-  late registrations goes by those. So if a third of a yearly office's events take 15 to 26 months,
-  and the period's own have only had time to show 23, a true month can be called short. A January
-  that has its late events before its neighbors do can likewise be called a placeholder month.
-  Mending it would take away some of today's findings, which are to stay.
+None.
 
 ## Rules that must always hold
 1. Combining districts preserves every count exactly.
@@ -28,6 +24,10 @@
 11. No run of empty returns, and no year with too few for the population, is reported if it's a
     group below the minimum size, or if its shortfall fits the usual delay.
 12. If some area has births, or deaths, every area that has none is named in the report.
+13. The figures in the line that says where an area's rounding is worst are the named district's own.
+14. That line makes no finding of rounded ages come or go, and changes no count, range or cell.
+15. Where events from before `--from` show longer waits, a month is given that long. But one stray
+    old date doesn't excuse a lost month.
 
 ## Other rules that a user would notice
 - A month is a placeholder if it's blank, its year is 0000 or 9999, or its month isn't 01 to 12.
@@ -80,6 +80,9 @@
   its neighbors to spare a hard winter.
 - Rounding is tested at ages 23 to 97, and 18 to 47 for mothers. Up to 22% may end in 0 or 5 before
   luck is allowed for. Ages in bands aren't tested for it.
+- A combined area's finding of rounded ages names the district with the highest share, however few
+  ages it has. A round age that the area's bands hide is left out for all of its districts, and so
+  are the two ages on either side.
 - A population is balanced against the area's previous general or own year, however long ago that
   is. A row of zero counts as a row for its year.
 - A district that was abolished, or doesn't exist yet, still needs a row for an extra year to be its
