@@ -56,6 +56,10 @@ An age is like `42`, `40-44`, `85+` or `unknown`.
 Districts that are linked by boundary changes are checked as one area. One fault may show up in
 several findings, as when a lost return also breaks the population arithmetic.
 
+A combined area's finding of rounded ages also says which office to write to, as in `The share is
+highest in Birch: 96 of 120, or 80%.` That goes by the rows that bear each district's name, for the
+finding's year and the ages that it tests. A tie goes to the first in the heading.
+
 A stated total is first compared with its own district's cells, and if all of an area's agree for a
 year and measure, there's no finding. Otherwise, after the year of the area's last boundary change,
 each wrong one is a finding, as in `wrong total: births in 2022 (Ash)`. Up to and in that year they

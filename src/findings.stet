@@ -48,6 +48,9 @@ pub data Figure {
   count: Int,
 }
 
+// How many of a district's own ages were tested for rounding, and how many of those end in 0 or 5.
+pub data Rounding { district: Text, round: Size, tested: Size }
+
 // A count beside the range that it should be in.
 pub data Comparison {
   check: Check,
@@ -57,6 +60,7 @@ pub data Comparison {
   expected: Range,
   group_size: i128 = 0,  // how many people a statistical check rests on
   reason: Text,
+  worst: Rounding? = none,  // the district with the highest share of a combined area's round ages
 }
 
 pub type Finding { pub readonly comparison: Comparison }

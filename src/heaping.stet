@@ -1,13 +1,18 @@
 // Finds ages that bunch on multiples of five, by Whipple's method. In five ages centered on a round
 // one, such as 38 to 42, a fifth of people have the round age, however steeply numbers rise or
 // fall.
+part heaping_districts
+
 import time { Year }
 import ./ages { Age, Ages, unstated }
+import ./areas { Area }
 import ./calendar { Period }
 import ./chance
 import ./counts { Cell, Counted, Counts, Measure }
 import ./criteria { Criteria }
-import ./findings { Comparison, Figure, Finding, Range, Skip, Skipped, spares_small_groups }
+import ./findings {
+  Comparison, Figure, Finding, Range, Rounding, Skip, Skipped, spares_small_groups,
+}
 
 // Real generations differ in size, so the share may be 18% to 22%. The UN rates a Whipple's index
 // of up to 110, which is 22%, as fairly accurate.
@@ -147,6 +152,14 @@ spec fn calls_rounded(finding: Finding, year: Year, measure: Measure) -> Bool {
 
 fn count_at(profile: Profile, age: Age) -> Size { profile.get(Ages.only(age)) else 0 }
 
+fn singles_around(profile: Profile, round: Age) -> Size {
+  count_at(profile, round - 2)
+    + count_at(profile, round - 1)
+    + count_at(profile, round)
+    + count_at(profile, round + 1)
+    + count_at(profile, round + 2)
+}
+
 // Counts the people within two years of a round age. Returns none if more than a few of them may be
 // hidden in a band, as they are where single ages give way to an open group.
 fn people_around(profile: Profile, round: Age) -> Int? {
@@ -154,11 +167,7 @@ fn people_around(profile: Profile, round: Age) -> Int? {
     any ages, count in profile { is_band_over(ages, round - 2, round + 2) and count > 0 }
   }
 
-  single = count_at(profile, round - 2)
-    + count_at(profile, round - 1)
-    + count_at(profile, round)
-    + count_at(profile, round + 1)
-    + count_at(profile, round + 2)
+  single = singles_around(profile, round)
   var banded = 0
   for ages, count in profile {
     invariant banded == 0

@@ -1,3 +1,4 @@
+import ./areas { District }
 import ./fixtures { events, only_district, period, summaries }
 import ./tables
 
@@ -58,4 +59,44 @@ test "a population's ages are tested too, and bands are counted as unchecked" {
   found = check(only_district(registry), period("2021-01", "2021-12"), Criteria {}, edit skipped)
   expect summaries(found) == ["rounded_ages: population in 2021: 80 not 2..43"]
   expect skipped[:small_age_group] == 1
+}
+
+// The one area of these districts, which each have some deaths in 2021, by age.
+fn area_of(districts: [(Str, List<(Str, Int)>)]) -> Area {
+  Area {
+    districts: districts.map(((name, cells)) => {
+      rows = cells.map(((age, count)) => "death,A,{age},2021-03,2021-04,{count}")
+      District { name, counts: only_district(events([rows.join("\n")])) }
+    }),
+    last_change: 2021,
+  }
+}
+
+fn worst_in(area: Area) -> List<Rounding?> {
+  (counts, year) = (area.combined(), period("2021-01", "2021-12"))
+  var skipped = Skipped()
+  found = check(counts, year, Criteria {}, edit skipped)
+  name_worst(found, area, counts, year).map(finding => finding.comparison.worst)
+}
+
+test "shares that differ by less than a float can tell are told apart" {
+  many = 200_000_000_000
+  area = area_of([("Ash", [("60", many), ("61", 1)]), ("Elm", [("60", many + 1), ("61", 1)])])
+  expect worst_in(area) == [Rounding { district: "Elm", round: many + 1, tested: many + 2 }]
+}
+
+test "a district with no tested ages has no share, and one with a single age has" {
+  area = area_of([
+    ("Ash", [("20", 50), ("60", 0)]),
+    ("Elm", [("60", 90), ("61", 10)]),
+    ("Oak", [("65", 1)]),
+  ])
+
+  expect worst_in(area) == [Rounding { district: "Oak", round: 1, tested: 1 }]
+}
+
+test "the area's bands decide which ages count, and not the district's own" {
+  // Elm's band would hide its 60s if it stood alone, but is under a tenth of the area's.
+  area = area_of([("Ash", [("60", 500), ("61", 500)]), ("Elm", [("60", 20), ("58-62", 50)])])
+  expect worst_in(area) == [Rounding { district: "Elm", round: 20, tested: 20 }]
 }

@@ -2,7 +2,7 @@
 import printf
 import unicode
 import ./delay { percent_text }
-import ./findings { Figure, Finding, Range, Skip }
+import ./findings { Figure, Finding, Range, Rounding, Skip }
 import ./review { Review, Section }
 
 fn range_text(range: Range) -> Text {
@@ -18,6 +18,12 @@ fn figure_text(figure: Figure) -> Text {
   "{label}: {figure.count.with_commas()}"
 }
 
+fn worst_text(worst: Rounding) -> Text {
+  district = printf.replace_control_chars(worst.district)
+  share = "{worst.round.with_commas()} of {worst.tested.with_commas()}"
+  "The share is highest in {district}: {share}, or {worst.round * 100 / worst.tested}%."
+}
+
 fn finding_text(finding: Finding) -> Text {
   found = finding.comparison
   discrepancy = finding.discrepancy()
@@ -29,6 +35,7 @@ fn finding_text(finding: Finding) -> Text {
     "    Found {found.observed.with_commas()}, expected {range_text(found.expected)}: {size}.\n"
   )
   text.add("    {found.reason}\n")
+  if found.worst is some(worst) { text.add("    {worst_text(worst)}\n") }
   for cell in found.cells { text.add("      {figure_text(cell)}\n") }
   text
 }

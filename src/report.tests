@@ -143,3 +143,10 @@ test "the largest norm is printed exactly" {
           population 2018: 999,999,999,999
     """
 }
+
+test "the name of the district with the worst rounding can't drive the terminal" {
+  var registry = events(["death,A\u{1b}[2J,60,2018-03,2018-03,40", "death,B,61,2018-03,2018-03,5"])
+  tables.read_boundaries(edit registry, "month,from,to\n2018-06,A\u{1b}[2J,B")
+  whole = text(review.review(registry, first_months(36), Criteria {}), false)
+  expect whole.contains("[2J: 40 of 40, or 100%.\n") and not whole.contains("\u{1b}")
+}
