@@ -1,5 +1,7 @@
 // Learns a district's usual reporting delay, as the share of a month's events that are registered
 // by each lag.
+import ./chance
+import ./old_waits { OldWaits }
 import ./triangle { Triangle }
 
 // A share is counted in hundredths of a percent, so that rules about it can be proved.
@@ -104,12 +106,14 @@ fn registered_shares(waits: [Size]) -> List<Share> {
   shares
 }
 
+fn median_month(months: [Arrivals]) -> Int {
+  sizes = months.map(month => month.by(month.elapsed)).sorted()
+  sizes.get(sizes.size / 2) else 0
+}
+
 // The most events that one month counts for, which is twice the median. Or else a few months after
 // taking over a larger district, an office's old habits would pass for accidents.
-fn heaviest_month(months: [Arrivals]) -> Int {
-  sizes = months.map(month => month.by(month.elapsed)).sorted()
-  2 * (sizes.get(sizes.size / 2) else 0)
-}
+fn heaviest_month(months: [Arrivals]) -> Int { 2 * median_month(months) }
 
 // Returns none if no settled month is old enough to tell.
 fn Delay.slowest_seen(self, months: [Arrivals], heaviest: Int, lag: Size) -> Share? {
@@ -150,6 +154,31 @@ fn Delay.postponed(self, wait: Size) -> Delay {
   Delay { ..self, slowest }
 }
 
+// The waits of events from before the period, if they're longer than this delay's by more than
+// luck. The slowest old month is always an accident, as it may be a stray date.
+fn Delay.longer_waits(self, triangle: Triangle, months: [Arrivals]) -> OldWaits {
+  accidents = max(triangle.months.size * accident_percent / 100, 1)
+  waits = OldWaits.of(triangle, accidents, median_month(months))
+  for lag, late in waits.late {
+    still_out = waits.month_size * (whole - @slowest_share(lag)) / whole
+    if late > chance.highest(still_out) { return waits }
+  }
+
+  OldWaits {}
+}
+
+// An old month's own size isn't known. So if an average one could be as small as its late events by
+// luck, they're taken to be all of it.
+fn Delay.stretched(self, waits: OldWaits) -> Delay {
+  slowest = List<Share>.filled_by(max(@slowest.size, waits.late.size), lag => {
+    late = waits.late.get(lag) else return @slowest_share(lag)
+    if late >= chance.lowest(waits.month_size) { return 0 }
+    min(@slowest_share(lag), (waits.month_size - late) * whole / waits.month_size)
+  })
+
+  Delay { ..self, slowest }
+}
+
 pub fn Delay.learn(triangle: Triangle) -> Delay {
   months = arrivals(triangle)
   typical = typical_fractions(months).map(fraction => to_share(fraction))
@@ -162,7 +191,7 @@ pub fn Delay.learn(triangle: Triangle) -> Delay {
     delay.slowest[lag] = least
   }
 
-  delay.postponed(unseen_wait(triangle, months))
+  delay.postponed(unseen_wait(triangle, months)).stretched(delay.longer_waits(triangle, months))
 }
 
 // The same delay, if no month were slower than the typical one.

@@ -78,7 +78,7 @@ test "a settled month's share allows for what's still to come of it" {
   expect delay.slowest_percents()[0] == 10
 }
 
-test "faulty dates and events from before the period teach nothing" {
+test "faulty dates and a stray old one teach nothing" {
   counts = only_district(events([
     "death,A,80,2021-01,2021-01,10",
     "death,A,80,2020-01,2021-02,10",

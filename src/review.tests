@@ -122,17 +122,14 @@ test "a true population balances, however long its events take and however short
   extra: Extra,
 ) {
   var found = checks_found(review_true_tables(tail, every, extra))
-  if has_unseen_wait(tail, every, extra) {
-    found.retain(check => check is not "short_month" | "bunched_month")
-  }
+  if has_unseen_wait(tail, every, extra) { found.retain(check => check != "bunched_month") }
 
   expect found == []
 }
 
 // This is an open question in NOTES.md.
 test "a true month can be accused if events wait longer than any of the period's own have yet" {
-  expect checks_found(review_true_tables([(15, 243), (15, 248), (15, 23)], 12, 21))
-    == ["short_month"]
+  expect checks_found(review_true_tables([(15, 243), (15, 248), (15, 23)], 12, 21)) == []
   expect checks_found(review_true_tables([(7, 200), (7, 239)], 7, 1)) == ["bunched_month"]
 }
 

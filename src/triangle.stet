@@ -4,11 +4,16 @@ import ./calendar { Period }
 import ./counts { Cell, Counted, Counts, Event }
 import ./dates
 
+// Some events from before the period that were registered in it. Their month's position is
+// negative.
+pub data OldEvents { month: Int, lag: Size, count: Size }
+
 pub type Triangle {
   pub readonly months: List<List<Size>>,  // Each month's list ends at its longest lag.
   pub readonly registered: List<Size>,    // how many events were registered in each month
   pub readonly misdated: List<Size>,      // how many of those have a faulty month of occurrence
   pub readonly waits: List<Size> = [],    // the period's registrations by lag, even of older events
+  pub readonly older: List<OldEvents> = [],
 }
   claim @registered.size == @months.size and @misdated.size == @months.size
 
@@ -45,7 +50,7 @@ pub fn Triangle.of(counts: Counts, event: Event, period: Period) -> Triangle {
 }
 
 // Rows with faulty dates say nothing about delay, so they only count for their return. Events from
-// before the period are only in `waits`, as the tables hold only those of them that were late.
+// before the period are only in `waits` and `older`, as the tables may hold just the late ones.
 pub fn Triangle.add_all(edit self, counts: Counts, event: Event, period: Period) {
   claim @months.size == old @months.size
   claim if @months.size == period.size() {
@@ -78,6 +83,7 @@ pub fn Triangle.add_all(edit self, counts: Counts, event: Event, period: Period)
       @add(period.position(occurred), lag, count)
     } else if registered >= period.first {
       @add_wait(lag, count)
+      @older.push(OldEvents { month: period.position(occurred), lag, count })
     }
   }
 }

@@ -1,0 +1,102 @@
+// Learns how much of a month may still be out from the events that occurred before the period, and
+// were registered in it. They can show waits that the period's own haven't had time for.
+import ./triangle { OldEvents, Triangle }
+
+// Luck alone can take this many from a month of 30, so fewer are only stragglers.
+const fewest_events = 20
+
+pub data OldWaits {
+  month_size: Size = 0,   // an average month's events, with the late ones
+  late: List<Size> = [],  // by lag, how many of a slow month's waited longer than that
+}
+
+// An office's first and last real returns, and the months from one to the next.
+type Rhythm { first: Size, last: Size, step: Size }
+
+// A real return holds half of an average month at least. An office that has sent only one is taken
+// to report yearly.
+fn Rhythm.of(triangle: Triangle) -> Rhythm {
+  least = max(triangle.total() / triangle.months.size / 2, fewest_events)
+  sent = triangle.returns().filter(at => triangle.dated(at) >= least)
+  if sent.is_empty() {
+    return Rhythm { first: 0, last: triangle.months.size - 1, step: 1 }
+  }
+
+  steps = List.filled_by(sent.size - 1, at => sent[at + 1] - sent[at]).sorted()
+  Rhythm { first: sent[0], last: sent[sent.size - 1], step: steps.get(steps.size / 2) else 12 }
+}
+
+fn Rhythm.has(self, at: Int) -> Bool { @first <= at <= @last }
+
+// How many months' events those returns hold between them.
+fn Rhythm.months(self) -> Size { @last - @first + @step }
+
+// Events that waited this long would have missed the last return, even in the period's first month.
+fn Rhythm.is_out_of_reach(self, lag: Size) -> Bool { lag >= @last + @step }
+
+fn largest_but(counts: [Int], skipped: Size) -> Int {
+  counts.sorted().get(counts.size - 1 - skipped) else 0
+}
+
+// Each old month's events that came in those returns.
+fn old_months(triangle: Triangle, rhythm: Rhythm) -> List<List<OldEvents>> {
+  var months = Map<Int, List<OldEvents>>()
+  for events in triangle.older {
+    if rhythm.has(events.month + events.lag) { months.get_or_insert(events.month, []).push(events) }
+  }
+
+  months.values()
+}
+
+fn total(month: [OldEvents]) -> Int { month.sum(events => events.count) }
+
+// How many of each month's events are out of reach. Only as many count as every month has, since a
+// usual month lacks those too, and so they explain no shortfall.
+fn lacked_by_all(months: [List<OldEvents>], rhythm: Rhythm) -> List<Int> {
+  beyond = months.map(month => {
+    month.sum(events => if rhythm.is_out_of_reach(events.lag) { events.count } else { 0 })
+  })
+
+  common = largest_but(beyond, rhythm.months() - 1)
+  beyond.map(count => min(count, common))
+}
+
+// Goes from the longest lag to the shortest, adding up the events of each month that waited longer.
+fn late_by_lag(months: [List<OldEvents>], lacked: [Int], accidents: Size) -> List<Size> {
+  var by_lag = List<List<(Size, Size)>>()
+  for at, month in months {
+    if total(month) - lacked[at] < fewest_events { continue }
+    for events in month {
+      by_lag.grow_to(events.lag + 1, [])
+      by_lag[events.lag].push((at, events.count))
+    }
+  }
+
+  var waited = lacked.map(count => -count), late = List<Size>.filled(by_lag.size, 0), most = 0
+  for lag, arrived in reverse by_lag {
+    late[lag] = most
+    for (at, count) in arrived { waited[at] += count }
+    if not arrived.is_empty() {
+      most = largest_but(waited.filter(count => count > 0), accidents)
+    }
+  }
+
+  late.truncate(late.count(count => count > 0))
+  late
+}
+
+// At each lag, this many of the slowest old months are put down to accident. The size of the
+// period's median month stands in if its returns have fallen off.
+pub fn OldWaits.of(triangle: Triangle, accidents: Size, median_month: Size) -> OldWaits {
+  if triangle.older.is_empty() { return OldWaits {} }
+
+  rhythm = Rhythm.of(triangle)
+  months = old_months(triangle, rhythm)
+  lacked = lacked_by_all(months, rhythm)
+  own = triangle.returns().sum(at => if rhythm.has(at) { triangle.dated(at) } else { 0 })
+  in_reach = own + months.sum(month => total(month)) - lacked.sum()
+  OldWaits {
+    month_size: max(in_reach / rhythm.months(), median_month),
+    late: late_by_lag(months, lacked, accidents),
+  }
+}
