@@ -8,12 +8,13 @@ import ./series { Series }
 const placeholder_months = [1, 6, 7, 12]
 
 // A January, June, July or December of the minimum size, with more events than luck explains beyond
-// the usual month and both of its neighbors, each raised for the seasons.
+// the usual month and both of its neighbors, each raised for the seasons. The later neighbor
+// counts for what it may reach.
 spec fn is_swollen(series: Series, at: Int, criteria: Criteria) -> Bool {
   month = series.months.get(at) else return false
   usual = month.usual else return false
   before = series.months.get(at - 1)?.found else 0
-  after = series.months.get(at + 1)?.found else 0
+  after = series.months.get(at + 1)?.may_reach else 0
   busiest = max(usual, max(before, after))
   (series.period.first.month - 1 + at) % 12 + 1 is 1 | 6 | 7 | 12
     and usual >= criteria.min_size
@@ -44,9 +45,10 @@ fn check_month(series: Series, at: Size, criteria: Criteria) -> Finding? {
     return none
   }
 
-  // A hard winter raises the months on either side too, and a placeholder doesn't.
+  // A hard winter raises the months on either side too, and a placeholder doesn't. The next month
+  // may still lack late events that this one has.
   busiest_neighbor =
-    max(series.months.get(at - 1)?.found else 0, series.months.get(at + 1)?.found else 0)
+    max(series.months.get(at - 1)?.found else 0, series.months.get(at + 1)?.may_reach else 0)
   expected = Range {
     low: chance.lowest(criteria.lowered(month.due(usual))),
     high: chance.highest(criteria.raised(max(usual, busiest_neighbor))),

@@ -24,7 +24,12 @@ const fewest_compared = 30
 const fewest_in_batch = 20
 
 // The lists are indexed by lag, and every later lag has the whole.
-pub type Delay { typical: List<Share>, slowest: List<Share>, registered: List<Share> }
+pub type Delay {
+  typical: List<Share>,
+  slowest: List<Share>,
+  registered: List<Share>,
+  old_waits: OldWaits = OldWaits {},
+}
   // A month that's as far along as the typical one is never behind the slowest.
   claim every lag: Size { share_at(@slowest, lag) <= share_at(@typical, lag) }
 
@@ -49,6 +54,11 @@ pub fn Delay.silence(self) -> Size { @slowest.find_where(share => share > 0) els
 // The share that's typically registered at these lags. Nothing is registered at a negative one.
 pub fn Delay.share_during(self, first: Int, last: Size) -> Share {
   @typical_share(last) - if first <= 0 { 0 } else { @typical_share(first - 1) }
+}
+
+// How large a month may yet become, if its events wait as those from before the period did.
+pub fn Delay.may_reach(self, found: Size, elapsed: Size) -> Size {
+  @old_waits.may_reach(found, elapsed)
 }
 
 pub fn Delay.longest_lag(self) -> Size { @typical.size }
@@ -169,14 +179,14 @@ fn Delay.longer_waits(self, triangle: Triangle, months: [Arrivals]) -> OldWaits 
 
 // An old month's own size isn't known. So if an average one could be as small as its late events by
 // luck, they're taken to be all of it.
-fn Delay.stretched(self, waits: OldWaits) -> Delay {
+fn Delay.stretched(self, take waits: OldWaits) -> Delay {
   slowest = List<Share>.filled_by(max(@slowest.size, waits.late.size), lag => {
     late = waits.late.get(lag) else return @slowest_share(lag)
     if late >= chance.lowest(waits.month_size) { return 0 }
     min(@slowest_share(lag), (waits.month_size - late) * whole / waits.month_size)
   })
 
-  Delay { ..self, slowest }
+  Delay { ..self, slowest, old_waits: waits }
 }
 
 pub fn Delay.learn(triangle: Triangle) -> Delay {

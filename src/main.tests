@@ -256,6 +256,20 @@ test "so does one whose latest events take longer than the period, as its older 
   })
 }
 
+test "a yearly office's months are given as long as those before --from took" with scenarios {
+  // Half of each month's deaths wait 16 months, and then go in the next December's batch.
+  rows = monthly_rows("Ash", 83, at => {
+    var sent = List.filled(28, 0)
+    for wait in [0, 16] { sent[(at + wait + 1).round_up(12) - 1 - at] = 1000 }
+    sent
+  })
+
+  with_events(rows, () => {
+    result = run_command("events.csv --from 2022-01 --as-of 2024-11")
+    expect result.exit_code == 0 and result.stdout.ends_with("\n0 findings.\n")
+  })
+}
+
 test "a district whose population is missing for a year gets one finding" with scenarios {
   with_events("", () => {
     people = "district,year,age,count\nAsh,2021,1,9\nAsh,2021,2,9\nElm,2021,1,5\nElm,2022,2,5"

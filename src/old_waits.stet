@@ -10,6 +10,13 @@ pub data OldWaits {
   late: List<Size> = [],  // by lag, how many of a slow month's waited longer than that
 }
 
+// Late events fill a month up to the average at most. It's given one month more, since a single
+// batch has just one month at its longest lag, which was put down to accident.
+pub fn OldWaits.may_reach(self, found: Size, elapsed: Size) -> Size {
+  late = @late.get(max(elapsed - 1, 0)) else 0
+  max(found, min(found + late, @month_size))
+}
+
 // An office's first and last real returns, and the months from one to the next.
 type Rhythm { first: Size, last: Size, step: Size }
 

@@ -1,3 +1,4 @@
+import ./bunched_months
 import ./criteria { Criteria }
 import ./findings { Skipped }
 import ./fixtures { deaths_series, events, first_months, monthly_rows, only_district }
@@ -37,6 +38,14 @@ test "that doesn't excuse a month that lacks more, or that has had its time" {
   (month, waits, name) = each((9, [(0, 500)], "2022-10"), (3, [(0, 1000)], "2022-04"))
   series = since_2022(35, "", at => yearly(at, if at == month { waits } else { half_late }))
   expect deficient(series) == ["deaths in {name}"]
+}
+
+test "a January may be as far ahead of February as late events explain, and no further" {
+  // Only January's late events were in time for the second batch.
+  prompt = each(1000, 3000)
+  series =
+    since_2022(35, "", at => yearly(at, [(0, if at == 0 { prompt } else { 1000 }), (23, 1000)]))
+  expect bunched_months.check(series, Criteria {}).size == if prompt == 1000 { 0 } else { 1 }
 }
 
 test "a December is waited for if the old ones were as late, even beyond the period's length" {

@@ -106,31 +106,21 @@ fn review_true_tables(tail: Tail, every: Batch, extra: Extra) -> Review {
   review(registry, first_months(60 + extra).part(48, 59 + extra), Criteria {})
 }
 
-// Whether a month's events miss the batch that those of the period's first month were in time for,
-// and so wait longer than any event of the period has yet.
-fn has_unseen_wait(tail: Tail, every: Batch, extra: Extra) -> Bool {
-  tail.any(((wait, count)) => {
-    batch = (48 + wait + 1).round_up(every)
-    (seen, longest) = (batch - 49, wait + every - 1)
-    count > 0 and seen < longest and batch <= 60 + extra < batch + every
-  })
-}
-
 test "a true population balances, however long its events take and however short the period is" (
   tail: Tail,
   every: Batch,
   extra: Extra,
 ) {
-  var found = checks_found(review_true_tables(tail, every, extra))
-  if has_unseen_wait(tail, every, extra) { found.retain(check => check != "bunched_month") }
-
-  expect found == []
+  expect checks_found(review_true_tables(tail, every, extra)) == []
 }
 
-// This is an open question in NOTES.md.
-test "a true month can be accused if events wait longer than any of the period's own have yet" {
+test "no true month is accused if events wait longer than any of the period's own have yet" {
   expect checks_found(review_true_tables([(15, 243), (15, 248), (15, 23)], 12, 21)) == []
-  expect checks_found(review_true_tables([(7, 200), (7, 239)], 7, 1)) == ["bunched_month"]
+  expect checks_found(review_true_tables([(7, 200), (7, 239)], 7, 1)) == []
+}
+
+test "nor is a January whose late events were just in time for the only batch" {
+  expect checks_found(review_true_tables([(11, 255), (11, 255)], 12, each(0..12))) == []
 }
 
 test "one very late event in a village doesn't excuse the lost year of a city that it's joined to" {

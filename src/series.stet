@@ -16,6 +16,7 @@ pub data Month {
   found: Size,  // events registered so far
   usual: Size?,  // events that a month like this has in the end, if there's enough history to say
   share_due: Share,  // the least of those that the usual delay has in by the cut-off
+  may_reach: Size,  // `found`, and what waits from before the period may still add to it
 }
 
 pub fn Month.due(self, usual: Size) -> Size { usual * @share_due / whole }
@@ -136,6 +137,7 @@ pub fn Series.new(
       (rate * days_in(period, month)).round().to_int() else panic("a usual month is finite")
     }),
     share_due: delay.slowest_share(triangle.elapsed(month)),
+    may_reach: delay.may_reach(found[month], triangle.elapsed(month)),
   })
 
   Series { event, period, triangle, delay, months }
