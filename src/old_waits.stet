@@ -20,17 +20,17 @@ pub fn OldWaits.may_reach(self, found: Size, elapsed: Size) -> Size {
 // An office's first and last real returns, and the months from one to the next.
 type Rhythm { first: Size, last: Size, step: Size }
 
-// A real return holds half of an average month at least. An office that has sent only one is taken
-// to report yearly.
+// A real return holds half of an average month at least. If there's only one, the ones before and
+// after it are taken to be just outside the period.
 fn Rhythm.of(triangle: Triangle) -> Rhythm {
-  least = max(triangle.total() / triangle.months.size / 2, fewest_events)
+  size = triangle.months.size
+  least = max(triangle.total() / size / 2, fewest_events)
   sent = triangle.returns().filter(at => triangle.dated(at) >= least)
-  if sent.is_empty() {
-    return Rhythm { first: 0, last: triangle.months.size - 1, step: 1 }
-  }
+  if sent.is_empty() { return Rhythm { first: 0, last: size - 1, step: 1 } }
 
+  (first, last) = (sent[0], sent[sent.size - 1])
   steps = List.filled_by(sent.size - 1, at => sent[at + 1] - sent[at]).sorted()
-  Rhythm { first: sent[0], last: sent[sent.size - 1], step: steps.get(steps.size / 2) else 12 }
+  Rhythm { first, last, step: steps.get(steps.size / 2) else max(first + 1, size - first) }
 }
 
 fn Rhythm.has(self, at: Int) -> Bool { @first <= at <= @last }

@@ -121,6 +121,7 @@ test "no true month is accused if events wait longer than any of the period's ow
 
 test "nor is a January whose late events were just in time for the only batch" {
   expect checks_found(review_true_tables([(11, 255), (11, 255)], 12, each(0..12))) == []
+  expect checks_found(review_true_tables([(7, 255), (39, 255), (7, 255), (22, 255)], 8, 2)) == []
 }
 
 test "one very late event in a village doesn't excuse the lost year of a city that it's joined to" {
