@@ -174,7 +174,7 @@ fn Delay.longer_waits(self, triangle: Triangle, months: [Arrivals]) -> OldWaits 
     if late > chance.highest(still_out) { return waits }
   }
 
-  OldWaits {}
+  OldWaits { ..waits, late: [] }
 }
 
 // An old month's own size isn't known. So if an average one could be as small as its late events by
@@ -206,6 +206,18 @@ pub fn Delay.learn(triangle: Triangle) -> Delay {
 
 // The same delay, if no month were slower than the typical one.
 pub fn Delay.steady(self) -> Delay { Delay { ..self, slowest: @typical } }
+
+// The other shares leave out the events that every month still lacks, as a usual month does. These
+// count them, for the lags that fit in a period of this many months.
+pub fn Delay.of_all_events(self, months: Size) -> Delay {
+  (size, beyond) = (@old_waits.month_size, @old_waits.beyond)
+  if beyond == 0 { return self }
+  slowest = List<Share>.filled_by(max(@slowest.size, months), lag => {
+    @slowest_share(lag) * size / (size + beyond)
+  })
+
+  Delay { ..self, slowest }
+}
 
 // Makes it usual for a month to be as slow as another delay's slowest.
 pub fn Delay.allow_for(edit self, other: Delay) {

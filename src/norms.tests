@@ -57,6 +57,29 @@ test "an area with no delay of its own has the whole country's" {
     == ["too_few: deaths in 2018: 0 not 285..1657", "too_few: deaths in 2019: 0 not 53..862"]
 }
 
+test "an area isn't short of the events that its old months show to take longer than the period" {
+  // Both have 1,000 deaths a month. Few or none of B's are prompt, and the rest take 30 months.
+  (prompt, people) = (each(0, 100), each(100_000, 1_000_000))
+  rows = [
+    monthly_rows("A", 60, _ => [1000]),
+    monthly_rows("B", 60, _ => [prompt] + List.filled(29, 0) + [1000 - prompt]),
+  ]
+
+  // With ten times the people, even B's prompt ones are too few.
+  registry = with_people(events(rows), "A,2022,,100000\nB,2022,,{people}")
+  expect too_few(registry, period("2022-01", "2022-12"), Criteria {})[1]
+    == if prompt > 0 and people > 100_000 {
+      ["too_few: deaths in 2022: 1200 not 3360..151552"]
+    } else {
+      []
+    }
+}
+
+test "one stray old date doesn't excuse a year with none" {
+  stray = "death,B,,{each("1911-11", "2018-06")},2019-12,5000"
+  expect found_in_b(stray, "A,2019,,100000\nB,2019,,50000") == [norm_of_600]
+}
+
 test "these findings come last in an area" {
   registry = events(["death,A,,2019-05,2019-05,1200", "birth,B,,,2019-05,1"])
   reviewed = review.review(

@@ -8,6 +8,8 @@ const fewest_events = 20
 pub data OldWaits {
   month_size: Size = 0,   // an average month's events, with the late ones
   late: List<Size> = [],  // by lag, how many of a slow month's waited longer than that
+  // the events that an average month has too, but that none of the period's has yet
+  beyond: Size = 0,
 }
 
 // Late events fill a month up to the average at most. It's given one month more, since a single
@@ -105,5 +107,6 @@ pub fn OldWaits.of(triangle: Triangle, accidents: Size, median_month: Size) -> O
   OldWaits {
     month_size: max(in_reach / rhythm.months(), median_month),
     late: late_by_lag(months, lacked, accidents),
+    beyond: lacked.sum() / rhythm.months(),
   }
 }

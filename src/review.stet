@@ -197,9 +197,11 @@ fn Country.check_balance(
   found
 }
 
-// An area that has no events to learn a delay from is given the whole country's.
-fn Country.delay_for_norm(self, series: Series) -> read Delay {
-  if series.triangle.total() > 0 { series.delay } else { @delays[series.event] }
+// An area that has no events of the period to learn a delay from is also given the whole country's.
+fn Country.delay_for_norm(self, series: Series) -> Delay {
+  var delay = series.delay.of_all_events(@period.size())
+  if series.triangle.total() == 0 { delay.allow_for(@delays[series.event]) }
+  delay
 }
 
 fn Country.check_norms(self, area: Area, figures: Figures) -> List<Finding> {
