@@ -5,7 +5,7 @@ part heaping_districts
 
 import time { Year }
 import ./ages { Age, Ages, unstated }
-import ./areas { Area }
+import ./areas { Area, District }
 import ./calendar { Period }
 import ./chance
 import ./counts { Cell, Counted, Counts, Measure }
@@ -51,6 +51,26 @@ spec fn look_up(by_year: Profiles, year: Year, measure: Measure, ages: Ages) -> 
   profile.get(ages) else 0
 }
 
+// The people whose band of ages takes in some of the five around a round one.
+spec fn in_bands(cells: [Counted], year: Year, measure: Measure, round: Int) -> Int {
+  cells.sum(cell => {
+    if ages_in(cell.key, year, measure) is some(ages) and is_band_over(ages, round - 2, round + 2) {
+      cell.value
+    } else {
+      0
+    }
+  })
+}
+
+spec fn banded_in(profile: [MapEntry<Ages, Size>], round: Int) -> Int {
+  profile.sum(each => if is_band_over(each.key, round - 2, round + 2) { each.value } else { 0 })
+}
+
+spec fn look_up_bands(by_year: Profiles, year: Year, measure: Measure, round: Int) -> Int {
+  profile = by_year.get((year, measure)) else return 0
+  banded_in(profile.entry_list(), round)
+}
+
 fn profiles(counts: Counts, period: Period) -> Profiles {
   claim every key, _ in result { is_reviewed(key.0, key.1, period) }
   claim every key: (Year, Measure, Ages) {
@@ -59,8 +79,22 @@ fn profiles(counts: Counts, period: Period) -> Profiles {
     }
   }
 
+  claim every key: (Year, Measure, Age) {
+    if is_reviewed(key.0, key.1, period) {
+      look_up_bands(result, key.0, key.1, key.2) == in_bands(counts.entries(), key.0, key.1, key.2)
+    }
+  }
+
   var by_year = Profiles()
   for cell, count in counts.cells {
+    invariant every key: (Year, Measure, Age) {
+      if is_reviewed(key.0, key.1, period) {
+        look_up_bands(by_year, key.0, key.1, key.2)
+            + in_bands(_rest.entry_list(), key.0, key.1, key.2)
+          == in_bands(counts.entries(), key.0, key.1, key.2)
+      }
+    }
+
     invariant every key: (Year, Measure, Ages) {
       if is_reviewed(key.0, key.1, period) {
         look_up(by_year, key.0, key.1, key.2) + people(_rest.entry_list(), key.0, key.1, key.2)
@@ -133,6 +167,31 @@ spec fn is_heaped(counts: Counts, year: Year, measure: Measure) -> Bool {
   )
 }
 
+spec fn five_around(counts: Counts, year: Year, measure: Measure, round: Int) -> Int {
+  people_aged(counts, year, measure, round - 2)
+    + people_aged(counts, year, measure, round - 1)
+    + people_aged(counts, year, measure, round)
+    + people_aged(counts, year, measure, round + 1)
+    + people_aged(counts, year, measure, round + 2)
+}
+
+// A round age is tested, with the two on either side, unless bands hide it.
+spec fn is_tested(counts: Counts, year: Year, measure: Measure, round: Int) -> Bool {
+  youngest(measure) <= round <= oldest(measure)
+    and round % 5 == 0
+    and in_bands(counts.entries(), year, measure, round) * 10
+      <= five_around(counts, year, measure, round)
+}
+
+spec fn is_profile_of(profile: Profile, counts: Counts, year: Year, measure: Measure) -> Bool {
+  (every ages: Ages {
+    (profile.get(ages) else 0) == people(counts.entries(), year, measure, ages)
+  })
+    and every round: Age {
+      banded_in(profile.entry_list(), round) == in_bands(counts.entries(), year, measure, round)
+    }
+}
+
 proof fn five_more(counts: Counts, year: Year, measure: Measure, round: Int) {
   require round - 2 >= youngest(measure) and round % 5 == 0
   claim people_below(counts, year, measure, round + 3)
@@ -148,6 +207,12 @@ proof fn five_more(counts: Counts, year: Year, measure: Measure, round: Int) {
 
 spec fn calls_rounded(finding: Finding, year: Year, measure: Measure) -> Bool {
   finding.comparison.check == :rounded_ages and finding.comparison.subject == :year(measure, year)
+}
+
+spec fn counts_tested_ages(finding: Finding, counts: Counts, year: Year, measure: Measure) -> Bool {
+  finding.comparison.observed == own_round(counts, counts, year, measure, all_fives(measure))
+    and finding.comparison.group_size
+      == own_tested(counts, counts, year, measure, all_fives(measure))
 }
 
 fn count_at(profile: Profile, age: Age) -> Size { profile.get(Ages.only(age)) else 0 }
@@ -167,9 +232,15 @@ fn people_around(profile: Profile, round: Age) -> Int? {
     any ages, count in profile { is_band_over(ages, round - 2, round + 2) and count > 0 }
   }
 
+  claim (result is none)
+    == (banded_in(profile.entry_list(), round) * 10 > singles_around(profile, round))
+  claim if result is some(people) { people == singles_around(profile, round) }
+
   single = singles_around(profile, round)
   var banded = 0
   for ages, count in profile {
+    invariant banded + banded_in(_rest.entry_list(), round)
+      == banded_in(profile.entry_list(), round)
     invariant banded == 0
       or any band, people in profile { is_band_over(band, round - 2, round + 2) and people > 0 }
 
@@ -188,14 +259,13 @@ fn check_profile(
   criteria: Criteria,
   edit skipped: Skipped,
 ) -> Finding? {
-  proved require every ages: Ages {
-    (profile.get(ages) else 0) == people(counts.entries(), year, measure, ages)
-  }
-
+  proved require is_profile_of(profile, counts, year, measure)
   claim if result is some(found) {
     found.spares_small_group(criteria.min_size)
       and calls_rounded(found, year, measure)
       and is_large_enough(counts, year, measure, criteria)
+      and found.comparison.worst is none
+      and counts_tested_ages(found, counts, year, measure)
   }
 
   claim if has_no_bands(counts, year, measure) {
@@ -207,6 +277,8 @@ fn check_profile(
   var group_size = 0, cells = List<Figure>()
   for round in first..last + 5 by 5 {
     invariant group_size <= people_below(counts, year, measure, round - 2)
+    invariant group_size == own_tested(counts, counts, year, measure, round / 5)
+    invariant cells.sum(cell => cell.count) == own_round(counts, counts, year, measure, round / 5)
     invariant if has_no_bands(counts, year, measure) {
       group_size == people_below(counts, year, measure, round - 2)
         and cells.sum(cell => cell.count) == round_below(counts, year, measure, round - 2)
@@ -251,6 +323,7 @@ fn check_profile(
 pub spec fn is_justified(finding: Finding, counts: Counts, criteria: Criteria) -> Bool {
   :year(measure, year) = finding.comparison.subject else return false
   finding.comparison.check == :rounded_ages
+    and counts_tested_ages(finding, counts, year, measure)
     and is_large_enough(counts, year, measure, criteria)
     and (is_heaped(counts, year, measure) or not has_no_bands(counts, year, measure))
 }
@@ -290,6 +363,7 @@ pub fn check(
   claim spares_small_groups(result, criteria.min_size)
   claim every finding in result { is_justified(finding, counts, criteria) }
   claim misses_none(result, counts, period, criteria)
+  claim every finding in result { finding.comparison.worst is none }
 
   by_year = profiles(counts, period)
   var found = List<Finding>()

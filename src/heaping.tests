@@ -1,4 +1,3 @@
-import ./areas { District }
 import ./fixtures { events, only_district, period, summaries }
 import ./tables
 

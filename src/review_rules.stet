@@ -36,7 +36,8 @@ spec fn Country.justifies(self, finding: Finding, area: Area, figures: Figures) 
     or (totals.is_justified_in(finding, area)
       and totals.is_about_covered(finding, @period, figures.population_years))
     or @justifies_balance(finding, figures)
-    or heaping.is_justified(finding, figures.counts, @criteria)
+    or (heaping.is_justified(finding, figures.counts, @criteria)
+      and heaping.names_fairly(finding, area, figures.counts))
     or @justifies_too_few(finding, area, figures)
 }
 
