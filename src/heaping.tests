@@ -99,3 +99,24 @@ test "the area's bands decide which ages count, and not the district's own" {
   area = area_of([("Ash", [("60", 500), ("61", 500)]), ("Elm", [("60", 20), ("58-62", 50)])])
   expect worst_in(area) == [Rounding { district: "Elm", round: 20, tested: 20 }]
 }
+
+type Few = Int where 0 <= it <= 4
+
+test "the district that's named is the first with the highest share" (cells: [(Few, Few); 4]) {
+  // The last district makes sure of a finding.
+  all: List<(Int, Int)> = cells.map(((round, other)) => (Int(round), Int(other))) + [(600, 400)]
+  names = ["A", "B", "C", "D", "E"]
+  area = area_of(List.filled_by(5, at => (names[at], [("60", all[at].0), ("62", all[at].1)])))
+
+  // Every size of district divides this, so the shares are whole numbers.
+  scale = 21_000
+  shares = all.map(((round, other)) => if round + other == 0 {
+    -1
+  } else {
+    round * scale / (round + other)
+  })
+
+  at = shares.find(shares.max() else panic("there are five")) else panic("it's one of them")
+  expect worst_in(area)
+    == [Rounding { district: names[at], round: all[at].0, tested: all[at].0 + all[at].1 }]
+}
