@@ -1,6 +1,6 @@
 // Learns how much of a month may still be out from the events that occurred before the period, and
 // were registered in it. They can show waits that the period's own haven't had time for.
-import ./triangle { OldEvents, Triangle }
+import ./triangle { Triangle }
 
 // Luck alone can take this many from a month of 30, so fewer are only stragglers.
 const fewest_events = 20
@@ -8,8 +8,7 @@ const fewest_events = 20
 pub data OldWaits {
   month_size: Size = 0,   // an average month's events, with the late ones
   late: List<Size> = [],  // by lag, how many of a slow month's waited longer than that
-  // the events that an average month has too, but that none of the period's has yet
-  beyond: Size = 0,
+  beyond: Size = 0,       // how many more it has, that take too long for any of the period's months
 }
 
 // Late events fill a month up to the average at most. It's given one month more, since a single
@@ -47,11 +46,15 @@ fn largest_but(counts: [Int], skipped: Size) -> Int {
   counts.sorted().get(counts.size - 1 - skipped) else 0
 }
 
+type OldEvents { lag: Size, count: Size }
+
 // Each old month's events that came in those returns.
 fn old_months(triangle: Triangle, rhythm: Rhythm) -> List<List<OldEvents>> {
   var months = Map<Int, List<OldEvents>>()
-  for events in triangle.older {
-    if rhythm.has(events.month + events.lag) { months.get_or_insert(events.month, []).push(events) }
+  for (month, lag), count in triangle.older {
+    if rhythm.has(month + lag) {
+      months.get_or_insert(month, []).push(OldEvents { lag, count })
+    }
   }
 
   months.values()

@@ -4,16 +4,12 @@ import ./calendar { Period }
 import ./counts { Cell, Counted, Counts, Event }
 import ./dates
 
-// Some events from before the period that were registered in it. Their month's position is
-// negative.
-pub data OldEvents { month: Int, lag: Size, count: Size }
-
 pub type Triangle {
   pub readonly months: List<List<Size>>,  // Each month's list ends at its longest lag.
-  pub readonly registered: List<Size>,    // how many events were registered in each month
-  pub readonly misdated: List<Size>,      // how many of those have a faulty month of occurrence
-  pub readonly waits: List<Size> = [],    // the period's registrations by lag, even of older events
-  pub readonly older: List<OldEvents> = [],
+  pub readonly registered: List<Size>,  // how many events were registered in each month
+  pub readonly misdated: List<Size>,  // how many of those have a faulty month of occurrence
+  pub readonly waits: List<Size> = [],  // the period's registrations by lag, even of older events
+  pub readonly older: Map<(Int, Size), Size> = Map(),  // just those older events, by month and lag
 }
   claim @registered.size == @months.size and @misdated.size == @months.size
 
@@ -83,7 +79,7 @@ pub fn Triangle.add_all(edit self, counts: Counts, event: Event, period: Period)
       @add(period.position(occurred), lag, count)
     } else if registered >= period.first {
       @add_wait(lag, count)
-      @older.push(OldEvents { month: period.position(occurred), lag, count })
+      @older.get_or_insert((period.position(occurred), lag), 0) += count
     }
   }
 }
