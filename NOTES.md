@@ -34,7 +34,7 @@ None.
   So are 1899-12, 1900-01 and 1970-01, if they're before `--from`, and so is any year more than
   120 before `--from`'s.
 - Any other old date, such as 1901-01 or 1911-11, is believed, as a birth may be registered in old
-  age. Such rows aren't reported, and they widen the room for late registrations.
+  age. Such rows aren't reported. They widen the room for late registrations, and may show a wait.
 - A date such as 9999-99 is an arithmetic matter, so it's reported in a group of any size.
 - A group is whatever one test looks at: a month's usual events, those of a run of empty returns, a
   year's norm, or a year's people in the ages that are tested. So a district with 10 deaths a month
@@ -58,6 +58,15 @@ None.
   old enough to compare it with. In a district that has had fewer, it's one of them all.
 - The slowest usual delay is that of the slowest months, leaving out those that hold 3% of events.
   No month counts for more than twice the median one there.
+- Old events, from before `--from`, lower the slowest usual delay if they waited longer than it
+  allows, beyond luck. They never change the typical delay or a month's events. Only those that were
+  registered in the period count, from the office's first real return to its last.
+- At each lag, the old month with the most events still out is put down to accident, or as many as
+  3% of the period's months if that's more. An old month with fewer than 20 events shows no wait.
+- An old month's late events are taken as a share of an average month's registrations. If they're
+  within luck of that, they're taken to be the whole month.
+- Late events that every month of the period lacks alike excuse no short month or missing return.
+  They do lower the part of a norm that's due.
 - An office that has sent just one batch is given a year for its next. One that has sent two is
   given as many more months as the first lost to the start of the period, until a third is due.
 - A combined area may be as slow as the slowest usual delay of any district in it whose months
@@ -78,6 +87,8 @@ None.
   sizes, and every excuse above applies. It adds nothing if one of them is already reported.
 - A swollen June and July hide each other, as do a December and January, since each is compared with
   its neighbors to spare a hard winter.
+- Where old events show longer waits, a swollen month's later neighbor counts with the events that
+  may still be out for it, or were a month ago, up to the size of an average month.
 - Rounding is tested at ages 23 to 97, and 18 to 47 for mothers. Up to 22% may end in 0 or 5 before
   luck is allowed for. Ages in bands aren't tested for it.
 - A combined area's finding of rounded ages names the district with the highest share, however few
@@ -115,7 +126,7 @@ None.
   cut-off, with the twelve months weighed equally, then `--lowest-rate` percent of that, and then
   less luck. Each step rounds down. The high end is as for a month, but a count above it passes.
 - An area that has no births, or no deaths, is given the whole country's delay for its norm. So is
-  one whose own are all misdated or from before `--from`, as no delay is learned from those.
+  one whose own are all misdated or from before `--from`, and it keeps any longer waits of its own.
 - Years with too few for the population come last in an area, births first, and then by year.
 - An area has too little history of births, or of deaths, if its months have no usual size, or
   together hold fewer events than the minimum size. Its empty returns then aren't added up, and it's

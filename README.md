@@ -90,6 +90,20 @@ year that half of the areas or more have lost is taken for an extra one, and is 
 
 A statistical range also allows four standard deviations for luck.
 
+Where events from before `--from` waited longer than the period's own have, a month is given that
+long. That has limits:
+
+- The wait has to show in events that were registered since `--from`, and in two months of
+  occurrence with 20 events each, or more than 3% of the months in a period of 67 or more. So one
+  stray date excuses nothing, however many events have it. But true figures can get a finding if
+  only one old month shows their wait, or none.
+- Two large stray dates, or an old backlog that was cleared once, are believed. A lost month can then
+  pass until it's as old as they were.
+- An old month's size isn't known, so it's taken to be average. If the district has grown a lot, or
+  its slow months are its quiet ones, too little may be allowed.
+- A month's usual size may already lack some of the late events. Then too much is allowed, and a
+  month that has lost some of its events can pass, or rarely one that has lost all.
+
 An area's *norm* is its population, times the other areas' events that year, divided by their
 population. Each population is that of the area's nearest general or own year, and only years that
 the period covers from January to December are judged. Ages aren't allowed for, so only a gross
@@ -113,13 +127,17 @@ them.
   events than the slowest usual delay would have brought. Missing returns hold fewer than is
   typical, even after taking off all that this delay may still have out. Those counts are the
   tables' own, less any events from before `--from`. A year with too few for its population has
-  fewer than the slowest usual delay would have brought of its norm. Learning the delay and a
-  month's usual size is only tested, and so are sparing the pause between an office's batches and
-  giving the country's delay to an area that has none.
+  fewer than the slowest usual delay would have brought of its norm. Learning the delay, with
+  the waits from before `--from`, is only tested. So are learning a month's usual size, sparing the
+  pause between an office's batches and giving the country's delay to an area that has none.
 - **No statistical finding is about a group below the minimum size.** For rounded ages, that's the
   people whom the tables give a single age in the tested range. For a month or a return it's the
   usual size, and working out a month's is only tested. For a run of empty returns it's the sum of
   theirs, and for a year with too few it's the norm.
+- **Where a finding of rounded ages names a district, the figures are that district's own,** for the
+  finding's year and just the ages that it counts. An area of one district names none. Naming it
+  adds or drops no finding, and changes nothing else in one. That a combined area's finding always
+  names one, and that its share is the highest, are only tested.
 - **An area that has `--lowest-rate` percent of its norm is never said to have too few for its
   population.** The norm is the one that's defined above, rounded down, from the tables' own counts.
 - **If some area has births, or deaths, every area that has none is listed as having too little
@@ -156,7 +174,8 @@ them.
   - a year of the minimum size, if more than 22% are round beyond luck and no band has any of the
     tested ages. So `100+` is covered, but with `85+` a population's rounding is only tested
   - a January, June, July or December of the minimum size that's above the usual month and both its
-    neighbors, beyond seasons and luck
+    neighbors, beyond seasons and luck. The later neighbor counts with what old waits may still add
+    to it, and working that out is only tested
 - **Every finding has cells, and a count that's outside its range** by just the discrepancy that's
   given. Which cells are listed, and the range that's printed, are otherwise only tested.
 
