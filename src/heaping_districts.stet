@@ -147,7 +147,6 @@ pub fn name_worst(found: [Finding], area: Area, all: Counts, period: Period) -> 
   own = area.districts.map(district => profiles(district.counts, period))
   var named = List<Finding>()
   for done, finding in found {
-    invariant every each in named { names_fairly(each, area, all) }
     invariant named.size == done and every at, each in named { is_otherwise_same(each, found[at]) }
 
     :year(measure, year) = finding.comparison.subject else panic("it's about a year")

@@ -252,6 +252,7 @@ fn Country.short_history(self, area: ProofOnly<Area>, figures: Figures) -> List<
   proved require figures.deaths.event == :death and figures.deaths.is_true_to(figures.counts)
   claim @names_the_silent(result, area)
 
+  // What all of its districts lack, the area lacks.
   prove every event: Event {
     if (every district in area.districts { district.counts.lacks(event) }) {
       figures.counts.lacks(event)
