@@ -34,7 +34,8 @@ None.
   So are 1899-12, 1900-01 and 1970-01, if they're before `--from`, and so is any year more than
   120 before `--from`'s.
 - Any other old date, such as 1901-01 or 1911-11, is believed, as a birth may be registered in old
-  age. Such rows aren't reported. They widen the room for late registrations, and may show a wait.
+  age. Such rows aren't reported. They widen the room for late registrations, and may show a
+  wait.
 - A date such as 9999-99 is an arithmetic matter, so it's reported in a group of any size.
 - A group is whatever one test looks at: a month's usual events, those of a run of empty returns, a
   year's norm, or a year's people in the ages that are tested. So a district with 10 deaths a month

@@ -97,8 +97,8 @@ long. That has limits:
   occurrence with 20 events each, or more than 3% of the months in a period of 67 or more. So one
   stray date excuses nothing, however many events have it. But true figures can get a finding if
   only one old month shows their wait, or none.
-- Two large stray dates, or an old backlog that was cleared once, are believed. A lost month can then
-  pass until it's as old as they were.
+- Two large stray dates, or an old backlog that was cleared once, are believed. A lost month can
+  then pass until it's as old as they were.
 - An old month's size isn't known, so it's taken to be average. If the district has grown a lot, or
   its slow months are its quiet ones, too little may be allowed.
 - A month's usual size may already lack some of the late events. Then too much is allowed, and a
