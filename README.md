@@ -120,6 +120,11 @@ These hold of the review that's made from any tables, once they've been read. Th
 `review` in src/review.stet and on the functions that it names, and src/review_rules.stet gathers
 them.
 
+Four things are estimated from the tables, and those estimates are only tested: an area's delay,
+with the waits from before `--from`; a month's usual size; whether a thin return is only late; and
+the room that a population is given for late registrations. The rules below take them as given. So
+a poor estimate can still hide a fault or accuse true figures, and REVIEWS.md has cases of both.
+
 - **Combining districts preserves every count.** For every cell, the areas add up to what the
   districts did, and an area's count is the sum of its districts'. Two districts share an area just
   if a chain of boundary changes, from `--from` on, links them.
@@ -127,13 +132,13 @@ them.
   events than the slowest usual delay would have brought. Missing returns hold fewer than is
   typical, even after taking off all that this delay may still have out. Those counts are the
   tables' own, less any events from before `--from`. A year with too few for its population has
-  fewer than the slowest usual delay would have brought of its norm. Learning the delay, with
-  the waits from before `--from`, is only tested. So are learning a month's usual size, sparing the
-  pause between an office's batches and giving the country's delay to an area that has none.
+  fewer than the slowest usual delay would have brought of its norm. Sparing the pause between an
+  office's batches is only tested, and so is giving the country's delay to an area that has none.
 - **No statistical finding is about a group below the minimum size.** For rounded ages, that's the
   people whom the tables give a single age in the tested range. For a month or a return it's the
-  usual size, and working out a month's is only tested. For a run of empty returns it's the sum of
-  theirs, and for a year with too few it's the norm.
+  usual size, for a run of empty returns it's the sum of theirs, and for a year with too few it's
+  the norm. The size is the whole area's, so a district that's named for the worst rounding may be
+  smaller.
 - **Where a finding of rounded ages names a district, the figures are that district's own,** for the
   finding's year and just the ages that it counts. An area of one district names none. Naming it
   adds or drops no finding, and changes nothing else in one. That a combined area's finding always
@@ -142,12 +147,14 @@ them.
   population.** The norm is the one that's defined above, rounded down, from the tables' own counts.
 - **If some area has births, or deaths, every area that has none is listed as having too little
   history of them.** Which other areas are listed is only tested, and so is printing the list.
-- **Figures that could all be true are never said to break the population arithmetic,** whichever
-  years of birth the people in the cells have, and whichever events of a doubtful year belong to the
-  span. That includes unrecorded moves up to `--unrecorded-moves` a year, and late registrations up
-  to the room that's left for them. That room is an estimate, and is only tested, so a district with
-  far more still to come than usual can get a finding. src/truth.stet defines true figures.
-- **A date is only reported if it's impossible or is one of the placeholders in NOTES.md.**
+- **Figures that could all be true are never said to break the population arithmetic, if the events
+  that are still unregistered fit the room that's left for them.** That holds whichever years of
+  birth the people in the cells have, whichever events of a doubtful year belong between the two
+  populations, and with unrecorded moves up to `--unrecorded-moves` a year. The room can be too
+  small even where no more is still to come than usual, as for an office that reports in batches.
+  src/truth.stet defines true figures.
+- **A finding of impossible or placeholder dates is for a month that really has one.** NOTES.md
+  lists the placeholders. The number of such events that it gives is only tested.
 - **If every total that an area's districts state for a year and measure is the sum of that
   district's own cells, none is called wrong.** A finding that names a district has that district's
   figures, and is for a year after the area's last boundary change. The country's total is only
@@ -156,26 +163,29 @@ them.
   totals compared, for the general years and its own, and the country's for the general years.
 - **These are always reported:**
   - a month of occurrence that has an event with a placeholder or impossible date
-  - a stated total for a covered year that isn't the sum of its cells. Up to and in the year of a
-    combined area's last boundary change, that's only if the area's totals don't add up either
-  - a population, or one of its age groups, that's further from balancing than its cells' ranges and
-    the rooms above allow, from one of the area's general or own years to the next. The area has to
-    have a population, the period has to cover the span, and an age group needs a population at
-    both ends of it. If everyone from some group's age up is that far from balancing, the span has
-    a finding too
-  - an empty month of the minimum size, if 18 events were due after allowing for seasons
-  - empty returns like that between sound ones, unless they're taken to be only late. Deciding
-    that is only tested
+  - a stated total that isn't the sum of its cells, if the year's January is in the period or, for a
+    population, if it's a general year or the area's own. Up to and in the year of a combined area's
+    last boundary change, that's only if the area's totals don't add up either
+  - a population that doesn't follow from the one before, even with the room for late registrations
+    and unrecorded moves. That's from one of the area's general or own years to the next, if the
+    area has any population and the period covers all the months between
+  - likewise, an age group that the later population has a row for, if the earlier one has any rows.
+    If everyone from that group's age up doesn't balance, there's a finding for those years too
+  - an empty month whose usual size reaches the minimum, if 18 events were due after allowing for
+    the slowest usual delay and seasons
+  - empty returns like that between sound ones, unless they're taken to be only late. A return
+    that's wholly lost can be taken for a late one, above all in a slow district
   - a run of empty returns that only reaches the minimum size together, or at least one of them, if
     18 events were usual and due after allowing for seasons. The area has to have enough history,
-    and the run mustn't be taken to be only late. Deciding those is only tested
+    and the run mustn't be taken to be only late
   - a full year whose norm is of the minimum size, and whose count is below `--lowest-rate` percent
     of the part that's due, beyond luck
-  - a year of the minimum size, if more than 22% are round beyond luck and no band has any of the
-    tested ages. So `100+` is covered, but with `85+` a population's rounding is only tested
+  - a year of the minimum size, if more than 22% of its ages are round, beyond luck, and no district
+    of the area has a band that takes in a tested age. So `100+` is covered, but with `85+` a
+    population's rounding is only tested
   - a January, June, July or December of the minimum size that's above the usual month and both its
     neighbors, beyond seasons and luck. The later neighbor counts with what old waits may still add
-    to it, and working that out is only tested
+    to it
 - **Every finding has cells, and a count that's outside its range** by just the discrepancy that's
   given. Which cells are listed, and the range that's printed, are otherwise only tested.
 
