@@ -107,3 +107,93 @@ warning. The periods are about five years.
    neighbor's population is ten times too low; recent months whose wait only one old month shows;
    and Ash + Birch, if it's the only area and Birch has an extra census.
 10. Where one of two areas has lost a year's population, that's only counted as an extra year.
+
+## 2027-01-09, second review, of 2de4f8a
+
+Two more bugs were found, and the numbers go on from the review above. The program is as it was
+then, so bugs 1 to 3 still stand. No real data was tried.
+
+Tried:
+- Outages of 6 to 36 months, whole or partial, at the period's start, middle and end.
+- 200 cuts of the sound made-up country, with other periods, mixed age bands, missing years of
+  population, more boundary changes and unrecorded moves. They gave bug 5 and gap 16.
+- About 1,700 true areas with irregular batches, offices on different cycles, a drive for late
+  registrations, or a trend. Four had a finding, all with batches 11 to 13 months apart.
+- 3,570 printed cells, against sums taken from the tables. All agreed.
+- A link, a pipe, its own report as input, closed output, and files that were empty, cut short or
+  not UTF-8. None did harm, though a cut inside the last count can't be seen.
+- 36,000 districts, apart or all in one area, and 200 over 50 years. Each took under 3 s.
+
+This writes the bugs' tables. Each is run with `--from 2019-01`.
+
+```python
+def month(m): return f"{2019 + m // 12}-{m % 12 + 1:02}"
+def write(name, rows):  # district, occurred, registered, count, with months counted from 2019-01
+    with open(name, "w") as file:
+        print("event,district,age,occurred,registered,count", file=file)
+        for d, o, r, n in rows: print(f"death,{d},,{month(o)},{month(r)},{n}", file=file)
+
+def office(by_lag, lost):  # a month's deaths by lag, and the returns that never came
+    return [("Ash", o, o + lag, n) for o in range(-36, 62) for lag, n in by_lag.items()
+            if 0 <= o + lag <= 61 and o + lag not in lost]
+write("4a.csv", office({0: 100, 1: 250, 2: 300, 3: 200, 4: 100, 5: 50, 24: 1}, range(24)))
+write("4b.csv", office({0: 2000, 24: 1}, range(18, 42)))
+
+write("5.csv", [(d, m, m, n) for m in range(60) for d, n in [("Ash", 100), ("Daleby", 200)]])
+with open("5-population.csv", "w") as file:
+    print("district,year,age,count", file=file)
+    for d in ["Ash", "Dale", "Ely"]: print(f"{d},2018,,100000", file=file)
+with open("5-boundaries.csv", "w") as file:
+    print("month,from,to\n2018-07,Dale,Daleby\n2018-07,Ely,Daleby", file=file)
+```
+
+### Bug 4. One late death a month hides two years of lost returns
+
+- **Input:** `4a.csv --as-of 2024-02`. A monthly office has 1,000 deaths a month with the made-up
+  country's slow delay, and one more that waits two years. Every return of 2019 and 2020 is lost,
+  and the 24,024 deaths in them never come.
+- **Right:** `missing return: deaths registered in 2019-01 to 2020-12`, and `missing events` for
+  those years, as there are without `24: 1`. Nothing at all was registered for 24 months, and the
+  next 38 show what's usual.
+- **Got:** `0 findings.` and exit code 0. "Not checked" doesn't name Ash, and only counts 19 months
+  "below the minimum size". With the made-up country's own noise, seasons and 0.3% of stragglers,
+  42 of 100 such districts passed. A yearly population does show the loss, if there is one.
+- A gap in the middle is found, but with the wrong cells and size. In `4b.csv --as-of 2024-02`, the
+  24 returns from 2020-07 to 2022-06 are lost, with 48,024 deaths. The report names only 2020-07 and
+  2022-05 to 2022-06, as 641 and 1,036 too few. It says nothing of the 21 empty returns between.
+
+### Bug 5. A district that was merged before `--from` is accused of having no deaths
+
+- **Input:** `5.csv --as-of 2023-12 --population 5-population.csv --boundaries 5-boundaries.csv`.
+  The last census was in 2018, and Dale and Ely became Daleby that July. Every figure is true, and
+  the death rate is the same everywhere.
+- **Right:** no finding, as there's none if the merger is dated 2019-01. SPEC.md allows for redrawn
+  boundaries, and the boundaries table says where those people went. NOTES.md says that such a
+  change combines nothing, but not that its old districts still owe events.
+- **Got:** ten findings and exit code 1: `too few for the population`, with `Found 0, expected 127
+  to 862`, for Dale and for Ely in each year from 2019 to 2023.
+- With ten more districts and a census of 2023 too, they're still accused for 2019 and 2020. So are
+  the sound made-up country's Dale and Ely with `--from 2022-01`, if its population for 2022 is left
+  out.
+
+### For the owner to decide
+
+Each of these was seen, and README.md or NOTES.md allows all but the first, which neither mentions.
+The first four give no finding and no warning.
+
+11. If a table's option is given twice, as in `--totals births.csv --totals deaths.csv`, the first
+    file is never opened. Its wrong totals pass, with exit code 0.
+12. A city of 2,000 deaths a month registers only half of them for the last two years of five. That
+    passed in 98 of 100 tries, though the same loss for the last 14 months is found.
+13. A slow monthly office of 1,000 a month is renamed, sends one return under its new name, and then
+    nothing for 11 months. It's taken for a new yearly office. Under its old name, that's found.
+14. In a population of 100,000, 52% of the ages from 63 to 97 are round. That passes once a row of
+    600 people aged `65+` is added, and the year isn't counted under "Not checked".
+15. True figures can be called a `likely placeholder month`. A hard winter raises both January and
+    February by 60%, and half of each month's deaths wait a month. With February as the cut-off,
+    January is accused. A month later it isn't.
+16. About one sound district in 1,000 gets `population doesn't add up`, by a person or two, for
+    stragglers that are still out. `demo/make_country.py --clean --seed 6 --more-districts 30` has
+    one.
+17. A hamlet has one death in 2019-03, and 150 from a crash in 2021-08. It's told that its next 30
+    returns are missing, as "about 60 are usual". That sits badly with SPEC.md's minimum size.
