@@ -39,6 +39,29 @@ pub fn monthly_rows(district: Str, months: Int, by_lag: fn(Int) -> List<Int>) ->
   rows + "death,{district},,2018-01,2018-01,0"
 }
 
+// Rows for an office that sends a return every few months. `by_wait` says how many of a month's
+// deaths are ready after each wait, and `moved` when a return's really arrive, if they do.
+pub fn office_rows(
+  district: Str,
+  months: Int,
+  every: Int,
+  by_wait: fn(Int) -> List<Int>,
+  moved: fn(Int) -> Int?,
+) -> Text {
+  rows = monthly_rows(district, months, at => {
+    var sent = List<Int>()
+    for wait, count in by_wait(at) {
+      lag = (moved((at + wait + 1).round_up(every) - 1) else continue) - at
+      sent.grow_to(lag + 1, 0)
+      sent[lag] += count
+    }
+
+    sent
+  })
+
+  rows.lines().filter(row => not row.ends_with(",0")).join("\n")
+}
+
 pub fn first_months(count: Int) -> Period {
   first = month("2018-01")
   Period { first, last: first.plus_months(count - 1) else panic("that's a month") }

@@ -1,6 +1,6 @@
 // These tests run the real main on a simulated machine.
 import server/scenarios { CommandResult, run_command, write_file }
-import ./fixtures { monthly_rows, period }
+import ./fixtures { monthly_rows, office_rows, period }
 
 const events_header = "event,district,age,occurred,registered,count\n"
 
@@ -558,6 +558,79 @@ test "an area that stops is found, unless it's between batches or had barely beg
           Cedar: too little history of deaths to tell if a return is missing
 
         1 finding.
+
+        """,
+    }
+  })
+}
+
+// Ash is a slow monthly office with seasons of 15%. This moves its return for 2022-02.
+fn slow_ash(arrives: Int?) -> Text {
+  sizes = [2300, 2260, 2150, 2000, 1850, 1740, 1700, 1740, 1850, 2000, 2150, 2260]
+  office_rows(
+    "Ash",
+    74,
+    1,
+    at => [10, 25, 30, 20, 10, 5].map(percent => sizes[at % 12] * percent / 100),
+    at => if at == 49 { arrives } else { at },
+  )
+}
+
+// Birch is a quarterly office whose deaths wait up to a year. This moves its batch for 2022-12.
+fn quarterly_birch(arrives: Int?) -> Text {
+  office_rows("Birch", 74, 3, _ => List.filled(12, 100), at => if at == 59 { arrives } else { at })
+}
+
+const five_years = "events.csv --from 2019-01 --as-of 2024-02"
+
+test "a busy season doesn't make up for a slow office's lost return" with scenarios {
+  with_events(slow_ash(none), () => {
+    expect run_command(five_years) == CommandResult {
+      exit_code: 1,
+      stdout: """
+        Checked 1 district, from 2019-01 to 2024-02.
+
+        Ash
+          missing return: deaths registered in 2022-02
+            Found 0, expected 1,234 to 2,499: 1,234 too few.
+            About 1,843 are usual, and later returns don't make up for it.
+              deaths registered 2022-02: 0
+
+        Not checked
+          areas with no population to balance: 1
+          years with too few single ages to test for rounding: 6
+          months of births or deaths with too little history to compare: 62
+          the events table has no births
+
+        1 finding.
+
+        """,
+    }
+  })
+}
+
+test "nor does an office's ordinary next batch make up for a lost one" with scenarios {
+  with_events(quarterly_birch(none), () => {
+    output = run_command(five_years).stdout
+    expect output.contains("missing return: deaths registered in 2022-10 to 2023-02\n")
+    expect output.ends_with("\n1 finding.\n")
+  })
+}
+
+test "their own events do, by coming late" with scenarios {
+  with_events("{slow_ash(50)}\n{quarterly_birch(62)}", () => {
+    expect run_command(five_years) == CommandResult {
+      exit_code: 0,
+      stdout: """
+        Checked 2 districts, from 2019-01 to 2024-02.
+
+        Not checked
+          areas with no population to balance: 2
+          years with too few single ages to test for rounding: 11
+          months of births or deaths with too little history to compare: 124
+          the events table has no births
+
+        0 findings.
 
         """,
     }
