@@ -1,6 +1,7 @@
 import random
 import ./fixtures {
-  days, deaths_series, events, first_months, monthly_rows, monthly_series, only_district, summaries,
+  days, deaths_series, events, first_months, monthly_rows, monthly_series, office_rows,
+  only_district, summaries,
 }
 import ./findings { Skipped }
 import ./short_months
@@ -255,6 +256,46 @@ test "a lost return is found wherever it is, and an office that slows down there
   })
 
   expect subjects(slower).is_empty()
+}
+
+type Weight = Int where 1 <= it <= 9
+type Swing = Int where 0 <= it <= 20
+type CalendarMonth = Int where 0 <= it <= 11
+type Cycle = Int where it is 1 | 2 | 3 | 4 | 6
+type MidPeriod = Int where 12 <= it <= 41
+
+// About 2,000 deaths a month, which `swing` percent of seasons raise around the month `busiest`.
+data Office { waits: [Weight; 6], lags: Lags, every: Cycle, swing: Swing, busiest: CalendarMonth }
+
+// Five years of it, in which the return at one position arrives at another, or never.
+fn Office.moving(self, at: Int, arrives: Int?) -> Series {
+  waits = @waits[..@lags]
+  rows = office_rows(
+    "A",
+    60,
+    @every,
+    month => {
+      season = [100, 87, 50, 0, -50, -87, -100][((month - @busiest).floor_mod(12) - 6).abs()]
+      waits.map(weight => (2000 - season * @swing / 5) * weight / waits.sum())
+    },
+    sent => if sent == at { arrives } else { sent },
+  )
+
+  deaths_series(only_district(events([rows])), first_months(60))
+}
+
+test "a return is missing just if its own events never come, whatever the office and the season" (
+  office: Office,
+  near: MidPeriod,
+  late_by: Lags,
+) {
+  at = (near + 1).round_up(office.every) - 1
+  lost = office.moving(at, none)
+  expect subjects(lost).size == 1
+  (first, last) = named_returns(check(lost, Criteria {})[0], lost)
+  expect at - office.every < first <= at <= last < at + office.every
+  expect subjects(office.moving(at, at + late_by)).is_empty()
+  expect subjects(office.moving(at, at)).is_empty()
 }
 
 // A month of this size may be 35% short by season and luck together.
