@@ -75,13 +75,19 @@ None.
 - A return's count has the events whose month of occurrence is faulty, but not those from before
   `--from`.
 - A thin return isn't missing if half of what it lacks has come since, or may still come. So a slow
-  district's latest return isn't judged until later. Nor is it missing if it has what's typical,
+  district's latest returns aren't judged until later. Nor is it missing if it has what's typical,
   less all that the slowest usual delay may still have out.
+- For an office that reports in batches, that's half of what was due: the run of thin returns less
+  its median pause, and one batch at least. It's never missing a return during that pause.
+- The events that have come since are the run's own that were registered later than is typical,
+  either in two returns in a row within a year, or in all of them, beyond the year before's backlog.
+  Early in the period, the lead that the first returns had on the typical delay may count instead.
+- Where most months of occurrence are empty, events of any month can make up for a return, since
+  they may bear the wrong date.
 - A return that's thin because its events were registered early is reported, though none is lost.
 - A doubtful return is excused. So a slow district's lost return can pass if it's one of the
-  period's first three and the season is busy, or if a fifth of the district's events take years and
-  as many as it lacks may still come.
-- An office that reports in batches is never missing a return during its median pause between them.
+  period's first few, or if a fifth of the district's events take years and as many as it lacks may
+  still come.
 - Short months in a row make one finding, and so do missing returns in a row.
 - An unbroken run of empty returns, of which some are usually below the minimum size, is judged as
   one group at its full length. Variation and luck are allowed once, on the sum of their usual

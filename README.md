@@ -90,6 +90,17 @@ year that half of the areas or more have lost is taken for an extra one, and is 
 
 A statistical range also allows four standard deviations for luck.
 
+Only a return's own events make up for it: those that had occurred by then, and were registered
+later than is typical for months of their size. Half of what it lacks is enough. A month's size is a
+guess, from its own count and from the same month in other years. That has limits:
+
+- Where events wait many months, a loss can pass if the season is busier than in other years, or if
+  the period has no other year to compare. A late return can likewise be accused in a quiet one.
+- Luck blurs it. In a slow district of 100 a month, about 2 in 1,000 lost returns pass, and more do
+  in a smaller one.
+- An office that sends most events at once, and the rest in batches, has no pause to learn. Its next
+  batch can then pass for the events of a lost return.
+
 Where events from before `--from` waited longer than the period's own have, a month is given that
 long. That has limits:
 

@@ -1,17 +1,15 @@
 // Finds months of registration whose return is missing. A slow district's return holds a little of
 // several months of occurrence, so none of those need look short by itself.
+part returns_late
+
 import ./chance
 import ./criteria { Criteria }
 import ./delay { settled_share, whole }
 import ./findings { Comparison, Figure, Finding, Range, spares_small_groups }
 import ./series { Month, Series }
 
-// How long after a thin return a thick one may make up for it.
-const catch_up_months = 12
-
-// `backlog` is the events that had occurred by the month's end, and were registered later. Like
-// `usual` and `dated`, it leaves out those whose month of occurrence is faulty.
-type Return { registered: Int, dated: Size, usual: Size, backlog: Int }
+// Like `usual`, `dated` leaves out the events whose month of occurrence is faulty.
+type Return { registered: Int, dated: Size, usual: Size }
 
 // The events of one month of occurrence that are typically in these returns, in shares of an event.
 spec fn typical_part(series: Series, month: Int, first: Int, last: Int) -> Int {
@@ -63,18 +61,17 @@ spec fn are_returns_of(all: [Return], series: Series) -> Bool {
 fn returns(series: Series) -> List<Return> {
   claim are_returns_of(result, series)
 
-  var backlog = 0, all = List<Return>()
-  for at, lags in series.triangle.months {
-    registered = series.triangle.registered[at]
-    dated = series.triangle.dated(at)
-    backlog += lags.sum() - dated
-    all.push(Return { registered, dated, usual: usual_return(series, at), backlog })
+  var all = List<Return>()
+  for at, registered in series.triangle.registered {
+    all.push(Return {
+      registered,
+      dated: series.triangle.dated(at),
+      usual: usual_return(series, at),
+    })
   }
 
   all
 }
-
-fn Return.surplus(self) -> Int { @dated - @usual }
 
 fn Return.fewest(self, criteria: Criteria) -> i128 { chance.lowest(criteria.lowered(@usual)) }
 
@@ -86,64 +83,6 @@ fn Return.is_thin(self, criteria: Criteria) -> Bool {
   claim never panics
 
   @usual >= criteria.min_size and @registered < @fewest(criteria)
-}
-
-// The most that any two later returns in a row hold beyond the usual. A longer stretch would take a
-// busy season for catching up.
-fn caught_up(later: [Return]) -> Int {
-  soon = later.first_items(catch_up_months)
-  var most = 0
-  for at, each in soon {
-    next = soon.get(at + 1)?.surplus() else 0
-    most = max(most, each.surplus() + max(next, 0))
-  }
-
-  most
-}
-
-// What the usual delay may still bring of these months. The thin tail of settled ones is left out,
-// since it adds up over the years but never comes in one return.
-fn still_to_come(months: [Month]) -> Int {
-  months.sum(month => {
-    usual = month.usual else return 0
-    if month.share_due < settled_share { usual - month.due(usual) } else { 0 }
-  })
-}
-
-// How far the backlog has grown beyond its median in the year before. An office that has become
-// slower for good never sends a thick return, but its events are all there.
-fn held_back(earlier: [Return], last: Return) -> Int {
-  backlogs = earlier.last_items(12).map(each => each.backlog).sorted()
-  last.backlog - (backlogs.get(backlogs.size / 2) else 0)
-}
-
-// How many months an office usually lets pass between the returns that hold most of its events.
-fn usual_pause(all: [Return]) -> Int {
-  var pauses = List<Int>(), pause = 0
-  for each in all {
-    if each.dated * 2 > each.usual { pauses.push(replace(edit pause, 0)) } else { pause += 1 }
-  }
-
-  pauses.sorted().get(pauses.size / 2) else 0
-}
-
-// Thin returns are only late if they're the usual pause between two batches, or if half of what
-// they lack has come since or may still come.
-fn is_only_late(series: Series, all: [Return], first: Size, end: Size) -> Bool {
-  if end - first <= series.delay.silence() and end - first <= usual_pause(all) { return true }
-  lacking = -all[first..end].sum(each => each.surplus())
-  var held = held_back(all[..first], all[end - 1])
-
-  // The backlog starts from none with the period, and grows by itself until the first month is
-  // settled. For three times that long its median is too low, so its growth only counts as far as
-  // the events of the months so far are really there.
-  if not series.delay.is_settled(first / 3) {
-    absent = series.months[..end].sum(month => month.due(month.usual else 0) - month.found)
-    held = min(held, lacking - absent)
-  }
-
-  come_since = max(caught_up(all[end..]), held)
-  (come_since + still_to_come(series.months[..end])) * 2 >= lacking
 }
 
 // The least that the usual delay puts in these returns: what's typical, less what may still be out.
@@ -285,7 +224,8 @@ spec fn is_gap(series: Series, first: Size, end: Size, criteria: Criteria) -> Bo
 
 // This takes `is_only_late` on trust, so that's left to the tests.
 spec fn is_plainly_missing(series: Series, first: Size, end: Size, criteria: Criteria) -> Bool {
-  is_gap(series, first, end, criteria) and not is_only_late(series, returns(series), first, end)
+  is_gap(series, first, end, criteria)
+    and not is_only_late(series, returns(series), first, end, criteria)
 }
 
 // So does this, which is for returns that are only large enough together.
@@ -293,7 +233,7 @@ spec fn is_plainly_silent(series: Series, first: Size, end: Size, criteria: Crit
   is_one_group(series, first, end, criteria)
     and usual_sum(series, first, end) * (100 - criteria.variation) >= 18 * 100
     and is_unexplained(series, first, end, criteria)
-    and not is_only_late(series, returns(series), first, end)
+    and not is_only_late(series, returns(series), first, end, criteria)
 }
 
 spec fn calls_any_missing(finding: Finding, series: Series, first: Int, end: Int) -> Bool {
@@ -356,7 +296,7 @@ fn thin_runs(series: Series, all: [Return], criteria: Criteria) -> List<Finding>
     if end < all.size and all[end].is_thin(criteria) { continue }
     if first < end
         and not fits_usual_delay(series, first, end, criteria)
-        and not is_only_late(series, all, first, end) {
+        and not is_only_late(series, all, first, end, criteria) {
       found.push(describe(series, first, end, all[first..end], criteria))
     }
 
@@ -424,7 +364,7 @@ fn empty_runs(
       if group.is_thin(criteria)
           and not is_reported(reported, series, first, end)
           and not fits_usual_delay(series, first, end, criteria)
-          and not is_only_late(series, all, first, end) {
+          and not is_only_late(series, all, first, end, criteria) {
         found.push(describe(series, first, end, [group], criteria))
       }
     }

@@ -52,22 +52,83 @@ test "a return that came late isn't missing" {
 }
 
 // A prompt office of 32 deaths a day lacks a return of 992, and later ones have more than usual.
-fn is_missed_despite(extra: [(Int, Int)]) -> Bool {
+// The extra deaths are either that return's own, or of the months in which they're registered.
+fn is_missed_despite(extra: [(Int, Int)], are_own: Bool) -> Bool {
+  var by_lag = List.filled(15, 0)
+  for (after, count) in extra { by_lag[after] = count }
   series = monthly_series(60, month => if month == 24 {
-    []
+    if are_own { by_lag } else { [] }
   } else {
-    [32 * days(month) + (extra.first_where(((after, _)) => month == 24 + after)?.1 else 0)]
+    [32 * days(month) + if are_own { 0 } else { by_lag.get(month - 24) else 0 }]
   })
 
   not subjects(series).is_empty()
 }
 
-test "half of a return has to come within a year, in one return or two in a row" {
-  expect not is_missed_despite([(each(2, 12), 520)])
-  expect not is_missed_despite([(6, 260), (7, 260)])
-  expect is_missed_despite([(2, 400)])
-  expect is_missed_despite([(14, 1000)])
-  expect is_missed_despite([(2, 300), (7, 300)])
+test "half of a return's own events have to come, however late and in however many returns" {
+  expect not is_missed_despite([(each(2, 12), 520)], true)
+  expect not is_missed_despite([(6, 260), (7, 260)], true)
+  expect is_missed_despite([(2, 400)], true)
+  expect not is_missed_despite([(14, 1000)], true)
+  expect not is_missed_despite([(2, 300), (7, 300)], true)
+}
+
+test "other months' events don't make up for it, however many there are" {
+  expect is_missed_despite([(each(1, 2, 12, 14), each(400, 520, 1000))], false)
+  expect is_missed_despite([(6, 260), (7, 260)], false)
+  expect is_missed_despite([(2, 300), (7, 300)], false)
+}
+
+test "one hard winter doesn't hide a slow office's lost return" {
+  series = monthly_series(60, month => List.filled_by(6, lag => {
+    if month + lag == 25 { 0 } else if 22 <= month <= 27 { 125 } else { 100 }
+  }))
+
+  expect subjects(series) == ["deaths registered in 2020-02"]
+}
+
+test "nor does the return that follows each August's closing" {
+  series = slow_district(month => if month == 28 {
+    none
+  } else {
+    month + if month % 12 == 7 { 1 } else { 0 }
+  })
+
+  expect subjects(series) == ["deaths registered in 2020-05"]
+}
+
+test "a slow quarterly office's batch may come after the next two" {
+  at = each(5, 14, 32)
+  rows = office_rows(
+    "A",
+    60,
+    3,
+    _ => List.filled(12, 100),
+    sent => sent + if sent == at { 7 } else { 0 },
+  )
+  expect subjects(deaths_series(only_district(events([rows])), first_months(60))).is_empty()
+}
+
+test "a yearly office's lost batch is missing once the next has come without it" {
+  rows = office_rows("A", 62, 12, _ => [1000], sent => if sent == 47 { none } else { sent })
+  expect subjects(deaths_series(only_district(events([rows])), first_months(62)))
+    == ["deaths registered in 2021-01 to 2022-11"]
+}
+
+test "an office that sends some events at once, and the rest in batches, has lost none" {
+  (every, prompt) = (each(2, 3, 6, 12), each(10, 400, 600, 700))
+  series = monthly_series(each(24, 47), month => {
+    wait = every - 1 - month % every
+    if wait == 0 { [1000] } else { [prompt] + List.filled(wait - 1, 0) + [1000 - prompt] }
+  })
+
+  expect subjects(series).is_empty()
+}
+
+test "nor has a slow office whose returns all take longer from its first year on" {
+  (change, longer) = (each(1..12), each(1, 3))
+  expect subjects(slow_district(month => month + if month < change { 0 } else { longer }))
+    .is_empty()
 }
 
 test "an office that reports in batches isn't missing the months between" {

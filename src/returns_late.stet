@@ -1,0 +1,162 @@
+// Tells thin returns that are only late from lost ones. Only their own events make up for them,
+// which are those that had occurred by then, and were registered later than is typical.
+part of returns
+
+// How long after a thin return a thick one may make up for it.
+const catch_up_months = 12
+
+// A month's season is learned from this many years on either side.
+const years_compared = 4
+
+// The part of a month that's typically in the returns from `first` up to just before `end`.
+fn part_in(series: Series, month: Size, first: Size, end: Size) -> F64 {
+  if end <= max(first, month) { return 0.0 }
+  F64(series.delay.share_during(first - month, end - 1 - month)) / F64(whole)
+}
+
+// The month's events that really are in them.
+fn found_in(series: Series, month: Size, first: Size, end: Size) -> F64 {
+  lags = series.triangle.months[month]
+  F64(lags.first_items(max(end - month, 0)).sum() - lags.first_items(max(first - month, 0)).sum())
+}
+
+// How many more events of the first months those returns hold than is typical for their `sizes`.
+fn own_surplus(series: Series, sizes: [F64], first: Size, end: Size) -> F64 {
+  var surplus = 0.0
+  for month, size in sizes {
+    surplus += found_in(series, month, first, end) - size * part_in(series, month, first, end)
+  }
+
+  surplus
+}
+
+fn whole_surplus(sent: [Return]) -> F64 { F64(sent.sum(each => each.dated - each.usual)) }
+
+fn Return.is_pause(self) -> Bool { @dated * 2 <= @usual }
+
+// How many months an office usually lets pass between the returns that hold most of its events.
+fn usual_pause(all: [Return]) -> Int {
+  var pauses = List<Int>(), pause = 0
+  for each in all {
+    if each.is_pause() { pause += 1 } else { pauses.push(replace(edit pause, 0)) }
+  }
+
+  pauses.sorted().get(pauses.size / 2) else 0
+}
+
+// Thin returns in a row. They're missing if more than the part `excused` of what they lack is lost.
+type ThinRun { first: Size, end: Size, excused: F64 }
+
+// A month's usual size, raised or lowered as that month of the year is in other years. Those that
+// aren't settled, or have more than 3% in the run, aren't compared.
+fn ThinRun.seasonal_size(self, series: Series, month: Size, criteria: Criteria) -> F64 {
+  var ratios = List<F64>()
+  for years in -years_compared..=years_compared {
+    other = Size.of(month + 12 * years) else continue
+    usual = series.months.get(other)?.usual else continue
+    if years == 0 or usual == 0 or part_in(series, other, @first, @end) > 0.03 { continue }
+    if not series.delay.is_settled(series.triangle.elapsed(other)) { continue }
+    due = F64(usual) * part_in(series, other, 0, series.months.size)
+    ratios.push(found_in(series, other, 0, series.months.size) / due)
+  }
+
+  usual = series.months[month].usual else 0
+  if ratios.is_empty() { return F64(usual) }
+  ratios.sort()
+  median = (ratios[(ratios.size - 1) / 2] + ratios[ratios.size / 2]) / 2.0
+  (F64(usual) * median).clamp(F64(criteria.lowered(usual)), F64(criteria.raised(usual)))
+}
+
+// How many events a month really had. To favor neither answer, its own count is taken to have lost
+// just what's excused. The more of it belongs in the run, the less that count says, so its season
+// is weighed in for twice that part.
+fn ThinRun.likely_size(self, series: Series, month: Size, criteria: Criteria) -> F64 {
+  in_run = part_in(series, month, @first, @end)
+  due = part_in(series, month, 0, series.months.size) - in_run * @excused
+  if due == 0.0 { return 0.0 }
+  found = found_in(series, month, 0, series.months.size)
+    - found_in(series, month, @first, @end) * @excused
+  (found + 2.0 * in_run * @seasonal_size(series, month, criteria)) / (due + 2.0 * in_run)
+}
+
+// The largest surplus of two later returns in a row. A batch first makes up for its own pause.
+fn ThinRun.caught_up(self, all: [Return], surplus_of: fn(Size, Size) -> F64) -> F64 {
+  var most = 0.0, previous = 0.0, since = @end
+  for at in @end..min(@end + catch_up_months, all.size) {
+    if all[at].is_pause() { continue }
+    surplus = surplus_of(since, at + 1)
+    most = max(most, surplus + max(previous, 0.0))
+    (previous, since) = (surplus, at + 1)
+  }
+
+  most
+}
+
+// How far the office had usually got ahead of its typical delay, at the year before's sound
+// returns.
+fn ThinRun.usual_lead(
+  self,
+  series: Series,
+  all: [Return],
+  sizes: [F64],
+  criteria: Criteria,
+) -> F64 {
+  var leads = List<F64>()
+  for at in max(@first - 12, 0)..@first {
+    if all[at].dated >= criteria.lowered(all[at].usual) {
+      leads.push(own_surplus(series, sizes, 0, at + 1))
+    }
+  }
+
+  leads.sort()
+  leads.get(leads.size / 2) else 0.0
+}
+
+// The part of what the run lacks that its own events have made up for.
+fn ThinRun.part_come_since(self, series: Series, all: [Return], criteria: Criteria) -> F64 {
+  sizes = List.filled_by(@end, month => @likely_size(series, month, criteria))
+  caught_up = @caught_up(all, (first, end) => own_surplus(series, sizes, first, end))
+
+  // An office that has become slower for good never sends a thick return, but its backlog grows.
+  held_back = own_surplus(series, sizes, @end, all.size) + @usual_lead(series, all, sizes, criteria)
+  var come = max(caught_up, held_back)
+
+  // If it did so early in the period, its slower delay is the typical one, and the run only uses up
+  // the lead that the first returns had on that.
+  if not series.delay.is_settled(@first / 3) {
+    come = max(come, own_surplus(series, sizes, 0, @first))
+  }
+
+  lacking = -own_surplus(series, sizes, @first, @end)
+  if come >= lacking { 1.0 } else { come / lacking }
+}
+
+// What the usual delay may still bring of these months, short of overfilling them. The thin tail of
+// settled ones is left out, since it adds up over the years but never comes in one return.
+fn still_to_come(months: [Month], criteria: Criteria) -> F64 {
+  months.sum(month => {
+    usual = month.usual else return 0.0
+    if month.share_due >= settled_share { return 0.0 }
+    F64((criteria.raised(usual) - month.found).clamp(0, usual - month.due(usual)))
+  })
+}
+
+// Thin returns are only late if they're the usual pause between two batches, or if half of what was
+// due in them has come since or may still come.
+fn is_only_late(series: Series, all: [Return], first: Size, end: Size, criteria: Criteria) -> Bool {
+  (length, pause) = (end - first, usual_pause(all))
+  if length <= pause and (end < all.size or length <= series.delay.silence()) { return true }
+
+  // The events of the pause before the next batch weren't due, but one whole batch's were.
+  months_due = min(max(length - pause, pause + 1), length)
+  run = ThinRun { first, end, excused: F64(months_due) / F64(length) / 2.0 }
+  lacking = -whole_surplus(all[first..end])
+  var come = lacking * run.part_come_since(series, all, criteria)
+
+  // Where most months are empty, their events may bear a later month's date.
+  if series.months.count(month => month.found > 0) * 2 < all.size {
+    come = max(come, run.caught_up(all, (from, to) => whole_surplus(all[from..to])))
+  }
+
+  lacking - come - still_to_come(series.months[..end], criteria) <= lacking * run.excused
+}
