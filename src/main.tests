@@ -1,6 +1,6 @@
 // These tests run the real main on a simulated machine.
 import server/scenarios { CommandResult, run_command, write_file }
-import ./fixtures { monthly_rows, office_rows, period }
+import ./fixtures { days, monthly_rows, office_rows, period }
 
 const events_header = "event,district,age,occurred,registered,count\n"
 
@@ -634,6 +634,57 @@ test "their own events do, by coming late" with scenarios {
 
         """,
     }
+  })
+}
+
+// Ash has 60 deaths a day, and loses every return of 2021 and 2022. One death from each of those
+// months is registered two years later.
+fn two_lost_years() -> Text {
+  monthly_rows("Ash", 108, at => {
+    if 36 <= at < 60 { List.filled(24, 0) + [1] } else { [60 * days(at)] }
+  })
+}
+
+test "a few very late deaths don't hide two lost years" with scenarios {
+  (from, years, months) = each(("2019-01", 8, 96), ("2021-01", 6, 72))
+  lost = List.filled_by(24, at => period("2021-01", "2022-12").month(at))
+  with_events(two_lost_years(), () => {
+    expect run_command("events.csv --from {from} --as-of 2026-12") == CommandResult {
+      exit_code: 1,
+      stdout: """
+        Checked 1 district, from {from} to 2026-12.
+
+        Ash
+          missing events: deaths in 2021-01 to 2022-12
+            Found 24, expected 29,314 to 59,388: 29,290 too few.
+            Such a month has about 1,860, and by now at least 100% of them are usually in.
+        {lost.map(month => "      deaths {month}: 1").join("\n")}
+          missing return: deaths registered in 2021-01 to 2022-12
+            Found 0, expected 29,314 to 59,388: 29,314 too few.
+            About 43,800 are usual, and later returns don't make up for it.
+        {lost.map(month => "      deaths registered {month}: 0").join("\n")}
+
+        Not checked
+          areas with no population to balance: 1
+          years with too few single ages to test for rounding: {years}
+          months of births or deaths with too little history to compare: {months}
+          the events table has no births
+
+        2 findings.
+
+        """,
+    }
+  })
+}
+
+test "nor does one a month hide a slow office's first two years" with scenarios {
+  by_wait: List<Int> = [100, 250, 300, 200, 100, 50] + List.filled(18, 0) + [1]
+  rows = office_rows("Ash", 74, 1, _ => by_wait, at => if 12 <= at < 36 { none } else { at })
+  with_events(rows, () => {
+    output = run_command(five_years).stdout
+    expect output.contains("missing events: deaths in 2019-01 to 2020-10\n")
+    expect output.contains("missing return: deaths registered in 2019-01 to 2020-12\n")
+    expect output.ends_with("\n2 findings.\n")
   })
 }
 
