@@ -2,7 +2,7 @@ import ./ages { Ages, unstated }
 import ./calendar { WrittenMonth }
 import ./counts { BoundaryChange, Cell, Count, Registration, max_count }
 import ./criteria { Percent }
-import ./fixtures { events, first_months, month, monthly_rows, period }
+import ./fixtures { events, first_months, month, monthly_rows, office_rows, period }
 import ./report
 import ./tables
 
@@ -137,6 +137,49 @@ test "one very late event in a village doesn't excuse the lost year of a city th
   )
   expect checks_found(review(registry, first_months(60), Criteria {}))
     == ["short_month", "missing_return", "population_total"]
+}
+
+type Start = Int where 0 <= it <= 36
+type Length = Int where 1 <= it <= 24
+type Lags = Int where 1 <= it <= 6
+type Stragglers = Int where 0 <= it <= 3
+
+// Each finding's title and range.
+fn ranges(registry: Registry, months: Int) -> List<Text> {
+  review(registry, first_months(months), Criteria {}).areas[0].findings.map(finding => {
+    found = finding.comparison
+    "{found.check.name}: {found.subject}: {found.expected.low}..{found.expected.high}"
+  })
+}
+
+test "stragglers from lost months change no finding, wherever those months are" (
+  start: Start,
+  length: Length,
+  lags: Lags,
+  stragglers: [(Stragglers, InPeriod); 24],
+) {
+  a_lag = each(20, 400)
+  end = start + length
+  rows = office_rows(
+    "A",
+    84,
+    1,
+    _ => List.filled(lags, a_lag),
+    at => {
+      if start <= at < end { none } else { at }
+    },
+  )
+
+  // They come half a year after the returns resume, or later.
+  late = monthly_rows("A", 84, at => {
+    if not (start <= at <= end - lags) { return [] }
+    (count, wait) = stragglers[at - start]
+    List.filled(end + 6 + wait - at, 0) + [count]
+  })
+
+  without = ranges(events([rows]), 84)
+  expect ranges(events([rows, late]), 84) == without
+  expect length == 1 or without.any(found => found.starts_with("missing_return"))
 }
 
 test "a district of 20 deaths a year is only accused of its lost year, however odd it is" {
