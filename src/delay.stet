@@ -77,11 +77,11 @@ fn Arrivals.by(self, lag: Size) -> Int { @by_lag[min(lag, @by_lag.size - 1)] }
 fn arrivals(triangle: Triangle) -> List<Arrivals> {
   opened = triangle.returns().first() else return []
   var months = List<Arrivals>()
-  for month, lags in triangle.months {
-    is_stragglers = month < opened and lags.sum() * 2 < triangle.months[opened].sum()
-    if is_stragglers or lags.sum() == 0 { continue }
+  for month, size in triangle.telling_sizes() {
+    is_stragglers = month < opened and size * 2 < triangle.months[opened].sum()
+    if is_stragglers or size == 0 { continue }
     var by_lag = List<Int>()
-    for count in lags { by_lag.push(count + (by_lag.last() else 0)) }
+    for count in triangle.months[month] { by_lag.push(count + (by_lag.last() else 0)) }
     months.push(Arrivals { by_lag, elapsed: triangle.elapsed(month) })
   }
 

@@ -70,12 +70,12 @@ fn empty_around(busy: [Size], at: Size, settled: Size) -> F64 {
 // one sample by that, and so doesn't make it usual.
 fn daily_rates(triangle: Triangle, delay: Delay, period: Period) -> List<Sample> {
   var settled = 0, busy = List<Size>()
-  for month, lags in triangle.months {
+  for month, size in triangle.telling_sizes() {
     elapsed = triangle.elapsed(month)
-    is_awaited = lags.sum() == 0 and delay.slowest_share(elapsed) == 0
+    is_awaited = size == 0 and delay.slowest_share(elapsed) == 0
     if is_awaited or not delay.is_settled(elapsed) { continue }
     settled = month + 1
-    if lags.sum() > 0 { busy.push(month) }
+    if size > 0 { busy.push(month) }
   }
 
   if settled < fewest_settled or busy.size < fewest_samples { return [] }

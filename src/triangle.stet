@@ -103,10 +103,45 @@ pub fn Triangle.elapsed(self, month: Size) -> Size { @months.size - 1 - month }
 
 pub fn Triangle.total(self) -> Int { @months.sum(lags => lags.sum()) }
 
-// Whether the months that have any events have this many on average.
+// The first lag by which 90% of the period's events were registered, and after which the next adds
+// under 1%. Events that waited longer are stragglers.
+fn Triangle.reach(self) -> Size {
+  var by_lag = List<Int>()
+  for lags in @months {
+    by_lag.grow_to(lags.size, 0)
+    for lag, count in lags { by_lag[lag] += count }
+  }
+
+  total = by_lag.sum()
+  var so_far = 0
+  for lag, count in by_lag {
+    so_far += count
+    if so_far * 10 >= total * 9 and (by_lag.get(lag + 1) else 0) * 100 < total { return lag }
+  }
+
+  0
+}
+
+fn has_any_by(lags: [Size], lag: Size) -> Bool { lags.first_items(lag + 1).sum() > 0 }
+
+// Each month's events, as far as they show what's usual. One that has only stragglers, and under
+// half of the others' median, has lost the rest, so it counts as empty.
+pub fn Triangle.telling_sizes(self) -> List<Int> {
+  reach = @reach()
+  timely =
+    @months.filter_map(lags => if has_any_by(lags, reach) { lags.sum() } else { none }).sorted()
+  median = timely.get(timely.size / 2) else 0
+  @months.map(lags => if has_any_by(lags, reach) or lags.sum() * 2 >= median {
+    lags.sum()
+  } else {
+    0
+  })
+}
+
+// Whether the months that aren't empty have this many events on average.
 pub fn Triangle.has_months_of(self, size: Int) -> Bool {
-  busy = @months.count(lags => lags.sum() > 0)
-  busy > 0 and @total() / busy >= size
+  busy = @telling_sizes().filter(events => events > 0)
+  busy.size > 0 and busy.sum() / busy.size >= size
 }
 
 // The events of a return that are in `months`.
