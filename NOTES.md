@@ -77,8 +77,9 @@ None.
 - A thin return isn't missing if half of what it lacks has come since, or may still come. So a slow
   district's latest returns aren't judged until later. Nor is it missing if it has what's typical,
   less all that the slowest usual delay may still have out.
-- For an office that reports in batches, that's half of what was due: the run of thin returns less
-  its median pause, and one batch at least. It's never missing a return during that pause.
+- An office that reports in batches is never missing a return during its median pause between them.
+  Once a later batch has come, a longer run needs half of what was due in it: the run less that
+  pause, and one batch at least.
 - The events that have come since are the run's own that were registered later than is typical,
   either in two returns in a row within a year, or in all of them, beyond the year before's backlog.
   Early in the period, the lead that the first returns had on the typical delay may count instead.

@@ -115,6 +115,19 @@ test "a yearly office's lost batch is missing once the next has come without it"
     == ["deaths registered in 2021-01 to 2022-11"]
 }
 
+test "so are its first two of four, or its last two" {
+  (first, name) = each((0, "2018-01 to 2020-11"), (24, "2020-01 to 2021-12"))
+  rows = office_rows(
+    "A",
+    48,
+    12,
+    _ => [20],
+    sent => if first <= sent < first + 24 { none } else { sent },
+  )
+  expect subjects(deaths_series(only_district(events([rows])), first_months(48)))
+    == ["deaths registered in {name}"]
+}
+
 test "an office that sends some events at once, and the rest in batches, has lost none" {
   (every, prompt) = (each(2, 3, 6, 12), each(10, 400, 600, 700))
   series = monthly_series(each(24, 47), month => {

@@ -145,12 +145,15 @@ fn still_to_come(months: [Month], criteria: Criteria) -> F64 {
 // due in them has come since or may still come.
 fn is_only_late(series: Series, all: [Return], first: Size, end: Size, criteria: Criteria) -> Bool {
   (length, pause) = (end - first, usual_pause(all))
-  if length <= pause and (end < all.size or length <= series.delay.silence()) { return true }
+  if length <= pause and length <= series.delay.silence() { return true }
+
+  lacking = -whole_surplus(all[first..end])
+  to_come = still_to_come(series.months[..end], criteria)
+  if end == all.size { return to_come * 2.0 >= lacking }
 
   // The events of the pause before the next batch weren't due, but one whole batch's were.
   months_due = min(max(length - pause, pause + 1), length)
   run = ThinRun { first, end, excused: F64(months_due) / F64(length) / 2.0 }
-  lacking = -whole_surplus(all[first..end])
   var come = lacking * run.part_come_since(series, all, criteria)
 
   // Where most months are empty, their events may bear a later month's date.
@@ -158,5 +161,5 @@ fn is_only_late(series: Series, all: [Return], first: Size, end: Size, criteria:
     come = max(come, run.caught_up(all, (from, to) => whole_surplus(all[from..to])))
   }
 
-  lacking - come - still_to_come(series.months[..end], criteria) <= lacking * run.excused
+  lacking - come - to_come <= lacking * run.excused
 }
