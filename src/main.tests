@@ -1148,6 +1148,85 @@ test "a district that's new after a merger can be named" with scenarios {
   })
 }
 
+test "a district isn't blamed for rounding on one death" with scenarios {
+  rows = """
+    death,Ash,69,2021-03,2021-03,10
+    death,Ash,70,2021-03,2021-03,90
+    death,Ash,71,2021-03,2021-03,10
+    death,Ash,72,2021-03,2021-03,10
+    death,Birch,80,2021-03,2021-03,1
+    """
+  with_events(rows, () => {
+    write_file("boundaries.csv", "month,from,to\n2021-06,Ash,Birch\n")
+    expect run_with_boundaries("--from 2021-01 --as-of 2021-12") == CommandResult {
+      exit_code: 1,
+      stdout: """
+        Checked 2 districts, from 2021-01 to 2021-12.
+        Combined for boundary changes: Ash + Birch
+
+        Ash + Birch
+          rounded ages: deaths in 2021
+            Found 91, expected 3 to 50: 41 too many.
+            Of 121 ages, 75% end in 0 or 5, where about 20% should.
+            The share is highest in Ash: 90 of 120, or 75%.
+              deaths 2021 age 70: 90
+              deaths 2021 age 80: 1
+
+        Not checked
+          areas with no population to balance: 1
+          months of births or deaths with too little history to compare: 24
+          the events table has no births
+          Ash + Birch: too little history of deaths to tell if a return is missing
+
+        1 finding.
+
+        """,
+    }
+  })
+}
+
+test "if no district has enough ages, the finding names none" with scenarios {
+  rows = """
+    death,Ash,70,2021-12,2021-12,29
+    death,Birch,70,2021-12,2021-12,28
+    death,Birch,71,2021-12,2021-12,1
+    death,Birch,unknown,2021-12,2021-12,40
+    death,Ash,70,2022-01,2022-01,29
+    death,Birch,70,2022-01,2022-01,27
+    death,Birch,71,2022-01,2022-01,3
+    """
+  with_events(rows, () => {
+    write_file("boundaries.csv", "month,from,to\n2021-12,Ash,Birch\n")
+    expect run_with_boundaries("--from 2021-12 --as-of 2022-01") == CommandResult {
+      exit_code: 1,
+      stdout: """
+        Checked 2 districts, from 2021-12 to 2022-01.
+        Combined for boundary changes: Ash + Birch
+
+        Ash + Birch
+          rounded ages: deaths in 2021
+            Found 57, expected 0 to 30: 27 too many.
+            Of 58 ages, 98% end in 0 or 5, where about 20% should.
+              deaths 2021 age 70: 57
+          rounded ages: deaths in 2022
+            Found 56, expected 0 to 30: 26 too many.
+            Of 59 ages, 94% end in 0 or 5, where about 20% should.
+            The share is highest in Birch: 27 of 30, or 90%.
+              deaths 2022 age 70: 56
+
+        Not checked
+          areas with no population to balance: 1
+          months of births or deaths with too little history to compare: 4
+          the events table has no births
+          Ash + Birch: too little history of deaths to tell if a return is missing
+
+        2 findings.
+
+        """,
+    }
+  })
+}
+
 test "--lowest-rate is a percent" with scenarios {
   with_events("birth,Ash,unknown,2021-01,2021-01,10", () => {
     result = run_command("events.csv {year_2021} --lowest-rate {each(101, -1)}")
