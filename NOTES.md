@@ -28,6 +28,7 @@ None.
 14. That line makes no finding of rounded ages come or go, and changes no count, range or cell.
 15. Where events from before `--from` show longer waits, a month is given that long. But one stray
     old date doesn't excuse a lost month.
+16. No district is named for rounding on fewer ages than the minimum size.
 
 ## Other rules that a user would notice
 - A month is a placeholder if it's blank, its year is 0000 or 9999, or its month isn't 01 to 12.
@@ -99,9 +100,10 @@ None.
   may still be out for it, or were a month ago, up to the size of an average month.
 - Rounding is tested at ages 23 to 97, and 18 to 47 for mothers. Up to 22% may end in 0 or 5 before
   luck is allowed for. Ages in bands aren't tested for it.
-- A combined area's finding of rounded ages names the district with the highest share, however few
-  ages it has. A round age that the area's bands hide is left out for all of its districts, and so
-  are the two ages on either side.
+- A round age that a combined area's bands hide is left out for all of its districts, and so are the
+  two ages on either side.
+- The district that's named for rounding has the highest share of those that are large enough. That
+  share may be an ordinary one, if the rounding is all in smaller districts.
 - A population is balanced against the area's previous general or own year, however long ago that
   is. A row of zero counts as a row for its year.
 - A district that was abolished, or doesn't exist yet, still needs a row for an extra year to be its

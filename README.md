@@ -58,7 +58,8 @@ several findings, as when a lost return also breaks the population arithmetic.
 
 A combined area's finding of rounded ages also says which office to write to, as in `The share is
 highest in Birch: 96 of 120, or 80%.` That goes by the rows that bear each district's name, for the
-finding's year and the ages that it tests. A tie goes to the first in the heading.
+finding's year and the ages that it tests. Only a district with `--min-size` of those ages can be
+named, and if there's none, the line is left out. A tie goes to the first in the heading.
 
 A stated total is first compared with its own district's cells, and if all of an area's agree for a
 year and measure, there's no finding. Otherwise, after the year of the area's last boundary change,
@@ -153,12 +154,11 @@ a poor estimate can still hide a fault or accuse true figures, and REVIEWS.md ha
 - **No statistical finding is about a group below the minimum size.** For rounded ages, that's the
   people whom the tables give a single age in the tested range. For a month or a return it's the
   usual size, for a run of empty returns it's the sum of theirs, and for a year with too few it's
-  the norm. The size is the whole area's, so a district that's named for the worst rounding may be
-  smaller.
+  the norm. A district that's named for the worst rounding has that many tested ages itself.
 - **Where a finding of rounded ages names a district, the figures are that district's own,** for the
   finding's year and just the ages that it counts. An area of one district names none. Naming it
-  adds or drops no finding, and changes nothing else in one. That a combined area's finding always
-  names one, and that its share is the highest, are only tested.
+  adds or drops no finding, and changes nothing else in one. That one is named if any is large
+  enough, and that its share is the highest of those, are only tested.
 - **An area that has `--lowest-rate` percent of its norm is never said to have too few for its
   population.** The norm is the one that's defined above, rounded down, from the tables' own counts.
 - **If some area has births, or deaths, every area that has none is listed as having too little

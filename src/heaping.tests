@@ -71,11 +71,11 @@ fn area_of(districts: [(Str, List<(Str, Int)>)]) -> Area {
   }
 }
 
-fn worst_in(area: Area) -> List<Rounding?> {
+fn worst_in(area: Area, criteria: Criteria = Criteria {}) -> List<Rounding?> {
   (counts, year) = (area.combined(), period("2021-01", "2021-12"))
   var skipped = Skipped()
-  found = check(counts, year, Criteria {}, edit skipped)
-  name_worst(found, area, counts, year).map(finding => finding.comparison.worst)
+  found = check(counts, year, criteria, edit skipped)
+  name_worst(found, area, counts, year, criteria).map(finding => finding.comparison.worst)
 }
 
 test "shares that differ by less than a float can tell are told apart" {
@@ -84,25 +84,34 @@ test "shares that differ by less than a float can tell are told apart" {
   expect worst_in(area) == [Rounding { district: "Elm", round: many + 1, tested: many + 2 }]
 }
 
-test "a district with no tested ages has no share, and one with a single age has" {
+test "a district with no tested ages has no share, and one with a single age needs a minimum of 1" {
   area = area_of([
     ("Ash", [("20", 50), ("60", 0)]),
     ("Elm", [("60", 90), ("61", 10)]),
     ("Oak", [("65", 1)]),
   ])
 
-  expect worst_in(area) == [Rounding { district: "Oak", round: 1, tested: 1 }]
+  expect worst_in(area, Criteria { min_size: 1 })
+    == [Rounding { district: "Oak", round: 1, tested: 1 }]
+  expect worst_in(area, Criteria { min_size: each(2, 100) })
+    == [Rounding { district: "Elm", round: 90, tested: 100 }]
+  expect worst_in(area, Criteria { min_size: 101 }) == [none]
 }
 
 test "the area's bands decide which ages count, and not the district's own" {
   // Elm's band would hide its 60s if it stood alone, but is under a tenth of the area's.
   area = area_of([("Ash", [("60", 500), ("61", 500)]), ("Elm", [("60", 20), ("58-62", 50)])])
-  expect worst_in(area) == [Rounding { district: "Elm", round: 20, tested: 20 }]
+  expect worst_in(area, Criteria { min_size: 20 })
+    == [Rounding { district: "Elm", round: 20, tested: 20 }]
 }
 
 type Few = Int where 0 <= it <= 4
+type Least = Int where 1 <= it <= 9
 
-test "the district that's named is the first with the highest share" (cells: [(Few, Few); 4]) {
+test "the district that's named is the first with the highest share, of those that are large enough" (
+  cells: [(Few, Few); 4],
+  min_size: Least,
+) {
   // The last district makes sure of a finding.
   all: List<(Int, Int)> = cells.map(((round, other)) => (Int(round), Int(other))) + [(600, 400)]
   names = ["A", "B", "C", "D", "E"]
@@ -110,13 +119,13 @@ test "the district that's named is the first with the highest share" (cells: [(F
 
   // Every size of district divides this, so the shares are whole numbers.
   scale = 21_000
-  shares = all.map(((round, other)) => if round + other == 0 {
+  shares = all.map(((round, other)) => if round + other < min_size {
     -1
   } else {
     round * scale / (round + other)
   })
 
   at = shares.find(shares.max() else panic("there are five")) else panic("it's one of them")
-  expect worst_in(area)
+  expect worst_in(area, Criteria { min_size })
     == [Rounding { district: names[at], round: all[at].0, tested: all[at].0 + all[at].1 }]
 }

@@ -105,13 +105,13 @@ fn is_above(one: Rounding, other: Rounding) -> Bool {
   i128(one.round) * other.tested > i128(other.round) * one.tested
 }
 
-// A tie goes to the first. A district with none of the tested ages has no share.
-fn highest(all: [Rounding]) -> Rounding? {
-  claim if result is some(worst) { all.has(worst) and worst.tested > 0 }
+// A tie goes to the first. A district with too few of the tested ages isn't considered.
+fn highest(all: [Rounding], criteria: Criteria) -> Rounding? {
+  claim if result is some(worst) { all.has(worst) and worst.tested >= criteria.min_size }
 
   var worst: Rounding? = none
   for each in all {
-    if each.tested == 0 { continue }
+    if each.tested < criteria.min_size { continue }
     if worst is some(so_far) and not is_above(each, so_far) { continue }
     worst = each
   }
@@ -133,8 +133,16 @@ spec fn is_otherwise_same(named: Finding, plain: Finding) -> Bool {
 }
 
 // Adds the district with the highest share to each of the findings that `check` made for the area.
-pub fn name_worst(found: [Finding], area: Area, all: Counts, period: Period) -> List<Finding> {
+pub fn name_worst(
+  found: [Finding],
+  area: Area,
+  all: Counts,
+  period: Period,
+  criteria: Criteria,
+) -> List<Finding> {
   proved require every finding in found { finding.comparison.worst is none }
+  proved require spares_small_groups(found, criteria.min_size)
+  claim spares_small_groups(result, criteria.min_size)
   claim every finding in result { names_fairly(finding, area, all) }
 
   // No finding comes or goes, and nothing else about one changes.
@@ -160,7 +168,7 @@ pub fn name_worst(found: [Finding], area: Area, all: Counts, period: Period) -> 
       shares.push(rounding(district, own[at], proof_only(all), year, measure, rounds))
     }
 
-    named.push(Finding(Comparison { ..finding.comparison, worst: highest(shares) }))
+    named.push(Finding(Comparison { ..finding.comparison, worst: highest(shares, criteria) }))
   }
 
   named
