@@ -873,6 +873,74 @@ fn run_with_boundaries(options: Str) -> CommandResult {
   run_command("events.csv --boundaries boundaries.csv {options}")
 }
 
+// Dale and Ely became Daleby in 2018-07, before the period.
+fn after_merger(as_of: Str, people: [Str], check: fn(CommandResult)) {
+  rows = [steady("death,Ash", "2019-01", as_of, 100), steady("death,Daleby", "2019-01", as_of, 200)]
+  with_events(rows.join("\n"), () => {
+    write_file("boundaries.csv", "month,from,to\n2018-07,Dale,Daleby\n2018-07,Ely,Daleby\n")
+    write_people(people)
+    check(run_with_boundaries("--from 2019-01 --as-of {as_of} --population people.csv"))
+  })
+}
+
+test "districts that were abolished before --from owe no events" with scenarios {
+  people = ["Ash,2018,,100000", "Dale,2018,,100000", "Ely,2018,,100000"]
+  after_merger("2023-12", people, result => {
+    expect result == CommandResult {
+      exit_code: 0,
+      stdout: """
+        Checked 4 districts, from 2019-01 to 2023-12.
+
+        Not checked
+          areas with no population to balance: 4
+          years with too few single ages to test for rounding: 13
+          months of births or deaths with too little history to compare: 360
+          the events table has no births
+          Dale: too little history of deaths to tell if a return is missing
+          Ely: too little history of deaths to tell if a return is missing
+
+        0 findings.
+
+        """,
+    }
+  })
+}
+
+test "a later population serves in place of one that's out of date" with scenarios {
+  people = [
+    "Ash,2018,,100000", "Dale,2018,,100000", "Ely,2018,,100000", "Birch,2018,,50000",
+    "Daleby,2018,,500", "Ash,2023,,100000", "Birch,2023,,50000", "Daleby,2023,,200000",
+  ]
+  after_merger("2019-12", people, result => {
+    expect result == CommandResult {
+      exit_code: 1,
+      stdout: """
+        Checked 5 districts, from 2019-01 to 2019-12.
+
+        Birch
+          too few for the population: deaths in 2019
+            Found 0, expected 127 to 862: 127 too few.
+            The other areas have 3,600 among 300,000 people, which would make about 600 here.
+              deaths 2019: 0
+              population 2018: 50,000
+
+        Not checked
+          years whose population follows from events outside the period: 1
+          areas with no population to balance: 5
+          years with too few single ages to test for rounding: 10
+          months of births or deaths with too little history to compare: 96
+          the events table has no births
+          Birch: too little history of deaths to tell if a return is missing
+          Dale: too little history of deaths to tell if a return is missing
+          Ely: too little history of deaths to tell if a return is missing
+
+        1 finding.
+
+        """,
+    }
+  })
+}
+
 test "each year's rounding names the district where its share is highest" with scenarios {
   rows = """
     death,Ash,68,2021-12,2021-12,100
