@@ -102,8 +102,17 @@ table Level | a_month: Int {
   full      | 100
 }
 
+// January 2018 is before the period if that starts late. Otherwise the change combines nothing, as
+// the other side of it has no counts.
+table Change | month: Str | year: Int {
+  long_ago   | "2016-12"  | 2016
+  before     | "2017-07"  | 2017
+  in_january | "2018-01"  | 2018
+}
+
 // `people` is for 2017 to 2021, and `deaths` for 2018 to 2020. Half of them wait for `lag` months.
-data Town { people: [People?; 5], deaths: [Level; 3], lag: Lag }
+// It gained or lost territory in each of `changes`.
+data Town { people: [People?; 5], deaths: [Level; 3], lag: Lag, changes: [(Change, Bool)?; 2] }
 
 const counted_years = [2017, 2018, 2019, 2020, 2021]
 
@@ -123,11 +132,17 @@ fn Town.deaths_in(self, year: Int, months: Int) -> Int {
   count
 }
 
-fn Town.people_in(self, year: Int, towns: [Town]) -> Int {
+fn Town.is_out_of_date(self, counted: Int, starts_late: Bool) -> Bool {
+  @changes.any(each => {
+    each is some((change, _)) and counted <= change.year and (change != :in_january or starts_late)
+  })
+}
+
+fn Town.people_in(self, year: Int, towns: [Town], starts_late: Bool) -> Int {
   populated = towns.count(town => town.people.any(row => row is not none))
   for distance in 0..5 {
     for counted in [year - distance, year + distance] {
-      if not counted_years.has(counted) { continue }
+      if not counted_years.has(counted) or @is_out_of_date(counted, starts_late) { continue }
       is_general = 2 * towns.count(town => town.row(counted) is not none) > populated
       if is_general or @row(counted) is not none { return @row(counted) else 0 }
     }
@@ -144,15 +159,20 @@ test "the findings are those of a plain model, which only takes the delays on tr
 ) {
   months = 35 + edge
   covered = first_months(months).part(if starts_late { 1 } else { 0 }, months - 1)
-  var rows = List<Text>(), people = ""
+  var rows = List<Text>(), people = "", changes = "month,from,to\n"
   for code, town in towns {
     rows.push(monthly_rows("{code}", months, month => town.by_lag(month)))
     for year in counted_years {
       if town.row(year) is some(count) { people.add("{code},{year},,{count}\n") }
     }
+
+    for (change, has_gained) in town.changes.filter_map(each => each) {
+      changes.add("{change.month},{if has_gained { "X{code},{code}" } else { "{code},X{code}" }}\n")
+    }
   }
 
-  registry = with_people(events(rows), people)
+  var registry = with_people(events(rows), people)
+  tables.read_boundaries(edit registry, changes)
   var national = Triangle.new(covered)
   for _, counts in registry.districts { national.add_all(counts, :death, covered) }
 
@@ -163,10 +183,13 @@ test "the findings are those of a plain model, which only takes the delays on tr
     var wanted = List<Text>()
     for year in [2018, 2019, 2020] {
       if (year == 2018 and starts_late) or (year == 2020 and months < 36) { continue }
-      others = (towns[..code] + towns[code + 1..]).filter(each => each.people_in(year, towns) > 0)
+      others = (towns[..code] + towns[code + 1..]).filter(
+        each => each.people_in(year, towns, starts_late) > 0
+      )
       if others.is_empty() { continue }
-      norm = town.people_in(year, towns) * others.sum(each => each.deaths_in(year, months))
-        / others.sum(each => each.people_in(year, towns))
+      norm = town.people_in(year, towns, starts_late)
+        * others.sum(each => each.deaths_in(year, months))
+        / others.sum(each => each.people_in(year, towns, starts_late))
       shares = List.filled_by(12, at => delay.slowest_share(months - 1 - 12 * (year - 2018) - at))
       least = norm * shares.sum() / 120_000 * lowest_rate / 100
       most = (norm * 5).ceil_div(4)
@@ -179,4 +202,36 @@ test "the findings are those of a plain model, which only takes the delays on tr
 
     expect found[code] == wanted
   }
+}
+
+type Code = Int where 0 <= it <= 3
+type ChangeYear = Int where 2016 <= it <= 2019
+
+test "an out-of-date population changes no norm, whatever it is" (
+  changes: List<(ChangeYear, Code, Code)>,
+  people: [[(People, People); 4]; 4],
+) {
+  // The period is 2019, so that year's changes combine districts and the others are from before it.
+  rows = changes.map(((year, from, to)) => "{year}-07,{from},{to}")
+  reports = [false, true].map(is_altered => {
+    var counted = ""
+    for code, by_year in people {
+      for at, (one, other) in by_year {
+        year = [2016, 2017, 2018, 2023][at]
+        is_out_of_date = changes.any(((changed, from, to)) => {
+          year <= changed < 2019 and (code == from or code == to)
+        })
+
+        size = if is_altered and is_out_of_date { other } else { one }
+        counted.add("{code},{year},,{50_000 * size}\n")
+      }
+    }
+
+    deaths = ["death,0,,2019-05,2019-05,1200", "death,1,,2019-05,2019-05,700"]
+    var registry = with_people(events(deaths), counted)
+    tables.read_boundaries(edit registry, "month,from,to\n{rows.join("\n")}")
+    too_few(registry, period("2019-01", "2019-12"), Criteria {})
+  })
+
+  expect reports[0] == reports[1]
 }
