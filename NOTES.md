@@ -29,6 +29,7 @@ None.
 15. Where events from before `--from` show longer waits, a month is given that long. But one stray
     old date doesn't excuse a lost month.
 16. No district is named for rounding on fewer ages than the minimum size.
+17. An out-of-date population changes no norm.
 
 ## Other rules that a user would notice
 - A month is a placeholder if it's blank, its year is 0000 or 9999, or its month isn't 01 to 12.
@@ -126,9 +127,11 @@ None.
 - Unrecorded moves are a percent of the people who are surely in a group, at whichever end of the
   span it's larger, for each year of the span. Luck is allowed on top.
 - The discrepancy is the distance to the nearest end of the expected range.
-- For a norm, an area's population is that of its nearest general or own year, the earlier on a tie.
-  If it has none, or that's zero, it takes no part, and neither do its events. Nearness goes by the
-  years' numbers, so 2020 and 2022 are equally near to 2021.
+- For a norm, an area's population is that of its nearest general or own year that isn't out of
+  date, the earlier on a tie. If it has none, or that's zero, it takes no part, and neither do its
+  events. Nearness goes by the years' numbers, so 2020 and 2022 are equally near to 2021.
+- A district that has no counts still puts the populations of the area that it's linked to out of
+  date. Such populations still count toward a general year, and are still balanced.
 - A norm's events count as for a stated total, so a faulty month doesn't take one out of its year.
 - The other areas' figures are believed. So if a large one's population is far too low, it raises
   the norms of the rest, and sound areas can be said to have too few.

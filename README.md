@@ -126,6 +126,11 @@ population. Each population is that of the area's nearest general or own year, a
 the period covers from January to December are judged. Ages aren't allowed for, so only a gross
 shortfall shows. A small area's thin returns pass unless they're empty.
 
+If a district is on either side of a boundary change from before `--from`, its area's populations up
+to and in that year are *out of date*. They count toward no norm, and the nearest of its later years
+serves instead. With none, or if that population is zero, the area takes no part, and "Not checked"
+doesn't say so.
+
 An area has too little history of births, or of deaths, if its months have no usual size, or
 together hold fewer events than the minimum size. Its empty returns then can't be judged together,
 so it's named under "Not checked", though it's still compared with its norm. If the events table has
@@ -161,6 +166,7 @@ a poor estimate can still hide a fault or accuse true figures, and REVIEWS.md ha
   enough, and that its share is the highest of those, are only tested.
 - **An area that has `--lowest-rate` percent of its norm is never said to have too few for its
   population.** The norm is the one that's defined above, rounded down, from the tables' own counts.
+  So it uses no out-of-date population, of that area or another.
 - **If some area has births, or deaths, every area that has none is listed as having too little
   history of them.** Which other areas are listed is only tested, and so is printing the list.
 - **Figures that could all be true are never said to break the population arithmetic, if the events

@@ -7,11 +7,20 @@ import ./counts { BoundaryChange, Cell, Counts, Registry }
 
 pub data District { name: Text, counts: Counts }
 
-// `last_change` is the year of the latest boundary change that's linked to its districts.
-pub data Area { districts: List<District>, last_change: Year? }
+pub data Area {
+  districts: List<District>,
+  last_change: Year?,  // the year of the latest boundary change that's linked to its districts
+  earlier_change: Year? = none,  // likewise, of those from before the period, which link nothing
+}
 
 pub fn Area.has_changed_since(self, year: Int) -> Bool {
   @last_change is some(last) and last >= year
+}
+
+// Whether this year's population was counted within boundaries that had moved by the period's
+// start.
+pub fn Area.is_out_of_date(self, year: Int) -> Bool {
+  @earlier_change is some(last) and last >= year
 }
 
 pub spec fn total(districts: [District], cell: Cell) -> Int {
@@ -57,6 +66,22 @@ pub spec fn is_redrawn_since(
     change.month >= period.first
       and change.month.year >= year
       and is_linked(changes, period, district, change.from)
+  }
+}
+
+// Whether a chain leads from the district to either side of a change from before the period, in
+// this year or a later one.
+pub spec fn was_redrawn_since(
+  changes: [BoundaryChange],
+  period: Period,
+  district: Text,
+  year: Int,
+) -> Bool {
+  any change in changes {
+    change.month < period.first
+      and change.month.year >= year
+      and (is_linked(changes, period, district, change.from)
+        or is_linked(changes, period, district, change.to))
   }
 }
 
@@ -158,6 +183,11 @@ spec fn Links.joins_change_since(
   }
 }
 
+fn keep_later(edit years: Map<Size, Year>, set: Size, year: Year) {
+  edit last = years.get_or_insert(set, year)
+  last = max(last, year)
+}
+
 // The year of each set's last change, by the set's smallest number.
 fn Links.last_changes(self, changes: [BoundaryChange], period: Period) -> Map<Size, Year> {
   claim every name, number in @numbers {
@@ -178,8 +208,49 @@ fn Links.last_changes(self, changes: [BoundaryChange], period: Period) -> Map<Si
     }
 
     if change.month < period.first { continue }
-    edit last = years.get_or_insert(firsts[@numbers[change.from]], change.month.year)
-    last = max(last, change.month.year)
+    keep_later(edit years, firsts[@numbers[change.from]], change.month.year)
+  }
+
+  years
+}
+
+spec fn Links.joins_earlier_change(
+  self,
+  changes: [BoundaryChange],
+  period: Period,
+  name: Text,
+  year: Int,
+) -> Bool {
+  any change in changes {
+    change.month < period.first
+      and change.month.year >= year
+      and (@joins(name, change.from) or @joins(name, change.to))
+  }
+}
+
+// Likewise for the changes from before the period, whose two sides may be in different sets.
+fn Links.earlier_changes(self, changes: [BoundaryChange], period: Period) -> Map<Size, Year> {
+  claim every name, number in @numbers {
+    every year: Year {
+      (result.get(@sets.smallest_in_set(number)) is some(last) and last >= year)
+        == @joins_earlier_change(changes, period, name, year)
+    }
+  }
+
+  firsts = @sets.labels(@numbers.size)
+  var years = Map<Size, Year>()
+  for done, change in changes {
+    invariant every name, number in @numbers {
+      every year: Year {
+        (years.get(@sets.smallest_in_set(number)) is some(last) and last >= year)
+          == @joins_earlier_change(changes[..done], period, name, year)
+      }
+    }
+
+    if change.month >= period.first { continue }
+    year = change.month.year
+    if @numbers.get(change.from) is some(number) { keep_later(edit years, firsts[number], year) }
+    if @numbers.get(change.to) is some(number) { keep_later(edit years, firsts[number], year) }
   }
 
   years
@@ -216,6 +287,14 @@ pub spec fn knows_last_change(area: Area, changes: [BoundaryChange], period: Per
   }
 }
 
+pub spec fn knows_out_of_date(area: Area, changes: [BoundaryChange], period: Period) -> Bool {
+  every district in area.districts {
+    every year: Year {
+      area.is_out_of_date(year) == was_redrawn_since(changes, period, district.name, year)
+    }
+  }
+}
+
 // Returns the areas in the order of their names.
 pub fn group(registry: Registry, period: Period) -> List<Area> {
   // No count is lost or counted twice, whatever the changes are.
@@ -226,6 +305,7 @@ pub fn group(registry: Registry, period: Period) -> List<Area> {
 
   claim are_areas_of(result, registry, period)
   claim every area in result { knows_last_change(area, registry.changes, period) }
+  claim every area in result { knows_out_of_date(area, registry.changes, period) }
 
   var districts = registry.districts.map((name, counts) => District { name, counts })
   districts.sort_by(district => district.name[..])
@@ -234,6 +314,7 @@ pub fn group(registry: Registry, period: Period) -> List<Area> {
     districts,
     links.sets.labels(districts.size),
     links.last_changes(registry.changes, period),
+    links.earlier_changes(registry.changes, period),
     proof_only(registry.changes),
     proof_only(period),
   )
@@ -244,6 +325,7 @@ fn gather(
   take districts: List<District>,
   firsts: [Size],
   last_changes: Map<Size, Year>,
+  earlier_changes: Map<Size, Year>,
   changes: ProofOnly<List<BoundaryChange>>,
   period: ProofOnly<Period>,
 ) -> List<Area> {
@@ -263,7 +345,9 @@ fn gather(
   claim every area in result {
     every district in area.districts {
       any at, each in old districts {
-        identical(each, district) and area.last_change == last_changes.get(firsts[at])
+        identical(each, district)
+          and area.last_change == last_changes.get(firsts[at])
+          and area.earlier_change == earlier_changes.get(firsts[at])
       }
     }
   }
@@ -283,6 +367,7 @@ fn gather(
   var areas = List.filled_by(districts.size, first => Area {
     districts: [],
     last_change: last_changes.get(first),
+    earlier_change: earlier_changes.get(first),
   })
 
   for at, district in take districts {
@@ -291,7 +376,11 @@ fn gather(
     }
 
     invariant areas.size == firsts.size
-    invariant every first, area in areas { area.last_change == last_changes.get(first) }
+    invariant every first, area in areas {
+      area.last_change == last_changes.get(first)
+        and area.earlier_change == earlier_changes.get(first)
+    }
+
     invariant every first, area in areas {
       every each in area.districts {
         any i in 0..at { firsts[i] == first and identical((old districts)[i], each) }

@@ -40,6 +40,13 @@ test "an area's last change is its latest, even after the cut-off or among distr
   expect last_changes_after("2023-01,X,Y\n2021-06,B,C\n2021-07,C,Y\n2024-01,P,Q") == [none, 2023]
 }
 
+test "a change from before the period dates the areas on both of its sides, and no others" {
+  rows = ["A", "B", "C", "D", "E"].map(name => "birth,{name},30,2021-01,2021-01,1")
+  changes = "2020-12,A,B\n2015-01,B,A\n2018-07,B,C\n2017-03,P,X\n2021-01,X,D\n2021-01,E,Y"
+  expect areas_after(changes, rows.map(row => row[..])).map(area => area.earlier_change)
+    == [2020, 2020, 2018, 2017, none]
+}
+
 test "the same cell is added up, and the others are kept" {
   [area] = areas_after("2021-06,A,B", [
     "birth,A,30,2021-01,2021-01,2",

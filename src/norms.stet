@@ -21,9 +21,14 @@ spec fn is_preferred(one: Int, other: Int, year: Int) -> Bool {
   distance < rival or (distance == rival and one <= other)
 }
 
+// A general year of population, or one of the area's own, that isn't out of date.
+spec fn serves(counted: Year, area: Area, census: Census) -> Bool {
+  census.binds(area, counted) and not area.is_out_of_date(counted)
+}
+
 spec fn is_nearest(counted: Year, year: Int, area: Area, census: Census) -> Bool {
-  census.binds(area, counted) and every other: Year {
-    if census.binds(area, other) { is_preferred(counted, other, year) }
+  serves(counted, area, census) and every other: Year {
+    if serves(other, area, census) { is_preferred(counted, other, year) }
   }
 }
 
@@ -52,14 +57,14 @@ fn full_years(period: Period) -> List<Year> {
   years
 }
 
-// One area's totals by year, and the years of population that it's judged by.
+// One area's totals by year, and the years of population that may serve for a norm.
 pub type Annals {
   sums: Sums,
   population_years: List<Year>,
   pub readonly area: ProofOnly<Area>,
   pub readonly census: ProofOnly<Census>,
 }
-  claim every year: Year { @population_years.has(year) == @census.binds(@area, year) }
+  claim every year: Year { @population_years.has(year) == serves(year, @area, @census) }
   claim every key: (Measure, Year) {
     @sums.get(key.0, key.1) == true_area_total(@area, key.0, key.1)
   }
@@ -71,7 +76,7 @@ pub fn Annals.of(area: Area, census: Census) -> Annals {
   for district in area.districts { sums.add(district.counts) }
   Annals {
     sums,
-    population_years: census.years_of(area),
+    population_years: census.years_of(area).filter(year => not area.is_out_of_date(year)),
     area: proof_only(area),
     census: proof_only(census),
   }
