@@ -270,6 +270,64 @@ test "a yearly office's months are given as long as those before --from took" wi
   })
 }
 
+// Ash has 1,000 deaths a month up to 2023-11, and sends a batch every few months. It leaves 50
+// of each month's for a year. Its population on 1 January 2023 is this many too low.
+fn run_between_batches(every: Int, prompt: Str, too_low: Int, check: fn(CommandResult)) {
+  rows = office_rows("Ash", 71, every, _ => [950] + List.filled(11, 0) + [50], at => at)
+  with_events("{rows}\n{prompt}", () => {
+    a_year = if prompt.contains("Village") { 12_120 } else { 12_000 }
+    people = List.filled_by(5, at => {
+      "Ash,{2019 + at},,{1_000_000 - a_year * at - if at == 4 { too_low } else { 0 }}"
+    })
+
+    write_people(people.map(row => row[..]))
+    write_file("boundaries.csv", "month,from,to\n2019-06,Ash,Village\n")
+    check(run_with_boundaries("--from 2019-01 --as-of 2023-11 --population people.csv"))
+  })
+}
+
+const prompt_death = "death,Ash,,2023-11,2023-11,1"
+
+test "one prompt registration between batches doesn't get a true population accused"
+    with scenarios {
+  run_between_batches(each(12, 6), prompt_death, 0, result => {
+    expect result == CommandResult {
+      exit_code: 0,
+      stdout: """
+        Checked 1 district, from 2019-01 to 2023-11.
+
+        Not checked
+          years with too few single ages to test for rounding: 10
+          months of births or deaths with too little history to compare: 59
+          the events table has no births
+
+        0 findings.
+
+        """,
+    }
+  })
+}
+
+test "nor does a prompt village that's combined with the office" with scenarios {
+  village = steady("death,Village", "2019-01", "2023-11", 10)
+  run_between_batches(each(12, 6), village, 0, result => {
+    expect result.exit_code == 0 and result.stdout.ends_with("\n0 findings.\n")
+  })
+}
+
+test "a population that's 5,000 too low there is still reported" with scenarios {
+  prompt = if each(true, false) {
+    copy prompt_death
+  } else {
+    steady("death,Village", "2019-01", "2023-11", 10)
+  }
+
+  run_between_batches(each(12, 6), prompt, 5000, result => {
+    expect result.stdout.contains("population doesn't add up: population on 1 January 2023\n")
+    expect result.stdout.ends_with("\n1 finding.\n")
+  })
+}
+
 test "a district whose population is missing for a year gets one finding" with scenarios {
   with_events("", () => {
     people = "district,year,age,count\nAsh,2021,1,9\nAsh,2021,2,9\nElm,2021,1,5\nElm,2022,2,5"
