@@ -114,6 +114,32 @@ test "a true population balances, however long its events take and however short
   expect checks_found(review_true_tables(tail, every, extra)) == []
 }
 
+type HeldOver = Int where 0 <= it <= 400
+type VillageSize = Int where 0 <= it <= 2000
+
+// `prompt` is the office's own deaths in each month of the year that are registered at once.
+test "a true population balances, whatever is registered between an office's batches" (
+  every: Batch,
+  late: HeldOver,
+  extra: Extra,
+  prompt: [Few; 12],
+  village: VillageSize,
+) {
+  months = 60 + extra
+  var registry = events([
+    office_rows("A", months, every, _ => [1000] + List.filled(11, 0) + [late], at => at),
+    monthly_rows("A", months, at => [prompt[at % 12]]),
+    monthly_rows("Village", months, _ => [village]),
+  ])
+
+  deaths = 12 * (1000 + late + village) + prompt.sum()
+  people = List.filled_by(5, at => "A,{2019 + at},,{deaths * (4 - at)}")
+  tables.read_population(edit registry, "district,year,age,count\n{people.join("\n")}")
+  tables.read_boundaries(edit registry, "month,from,to\n2019-06,A,Village")
+  covered = first_months(months).part(12, months - 1)
+  expect checks_found(review(registry, covered, Criteria {})) == []
+}
+
 test "no true month is accused if events wait longer than any of the period's own have yet" {
   expect checks_found(review_true_tables([(15, 243), (15, 248), (15, 23)], 12, 21)) == []
   expect checks_found(review_true_tables([(7, 200), (7, 239)], 7, 1)) == []
