@@ -122,6 +122,8 @@ None.
   than any in the tables, and then true figures get a finding.
 - That room goes by the longest waits in the tables, so rows that occurred before `--from` and were
   registered since then widen it.
+- That room counts from an office's last batch until it has been silent for twice as long as its
+  slowest usual month takes to be half in. Then it has stopped, and its last registration counts.
 - An event whose year is in doubt may or may not count toward a population, and widens its range.
   Its year is in doubt if it's a placeholder, or is after the cut-off or the event's registration.
 - Unrecorded moves are a percent of the people who are surely in a group, at whichever end of the

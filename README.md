@@ -121,6 +121,11 @@ long. That has limits:
 - A month's usual size may already lack some of the late events. Then too much is allowed, and a
   month that has lost some of its events can pass, or rarely one that has lost all.
 
+An office's last batch is its latest return that holds half of an average month's events. Less than
+that in between doesn't shrink a population's room for late registrations, and nor does another
+district in the area, if the office's own months average the minimum size. More is taken for a
+batch, and true figures can then get a finding.
+
 An area's *norm* is its population, times the other areas' events that year, divided by their
 population. Each population is that of the area's nearest general or own year, and only years that
 the period covers from January to December are judged. Ages aren't allowed for, so only a gross
@@ -145,7 +150,7 @@ them.
 Four things are estimated from the tables, and those estimates are only tested: an area's delay,
 with the waits from before `--from`; a month's usual size; whether a thin return is only late; and
 the room that a population is given for late registrations. The rules below take them as given. So
-a poor estimate can still hide a fault or accuse true figures, and REVIEWS.md has cases of both.
+a poor estimate can still hide a fault or accuse true figures, as the limits above say.
 
 - **Combining districts preserves every count.** For every cell, the areas add up to what the
   districts did, and an area's count is the sum of its districts'. Two districts share an area just
@@ -173,8 +178,8 @@ a poor estimate can still hide a fault or accuse true figures, and REVIEWS.md ha
   that are still unregistered fit the room that's left for them.** That holds whichever years of
   birth the people in the cells have, whichever events of a doubtful year belong between the two
   populations, and with unrecorded moves up to `--unrecorded-moves` a year. The room can be too
-  small even where no more is still to come than usual, as for an office that reports in batches.
-  src/truth.stet defines true figures.
+  small even where no more is still to come than usual, as for an office that sends half of its
+  events at once and the rest in batches. src/truth.stet defines true figures.
 - **A finding of impossible or placeholder dates is for a month that really has one.** NOTES.md
   lists the placeholders. The number of such events that it gives is only tested.
 - **If every total that an area's districts state for a year and measure is the sum of that

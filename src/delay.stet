@@ -29,6 +29,8 @@ pub type Delay {
   slowest: List<Share>,
   registered: List<Share>,
   old_waits: OldWaits = OldWaits {},
+  // how long the next batch has been building up by the cut-off
+  pub readonly since_batch: Size = 0,
 }
   // A month that's as far along as the typical one is never behind the slowest.
   claim every lag: Size { share_at(@slowest, lag) <= share_at(@typical, lag) }
@@ -50,6 +52,11 @@ pub fn Delay.registered_share(self, lag: Size) -> Share { share_at(@registered, 
 
 // How many months an office may usually take to send any of a month's events.
 pub fn Delay.silence(self) -> Size { @slowest.find_where(share => share > 0) else @slowest.size }
+
+// Likewise for half of them, as an office that reports in batches may send a few at once.
+pub fn Delay.batch_wait(self) -> Size {
+  @slowest.find_where(share => share * 2 >= whole) else @slowest.size
+}
 
 // The share that's typically registered at these lags. Nothing is registered at a negative one.
 pub fn Delay.share_during(self, first: Int, last: Size) -> Share {
@@ -148,7 +155,7 @@ fn Delay.slowest_seen(self, months: [Arrivals], heaviest: Int, lag: Size) -> Sha
 // the months of the first that are before the period.
 fn unseen_wait(triangle: Triangle, months: [Arrivals]) -> Size {
   if months.size < 2 or triangle.total() < fewest_in_batch { return 0 }
-  match triangle.returns() {
+  match triangle.real_returns() {
     [only] if 0 < triangle.elapsed(only) < 12 => 12
     [first, second] if 0 < triangle.elapsed(second) < second - first =>
       max((second - first) - (first + 1), 0)
@@ -189,6 +196,13 @@ fn Delay.stretched(self, take waits: OldWaits) -> Delay {
   Delay { ..self, slowest, old_waits: waits }
 }
 
+// An office that has sent no real return for twice its wait has stopped, and has no batch coming.
+fn Delay.with_batch(self, triangle: Triangle) -> Delay {
+  last = triangle.real_returns().last() else return self
+  since = triangle.elapsed(last)
+  Delay { ..self, since_batch: if since <= 2 * @batch_wait() + 1 { since } else { 0 } }
+}
+
 pub fn Delay.learn(triangle: Triangle) -> Delay {
   months = arrivals(triangle)
   typical = typical_fractions(months).map(fraction => to_share(fraction))
@@ -201,11 +215,13 @@ pub fn Delay.learn(triangle: Triangle) -> Delay {
     delay.slowest[lag] = least
   }
 
-  delay.postponed(unseen_wait(triangle, months)).stretched(delay.longer_waits(triangle, months))
+  delay.postponed(unseen_wait(triangle, months))
+    .stretched(delay.longer_waits(triangle, months))
+    .with_batch(triangle)
 }
 
 // The same delay, if no month were slower than the typical one.
-pub fn Delay.steady(self) -> Delay { Delay { ..self, slowest: @typical } }
+pub fn Delay.steady(self) -> Delay { Delay { ..self, slowest: @typical, since_batch: 0 } }
 
 // The other shares leave out the events that every month still lacks, as a usual month does. These
 // count them, for the lags that fit in a period of this many months.
@@ -219,7 +235,7 @@ pub fn Delay.of_all_events(self, months: Size) -> Delay {
   Delay { ..self, slowest }
 }
 
-// Makes it usual for a month to be as slow as another delay's slowest.
+// Makes it usual for a month to be as slow as another delay's slowest, and to await its batch.
 pub fn Delay.allow_for(edit self, other: Delay) {
   claim every lag: Size {
     @slowest_share(lag) == min((old self).slowest_share(lag), other.slowest_share(lag))
@@ -227,4 +243,5 @@ pub fn Delay.allow_for(edit self, other: Delay) {
 
   size = max(@slowest.size, other.slowest.size)
   @slowest = List.filled_by(size, lag => min(@slowest_share(lag), other.slowest_share(lag)))
+  @since_batch = max(@since_batch, other.since_batch)
 }

@@ -21,12 +21,10 @@ pub fn OldWaits.may_reach(self, found: Size, elapsed: Size) -> Size {
 // An office's first and last real returns, and the months from one to the next.
 type Rhythm { first: Size, last: Size, step: Size }
 
-// A real return holds half of an average month at least. If there's only one, the ones before and
-// after it are taken to be just outside the period.
+// If there's only one, the ones before and after it are taken to be just outside the period.
 fn Rhythm.of(triangle: Triangle) -> Rhythm {
   size = triangle.months.size
-  least = max(triangle.total() / size / 2, fewest_events)
-  sent = triangle.returns().filter(at => triangle.dated(at) >= least)
+  sent = triangle.real_returns().filter(at => triangle.dated(at) >= fewest_events)
   if sent.is_empty() { return Rhythm { first: 0, last: size - 1, step: 1 } }
 
   (first, last) = (sent[0], sent[sent.size - 1])

@@ -32,11 +32,16 @@ pub fn at_most(series: Series, span: Span, national: Delay, criteria: Criteria) 
   busiest = series.months.map(month => month.found).max() else panic("a period has a month")
   first = series.period.position(YearMonth { year: span.start, month: 1 })
   last_return = series.triangle.returns().last() else series.months.size - 1
-  since_return = series.triangle.elapsed(last_return)
-  silence = series.delay.silence()
+  var since_return = series.triangle.elapsed(last_return), silence = series.delay.silence()
+
+  // What was registered since the last batch hasn't brought the events that wait for the next.
+  if series.delay.since_batch > since_return {
+    since_return = series.delay.since_batch
+    silence = max(silence, min(since_return, series.delay.batch_wait()))
+  }
 
   // A usual month lacks the events that take longer than the period, and the returns don't.
-  registered = series.triangle.waits.sum() / (last_return + 1)
+  registered = series.triangle.waits.sum() / (series.months.size - since_return)
   var mean = 0.0
   for at in first..first + 12 * (span.end - span.start) {
     month = series.months[at]

@@ -1,4 +1,6 @@
-import ./fixtures { deaths_series, events, monthly_series, only_district, period }
+import ./fixtures {
+  deaths_series, events, first_months, monthly_series, office_rows, only_district, period,
+}
 import ./ledger { Late }
 
 const year_2019 = Span { start: 2019, end: 2020 }
@@ -56,6 +58,26 @@ test "so does an old month, while the slowest usual one wouldn't be settled" {
 test "an office that reports each year leaves none for a year that it has sent" {
   series = monthly_series(47, month => List.filled(11 - month % 12, 0) + [1000])
   expect at_most(series, year_2020, series.delay, Criteria {}) == 0
+}
+
+test "one prompt death leaves the room as it was, even if the next batch is overdue" {
+  (every, overdue) = (each(3, 6, 12), each(-1, 0, 1))
+  months = 48 + overdue
+  rows = office_rows(
+    "A",
+    months,
+    every,
+    _ => [950] + List.filled(11, 0) + [50],
+    at => if at < 47 { at } else { none },
+  )
+  covered = first_months(months)
+  rooms = [0, 1].map(count => {
+    counts = only_district(events([rows, "death,A,,{covered.last},{covered.last},{count}"]))
+    series = deaths_series(counts, covered)
+    at_most(series, year_2020, series.delay, Criteria {})
+  })
+
+  expect rooms[0] >= 50 * every and rooms[1] == rooms[0]
 }
 
 test "the room fits in a count, over the longest period and with the longest wait" {

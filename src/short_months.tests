@@ -50,7 +50,16 @@ test "an office that reports each July isn't short before its second return is d
   expect short(series).is_empty()
 }
 
-test "it is once that return is overdue" {
+test "one death that's registered at once doesn't count as its second" {
+  months = each(14..=18)
+  series = monthly_series(months, month => {
+    if month == months - 1 { [1] } else { List.filled((6 - month).floor_mod(12), 0) + [1000] }
+  })
+
+  expect short(series).is_empty()
+}
+
+test "it is short once that return is overdue" {
   series =
     monthly_series(19, month => if month <= 6 { List.filled(6 - month, 0) + [1000] } else { [] })
   expect short(series) == ["deaths in 2018-08 to 2019-01"]

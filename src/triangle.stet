@@ -156,3 +156,10 @@ pub fn Triangle.returns(self) -> List<Size> {
 
   positions
 }
+
+// Those that hold half of an average month at least, and so aren't just a few events that came
+// between an office's batches.
+pub fn Triangle.real_returns(self) -> List<Size> {
+  least = @total() / @months.size / 2
+  @returns().filter(at => @dated(at) >= least)
+}
