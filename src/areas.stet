@@ -395,6 +395,15 @@ fn gather(
     areas[firsts[at]].districts.push(district)
   }
 
+  // Dropping the empty areas leaves the others as far apart as they were.
+  prove every i, one in areas {
+    every j, other in areas {
+      every a in one.districts {
+        every b in other.districts { (i == j) == is_linked(changes, period, a.name, b.name) }
+      }
+    }
+  }
+
   areas.retain(area => not area.districts.is_empty())
   areas
 }

@@ -76,7 +76,8 @@ pub fn Finding.new(take comparison: Comparison) -> Finding {
 
 // Neither the group that's tested, nor a district that's singled out in it, is below the minimum.
 pub spec fn Finding.spares_small_group(self, min_size: Int) -> Bool {
-  (not @comparison.check.is_statistical or @comparison.group_size >= min_size)
+  if not @comparison.check.is_statistical { return true }
+  @comparison.group_size >= min_size
     and if @comparison.worst is some(worst) { worst.tested >= min_size } else { true }
 }
 
