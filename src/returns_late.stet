@@ -20,10 +20,12 @@ fn found_in(series: Series, month: Size, first: Size, end: Size) -> F64 {
   F64(lags.first_items(max(end - month, 0)).sum() - lags.first_items(max(first - month, 0)).sum())
 }
 
-// How many more events of the first months those returns hold than is typical for their `sizes`.
-fn own_surplus(series: Series, sizes: [F64], first: Size, end: Size) -> F64 {
+type MonthSize = (Size, F64)
+
+// How many more events of some months those returns hold than is typical for their sizes.
+fn own_surplus(series: Series, sizes: [MonthSize], first: Size, end: Size) -> F64 {
   var surplus = 0.0
-  for month, size in sizes {
+  for (month, size) in sizes {
     surplus += found_in(series, month, first, end) - size * part_in(series, month, first, end)
   }
 
@@ -76,6 +78,7 @@ fn ThinRun.likely_size(self, series: Series, month: Size, criteria: Criteria) ->
   if due == 0.0 { return 0.0 }
   found = found_in(series, month, 0, series.months.size)
     - found_in(series, month, @first, @end) * @excused
+  if in_run == 0.0 { return found / due }
   (found + 2.0 * in_run * @seasonal_size(series, month, criteria)) / (due + 2.0 * in_run)
 }
 
@@ -98,7 +101,7 @@ fn ThinRun.usual_lead(
   self,
   series: Series,
   all: [Return],
-  sizes: [F64],
+  sizes: [MonthSize],
   criteria: Criteria,
 ) -> F64 {
   var leads = List<F64>()
@@ -114,7 +117,12 @@ fn ThinRun.usual_lead(
 
 // The part of what the run lacks that its own events have made up for.
 fn ThinRun.part_come_since(self, series: Series, all: [Return], criteria: Criteria) -> F64 {
-  sizes = List.filled_by(@end, month => @likely_size(series, month, criteria))
+  // Any earlier month was all in a year before the run.
+  var sizes = List<MonthSize>()
+  for month in max(@first - 12 - series.delay.longest_lag(), 0)..@end {
+    sizes.push((month, @likely_size(series, month, criteria)))
+  }
+
   caught_up = @caught_up(all, (first, end) => own_surplus(series, sizes, first, end))
 
   // An office that has become slower for good never sends a thick return, but its backlog grows.
