@@ -100,7 +100,10 @@ guess, from its own count and from the same month in other years. That has limit
 - Luck blurs it. In a slow district of 100 a month, about 2 in 1,000 lost returns pass, and more do
   in a smaller one.
 - An office that sends most events at once, and the rest in batches, has no pause to learn. Its next
-  batch can then pass for the events of a lost return.
+  batch can then pass for the events of a lost return. So can any later surplus, where most months
+  of occurrence are empty and their events may bear the wrong date.
+- Events that may still come count too. So in an office whose events wait up to a year, a return
+  that's lost in the last year can pass, and so can a batch that's lost in the first half-year.
 
 A month that has only *stragglers*, and under half of the other months' median, counts as empty in
 learning the delay and the usual size. Those are events that waited beyond the first lag by which 90%
