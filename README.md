@@ -106,9 +106,9 @@ guess, from its own count and from the same month in other years. That has limit
   that's lost in the last year can pass, and so can a batch that's lost in the first half-year.
 
 A month that has only *stragglers*, and under half of the other months' median, counts as empty in
-learning the delay and the usual size. Those are events that waited beyond the first lag by which 90%
-are in, and after which the next adds under 1%. So a long gap can still lower the usual size if such
-events are over a tenth of the area's, or if its months have a few that came on time.
+learning the delay and the usual size. Those are events that waited beyond the first lag by which
+90% are in, and after which the next adds under 1%. So a long gap can still lower the usual size if
+such events are over a tenth of the area's, or if its months have a few that came on time.
 
 Where events from before `--from` waited longer than the period's own have, a month is given that
 long. That has limits:
