@@ -1,9 +1,7 @@
-import ./fixtures { events, period }
-import ./tables
+import ./fixtures { Tables, period }
 
 fn areas_after(changes: Str, rows: [Str]) -> List<Area> {
-  var registry = events(rows)
-  tables.read_boundaries(edit registry, "month,from,to\n{changes}")
+  registry = Tables { events: rows.join("\n"), boundaries: changes }.registry()
   group(registry, period("2021-01", "2021-12"))
 }
 

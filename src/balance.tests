@@ -1,5 +1,4 @@
-import ./fixtures { events, only_district, period, summaries }
-import ./tables
+import ./fixtures { Tables, only_district, period, summaries }
 
 const sound_events = [
   "birth,A,30,2021-05,2021-06,5",
@@ -15,9 +14,8 @@ fn balance(
   migration: Str = "",
   criteria: Criteria = Criteria {},
 ) -> List<Finding> {
-  var registry = events(rows), uncovered = Set<Span>()
-  tables.read_population(edit registry, "district,year,age,count\n{population}")
-  tables.read_migration(edit registry, "district,year,age,arrivals,departures\n{migration}")
+  registry = Tables { events: rows.join("\n"), population, migration }.registry()
+  var uncovered = Set<Span>()
   covered = period("2021-01", "2024-12")
   counts = only_district(registry)
   flows = Flows.of(counts, covered)

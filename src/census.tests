@@ -1,12 +1,10 @@
-import ./counts { Registry }
 import ./criteria { Criteria }
 import ./findings { Finding, Skip }
-import ./fixtures { events, period }
+import ./fixtures { Tables, period }
 import ./review { Review }
-import ./tables
 
-fn review_2020_to_2022(registry: Registry) -> Review {
-  review.review(registry, period("2020-01", "2022-12"), Criteria {})
+fn review_2020_to_2022(tables: Tables) -> Review {
+  review.review(tables.registry(), period("2020-01", "2022-12"), Criteria {})
 }
 
 fn Review.unchecked(self, skip: Skip) -> Int {
@@ -18,16 +16,14 @@ fn titles(findings: [Finding]) -> List<Text> {
 }
 
 test "an area's own extra year is balanced by age too" {
-  var registry = events([])
-  tables.read_population(edit registry, """
-    district,year,age,count
+  population = """
     Ash,2020,11,9000
     Ash,2021,11,9000
     Ash,2022,12,9000
     Elm,2020,11,9000
     Elm,2022,13,9000
-    """)
-  reviewed = review_2020_to_2022(registry)
+    """
+  reviewed = review_2020_to_2022(Tables { population })
   expect titles(reviewed.areas[0].findings) == [
     "age_group: population aged 11 on 1 January 2021",
     "age_group: population aged 12 on 1 January 2021",
@@ -36,16 +32,13 @@ test "an area's own extra year is balanced by age too" {
 }
 
 test "an extra year is tested for rounded ages, even if it isn't the area's own" {
-  var registry = events([])
-  tables.read_boundaries(edit registry, "month,from,to\n2021-06,Ash,Birch")
-  tables.read_population(edit registry, """
-    district,year,age,count
+  population = """
     Ash,2020,,900
     Ash,2021,40,900
     Birch,2020,,5
     Elm,2020,,5
-    """)
-  reviewed = review_2020_to_2022(registry)
+    """
+  reviewed = review_2020_to_2022(Tables { boundaries: "2021-06,Ash,Birch", population })
   expect titles(reviewed.areas[0].findings) == ["rounded_ages: population in 2021"]
   expect reviewed.unchecked(:no_population) == 2 and reviewed.unchecked(:lacked_extra_year) == 2
 }
@@ -67,7 +60,7 @@ fn Country.areas(self) -> List<List<Int>> {
   first + [[2]] + last
 }
 
-fn Country.registry(self) -> Registry {
+fn Country.tables(self) -> Tables {
   var people = "", stated = "", changes = ""
   for year in drawn_years.reversed() {
     stated.add("*,{year},population,1\n")
@@ -81,11 +74,7 @@ fn Country.registry(self) -> Registry {
     if area is [from, to] { changes.add("2030-01,{from},{to}\n") }
   }
 
-  var registry = events([])
-  tables.read_population(edit registry, "district,year,age,count\n{people}")
-  tables.read_totals(edit registry, "district,year,measure,total\n{stated}")
-  tables.read_boundaries(edit registry, "month,from,to\n{changes}")
-  registry
+  Tables { boundaries: changes, population: people, totals: stated }
 }
 
 fn Country.has_row(self, area: [Int], year: Int) -> Bool {
@@ -116,7 +105,7 @@ fn wrong_totals(years: [Int]) -> List<Text> {
 test "each area is judged by the general years and its own, whichever years the districts have" (
   country: Country,
 ) {
-  reviewed = review_2020_to_2022(country.registry())
+  reviewed = review_2020_to_2022(country.tables())
   general = drawn_years.filter(year => country.is_general(year))
   expect titles(reviewed.nation.findings) == wrong_totals(general)
 

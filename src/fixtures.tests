@@ -12,13 +12,53 @@ pub fn month(text: Str) -> YearMonth { YearMonth.parse(text) else panic("that's 
 
 pub fn period(first: Str, last: Str) -> Period { Period { first: month(first), last: month(last) } }
 
-// Each row is event,district,age,occurred,registered,count.
-pub fn events(rows: [Str]) -> Registry {
+pub table TableKind | header: Str {
+  events            | "event,district,age,occurred,registered,count"
+  boundaries        | "month,from,to"
+  population        | "district,year,age,count"
+  migration         | "district,year,age,arrivals,departures"
+  totals            | "district,year,measure,total"
+}
+
+pub fn TableKind.csv(self, rows: Str) -> Text { "{@header}\n{rows}" }
+
+pub fn TableKind.read(self, edit registry: Registry, text: Str) {
+  match self {
+    :events => tables.read_events(edit registry, text)
+    :boundaries => tables.read_boundaries(edit registry, text)
+    :population => tables.read_population(edit registry, text)
+    :migration => tables.read_migration(edit registry, text)
+    :totals => tables.read_totals(edit registry, text)
+  }
+}
+
+// The rows of each table, one to a line and without the header.
+pub data Tables {
+  events: Text = "",
+  boundaries: Text = "",
+  population: Text = "",
+  migration: Text = "",
+  totals: Text = "",
+}
+
+pub fn Tables.rows(self, kind: TableKind) -> Str {
+  match kind {
+    :events => @events
+    :boundaries => @boundaries
+    :population => @population
+    :migration => @migration
+    :totals => @totals
+  }
+}
+
+pub fn Tables.registry(self) -> Registry {
   var registry = Registry {}
-  text = "event,district,age,occurred,registered,count\n{rows.join("\n")}"
-  tables.read_events(edit registry, text)
+  for kind in TableKind.all { kind.read(edit registry, kind.csv(@rows(kind))) }
   registry
 }
+
+// A registry that has only an events table.
+pub fn events(rows: [Str]) -> Registry { Tables { events: rows.join("\n") }.registry() }
 
 pub fn only_district(registry: Registry) -> Counts {
   [counts] = registry.districts.values() else panic("there's one district")

@@ -1,5 +1,4 @@
-import ./fixtures { events, only_district, period, summaries }
-import ./tables
+import ./fixtures { Tables, events, only_district, period, summaries }
 
 // Checks a year in which `count` gives the events at each age from 0 to 99.
 fn check_ages(event: Str, min_size: Int, extra_row: Str, count: fn(Int) -> Int) -> List<Finding> {
@@ -52,9 +51,9 @@ test "a round age is left out once its bands hold more than a tenth of its singl
 }
 
 test "a population's ages are tested too, and bands are counted as unchecked" {
-  var registry = events([]), skipped = Skipped()
+  var skipped = Skipped()
   rows = "A,2021,39,10\nA,2021,40,80\nA,2021,41,10\nA,2022,40-44,100"
-  tables.read_population(edit registry, "district,year,age,count\n{rows}")
+  registry = Tables { population: rows }.registry()
   found = check(only_district(registry), period("2021-01", "2021-12"), Criteria {}, edit skipped)
   expect summaries(found) == ["rounded_ages: population in 2021: 80 not 2..43"]
   expect skipped[:small_age_group] == 1

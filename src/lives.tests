@@ -2,9 +2,8 @@
 // is true, though its age or its date may be as vague as the formats allow.
 import ./criteria { Criteria }
 import ./findings { Comparison }
-import ./fixtures { events, period }
+import ./fixtures { Tables, period }
 import ./review
-import ./tables
 
 type Year = Int where 2019 <= it <= 2022
 type Age = Int where 0 <= it <= 7
@@ -71,8 +70,6 @@ fn Life.district(self, year: Int) -> Str {
   }
 }
 
-type Tables { events: Text = "", population: Text = "", moves: Text = "" }
-
 fn Tables.write(edit self, life: Life, censuses: [Int]) {
   (born, came) = match life.origin {
     :resident(age) => (2018 - age, 2018)
@@ -81,7 +78,7 @@ fn Tables.write(edit self, life: Life, censuses: [Int]) {
       (year, year)
     }
     :arrives(year, age, had_birthday) => {
-      @moves.add("{life.district(year)},{year},{age_text(age, life.detail)},1,0\n")
+      @migration.add("{life.district(year)},{year},{age_text(age, life.detail)},1,0\n")
       (year - age - if had_birthday { 0 } else { 1 }, year)
     }
   }
@@ -97,7 +94,7 @@ fn Tables.write(edit self, life: Life, censuses: [Int]) {
     :stays => {}
     :dies(_, dating) =>
       @events.add("death,{life.district(went)},{last_age},{dates_text(went, dating)},1\n")
-    :leaves(_) => @moves.add("{life.district(went)},{went},{last_age},0,1\n")
+    :leaves(_) => @migration.add("{life.district(went)},{went},{last_age},0,1\n")
   }
 
   for year in censuses {
@@ -108,18 +105,14 @@ fn Tables.write(edit self, life: Life, censuses: [Int]) {
 }
 
 fn Tables.of(lives: [Life], censuses: [Int]) -> Tables {
-  var written = Tables {}
+  var written = Tables { boundaries: "2021-01,A,B" }
   for year in censuses { written.population.add("A,{year},0,0\nC,{year},0,0\n") }
   for life in lives { written.write(life, censuses) }
   written
 }
 
 fn Tables.unbalanced(self) -> List<Comparison> {
-  var registry = events([@events])
-  tables.read_population(edit registry, "district,year,age,count\n{@population}")
-  tables.read_migration(edit registry, "district,year,age,arrivals,departures\n{@moves}")
-  tables.read_boundaries(edit registry, "month,from,to\n2021-01,A,B")
-  review.review(registry, period("2019-01", "2023-12"), Criteria {}).areas
+  review.review(@registry(), period("2019-01", "2023-12"), Criteria {}).areas
     .flat_map(area => area.findings.map(finding => finding.comparison))
     .filter(found => found.check is :population_total | :age_group)
 }

@@ -1,26 +1,19 @@
-import ./counts { Registry }
 import ./criteria { Percent }
-import ./fixtures { events, first_months, monthly_rows, period, summaries }
+import ./fixtures { Tables, first_months, monthly_rows, period, summaries }
 import ./review
-import ./tables
 import ./triangle { Triangle }
 
-fn with_people(take registry: Registry, rows: Str) -> Registry {
-  tables.read_population(edit registry, "district,year,age,count\n{rows}")
-  registry
-}
-
 // This check's findings, for each area.
-fn too_few(registry: Registry, covered: Period, criteria: Criteria) -> List<List<Text>> {
-  review.review(registry, covered, criteria).areas.map(area => {
+fn too_few(tables: Tables, covered: Period, criteria: Criteria) -> List<List<Text>> {
+  review.review(tables.registry(), covered, criteria).areas.map(area => {
     summaries(area.findings.filter(finding => finding.comparison.check == :too_few))
   })
 }
 
 // In 2019, A has 1,200 deaths among 100,000 people, and B has these rows.
 fn found_in_b(deaths: Str, people: Str, criteria: Criteria = Criteria {}) -> List<Text> {
-  registry = events(["death,A,,2019-05,2019-05,1200", deaths])
-  too_few(with_people(registry, people), period("2019-01", "2019-12"), criteria)[1]
+  tables = Tables { events: "death,A,,2019-05,2019-05,1200\n{deaths}", population: people }
+  too_few(tables, period("2019-01", "2019-12"), criteria)[1]
 }
 
 const norm_of_600 = "too_few: deaths in 2019: 0 not 127..862"
@@ -52,8 +45,8 @@ test "events count for their year, whatever else is wrong with their dates" {
 test "an area with no delay of its own has the whole country's" {
   // Only half of the second year's deaths are due, so that year's low end is for half of 600.
   rows = [monthly_rows("A", 24, _ => List.filled(6, 0) + [100]), each("", "death,B,,,2019-01,5")]
-  registry = with_people(events(rows), "A,2018,,100000\nB,2018,,100000")
-  expect too_few(registry, first_months(24), Criteria {})[1]
+  tables = Tables { events: rows.join("\n"), population: "A,2018,,100000\nB,2018,,100000" }
+  expect too_few(tables, first_months(24), Criteria {})[1]
     == ["too_few: deaths in 2018: 0 not 285..1657", "too_few: deaths in 2019: 0 not 53..862"]
 }
 
@@ -66,8 +59,8 @@ test "an area isn't short of the events that its old months show to take longer 
   ]
 
   // With ten times the people, even B's prompt ones are too few.
-  registry = with_people(events(rows), "A,2022,,100000\nB,2022,,{people}")
-  expect too_few(registry, period("2022-01", "2022-12"), Criteria {})[1]
+  tables = Tables { events: rows.join("\n"), population: "A,2022,,100000\nB,2022,,{people}" }
+  expect too_few(tables, period("2022-01", "2022-12"), Criteria {})[1]
     == if prompt > 0 and people > 100_000 {
       ["too_few: deaths in 2022: 1200 not 3360..151552"]
     } else {
@@ -81,13 +74,12 @@ test "one stray old date doesn't excuse a year with none" {
 }
 
 test "these findings come last in an area" {
-  registry = events(["death,A,,2019-05,2019-05,1200", "birth,B,,,2019-05,1"])
-  reviewed = review.review(
-    with_people(registry, "A,2019,,100000\nB,2019,40,50000"),
-    period("2019-01", "2019-12"),
-    Criteria {},
-  )
+  tables = Tables {
+    events: "death,A,,2019-05,2019-05,1200\nbirth,B,,,2019-05,1",
+    population: "A,2019,,100000\nB,2019,40,50000",
+  }
 
+  reviewed = review.review(tables.registry(), period("2019-01", "2019-12"), Criteria {})
   expect reviewed.areas[1].findings.map(finding => finding.comparison.check)
     == [:placeholder_date, :rounded_ages, :too_few]
 }
@@ -159,7 +151,7 @@ test "the findings are those of a plain model, which only takes the delays on tr
 ) {
   months = 35 + edge
   covered = first_months(months).part(if starts_late { 1 } else { 0 }, months - 1)
-  var rows = List<Text>(), people = "", changes = "month,from,to\n"
+  var rows = List<Text>(), people = "", changes = ""
   for code, town in towns {
     rows.push(monthly_rows("{code}", months, month => town.by_lag(month)))
     for year in counted_years {
@@ -171,12 +163,12 @@ test "the findings are those of a plain model, which only takes the delays on tr
     }
   }
 
-  var registry = with_people(events(rows), people)
-  tables.read_boundaries(edit registry, changes)
+  tables = Tables { events: rows.join("\n"), boundaries: changes, population: people }
+  registry = tables.registry()
   var national = Triangle.new(covered)
   for _, counts in registry.districts { national.add_all(counts, :death, covered) }
 
-  found = too_few(registry, covered, Criteria { lowest_rate })
+  found = too_few(tables, covered, Criteria { lowest_rate })
   for code, town in towns {
     own = Triangle.of(registry.districts["{code}"], :death, covered)
     delay = Delay.learn(if own.total() > 0 { own } else { national })
@@ -227,10 +219,9 @@ test "an out-of-date population changes no norm, whatever it is" (
       }
     }
 
-    deaths = ["death,0,,2019-05,2019-05,1200", "death,1,,2019-05,2019-05,700"]
-    var registry = with_people(events(deaths), counted)
-    tables.read_boundaries(edit registry, "month,from,to\n{rows.join("\n")}")
-    too_few(registry, period("2019-01", "2019-12"), Criteria {})
+    deaths = "death,0,,2019-05,2019-05,1200\ndeath,1,,2019-05,2019-05,700"
+    tables = Tables { events: deaths, boundaries: rows.join("\n"), population: counted }
+    too_few(tables, period("2019-01", "2019-12"), Criteria {})
   })
 
   expect reports[0] == reports[1]

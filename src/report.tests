@@ -1,12 +1,13 @@
 import ./criteria { Criteria }
-import ./fixtures { events, first_months, monthly_rows }
-import ./tables
+import ./fixtures { Tables, first_months, monthly_rows }
+
+fn whole_report(tables: Tables, criteria: Criteria = Criteria {}) -> Text {
+  text(review.review(tables.registry(), first_months(36), criteria), false)
+}
 
 // What's printed between the first line and the list of what wasn't checked.
 fn printed(rows: [Str], population: Str = "") -> Text {
-  var registry = events(rows)
-  tables.read_population(edit registry, "district,year,age,count\n{population}")
-  whole = text(review.review(registry, first_months(36), Criteria {}), false)
+  whole = whole_report(Tables { events: rows.join("\n"), population })
   (whole.cut_text("\n\n").1 else panic("there's a first line")).cut_text("\n\nNot checked").0
 }
 
@@ -78,17 +79,19 @@ test "a district's name can't drive the terminal" {
 }
 
 test "nor can it in the title of its own wrong total" {
-  var registry = events(["birth,B,30,2019-03,2019-03,1"])
-  tables.read_boundaries(edit registry, "month,from,to\n2018-06,A\u{1b}[2J,B")
-  tables.read_totals(edit registry, "district,year,measure,total\nA\u{1b}[2J,2019,birth,1")
-  whole = text(review.review(registry, first_months(36), Criteria {}), false)
+  whole = whole_report(Tables {
+    events: "birth,B,30,2019-03,2019-03,1",
+    boundaries: "2018-06,A\u{1b}[2J,B",
+    totals: "A\u{1b}[2J,2019,birth,1",
+  })
+
   expect whole.contains("  wrong total: births in 2019 (A\u{fffd}[2J)\n")
   expect not whole.contains("\u{1b}")
 }
 
 // The lines of "Not checked" that aren't counts.
 fn unjudged(rows: [Str], criteria: Criteria = Criteria {}) -> List<Text> {
-  whole = text(review.review(events(rows), first_months(36), criteria), false)
+  whole = whole_report(Tables { events: rows.join("\n") }, criteria)
   listed = whole.cut_text("\nNot checked\n").1 else ""
   listed.lines().filter_map(line => {
     if line.contains("events table") or line.ends_with("missing") { "{line.trim()}" } else { none }
@@ -145,8 +148,10 @@ test "the largest norm is printed exactly" {
 }
 
 test "the name of the district with the worst rounding can't drive the terminal" {
-  var registry = events(["death,A\u{1b}[2J,60,2018-03,2018-03,40", "death,B,61,2018-03,2018-03,5"])
-  tables.read_boundaries(edit registry, "month,from,to\n2018-06,A\u{1b}[2J,B")
-  whole = text(review.review(registry, first_months(36), Criteria {}), false)
+  whole = whole_report(Tables {
+    events: "death,A\u{1b}[2J,60,2018-03,2018-03,40\ndeath,B,61,2018-03,2018-03,5",
+    boundaries: "2018-06,A\u{1b}[2J,B",
+  })
+
   expect whole.contains("[2J: 40 of 40, or 100%.\n") and not whole.contains("\u{1b}")
 }

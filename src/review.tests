@@ -2,9 +2,8 @@ import ./ages { Ages, unstated }
 import ./calendar { WrittenMonth }
 import ./counts { BoundaryChange, Cell, Count, Registration, max_count }
 import ./criteria { Percent }
-import ./fixtures { events, first_months, month, monthly_rows, office_rows, period }
+import ./fixtures { Tables, events, first_months, month, monthly_rows, office_rows, period }
 import ./report
-import ./tables
 
 fn checks_found(reviewed: Review) -> List<Text> {
   reviewed.areas.flat_map(area => area.findings.map(finding => "{finding.comparison.check.name}"))
@@ -17,33 +16,38 @@ fn titles(reviewed: Review) -> List<Text> {
 }
 
 // For three years Ash is prompt and Elm is slow. Then Elm's office takes over both.
-fn merged_into_slow_office(months: Int) -> Registry {
-  events([
+fn merged_into_slow_office(months: Int) -> Tables {
+  rows = [
     monthly_rows("Ash", months, at => if at < 36 { [900] } else { [] }),
     monthly_rows("Elm", months, at => if at < 36 { [0, 0, 100] } else { [0, 0, 1000] }),
-  ])
+  ]
+
+  Tables { events: rows.join("\n") }
 }
+
+const merger = "2021-01,Ash,Elm"
 
 test "a merger looks like missing events until it's declared, and then its new delay is usual" {
   months = each(37..=44)
-  var registry = merged_into_slow_office(months)
-  expect checks_found(review(registry, first_months(months), Criteria {})).has("short_month")
-  tables.read_boundaries(edit registry, "month,from,to\n2021-01,Ash,Elm")
-  expect checks_found(review(registry, first_months(months), Criteria {})) == []
+  tables = merged_into_slow_office(months)
+  expect checks_found(review(tables.registry(), first_months(months), Criteria {}))
+    .has("short_month")
+  declared = Tables { ..tables, boundaries: merger }
+  expect checks_found(review(declared.registry(), first_months(months), Criteria {})) == []
 }
 
 test "after a merger into an office that reports each quarter, its next return is waited for" {
   months = each(37..=42)
-  var registry = events([
+  rows = [
     monthly_rows("Ash", months, at => if at < 36 { [900] } else { [] }),
     monthly_rows(
       "Elm",
       months,
       at => List.filled(2 - at % 3, 0) + [if at < 36 { 100 } else { 1000 }],
     ),
-  ])
+  ]
 
-  tables.read_boundaries(edit registry, "month,from,to\n2021-01,Ash,Elm")
+  registry = Tables { events: rows.join("\n"), boundaries: merger }.registry()
   expect checks_found(review(registry, first_months(months), Criteria {})) == []
 }
 
@@ -55,14 +59,14 @@ test "nothing is missing after a merger, whatever the habits of the office that 
   lag: Lag,
   since: Since,
 ) {
-  var registry = events([
+  rows = [
     monthly_rows("Ash", 36 + since, at => if at < 36 { [9000] } else { [] }),
     monthly_rows("Elm", 36 + since, at => {
       List.filled((at + lag + 1).round_up(every) - 1 - at, 0) + [if at < 36 { 100 } else { 9100 }]
     }),
-  ])
+  ]
 
-  tables.read_boundaries(edit registry, "month,from,to\n2021-01,Ash,Elm")
+  registry = Tables { events: rows.join("\n"), boundaries: merger }.registry()
   expect checks_found(review(registry, first_months(36 + since), Criteria {})) == []
 }
 
@@ -93,16 +97,14 @@ type Extra = Int where 0 <= it <= 23
 // The tables go back four years before the period, so they show every wait.
 fn review_true_tables(tail: Tail, every: Batch, extra: Extra) -> Review {
   waits = tail.map(((wait, count)) => (wait, Int(count))) + [(0, 1000)]
-  var registry = events([
-    monthly_rows("A", 60 + extra, at => {
-      var sent = List.filled(60, 0)
-      for (wait, count) in waits { sent[(at + wait + 1).round_up(every) - 1 - at] += count }
-      sent
-    }),
-  ])
+  rows = monthly_rows("A", 60 + extra, at => {
+    var sent = List.filled(60, 0)
+    for (wait, count) in waits { sent[(at + wait + 1).round_up(every) - 1 - at] += count }
+    sent
+  })
 
   deaths = 12 * waits.sum(((_, count)) => count)
-  tables.read_population(edit registry, "district,year,age,count\nA,2022,,{deaths}\nA,2023,,0")
+  registry = Tables { events: rows, population: "A,2022,,{deaths}\nA,2023,,0" }.registry()
   review(registry, first_months(60 + extra).part(48, 59 + extra), Criteria {})
 }
 
@@ -126,18 +128,22 @@ test "a true population balances, whatever is registered between an office's bat
   village: VillageSize,
 ) {
   months = 60 + extra
-  var registry = events([
+  rows = [
     office_rows("A", months, every, _ => [1000] + List.filled(11, 0) + [late], at => at),
     monthly_rows("A", months, at => [prompt[at % 12]]),
     monthly_rows("Village", months, _ => [village]),
-  ])
+  ]
 
   deaths = 12 * (1000 + late + village) + prompt.sum()
   people = List.filled_by(5, at => "A,{2019 + at},,{deaths * (4 - at)}")
-  tables.read_population(edit registry, "district,year,age,count\n{people.join("\n")}")
-  tables.read_boundaries(edit registry, "month,from,to\n2019-06,A,Village")
+  tables = Tables {
+    events: rows.join("\n"),
+    boundaries: "2019-06,A,Village",
+    population: people.join("\n"),
+  }
+
   covered = first_months(months).part(12, months - 1)
-  expect checks_found(review(registry, covered, Criteria {})) == []
+  expect checks_found(review(tables.registry(), covered, Criteria {})) == []
 }
 
 test "no true month is accused if events wait longer than any of the period's own have yet" {
@@ -151,17 +157,18 @@ test "nor is a January whose late events were just in time for the only batch" {
 }
 
 test "one very late event in a village doesn't excuse the lost year of a city that it's joined to" {
-  var registry = events([
+  rows = [
     monthly_rows("City", 60, at => if 36 <= at < 48 { [] } else { [1000] }),
     monthly_rows("Village", 60, at => if at == 0 { List.filled(59, 0) + [1] } else { [1] }),
-  ])
+  ]
 
-  tables.read_boundaries(edit registry, "month,from,to\n2019-01,City,Village")
-  tables.read_population(
-    edit registry,
-    "district,year,age,count\nCity,2021,,90000\nCity,2022,,77988",
-  )
-  expect checks_found(review(registry, first_months(60), Criteria {}))
+  tables = Tables {
+    events: rows.join("\n"),
+    boundaries: "2019-01,City,Village",
+    population: "City,2021,,90000\nCity,2022,,77988",
+  }
+
+  expect checks_found(review(tables.registry(), first_months(60), Criteria {}))
     == ["short_month", "missing_return", "population_total"]
 }
 
@@ -213,8 +220,7 @@ test "a district of 20 deaths a year is only accused of its lost year, however o
   rows = [2018, 2019, 2021, 2022, 2023, 2024, 2025, 2026].map(
     year => "death,A,60,{year}-01,{year}-01,20"
   )
-  var registry = events([rows.join("\n")])
-  tables.read_totals(edit registry, "district,year,measure,total\nA,2019,death,21")
+  registry = Tables { events: rows.join("\n"), totals: "A,2019,death,21" }.registry()
   expect titles(review(registry, first_months(108), Criteria {}))
     == ["missing_return: deaths registered in 2019-02 to 2020-12", "stated_total: deaths in 2019"]
 
@@ -259,19 +265,19 @@ test "a small district's months are spared and a large one's found, whatever the
 test "births and deaths each get room for their own late registrations" {
   (slow, prompt, sign) = each(("birth", "death", 1), ("death", "birth", -1))
   (in_ash, in_elm) = each((20, 1), (-20, 0), (0, -1))
-  var registry = events([
+  rows = [
     monthly_rows("Ash", 36, _ => [80, 20]).replace("death", slow),
     monthly_rows("Ash", 36, _ => [100]).replace("death", prompt),
-  ])
+  ]
 
   // Ash has as many births as deaths, but 20 of the slow kind are still out.
-  tables.read_population(edit registry, """
-    district,year,age,count
+  population = """
     Ash,2020,,9000
     Ash,2021,,{9000 + sign * (in_ash - 20)}
     Elm,2020,,10
     Elm,2021,,{10 + sign * in_elm}
-    """)
+    """
+  registry = Tables { events: rows.join("\n"), population }.registry()
   reviewed = review(registry, first_months(36), Criteria {})
   expect checks_found(reviewed) == if in_ash == 20 { [] } else { ["population_total"] }
   expect reviewed.areas[0].delays.map(((event, delay)) => (event.name, delay.is_settled(0)))
@@ -301,12 +307,9 @@ test "an area with fewer events than the minimum size is accused of nothing stat
 }
 
 test "the largest count fits in every check, over the longest period" {
-  var registry = events([monthly_rows("A", 8, _ => [max_count / 16, max_count / 16])])
+  rows = monthly_rows("A", 8, _ => [max_count / 16, max_count / 16])
   half = max_count / 2
-  tables.read_population(
-    edit registry,
-    "district,year,age,count\nA,0001,40,{half}\nA,9999,998,{half}",
-  )
+  registry = Tables { events: rows, population: "A,0001,40,{half}\nA,9999,998,{half}" }.registry()
   criteria = Criteria { min_size: 1, variation: each(0, 100), unrecorded_moves: 100 }
   expect review(registry, period("0001-01", "9999-12"), criteria).finding_count() > 0
 }

@@ -1,10 +1,12 @@
-const events_header = "event,district,age,occurred,registered,count\n"
+import ./fixtures { TableKind }
 
-fn events(text: Str) -> Registry {
+fn TableKind.registry(self, text: Str) -> Registry {
   var registry = Registry {}
-  read_events(edit registry, text)
+  @read(edit registry, text)
   registry
 }
+
+fn events(text: Str) -> Registry { TableKind.events.registry(text) }
 
 test "columns are found by name, and rows for the same cell are added up" {
   registry = events(
@@ -31,7 +33,7 @@ table BadRow | row: Str                                  | problem: Str {
 
 test "a row that can't be read fails, with its line" {
   bad = each(BadRow.all)
-  _ = events("{events_header}birth,A,1,2021-01,2021-01,1\n{bad.row}\n") catch e {
+  _ = events(TableKind.events.csv("birth,A,1,2021-01,2021-01,1\n{bad.row}\n")) catch e {
     expect e.line == 3
     expect e.problem.contains(bad.problem)
     return
@@ -41,51 +43,41 @@ test "a row that can't be read fails, with its line" {
 }
 
 // Each table has one sound row, whose fields are spoiled in turn.
-table Sample | header: Str                                    | row: Str {
-  events     | "event,district,age,occurred,registered,count" | "birth,A,1,2021-01,2021-01,1"
-  boundaries | "month,from,to"                                | "2021-01,A,B"
-  population | "district,year,age,count"                      | "A,2021,1,1"
-  migration  | "district,year,age,arrivals,departures"        | "A,2021,1,1,1"
-  totals     | "district,year,measure,total"                  | "A,2021,birth,1"
-  national   | "district,year,measure,total"                  | "*,2021,birth,1"
+table Sample | kind: TableKind | row: Str {
+  events     | :events         | "birth,A,1,2021-01,2021-01,1"
+  boundaries | :boundaries     | "2021-01,A,B"
+  population | :population     | "A,2021,1,1"
+  migration  | :migration      | "A,2021,1,1,1"
+  totals     | :totals         | "A,2021,birth,1"
+  national   | :totals         | "*,2021,birth,1"
 }
 
-fn Sample.read(self, text: Str) -> Registry {
-  var registry = Registry {}
-  match self {
-    :events => read_events(edit registry, text)
-    :boundaries => read_boundaries(edit registry, text)
-    :population => read_population(edit registry, text)
-    :migration => read_migration(edit registry, text)
-    :totals | :national => read_totals(edit registry, text)
-  }
-
-  registry
-}
+fn Sample.read(self, text: Str) -> Registry { @kind.registry(text) }
 
 test "no field of any table is guessed at" {
   sample = each(Sample.all)
-  columns = sample.header.split(',').list()
+  columns = sample.kind.header.split(',').list()
   at = each(0..columns.size)
   var fields = sample.row.split(',').list()
   fields[at] = if columns[at] is "district" | "from" | "to" { " " } else { each("x", "-1", "1.5") }
-  expect sample.read("{sample.header}\n{sample.row}\n{sample.row}") succeeds
+  expect sample.read("{sample.kind.header}\n{sample.row}\n{sample.row}") succeeds
   expect sample.read(
-    "{sample.header}\n{sample.row}\n{fields.join(",")}\n{sample.row}"
+    "{sample.kind.header}\n{sample.row}\n{fields.join(",")}\n{sample.row}"
   ) fails BadTable { line: 3, .. }
 }
 
 test "no row of the wrong shape is skipped, even the last" {
   sample = each(Sample.all)
   bad = each("{sample.row},000", "{sample.row.cut_last(',').0}", "\"{sample.row}")
-  expect sample.read("{sample.header}\n{sample.row}\n{bad}") fails BadTable { line: 3, .. }
+  expect sample.read("{sample.kind.header}\n{sample.row}\n{bad}") fails BadTable { line: 3, .. }
 }
 
 test "each column is needed, and only once" {
   sample = each(Sample.all)
-  column = each(sample.header.split(',').list())
-  others = sample.header.split(',').filter(name => name != column).join(",")
-  header = each(others, "{sample.header},{column}", "{sample.header},{column.upper_ascii()}")
+  column = each(sample.kind.header.split(',').list())
+  others = sample.kind.header.split(',').filter(name => name != column).join(",")
+  header =
+    each(others, "{sample.kind.header},{column}", "{sample.kind.header},{column.upper_ascii()}")
   expect sample.read("{header}\n") fails BadTable { line: 1, .. }
 }
 

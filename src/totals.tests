@@ -1,20 +1,17 @@
 import ./counts { Registry }
 import ./criteria { Criteria }
-import ./fixtures { events, only_district, period, summaries }
+import ./fixtures { Tables, only_district, period, summaries }
 import ./review
-import ./tables
 
 fn check_totals(rows: Str, edit skipped: Skipped) -> List<Text> {
-  var registry = events([
-    "birth,A,30,2021-12,2022-02,4",
-    "birth,A,31,2021-00,2021-05,1",
-    "birth,A,31,2022-01,2022-01,9",
-    "death,A,31,2021-03,2021-03,2",
-  ])
-
-  tables.read_population(edit registry, "district,year,age,count\nA,2021,0-49,60\nA,2021,50+,40")
-  tables.read_totals(edit registry, "district,year,measure,total\n{rows}")
-  counts = only_district(registry)
+  events = """
+    birth,A,30,2021-12,2022-02,4
+    birth,A,31,2021-00,2021-05,1
+    birth,A,31,2022-01,2022-01,9
+    death,A,31,2021-03,2021-03,2
+    """
+  tables = Tables { events, population: "A,2021,0-49,60\nA,2021,50+,40", totals: rows }
+  counts = only_district(tables.registry())
   summaries(check(counts, Sums.of(counts), period("2021-01", "2022-03"), [2021], edit skipped))
 }
 
@@ -42,14 +39,8 @@ test "a total for a year that the tables don't cover is counted as unchecked" {
 }
 
 test "such a total is counted once for an area, however many of its districts state one" {
-  var registry = events([])
-  tables.read_boundaries(edit registry, "month,from,to\n2021-06,A,B")
-  tables.read_totals(edit registry, """
-    district,year,measure,total
-    A,2023,birth,5
-    B,2023,birth,5
-    C,2023,birth,5
-    """)
+  totals = "A,2023,birth,5\nB,2023,birth,5\nC,2023,birth,5"
+  registry = Tables { boundaries: "2021-06,A,B", totals }.registry()
   reviewed = review.review(registry, period("2021-01", "2022-03"), Criteria {})
   expect reviewed.finding_count() == 0
   expect reviewed.areas.map(area => area.skipped[:uncovered_total]) == [1, 1]
@@ -101,11 +92,7 @@ fn Yearbook.registry(self) -> Registry {
     changes.add("{change.year}-{month},{change.from},{change.to}\n")
   }
 
-  var registry = events([rows])
-  tables.read_population(edit registry, "district,year,age,count\n{people}")
-  tables.read_totals(edit registry, "district,year,measure,total\n{stated}")
-  tables.read_boundaries(edit registry, "month,from,to\n{changes}")
-  registry
+  Tables { events: rows, boundaries: changes, population: people, totals: stated }.registry()
 }
 
 // The year of the last change that a chain of them leads to from this district.
