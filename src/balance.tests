@@ -1,4 +1,4 @@
-import ./fixtures { Tables, only_district, period, summaries }
+import ./fixtures { Detail, Tables, age_text, only_district, period, summaries }
 
 const sound_events = [
   "birth,A,30,2021-05,2021-06,5",
@@ -117,7 +117,6 @@ test "a span is skipped unless the period has all of its events" {
 
 type Fate = stays | dies(had_birthday: Bool) | leaves(had_birthday: Bool)
 type Origin = resident | arrives(had_birthday: Bool)
-type Detail = single | band | open | unknown
 type BirthYear = Int where 2012 <= it <= 2021
 
 data Person {
@@ -130,15 +129,6 @@ data Person {
 
 fn Person.age(self, had_birthday: Bool) -> Int {
   if had_birthday or @born == 2021 { 2021 - @born } else { 2020 - @born }
-}
-
-fn age_text(age: Int, detail: Detail) -> Text {
-  match detail {
-    :single => "{age}"
-    :band => "{age - age % 3}-{age - age % 3 + 2}"
-    :open => "{min(age, 5)}+"
-    :unknown => "unknown"
-  }
 }
 
 // The model writes down each life, with each age given as exactly or as loosely as it likes.

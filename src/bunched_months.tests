@@ -1,9 +1,7 @@
-import ./fixtures { first_months, monthly_series, summaries }
+import ./fixtures { days, monthly_series, summaries }
 
 fn bunched(deaths_a_day: fn(Int) -> Int) -> List<Text> {
-  series = monthly_series(36, month => [
-    deaths_a_day(month) * first_months(36).month(month).last_day().day,
-  ])
+  series = monthly_series(36, month => [deaths_a_day(month) * days(month)])
   summaries(check(series, Criteria {}))
 }
 

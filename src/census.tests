@@ -1,6 +1,6 @@
 import ./criteria { Criteria }
-import ./findings { Finding, Skip }
-import ./fixtures { Tables, period }
+import ./findings { Skip }
+import ./fixtures { Tables, period, titles }
 import ./review { Review }
 
 fn review_2020_to_2022(tables: Tables) -> Review {
@@ -9,10 +9,6 @@ fn review_2020_to_2022(tables: Tables) -> Review {
 
 fn Review.unchecked(self, skip: Skip) -> Int {
   @areas.sum(area => area.skipped.get(skip) else 0) + (@nation.skipped.get(skip) else 0)
-}
-
-fn titles(findings: [Finding]) -> List<Text> {
-  findings.map(finding => "{finding.comparison.check.name}: {finding.comparison.subject}")
 }
 
 test "an area's own extra year is balanced by age too" {

@@ -1,4 +1,4 @@
-// Short ways to write a test's tables.
+// Short ways to write a test's tables, and to read its findings.
 import time { YearMonth }
 import ./calendar { Period }
 import ./counts { Counts, Registry }
@@ -65,22 +65,41 @@ pub fn only_district(registry: Registry) -> Counts {
   counts
 }
 
+// How exactly a table gives an age.
+pub type Detail = single | band | open | unknown
+
+pub fn age_text(age: Int, detail: Detail) -> Text {
+  match detail {
+    :single => "{age}"
+    :band => "{age - age % 3}-{age - age % 3 + 2}"
+    :open => "{min(age, 5)}+"
+    :unknown => "unknown"
+  }
+}
+
+// The months are counted from January 2018.
+fn death_row(district: Str, occurred: Int, registered: Int, count: Int) -> Text {
+  start = first_months(1)
+  "death,{district},,{start.month(occurred)},{start.month(registered)},{count}"
+}
+
 // Rows for a district's deaths from January 2018, up to a cut-off after this many months. `by_lag`
-// says how many of a month's deaths are registered in that month, in the next and so on.
+// says how many of a month's deaths are registered in that month, in the next and so on. Each of
+// those counts gets a row, even if it's zero.
 pub fn monthly_rows(district: Str, months: Int, by_lag: fn(Int) -> List<Int>) -> Text {
-  covered = first_months(months)
-  var rows = ""
+  var rows = List<Text>()
   for at in 0..months {
     for lag, count in by_lag(at).first_items(months - at) {
-      rows.add("death,{district},,{covered.month(at)},{covered.month(at + lag)},{count}\n")
+      rows.push(death_row(district, at, at + lag, count))
     }
   }
 
-  rows + "death,{district},,2018-01,2018-01,0"
+  rows.join("\n")
 }
 
-// Rows for an office that sends a return every few months. `by_wait` says how many of a month's
-// deaths are ready after each wait, and `moved` when a return's really arrive, if they do.
+// Likewise for an office that sends a return every few months. `by_wait` says how many of a month's
+// deaths are ready after each wait, and `moved` when a return's really arrive, if they do. A count
+// of zero gets no row.
 pub fn office_rows(
   district: Str,
   months: Int,
@@ -88,18 +107,15 @@ pub fn office_rows(
   by_wait: fn(Int) -> List<Int>,
   moved: fn(Int) -> Int?,
 ) -> Text {
-  rows = monthly_rows(district, months, at => {
-    var sent = List<Int>()
+  var rows = List<Text>()
+  for at in 0..months {
     for wait, count in by_wait(at) {
-      lag = (moved((at + wait + 1).round_up(every) - 1) else continue) - at
-      sent.grow_to(lag + 1, 0)
-      sent[lag] += count
+      arrives = moved((at + wait + 1).round_up(every) - 1) else continue
+      if count > 0 and arrives < months { rows.push(death_row(district, at, arrives, count)) }
     }
+  }
 
-    sent
-  })
-
-  rows.lines().filter(row => not row.ends_with(",0")).join("\n")
+  rows.join("\n")
 }
 
 pub fn first_months(count: Int) -> Period {
@@ -111,7 +127,10 @@ pub fn first_months(count: Int) -> Period {
 pub fn days(at: Int) -> Int { first_months(1).month(at).last_day().day }
 
 pub fn monthly(months: Int, by_lag: fn(Int) -> List<Int>) -> (Counts, Period) {
-  (only_district(events([monthly_rows("A", months, by_lag)])), first_months(months))
+  registry = events([monthly_rows("A", months, by_lag)])
+
+  // If `by_lag` gives no counts, the district has no rows, and isn't in the registry.
+  (registry.districts.get("A") else Counts.new(), first_months(months))
 }
 
 pub fn deaths_series(counts: Counts, covered: Period) -> Series {
@@ -122,6 +141,10 @@ pub fn deaths_series(counts: Counts, covered: Period) -> Series {
 pub fn monthly_series(months: Int, by_lag: fn(Int) -> List<Int>) -> Series {
   (counts, covered) = monthly(months, by_lag)
   deaths_series(counts, covered)
+}
+
+pub fn titles(findings: [Finding]) -> List<Text> {
+  findings.map(finding => "{finding.comparison.check.name}: {finding.comparison.subject}")
 }
 
 pub fn summaries(findings: [Finding]) -> List<Text> {

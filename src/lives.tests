@@ -2,7 +2,7 @@
 // is true, though its age or its date may be as vague as the formats allow.
 import ./criteria { Criteria }
 import ./findings { Comparison }
-import ./fixtures { Tables, period }
+import ./fixtures { Detail, Tables, age_text, period }
 import ./review
 
 type Year = Int where 2019 <= it <= 2022
@@ -12,8 +12,6 @@ type AncientYear = Int where 1 <= it <= 1890
 
 // A and B have swapped territory, so people pass between them with no record. C stands alone.
 type Home = stays_in_a | a_to_b | stays_in_c
-
-type Detail = single | band | open | unknown
 
 type Dating =
   | exact
@@ -36,15 +34,6 @@ table Censuses | years: List<Int> {
   yearly       | [2019, 2020, 2021, 2022, 2023]
   uneven       | [2019, 2020, 2023]
   ends_only    | [2019, 2023]
-}
-
-fn age_text(age: Int, detail: Detail) -> Text {
-  match detail {
-    :single => "{age}"
-    :band => "{age - age % 3}-{age - age % 3 + 2}"
-    :open => "{min(age, 5)}+"
-    :unknown => "unknown"
-  }
 }
 
 // The months of occurrence and registration, for an event in March that's registered at once.

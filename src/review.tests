@@ -2,17 +2,15 @@ import ./ages { Ages, unstated }
 import ./calendar { WrittenMonth }
 import ./counts { BoundaryChange, Cell, Count, Registration, max_count }
 import ./criteria { Percent }
-import ./fixtures { Tables, events, first_months, month, monthly_rows, office_rows, period }
+import ./fixtures { Tables, events, first_months, month, monthly_rows, office_rows, period, titles }
 import ./report
 
-fn checks_found(reviewed: Review) -> List<Text> {
-  reviewed.areas.flat_map(area => area.findings.map(finding => "{finding.comparison.check.name}"))
+fn all_findings(reviewed: Review) -> List<Finding> {
+  reviewed.areas.flat_map(area => area.findings)
 }
 
-fn titles(reviewed: Review) -> List<Text> {
-  reviewed.areas.flat_map(area => {
-    area.findings.map(finding => "{finding.comparison.check.name}: {finding.comparison.subject}")
-  })
+fn checks_found(reviewed: Review) -> List<Text> {
+  all_findings(reviewed).map(finding => "{finding.comparison.check.name}")
 }
 
 // For three years Ash is prompt and Elm is slow. Then Elm's office takes over both.
@@ -221,7 +219,7 @@ test "a district of 20 deaths a year is only accused of its lost year, however o
     year => "death,A,60,{year}-01,{year}-01,20"
   )
   registry = Tables { events: rows.join("\n"), totals: "A,2019,death,21" }.registry()
-  expect titles(review(registry, first_months(108), Criteria {}))
+  expect titles(all_findings(review(registry, first_months(108), Criteria {})))
     == ["missing_return: deaths registered in 2019-02 to 2020-12", "stated_total: deaths in 2019"]
 
   // Those 23 returns usually hold 46 between them.
@@ -231,7 +229,7 @@ test "a district of 20 deaths a year is only accused of its lost year, however o
 
 test "one of 10 deaths a month that dates them all January only lacks its last returns" {
   rows = monthly_rows("A", 96, at => if at % 12 == 0 { [120] } else { [] })
-  expect titles(review(events([rows]), first_months(96), Criteria {}))
+  expect titles(all_findings(review(events([rows]), first_months(96), Criteria {})))
     == ["missing_return: deaths registered in 2025-02 to 2025-12"]
 }
 
