@@ -118,6 +118,25 @@ pub fn office_rows(
   rows.join("\n")
 }
 
+// A row for each month from `first` to `last`. They're registered `lag` months later, or all in
+// the month `sent`.
+pub fn steady(
+  event_and_district: Str,
+  first: Str,
+  last: Str,
+  count: Int,
+  lag: Int = 0,
+  sent: Str? = none,
+) -> Text {
+  months = period(first, last)
+  rows = List.filled_by(months.size(), at => {
+    registered = sent else "{months.month(at + lag)}"
+    "{event_and_district},unknown,{months.month(at)},{registered},{count}"
+  })
+
+  rows.join("\n")
+}
+
 pub fn first_months(count: Int) -> Period {
   first = month("2018-01")
   Period { first, last: first.plus_months(count - 1) else panic("that's a month") }
