@@ -137,6 +137,19 @@ pub fn steady(
   rows.join("\n")
 }
 
+// Rows for this many deaths a day in 2021 and 2022, all registered at once. The months in `others`
+// have the counts that are given there.
+pub fn daily_deaths(district: Str, a_day: Int, others: [(Str, Int)]) -> Text {
+  rows = List.filled_by(24, at => {
+    when = period("2021-01", "2022-12").month(at)
+    count =
+      others.first_where(other => month(other.0) == when)?.1 else (a_day * when.last_day().day)
+    "death,{district},unknown,{when},{when},{count}"
+  })
+
+  rows.join("\n")
+}
+
 pub fn first_months(count: Int) -> Period {
   first = month("2018-01")
   Period { first, last: first.plus_months(count - 1) else panic("that's a month") }

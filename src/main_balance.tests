@@ -265,3 +265,85 @@ test "an extra year isn't an area's own unless all of its districts have it" wit
       """,
   }
 }
+
+test "age groups are followed through births, deaths and moves, though the total is right"
+    with scenarios {
+  events = """
+    birth,Ash,30,2021-05,2021-05,5
+    death,Ash,0,2021-08,2021-08,1
+    death,Ash,9,2021-12,2021-12,2
+    """
+  population = """
+    Ash,2021,0,10
+    Ash,2021,1,20
+    Ash,2021,2+,70
+    Ash,2022,0,4
+    Ash,2022,1,13
+    Ash,2022,2+,88
+    """
+  tables = Tables { events, population, migration: "Ash,2021,40,5,2" }
+  expect run_on(tables, year_2021) == CommandResult {
+    exit_code: 1,
+    stdout: """
+      Checked 1 district, from 2021-01 to 2021-12.
+
+      Ash
+        age group doesn't add up: population aged 1 on 1 January 2022
+          Found 13, expected 9 to 10: 3 too many.
+          It doesn't follow from that of 2021 and the births, deaths and moves since.
+            population 2021 age 0: 10
+            deaths 2021 age 0: 1
+            population 2022 age 1: 13
+        age group doesn't add up: population aged 2+ on 1 January 2022
+          Found 88, expected 91: 3 too few.
+          It doesn't follow from that of 2021 and the births, deaths and moves since.
+            population 2021 age 1: 20
+            population 2021 age 2+: 70
+            arrivals 2021 age 40: 5
+            deaths 2021 age 9: 2
+            departures 2021 age 40: 2
+            population 2022 age 2+: 88
+
+      Not checked
+        years with too few single ages to test for rounding: 4
+        months of births or deaths below the minimum size: 12
+        months of births or deaths with too little history to compare: 12
+        Ash: too little history of births and deaths to tell if a return is missing
+
+      2 findings.
+
+      """,
+  }
+}
+
+test "--unrecorded-moves leaves room for its percent and luck, and not one person more"
+    with scenarios {
+  population = """
+    Ash,2021,unknown,100000
+    Ash,2022,unknown,97819
+    Birch,2021,unknown,100000
+    Birch,2022,unknown,97818
+    """
+  expect run_on(Tables { population }, "{year_2021} --unrecorded-moves 2") == CommandResult {
+    exit_code: 1,
+    stdout: """
+      Checked 2 districts, from 2021-01 to 2021-12.
+
+      Birch
+        population doesn't add up: population on 1 January 2022
+          Found 97,818, expected 97,819 to 102,181: 1 too few.
+          It doesn't follow from that of 2021 and the births, deaths and moves since.
+            population 2021: 100,000
+            population 2022: 97,818
+
+      Not checked
+        years with too few single ages to test for rounding: 4
+        months of births or deaths with too little history to compare: 48
+        the events table has no births
+        the events table has no deaths
+
+      1 finding.
+
+      """,
+  }
+}

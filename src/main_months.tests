@@ -1,6 +1,6 @@
 // Runs the command on months and returns that are short, late or lost.
 import server/scenarios { CommandResult }
-import ./fixtures { Tables, days, monthly_rows, office_rows, period, steady }
+import ./fixtures { Tables, daily_deaths, days, monthly_rows, office_rows, period, steady }
 import ./main { run_on, three_years }
 
 const five_years = "--from 2019-01 --as-of 2024-02"
@@ -205,4 +205,34 @@ test "nor does one a month hide a slow office's first two years" with scenarios 
   expect output.contains("missing events: deaths in 2019-01 to 2020-10\n")
   expect output.contains("missing return: deaths registered in 2019-01 to 2020-12\n")
   expect output.ends_with("\n2 findings.\n")
+}
+
+test "a month at the low end of its range passes, and one below it doesn't" with scenarios {
+  events = daily_deaths("Ash", 300, [("2022-03", 8004), ("2022-08", 8005)])
+  expect run_on(Tables { events }, "--from 2021-01 --as-of 2022-12 --variation 10")
+    == CommandResult {
+      exit_code: 1,
+      stdout: """
+        Checked 1 district, from 2021-01 to 2022-12.
+
+        Ash
+          missing events: deaths in 2022-03
+            Found 8,004, expected 8,005 to 10,637: 1 too few.
+            Such a month has about 9,300, and by now at least 100% of them are usually in.
+              deaths 2022-03: 8,004
+          missing return: deaths registered in 2022-03
+            Found 8,004, expected 8,005 to 10,637: 1 too few.
+            About 9,300 are usual, and later returns don't make up for it.
+              deaths registered 2022-03: 8,004
+
+        Not checked
+          areas with no population to balance: 1
+          years with too few single ages to test for rounding: 2
+          months of births or deaths with too little history to compare: 24
+          the events table has no births
+
+        2 findings.
+
+        """,
+    }
 }
