@@ -222,18 +222,25 @@ spec fn is_gap(series: Series, first: Size, end: Size, criteria: Criteria) -> Bo
     and is_unexplained(series, first, end, criteria)
 }
 
-// This takes `is_only_late` on trust, so that's left to the tests.
-spec fn is_plainly_missing(series: Series, first: Size, end: Size, criteria: Criteria) -> Bool {
-  is_gap(series, first, end, criteria)
-    and not is_only_late(series, returns(series), first, end, criteria)
+// The claims take `is_only_late` on trust, so that's left to the tests. Asking what each call
+// returns gives this a value for every series, so the prover never has to look inside them.
+spec fn is_taken_for_lost(series: Series, first: Size, end: Size, criteria: Criteria) -> Bool {
+  opaque
+  if returns(series) returns all {
+    if is_only_late(series, all, first, end, criteria) returns is_late { not is_late }
+  }
 }
 
-// So does this, which is for returns that are only large enough together.
+spec fn is_plainly_missing(series: Series, first: Size, end: Size, criteria: Criteria) -> Bool {
+  is_gap(series, first, end, criteria) and is_taken_for_lost(series, first, end, criteria)
+}
+
+// Likewise for returns that are only large enough together.
 spec fn is_plainly_silent(series: Series, first: Size, end: Size, criteria: Criteria) -> Bool {
   is_one_group(series, first, end, criteria)
     and usual_sum(series, first, end) * (100 - criteria.variation) >= 18 * 100
     and is_unexplained(series, first, end, criteria)
-    and not is_only_late(series, returns(series), first, end, criteria)
+    and is_taken_for_lost(series, first, end, criteria)
 }
 
 spec fn calls_any_missing(finding: Finding, series: Series, first: Int, end: Int) -> Bool {
@@ -367,6 +374,15 @@ fn empty_runs(
           and not is_only_late(series, all, first, end, criteria) {
         found.push(describe(series, first, end, [group], criteria))
       }
+    }
+
+    // Of the runs that end here, only the one at its full length can be a group.
+    prove every start in 0..end {
+      if is_one_group(series, start, end, criteria) { start == first }
+    }
+
+    prove if is_plainly_silent(series, first, end, criteria) {
+      any finding in reported + found { calls_any_missing(finding, series, first, end) }
     }
 
     first = end + 1

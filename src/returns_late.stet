@@ -1,5 +1,9 @@
-// Tells thin returns that are only late from lost ones. Only their own events make up for them,
-// which are those that had occurred by then, and were registered later than is typical.
+// Tells thin returns that are only late from lost ones. A run of them is only late if it's the
+// office's usual pause, or if half of what was due in it has come since or may still come.
+//
+// What has come since is the run's own events: those that had occurred by then, and were registered
+// later than is typical. But where most months of occurrence are empty, events may bear the wrong
+// date, and so those of any month count.
 part of returns
 
 // How long after a thin return a thick one may make up for it.
@@ -7,6 +11,14 @@ const catch_up_months = 12
 
 // A month's season is learned from this many years on either side.
 const years_compared = 4
+
+// A month that typically has more than this part in a run may have lost some there, and would pass
+// that off as a quiet season.
+const negligible_part = 0.03
+
+// An office's backlog starts from none with the period, and grows until the first month is settled.
+// Its usual lead is a median, so that can't be relied on for this many times as long.
+const warm_up_factor = 3
 
 // The part of a month that's typically in the returns from `first` up to just before `end`.
 fn part_in(series: Series, month: Size, first: Size, end: Size) -> F64 {
@@ -32,7 +44,10 @@ fn own_surplus(series: Series, sizes: [MonthSize], first: Size, end: Size) -> F6
   surplus
 }
 
-fn Return.surplus(self) -> F64 { F64(@dated - @usual) }
+// How many fewer events than usual these returns hold, whichever months they occurred in.
+fn shortfall(some_returns: [Return]) -> F64 {
+  some_returns.sum(each => F64(each.usual - each.dated))
+}
 
 fn Return.is_pause(self) -> Bool { @dated * 2 <= @usual }
 
@@ -49,14 +64,25 @@ fn usual_pause(all: [Return]) -> Int {
 // Thin returns in a row. They're missing if more than the part `excused` of what they lack is lost.
 type ThinRun { first: Size, end: Size, excused: F64 }
 
+// Half of what was due is excused. The events of the pause before the next batch weren't due, but
+// one whole batch's were.
+fn ThinRun.new(first: Size, end: Size, pause: Int) -> ThinRun {
+  length = end - first
+  months_due = min(max(length - pause, pause + 1), length)
+  ThinRun { first, end, excused: F64(months_due) / F64(length) / 2.0 }
+}
+
 // A month's usual size, raised or lowered as that month of the year is in other years. Those that
-// aren't settled, or have more than 3% in the run, aren't compared.
+// aren't settled, or have more than a negligible part in the run, aren't compared.
 fn ThinRun.seasonal_size(self, series: Series, month: Size, criteria: Criteria) -> F64 {
   var ratios = List<F64>()
   for years in -years_compared..=years_compared {
     other = Size.of(month + 12 * years) else continue
     usual = series.months.get(other)?.usual else continue
-    if years == 0 or usual == 0 or part_in(series, other, @first, @end) > 0.03 { continue }
+    if years == 0 or usual == 0 or part_in(series, other, @first, @end) > negligible_part {
+      continue
+    }
+
     if not series.delay.is_settled(series.triangle.elapsed(other)) { continue }
     due = F64(usual) * part_in(series, other, 0, series.months.size)
     ratios.push(found_in(series, other, 0, series.months.size) / due)
@@ -82,14 +108,15 @@ fn ThinRun.likely_size(self, series: Series, month: Size, criteria: Criteria) ->
   (found + 2.0 * in_run * @seasonal_size(series, month, criteria)) / (due + 2.0 * in_run)
 }
 
-// The largest surplus of two later returns in a row. A batch first makes up for its own pause.
-fn ThinRun.caught_up(self, all: [Return], surplus_of: fn(Size, Size) -> F64) -> F64 {
+// The most that two later returns in a row have brought. `brought_by` gives that for the returns
+// from one position up to just before another, since a batch first makes up for its own pause.
+fn ThinRun.caught_up(self, all: [Return], brought_by: fn(Size, Size) -> F64) -> F64 {
   var most = 0.0, previous = 0.0, since = @end
   for at in @end..min(@end + catch_up_months, all.size) {
     if all[at].is_pause() { continue }
-    surplus = surplus_of(since, at + 1)
-    most = max(most, surplus + max(previous, 0.0))
-    (previous, since) = (surplus, at + 1)
+    brought = brought_by(since, at + 1)
+    most = max(most, brought + max(previous, 0.0))
+    (previous, since) = (brought, at + 1)
   }
 
   most
@@ -116,7 +143,7 @@ fn ThinRun.usual_lead(
 }
 
 // The part of what the run lacks that its own events have made up for.
-fn ThinRun.part_come_since(self, series: Series, all: [Return], criteria: Criteria) -> F64 {
+fn ThinRun.part_made_up(self, series: Series, all: [Return], criteria: Criteria) -> F64 {
   // Any earlier month was all in a year before the run.
   var sizes = List<MonthSize>()
   for month in max(@first - 12 - series.delay.longest_lag(), 0)..@end {
@@ -131,12 +158,23 @@ fn ThinRun.part_come_since(self, series: Series, all: [Return], criteria: Criter
 
   // If it did so early in the period, its slower delay is the typical one, and the run only uses up
   // the lead that the first returns had on that.
-  if not series.delay.is_settled(@first / 3) {
+  if not series.delay.is_settled(@first / warm_up_factor) {
     come = max(come, own_surplus(series, sizes, 0, @first))
   }
 
   lacking = -own_surplus(series, sizes, @first, @end)
   if come >= lacking { 1.0 } else { come / lacking }
+}
+
+fn has_mostly_empty_months(series: Series) -> Bool {
+  series.months.count(month => month.found > 0) * 2 < series.months.size
+}
+
+// How many of the events that the run lacks have come since.
+fn ThinRun.come_since(self, series: Series, all: [Return], criteria: Criteria) -> F64 {
+  own = shortfall(all[@first..@end]) * @part_made_up(series, all, criteria)
+  if not has_mostly_empty_months(series) { return own }
+  max(own, @caught_up(all, (first, end) => -shortfall(all[first..end])))
 }
 
 // What the usual delay may still bring of these months, short of overfilling them. The thin tail of
@@ -149,28 +187,21 @@ fn still_to_come(months: [Month], criteria: Criteria) -> F64 {
   })
 }
 
-// Thin returns are only late if they're the usual pause between two batches, or if half of what was
-// due in them has come since or may still come.
+// Whether enough of what the run lacks has come since, or may still come. Nothing has come after a
+// run that reaches the cut-off, and no later batch shows that part of it was a pause.
+fn ThinRun.is_made_up(self, series: Series, all: [Return], criteria: Criteria) -> Bool {
+  lacking = shortfall(all[@first..@end])
+  to_come = still_to_come(series.months[..@end], criteria)
+  if @end == all.size { return to_come * 2.0 >= lacking }
+  lacking - @come_since(series, all, criteria) - to_come <= lacking * @excused
+}
+
+fn is_usual_pause(series: Series, length: Size, pause: Int) -> Bool {
+  length <= pause and length <= series.delay.silence()
+}
+
 fn is_only_late(series: Series, all: [Return], first: Size, end: Size, criteria: Criteria) -> Bool {
-  (length, pause) = (end - first, usual_pause(all))
-  if length <= pause and length <= series.delay.silence() { return true }
-
-  // A loop here keeps the prover from opening this function, which the claims take as given.
-  var lacking = 0.0
-  for each in all[first..end] { lacking -= each.surplus() }
-
-  to_come = still_to_come(series.months[..end], criteria)
-  if end == all.size { return to_come * 2.0 >= lacking }
-
-  // The events of the pause before the next batch weren't due, but one whole batch's were.
-  months_due = min(max(length - pause, pause + 1), length)
-  run = ThinRun { first, end, excused: F64(months_due) / F64(length) / 2.0 }
-  var come = lacking * run.part_come_since(series, all, criteria)
-
-  // Where most months are empty, their events may bear a later month's date.
-  if series.months.count(month => month.found > 0) * 2 < all.size {
-    come = max(come, run.caught_up(all, (from, to) => all[from..to].sum(each => each.surplus())))
-  }
-
-  lacking - come - to_come <= lacking * run.excused
+  pause = usual_pause(all)
+  is_usual_pause(series, end - first, pause)
+    or ThinRun(first, end, pause).is_made_up(series, all, criteria)
 }
