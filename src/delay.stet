@@ -2,6 +2,7 @@
 // by each lag.
 import ./chance
 import ./old_waits { OldWaits }
+import ./schedule { Schedule }
 import ./triangle { Triangle }
 
 // A share is counted in hundredths of a percent, so that rules about it can be proved.
@@ -82,7 +83,7 @@ fn Arrivals.by(self, lag: Size) -> Int { @by_lag[min(lag, @by_lag.size - 1)] }
 // Leaves out thin months from before a district first registered anything. A new district has only
 // the stragglers of those, and would look endlessly slow. Full ones are an office's first batch.
 fn arrivals(triangle: Triangle) -> List<Arrivals> {
-  opened = triangle.returns().first() else return []
+  opened = Schedule.of_any(triangle).sent.first() else return []
   var months = List<Arrivals>()
   for month, size in triangle.telling_sizes() {
     is_stragglers = month < opened and size * 2 < triangle.months[opened].sum()
@@ -153,9 +154,9 @@ fn Delay.slowest_seen(self, months: [Arrivals], heaviest: Int, lag: Size) -> Sha
 // How much longer an office that has sent only one or two batches may take than has been seen,
 // while the next isn't due yet. After one, the next may be a year away. After two, what's unseen is
 // the months of the first that are before the period.
-fn unseen_wait(triangle: Triangle, months: [Arrivals]) -> Size {
+fn unseen_wait(triangle: Triangle, batches: Schedule, months: [Arrivals]) -> Size {
   if months.size < 2 or triangle.total() < fewest_in_batch { return 0 }
-  match triangle.real_returns() {
+  match batches.sent {
     [only] if 0 < triangle.elapsed(only) < 12 => 12
     [first, second] if 0 < triangle.elapsed(second) < second - first =>
       max((second - first) - (first + 1), 0)
@@ -196,10 +197,9 @@ fn Delay.stretched(self, take waits: OldWaits) -> Delay {
   Delay { ..self, slowest, old_waits: waits }
 }
 
-// An office that has sent no real return for twice its wait has stopped, and has no batch coming.
-fn Delay.with_batch(self, triangle: Triangle) -> Delay {
-  last = triangle.real_returns().last() else return self
-  since = triangle.elapsed(last)
+// An office that has sent no batch for twice its wait has stopped, and has no batch coming.
+fn Delay.with_batch(self, batches: Schedule) -> Delay {
+  since = batches.since_last() else return self
   Delay { ..self, since_batch: if since <= 2 * @batch_wait() + 1 { since } else { 0 } }
 }
 
@@ -215,9 +215,10 @@ pub fn Delay.learn(triangle: Triangle) -> Delay {
     delay.slowest[lag] = least
   }
 
-  delay.postponed(unseen_wait(triangle, months))
+  batches = Schedule.of_batches(triangle)
+  delay.postponed(unseen_wait(triangle, batches, months))
     .stretched(delay.longer_waits(triangle, months))
-    .with_batch(triangle)
+    .with_batch(batches)
 }
 
 // The same delay, if no month were slower than the typical one.

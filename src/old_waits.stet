@@ -1,5 +1,6 @@
 // Learns how much of a month may still be out from the events that occurred before the period, and
 // were registered in it. They can show waits that the period's own haven't had time for.
+import ./schedule { Schedule }
 import ./triangle { Triangle }
 
 // Luck alone can take this many from a month of 30, so fewer are only stragglers.
@@ -18,27 +19,11 @@ pub fn OldWaits.may_reach(self, found: Size, elapsed: Size) -> Size {
   max(found, min(found + late, @month_size))
 }
 
-// An office's first and last real returns, and the months from one to the next.
-type Rhythm { first: Size, last: Size, step: Size }
-
-// If there's only one, the ones before and after it are taken to be just outside the period.
-fn Rhythm.of(triangle: Triangle) -> Rhythm {
-  size = triangle.months.size
-  sent = triangle.real_returns().filter(at => triangle.dated(at) >= fewest_events)
-  if sent.is_empty() { return Rhythm { first: 0, last: size - 1, step: 1 } }
-
-  (first, last) = (sent[0], sent[sent.size - 1])
-  steps = List.filled_by(sent.size - 1, at => sent[at + 1] - sent[at]).sorted()
-  Rhythm { first, last, step: steps.get(steps.size / 2) else max(first + 1, size - first) }
+// Old events only count from the first of these returns to the last.
+fn large_batches(triangle: Triangle) -> Schedule {
+  batches = Schedule.of_batches(triangle, fewest: fewest_events)
+  if batches.sent.is_empty() { Schedule.every_month(triangle) } else { batches }
 }
-
-fn Rhythm.has(self, at: Int) -> Bool { @first <= at <= @last }
-
-// How many months' events those returns hold between them.
-fn Rhythm.months(self) -> Size { @last - @first + @step }
-
-// Events that waited this long would have missed the last return, even in the period's first month.
-fn Rhythm.is_out_of_reach(self, lag: Size) -> Bool { lag >= @last + @step }
 
 fn largest_but(counts: [Int], skipped: Size) -> Int {
   counts.sorted().get(counts.size - 1 - skipped) else 0
@@ -46,11 +31,11 @@ fn largest_but(counts: [Int], skipped: Size) -> Int {
 
 type OldEvents { lag: Size, count: Size }
 
-// Each old month's events that came in those returns.
-fn old_months(triangle: Triangle, rhythm: Rhythm) -> List<List<OldEvents>> {
+// Each old month's events that came from the first batch to the last.
+fn old_months(triangle: Triangle, batches: Schedule) -> List<List<OldEvents>> {
   var months = Map<Int, List<OldEvents>>()
   for (month, lag), count in triangle.older {
-    if rhythm.has(month + lag) {
+    if batches.spans(month + lag) {
       months.get_or_insert(month, []).push(OldEvents { lag, count })
     }
   }
@@ -60,14 +45,16 @@ fn old_months(triangle: Triangle, rhythm: Rhythm) -> List<List<OldEvents>> {
 
 fn total(month: [OldEvents]) -> Int { month.sum(events => events.count) }
 
-// How many of each month's events are out of reach. Only as many count as every month has, since a
-// usual month lacks those too, and so they explain no shortfall.
-fn lacked_by_all(months: [List<OldEvents>], rhythm: Rhythm) -> List<Int> {
+// How many of each month's events are out of reach, which means that they waited so long that
+// they'd have missed the last batch even in the period's first month. Only as many count as all of
+// the months that are `covered` have, since a usual month lacks those too, and so they explain no
+// shortfall.
+fn lacked_by_all(months: [List<OldEvents>], next_due: Size, covered: Size) -> List<Int> {
   beyond = months.map(month => {
-    month.sum(events => if rhythm.is_out_of_reach(events.lag) { events.count } else { 0 })
+    month.sum(events => if events.lag >= next_due { events.count } else { 0 })
   })
 
-  common = largest_but(beyond, rhythm.months() - 1)
+  common = largest_but(beyond, covered - 1)
   beyond.map(count => min(count, common))
 }
 
@@ -100,14 +87,17 @@ fn late_by_lag(months: [List<OldEvents>], lacked: [Int], accidents: Size) -> Lis
 pub fn OldWaits.of(triangle: Triangle, accidents: Size, median_month: Size) -> OldWaits {
   if triangle.older.is_empty() { return OldWaits {} }
 
-  rhythm = Rhythm.of(triangle)
-  months = old_months(triangle, rhythm)
-  lacked = lacked_by_all(months, rhythm)
-  own = triangle.returns().sum(at => if rhythm.has(at) { triangle.dated(at) } else { 0 })
+  batches = large_batches(triangle)
+  next_due = batches.next_due()
+  covered = next_due - batches.sent[0]  // how many months' events the batches hold between them
+  months = old_months(triangle, batches)
+  lacked = lacked_by_all(months, next_due, covered)
+  own = Schedule.of_any(triangle).sent
+    .sum(at => if batches.spans(at) { triangle.dated(at) } else { 0 })
   in_reach = own + months.sum(month => total(month)) - lacked.sum()
   OldWaits {
-    month_size: max(in_reach / rhythm.months(), median_month),
+    month_size: max(in_reach / covered, median_month),
     late: late_by_lag(months, lacked, accidents),
-    beyond: lacked.sum() / rhythm.months(),
+    beyond: lacked.sum() / covered,
   }
 }

@@ -6,6 +6,7 @@ import ./counts { Count, max_count }
 import ./criteria { Criteria }
 import ./delay { Delay, Share, settled_share, whole }
 import ./ledger { Span }
+import ./schedule { Schedule }
 import ./series { Series }
 
 // A small area may never have seen a late registration, and still have one coming. So the nation's
@@ -31,8 +32,8 @@ pub fn at_most(series: Series, span: Span, national: Delay, criteria: Criteria) 
   borrowed = borrowed_events / (borrowed_events + F64(series.triangle.total()))
   busiest = series.months.map(month => month.found).max() else panic("a period has a month")
   first = series.period.position(YearMonth { year: span.start, month: 1 })
-  last_return = series.triangle.returns().last() else series.months.size - 1
-  var since_return = series.triangle.elapsed(last_return), silence = series.delay.silence()
+  var since_return = Schedule.of_any(series.triangle).since_last() else 0
+  var silence = series.delay.silence()
 
   // What was registered since the last batch hasn't brought the events that wait for the next.
   if series.delay.since_batch > since_return {

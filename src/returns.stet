@@ -6,6 +6,7 @@ import ./chance
 import ./criteria { Criteria }
 import ./delay { settled_share, whole }
 import ./findings { Comparison, Figure, Finding, Range, spares_small_groups }
+import ./schedule { Schedule }
 import ./series { Month, Series }
 
 // Like `usual`, `dated` leaves out the events whose month of occurrence is faulty.

@@ -49,27 +49,21 @@ fn shortfall(some_returns: [Return]) -> F64 {
   some_returns.sum(each => F64(each.usual - each.dated))
 }
 
-fn Return.is_pause(self) -> Bool { @dated * 2 <= @usual }
-
-// How many months an office usually lets pass between the returns that hold most of its events.
-fn usual_pause(all: [Return]) -> Int {
-  var pauses = List<Int>(), pause = 0
-  for each in all {
-    if each.is_pause() { pause += 1 } else { pauses.push(replace(edit pause, 0)) }
-  }
-
-  pauses.sorted().get(pauses.size / 2) else 0
-}
-
 // Thin returns in a row. They're missing if more than the part `excused` of what they lack is lost.
-type ThinRun { first: Size, end: Size, excused: F64 }
+// `followers` are the office's main returns that came soon enough afterward to catch up.
+type ThinRun { first: Size, end: Size, excused: F64, followers: List<Size> }
 
 // Half of what was due is excused. The events of the pause before the next batch weren't due, but
 // one whole batch's were.
-fn ThinRun.new(first: Size, end: Size, pause: Int) -> ThinRun {
-  length = end - first
+fn ThinRun.new(first: Size, end: Size, schedule: Schedule) -> ThinRun {
+  (length, pause) = (end - first, schedule.usual_pause())
   months_due = min(max(length - pause, pause + 1), length)
-  ThinRun { first, end, excused: F64(months_due) / F64(length) / 2.0 }
+  ThinRun {
+    first,
+    end,
+    excused: F64(months_due) / F64(length) / 2.0,
+    followers: schedule.sent.filter(at => end <= at < end + catch_up_months),
+  }
 }
 
 // A month's usual size, raised or lowered as that month of the year is in other years. Those that
@@ -108,12 +102,11 @@ fn ThinRun.likely_size(self, series: Series, month: Size, criteria: Criteria) ->
   (found + 2.0 * in_run * @seasonal_size(series, month, criteria)) / (due + 2.0 * in_run)
 }
 
-// The most that two later returns in a row have brought. `brought_by` gives that for the returns
+// The most that two of its followers in a row have brought. `brought_by` gives that for the returns
 // from one position up to just before another, since a batch first makes up for its own pause.
-fn ThinRun.caught_up(self, all: [Return], brought_by: fn(Size, Size) -> F64) -> F64 {
+fn ThinRun.caught_up(self, brought_by: fn(Size, Size) -> F64) -> F64 {
   var most = 0.0, previous = 0.0, since = @end
-  for at in @end..min(@end + catch_up_months, all.size) {
-    if all[at].is_pause() { continue }
+  for at in @followers {
     brought = brought_by(since, at + 1)
     most = max(most, brought + max(previous, 0.0))
     (previous, since) = (brought, at + 1)
@@ -150,7 +143,7 @@ fn ThinRun.part_made_up(self, series: Series, all: [Return], criteria: Criteria)
     sizes.push((month, @likely_size(series, month, criteria)))
   }
 
-  caught_up = @caught_up(all, (first, end) => own_surplus(series, sizes, first, end))
+  caught_up = @caught_up((first, end) => own_surplus(series, sizes, first, end))
 
   // An office that has become slower for good never sends a thick return, but its backlog grows.
   held_back = own_surplus(series, sizes, @end, all.size) + @usual_lead(series, all, sizes, criteria)
@@ -174,7 +167,7 @@ fn has_mostly_empty_months(series: Series) -> Bool {
 fn ThinRun.come_since(self, series: Series, all: [Return], criteria: Criteria) -> F64 {
   own = shortfall(all[@first..@end]) * @part_made_up(series, all, criteria)
   if not has_mostly_empty_months(series) { return own }
-  max(own, @caught_up(all, (first, end) => -shortfall(all[first..end])))
+  max(own, @caught_up((first, end) => -shortfall(all[first..end])))
 }
 
 // What the usual delay may still bring of these months, short of overfilling them. The thin tail of
@@ -196,12 +189,12 @@ fn ThinRun.is_made_up(self, series: Series, all: [Return], criteria: Criteria) -
   lacking - @come_since(series, all, criteria) - to_come <= lacking * @excused
 }
 
-fn is_usual_pause(series: Series, length: Size, pause: Int) -> Bool {
-  length <= pause and length <= series.delay.silence()
+fn is_usual_pause(series: Series, schedule: Schedule, length: Size) -> Bool {
+  length <= schedule.usual_pause() and length <= series.delay.silence()
 }
 
 fn is_only_late(series: Series, all: [Return], first: Size, end: Size, criteria: Criteria) -> Bool {
-  pause = usual_pause(all)
-  is_usual_pause(series, end - first, pause)
-    or ThinRun(first, end, pause).is_made_up(series, all, criteria)
+  schedule = Schedule.of_main_returns(series.triangle, at => all[at].usual)
+  is_usual_pause(series, schedule, end - first)
+    or ThinRun(first, end, schedule).is_made_up(series, all, criteria)
 }

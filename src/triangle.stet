@@ -146,20 +146,3 @@ pub fn Triangle.has_months_of(self, size: Int) -> Bool {
 
 // The events of a return that are in `months`.
 pub fn Triangle.dated(self, at: Size) -> Size { @registered[at] - @misdated[at] }
-
-// The months in which any of those were registered.
-pub fn Triangle.returns(self) -> List<Size> {
-  var positions = List<Size>()
-  for at in 0..@months.size {
-    if @dated(at) > 0 { positions.push(at) }
-  }
-
-  positions
-}
-
-// Those that hold half of an average month at least, and so aren't just a few events that came
-// between an office's batches.
-pub fn Triangle.real_returns(self) -> List<Size> {
-  least = @total() / @months.size / 2
-  @returns().filter(at => @dated(at) >= least)
-}
