@@ -30,8 +30,9 @@ pub type Delay {
   slowest: List<Share>,
   registered: List<Share>,
   old_waits: OldWaits = OldWaits {},
-  // how long the next batch has been building up by the cut-off
-  pub readonly since_batch: Size = 0,
+  // The months since the last batch, if another is still to come. Unlike a Schedule, it allows for
+  // each district of a combined area.
+  pub readonly batch_awaited: Size = 0,
 }
   // A month that's as far along as the typical one is never behind the slowest.
   claim every lag: Size { share_at(@slowest, lag) <= share_at(@typical, lag) }
@@ -51,13 +52,16 @@ pub fn Delay.slowest_share(self, lag: Size) -> Share { share_at(@slowest, lag) }
 // share, but has events from before the period, so it shows waits that are longer than that.
 pub fn Delay.registered_share(self, lag: Size) -> Share { share_at(@registered, lag) }
 
-// How many months an office may usually take to send any of a month's events.
-pub fn Delay.silence(self) -> Size { @slowest.find_where(share => share > 0) else @slowest.size }
-
-// Likewise for half of them, as an office that reports in batches may send a few at once.
-pub fn Delay.batch_wait(self) -> Size {
-  @slowest.find_where(share => share * 2 >= whole) else @slowest.size
+// How many months the slowest usual month takes to have this share in.
+fn Delay.wait_for(self, least: Share) -> Size {
+  @slowest.find_where(share => share >= least) else @slowest.size
 }
+
+// Until then, an office may usually have sent nothing of a month.
+pub fn Delay.wait_for_any(self) -> Size { @wait_for(1) }
+
+// This is the wait for a batch, even in an office that sends a few events at once.
+pub fn Delay.wait_for_half(self) -> Size { @wait_for(whole / 2) }
 
 // The share that's typically registered at these lags. Nothing is registered at a negative one.
 pub fn Delay.share_during(self, first: Int, last: Size) -> Share {
@@ -198,9 +202,9 @@ fn Delay.stretched(self, take waits: OldWaits) -> Delay {
 }
 
 // An office that has sent no batch for twice its wait has stopped, and has no batch coming.
-fn Delay.with_batch(self, batches: Schedule) -> Delay {
+fn Delay.awaiting_batch(self, batches: Schedule) -> Delay {
   since = batches.since_last() else return self
-  Delay { ..self, since_batch: if since <= 2 * @batch_wait() + 1 { since } else { 0 } }
+  Delay { ..self, batch_awaited: if since <= 2 * @wait_for_half() + 1 { since } else { 0 } }
 }
 
 pub fn Delay.learn(triangle: Triangle) -> Delay {
@@ -218,11 +222,11 @@ pub fn Delay.learn(triangle: Triangle) -> Delay {
   batches = Schedule.of_batches(triangle)
   delay.postponed(unseen_wait(triangle, batches, months))
     .stretched(delay.longer_waits(triangle, months))
-    .with_batch(batches)
+    .awaiting_batch(batches)
 }
 
 // The same delay, if no month were slower than the typical one.
-pub fn Delay.steady(self) -> Delay { Delay { ..self, slowest: @typical, since_batch: 0 } }
+pub fn Delay.steady(self) -> Delay { Delay { ..self, slowest: @typical, batch_awaited: 0 } }
 
 // The other shares leave out the events that every month still lacks, as a usual month does. These
 // count them, for the lags that fit in a period of this many months.
@@ -244,5 +248,5 @@ pub fn Delay.allow_for(edit self, other: Delay) {
 
   size = max(@slowest.size, other.slowest.size)
   @slowest = List.filled_by(size, lag => min(@slowest_share(lag), other.slowest_share(lag)))
-  @since_batch = max(@since_batch, other.since_batch)
+  @batch_awaited = max(@batch_awaited, other.batch_awaited)
 }

@@ -190,7 +190,7 @@ fn ThinRun.is_made_up(self, series: Series, all: [Return], criteria: Criteria) -
 }
 
 fn is_usual_pause(series: Series, schedule: Schedule, length: Size) -> Bool {
-  length <= schedule.usual_pause() and length <= series.delay.silence()
+  length <= schedule.usual_pause() and length <= series.delay.wait_for_any()
 }
 
 fn is_only_late(series: Series, all: [Return], first: Size, end: Size, criteria: Criteria) -> Bool {

@@ -1,13 +1,13 @@
-// When an office sends its returns. Each rule that needs to know has a Schedule, and they only
+// When an office sends its returns. Each rule that needs to know has a Schedule, and those only
 // differ in how much a month has to hold to count as sent:
 //
 // - `of_any` counts a single event. It tells when an office opened, and when it was last heard
 //   from.
-// - `of_batches` leaves out the few events that come between batches. It needs no usual sizes, so
-//   it's the one that a delay is learned with.
-// - `of_main_returns` goes by each return's own usual size, so it's for judging returns afterward.
+// - `of_batches` leaves out the few events between batches. Delays are learned with it, as it needs
+//   no usual sizes.
+// - `of_main_returns` goes by each return's own usual size. Thin returns are judged with it.
 //
-// How long a month's events wait for those returns is a matter for src/delay.stet.
+// These are all months of registration. For how long an event waits, see `Delay.wait_for`.
 import ./triangle { Triangle }
 
 // `sent` is in order, and has positions in a period of this many `months`.
