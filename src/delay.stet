@@ -85,13 +85,14 @@ type Arrivals { by_lag: List<Int>, elapsed: Size }
 fn Arrivals.by(self, lag: Size) -> Int { @by_lag[min(lag, @by_lag.size - 1)] }
 
 // Leaves out thin months from before a district first registered anything. A new district has only
-// the stragglers of those, and would look endlessly slow. Full ones are an office's first batch.
+// inherited the last few events of those, and would look endlessly slow. Full ones are an office's
+// first batch.
 fn arrivals(triangle: Triangle) -> List<Arrivals> {
   opened = Schedule.of_any(triangle).sent.first() else return []
   var months = List<Arrivals>()
   for month, size in triangle.telling_sizes() {
-    is_stragglers = month < opened and size * 2 < triangle.months[opened].sum()
-    if is_stragglers or size == 0 { continue }
+    is_inherited = month < opened and size * 2 < triangle.months[opened].sum()
+    if is_inherited or size == 0 { continue }
     var by_lag = List<Int>()
     for count in triangle.months[month] { by_lag.push(count + (by_lag.last() else 0)) }
     months.push(Arrivals { by_lag, elapsed: triangle.elapsed(month) })

@@ -3,7 +3,7 @@
 import ./schedule { Schedule }
 import ./triangle { Triangle }
 
-// Luck alone can take this many from a month of 30, so fewer are only stragglers.
+// Luck alone can take this many from a month of 30, so fewer show neither a wait nor a batch.
 const fewest_events = 20
 
 pub data OldWaits {

@@ -81,7 +81,7 @@ test "old events that waited no longer than the period's own change nothing" {
   }
 }
 
-test "two old months show a wait, unless they're only stragglers" {
+test "two old months show a wait, unless they have too few events" {
   count = each(19, 20)
   rows = "death,A,,2020-01,2022-06,{count}\ndeath,A,,2020-02,2022-07,{count}"
   share = since_2022(36, rows, _ => [1000]).delay.slowest_share(28)
