@@ -7,21 +7,36 @@ import ./counts { BoundaryChange, Cell, Counts, Registry }
 
 pub data District { name: Text, counts: Counts }
 
-pub data Area {
-  districts: List<District>,
-  last_change: Year?,  // the year of the latest boundary change that's linked to its districts
-  earlier_change: Year? = none,  // likewise, of those from before the period, which link nothing
+// `--from` divides the boundary changes. Those since then link districts into areas. Those before
+// it link nothing, and only put populations out of date.
+pub type Era = before_from | since_from
+
+// The year of the latest change in each era that has a side among some linked districts.
+pub data LastChange { before_from: Year? = none, since_from: Year? = none }
+
+fn LastChange.is_since(self, era: Era, year: Int) -> Bool {
+  last = match era {
+    :before_from => @before_from
+    :since_from => @since_from
+  }
+
+  last is some(changed) and changed >= year
 }
 
-pub fn Area.has_changed_since(self, year: Int) -> Bool {
-  @last_change is some(last) and last >= year
+fn LastChange.add(edit self, change: BoundaryChange, period: Period) {
+  year = change.month.year
+  edit last = if change.month < period.first { @before_from } else { @since_from }
+  last = max(last else year, year)
 }
+
+pub data Area { districts: List<District>, last_change: LastChange }
+
+// Whether its districts were redrawn among themselves in this year or a later one.
+pub fn Area.has_changed_since(self, year: Int) -> Bool { @last_change.is_since(:since_from, year) }
 
 // Whether this year's population was counted within boundaries that had moved by the period's
 // start.
-pub fn Area.is_out_of_date(self, year: Int) -> Bool {
-  @earlier_change is some(last) and last >= year
-}
+pub fn Area.is_out_of_date(self, year: Int) -> Bool { @last_change.is_since(:before_from, year) }
 
 pub spec fn total(districts: [District], cell: Cell) -> Int {
   districts.sum(district => district.counts.get(cell))
@@ -55,31 +70,21 @@ spec fn is_linked(changes: [BoundaryChange], period: Period, a: Text, b: Text) -
         or (is_linked(rest, period, a, last.to) and is_linked(rest, period, last.from, b))))
 }
 
-// Whether a chain leads from the district to a change in this year or a later one.
-pub spec fn is_redrawn_since(
-  changes: [BoundaryChange],
-  period: Period,
-  district: Text,
-  year: Int,
-) -> Bool {
-  any change in changes {
-    change.month >= period.first
-      and change.month.year >= year
-      and is_linked(changes, period, district, change.from)
-  }
+// Whether the change is of this era, and was made in this year or a later one.
+spec fn is_dated(change: BoundaryChange, period: Period, era: Era, year: Int) -> Bool {
+  (change.month < period.first) == (era == :before_from) and change.month.year >= year
 }
 
-// Whether a chain leads from the district to either side of a change from before the period, in
-// this year or a later one.
-pub spec fn was_redrawn_since(
+// Whether a chain leads from the district to either side of such a change.
+pub spec fn is_redrawn(
   changes: [BoundaryChange],
   period: Period,
   district: Text,
+  era: Era,
   year: Int,
 ) -> Bool {
   any change in changes {
-    change.month < period.first
-      and change.month.year >= year
+    is_dated(change, period, era, year)
       and (is_linked(changes, period, district, change.from)
         or is_linked(changes, period, district, change.to))
   }
@@ -171,89 +176,49 @@ fn Links.of(districts: [District], changes: [BoundaryChange], period: Period) ->
   links
 }
 
-spec fn Links.joins_change_since(
+spec fn Links.joins_change(
   self,
   changes: [BoundaryChange],
   period: Period,
   name: Text,
+  era: Era,
   year: Int,
 ) -> Bool {
   any change in changes {
-    change.month >= period.first and change.month.year >= year and @joins(name, change.from)
+    is_dated(change, period, era, year) and (@joins(name, change.from) or @joins(name, change.to))
   }
 }
 
-fn keep_later(edit years: Map<Size, Year>, set: Size, year: Year) {
-  edit last = years.get_or_insert(set, year)
-  last = max(last, year)
-}
-
-// The year of each set's last change, by the set's smallest number.
-fn Links.last_changes(self, changes: [BoundaryChange], period: Period) -> Map<Size, Year> {
+// Each set's last change, at the position of the set's smallest number.
+fn Links.last_changes(self, changes: [BoundaryChange], period: Period) -> List<LastChange> {
+  claim result.size == @numbers.size
   claim every name, number in @numbers {
-    every year: Year {
-      (result.get(@sets.smallest_in_set(number)) is some(last) and last >= year)
-        == @joins_change_since(changes, period, name, year)
+    every era: Era {
+      every year: Year {
+        result[@sets.smallest_in_set(number)].is_since(era, year)
+          == @joins_change(changes, period, name, era, year)
+      }
     }
   }
 
   firsts = @sets.labels(@numbers.size)
-  var years = Map<Size, Year>()
+  var by_set = List.filled(@numbers.size, LastChange {})
   for done, change in changes {
     invariant every name, number in @numbers {
-      every year: Year {
-        (years.get(@sets.smallest_in_set(number)) is some(last) and last >= year)
-          == @joins_change_since(changes[..done], period, name, year)
+      every era: Era {
+        every year: Year {
+          by_set[@sets.smallest_in_set(number)].is_since(era, year)
+            == @joins_change(changes[..done], period, name, era, year)
+        }
       }
     }
 
-    if change.month < period.first { continue }
-    keep_later(edit years, firsts[@numbers[change.from]], change.month.year)
+    // The two sides of a change from before the period may be in different sets, or in none.
+    if @numbers.get(change.from) is some(number) { by_set[firsts[number]].add(change, period) }
+    if @numbers.get(change.to) is some(number) { by_set[firsts[number]].add(change, period) }
   }
 
-  years
-}
-
-spec fn Links.joins_earlier_change(
-  self,
-  changes: [BoundaryChange],
-  period: Period,
-  name: Text,
-  year: Int,
-) -> Bool {
-  any change in changes {
-    change.month < period.first
-      and change.month.year >= year
-      and (@joins(name, change.from) or @joins(name, change.to))
-  }
-}
-
-// Likewise for the changes from before the period, whose two sides may be in different sets.
-fn Links.earlier_changes(self, changes: [BoundaryChange], period: Period) -> Map<Size, Year> {
-  claim every name, number in @numbers {
-    every year: Year {
-      (result.get(@sets.smallest_in_set(number)) is some(last) and last >= year)
-        == @joins_earlier_change(changes, period, name, year)
-    }
-  }
-
-  firsts = @sets.labels(@numbers.size)
-  var years = Map<Size, Year>()
-  for done, change in changes {
-    invariant every name, number in @numbers {
-      every year: Year {
-        (years.get(@sets.smallest_in_set(number)) is some(last) and last >= year)
-          == @joins_earlier_change(changes[..done], period, name, year)
-      }
-    }
-
-    if change.month >= period.first { continue }
-    year = change.month.year
-    if @numbers.get(change.from) is some(number) { keep_later(edit years, firsts[number], year) }
-    if @numbers.get(change.to) is some(number) { keep_later(edit years, firsts[number], year) }
-  }
-
-  years
+  by_set
 }
 
 // Each district is in an area with its own counts, and shares it with just those it's linked to.
@@ -282,15 +247,9 @@ pub spec fn are_areas_of(areas: [Area], registry: Registry, period: Period) -> B
 pub spec fn knows_last_change(area: Area, changes: [BoundaryChange], period: Period) -> Bool {
   every district in area.districts {
     every year: Year {
-      area.has_changed_since(year) == is_redrawn_since(changes, period, district.name, year)
-    }
-  }
-}
-
-pub spec fn knows_out_of_date(area: Area, changes: [BoundaryChange], period: Period) -> Bool {
-  every district in area.districts {
-    every year: Year {
-      area.is_out_of_date(year) == was_redrawn_since(changes, period, district.name, year)
+      area.has_changed_since(year) == is_redrawn(changes, period, district.name, :since_from, year)
+        and area.is_out_of_date(year)
+          == is_redrawn(changes, period, district.name, :before_from, year)
     }
   }
 }
@@ -305,7 +264,6 @@ pub fn group(registry: Registry, period: Period) -> List<Area> {
 
   claim are_areas_of(result, registry, period)
   claim every area in result { knows_last_change(area, registry.changes, period) }
-  claim every area in result { knows_out_of_date(area, registry.changes, period) }
 
   var districts = registry.districts.map((name, counts) => District { name, counts })
   districts.sort_by(district => district.name[..])
@@ -314,22 +272,21 @@ pub fn group(registry: Registry, period: Period) -> List<Area> {
     districts,
     links.sets.labels(districts.size),
     links.last_changes(registry.changes, period),
-    links.earlier_changes(registry.changes, period),
     proof_only(registry.changes),
     proof_only(period),
   )
 }
 
-// `firsts` gives each district the position of the first one that it's linked to.
+// `firsts` gives each district the position of the first one that it's linked to, and
+// `last_changes` goes by that position too.
 fn gather(
   take districts: List<District>,
   firsts: [Size],
-  last_changes: Map<Size, Year>,
-  earlier_changes: Map<Size, Year>,
+  last_changes: [LastChange],
   changes: ProofOnly<List<BoundaryChange>>,
   period: ProofOnly<Period>,
 ) -> List<Area> {
-  proved require firsts.size == districts.size
+  proved require firsts.size == districts.size and districts.size <= last_changes.size
   proved require every i, a in districts {
     every j, b in districts {
       (firsts[i] == firsts[j]) == is_linked(changes, period, a.name, b.name)
@@ -345,9 +302,7 @@ fn gather(
   claim every area in result {
     every district in area.districts {
       any at, each in old districts {
-        identical(each, district)
-          and area.last_change == last_changes.get(firsts[at])
-          and area.earlier_change == earlier_changes.get(firsts[at])
+        identical(each, district) and last_changes.get(firsts[at]) == area.last_change
       }
     }
   }
@@ -366,8 +321,7 @@ fn gather(
 
   var areas = List.filled_by(districts.size, first => Area {
     districts: [],
-    last_change: last_changes.get(first),
-    earlier_change: earlier_changes.get(first),
+    last_change: last_changes[first],
   })
 
   for at, district in take districts {
@@ -376,10 +330,7 @@ fn gather(
     }
 
     invariant areas.size == firsts.size
-    invariant every first, area in areas {
-      area.last_change == last_changes.get(first)
-        and area.earlier_change == earlier_changes.get(first)
-    }
+    invariant every first, area in areas { area.last_change == last_changes[first] }
 
     invariant every first, area in areas {
       every each in area.districts {

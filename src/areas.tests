@@ -30,7 +30,7 @@ test "only a change from before the period is left out" {
 
 fn last_changes_after(changes: Str) -> List<Year?> {
   rows = ["A", "B", "C"].map(name => "birth,{name},30,2021-01,2021-01,1")
-  areas_after(changes, rows.map(row => row[..])).map(area => area.last_change)
+  areas_after(changes, rows.map(row => row[..])).map(area => area.last_change.since_from)
 }
 
 test "an area's last change is its latest, even after the cut-off or among districts with no counts" {
@@ -41,7 +41,7 @@ test "an area's last change is its latest, even after the cut-off or among distr
 test "a change from before the period dates the areas on both of its sides, and no others" {
   rows = ["A", "B", "C", "D", "E"].map(name => "birth,{name},30,2021-01,2021-01,1")
   changes = "2020-12,A,B\n2015-01,B,A\n2018-07,B,C\n2017-03,P,X\n2021-01,X,D\n2021-01,E,Y"
-  expect areas_after(changes, rows.map(row => row[..])).map(area => area.earlier_change)
+  expect areas_after(changes, rows.map(row => row[..])).map(area => area.last_change.before_from)
     == [2020, 2020, 2018, 2017, none]
 }
 

@@ -1,3 +1,4 @@
+import ./areas { LastChange }
 import ./fixtures { Tables, events, only_district, period, summaries }
 
 // Checks a year in which `count` gives the events at each age from 0 to 99.
@@ -66,7 +67,7 @@ fn area_of(districts: [(Str, List<(Str, Int)>)]) -> Area {
       rows = cells.map(((age, count)) => "death,A,{age},2021-03,2021-04,{count}")
       District { name, counts: only_district(events([rows.join("\n")])) }
     }),
-    last_change: 2021,
+    last_change: LastChange { since_from: 2021 },
   }
 }
 
