@@ -19,9 +19,11 @@ import ./findings {
 const lowest_percent = 18
 const highest_percent = 22
 
+type RoundAge = Int where 20 <= it <= 95
+
 // The first and last round ages that are tested. Below them, infancy, college and military service
 // make real peaks.
-table round_ages(measure: Measure) -> (Age, Age) {
+table round_ages(measure: Measure) -> (RoundAge, RoundAge) {
   :birth                => (20, 45)
   :death or :population => (25, 95)
 }
@@ -183,6 +185,27 @@ spec fn is_tested(counts: Counts, year: Year, measure: Measure, round: Int) -> B
       <= five_around(counts, year, measure, round)
 }
 
+// The tested round ages below the age `5 * fives`, in order.
+spec fn tested_below(counts: Counts, year: Year, measure: Measure, fives: Int) -> [Int] {
+  range_list(0, fives)
+    .map(five => 5 * five)
+    .filter(round => is_tested(counts, year, measure, round))
+}
+
+spec fn tested_ages(counts: Counts, year: Year, measure: Measure) -> [Int] {
+  tested_below(counts, year, measure, oldest(measure) / 5 + 1)
+}
+
+// The people who have one of these round ages.
+spec fn people_at(counts: Counts, year: Year, measure: Measure, rounds: [Int]) -> Int {
+  rounds.sum(round => people_aged(counts, year, measure, round))
+}
+
+// Likewise, with the two ages on either side of each.
+spec fn people_near(counts: Counts, year: Year, measure: Measure, rounds: [Int]) -> Int {
+  rounds.sum(round => five_around(counts, year, measure, round))
+}
+
 spec fn is_profile_of(profile: Profile, counts: Counts, year: Year, measure: Measure) -> Bool {
   (every ages: Ages {
     (profile.get(ages) else 0) == people(counts.entries(), year, measure, ages)
@@ -210,14 +233,14 @@ spec fn calls_rounded(finding: Finding, year: Year, measure: Measure) -> Bool {
 }
 
 spec fn counts_tested_ages(finding: Finding, counts: Counts, year: Year, measure: Measure) -> Bool {
-  finding.comparison.observed == own_round(counts, counts, year, measure, all_fives(measure))
-    and finding.comparison.group_size
-      == own_tested(counts, counts, year, measure, all_fives(measure))
+  rounds = tested_ages(counts, year, measure)
+  finding.comparison.observed == people_at(counts, year, measure, rounds)
+    and finding.comparison.group_size == people_near(counts, year, measure, rounds)
 }
 
-fn count_at(profile: Profile, age: Age) -> Size { profile.get(Ages.only(age)) else 0 }
+fn count_at(profile: Profile, age: Int) -> Size { profile.get(Ages.only(u16(age))) else 0 }
 
-fn singles_around(profile: Profile, round: Age) -> Size {
+fn singles_around(profile: Profile, round: RoundAge) -> Size {
   count_at(profile, round - 2)
     + count_at(profile, round - 1)
     + count_at(profile, round)
@@ -225,18 +248,15 @@ fn singles_around(profile: Profile, round: Age) -> Size {
     + count_at(profile, round + 2)
 }
 
-// Counts the people within two years of a round age. Returns none if more than a few of them may be
-// hidden in a band, as they are where single ages give way to an open group.
-fn people_around(profile: Profile, round: Age) -> Int? {
-  claim if result is none {
+// Whether more than a few of the people within two years of a round age may be in a band, as they
+// are where single ages give way to an open group.
+fn is_hidden(profile: Profile, round: RoundAge) -> Bool {
+  claim if result {
     any ages, count in profile { is_band_over(ages, round - 2, round + 2) and count > 0 }
   }
 
-  claim (result is none)
-    == (banded_in(profile.entry_list(), round) * 10 > singles_around(profile, round))
-  claim if result is some(people) { people == singles_around(profile, round) }
+  claim result == (banded_in(profile.entry_list(), round) * 10 > singles_around(profile, round))
 
-  single = singles_around(profile, round)
   var banded = 0
   for ages, count in profile {
     invariant banded + banded_in(_rest.entry_list(), round)
@@ -248,7 +268,74 @@ fn people_around(profile: Profile, round: Age) -> Int? {
     if ages.low != ages.high { banded += count }
   }
 
-  if banded * 10 > single { none } else { single }
+  banded * 10 > singles_around(profile, round)
+}
+
+// Decides which round ages are tested, for an area and for each of its districts.
+fn tested_rounds(
+  profile: Profile,
+  counts: ProofOnly<Counts>,
+  year: Year,
+  measure: Measure,
+) -> List<RoundAge> {
+  proved require is_profile_of(profile, counts, year, measure)
+  claim result == tested_ages(counts, year, measure)
+
+  // Unless a band hides some, they take in everyone from the youngest age to the oldest.
+  spec end = oldest(measure) + 1
+  claim people_near(counts, year, measure, result) <= people_below(counts, year, measure, end)
+  claim if has_no_bands(counts, year, measure) {
+    people_near(counts, year, measure, result) == people_below(counts, year, measure, end)
+      and people_at(counts, year, measure, result) == round_below(counts, year, measure, end)
+  }
+
+  (first, last) = round_ages(measure)
+  var rounds = List<RoundAge>()
+  for round in first..last + 5 by 5 {
+    invariant rounds == tested_below(counts, year, measure, round / 5)
+    invariant people_near(counts, year, measure, rounds)
+      <= people_below(counts, year, measure, round - 2)
+    invariant if has_no_bands(counts, year, measure) {
+      people_near(counts, year, measure, rounds) == people_below(counts, year, measure, round - 2)
+        and people_at(counts, year, measure, rounds)
+          == round_below(counts, year, measure, round - 2)
+    }
+
+    proof five_more(counts, year, measure, round)
+    if not is_hidden(profile, round) { rounds.push(round) }
+  }
+
+  rounds
+}
+
+// How many people have one of the round ages, and how many are within two years of one.
+fn tally(
+  profile: Profile,
+  counts: ProofOnly<Counts>,
+  year: ProofOnly<Year>,
+  measure: ProofOnly<Measure>,
+  rounds: [RoundAge],
+) -> (Size, Size) {
+  proved require every ages: Ages {
+    (profile.get(ages) else 0) == people(counts.entries(), year, measure, ages)
+  }
+
+  claim result.0 == people_at(counts, year, measure, rounds)
+  claim result.1 == people_near(counts, year, measure, rounds)
+
+  (
+    rounds.sum(round => count_at(profile, round)),
+    rounds.sum(round => singles_around(profile, round)),
+  )
+}
+
+// A finding about a whole area, and the round ages that it rests on.
+type Heap { finding: Finding, year: Year, measure: Measure, rounds: List<RoundAge> }
+
+spec fn Heap.is_of(self, counts: Counts) -> Bool {
+  calls_rounded(@finding, @year, @measure)
+    and @rounds == tested_ages(counts, @year, @measure)
+    and @finding.comparison.worst is none
 }
 
 fn check_profile(
@@ -258,14 +345,14 @@ fn check_profile(
   measure: Measure,
   criteria: Criteria,
   edit skipped: Skipped,
-) -> Finding? {
+) -> Heap? {
   proved require is_profile_of(profile, counts, year, measure)
-  claim if result is some(found) {
-    found.spares_small_group(criteria.min_size)
-      and calls_rounded(found, year, measure)
+  claim if result is some(heap) {
+    (heap.year, heap.measure) == (year, measure)
+      and heap.is_of(counts)
+      and heap.finding.spares_small_group(criteria.min_size)
       and is_large_enough(counts, year, measure, criteria)
-      and found.comparison.worst is none
-      and counts_tested_ages(found, counts, year, measure)
+      and counts_tested_ages(heap.finding, counts, year, measure)
   }
 
   claim if has_no_bands(counts, year, measure) {
@@ -273,43 +360,29 @@ fn check_profile(
       == (is_large_enough(counts, year, measure, criteria) and is_heaped(counts, year, measure))
   }
 
-  (first, last) = round_ages(measure)
-  var group_size = 0, cells = List<Figure>()
-  for round in first..last + 5 by 5 {
-    invariant group_size <= people_below(counts, year, measure, round - 2)
-    invariant group_size == own_tested(counts, counts, year, measure, round / 5)
-    invariant cells.sum(cell => cell.count) == own_round(counts, counts, year, measure, round / 5)
-    invariant if has_no_bands(counts, year, measure) {
-      group_size == people_below(counts, year, measure, round - 2)
-        and cells.sum(cell => cell.count) == round_below(counts, year, measure, round - 2)
-    }
-
-    proof five_more(counts, year, measure, round)
-    group_size += people_around(profile, round) else continue
-    count = profile.get(Ages.only(round)) else continue
-    cells.push(Figure { what: measure.plural, ages: Ages.only(round), occurred: "{year}", count })
-  }
-
-  // Unless a band hid some, the loop has counted everyone of a tested age.
-  prove if has_no_bands(counts, year, measure) {
-    group_size == people_below(counts, year, measure, oldest(measure) + 1)
-      and cells.sum(cell => cell.count) == round_below(counts, year, measure, oldest(measure) + 1)
-  }
-
+  rounds = tested_rounds(profile, counts, year, measure)
+  (observed, group_size) = tally(profile, counts, proof_only(year), proof_only(measure), rounds)
   if group_size < criteria.min_size {
     skipped.increment(Skip.small_age_group)
     return none
   }
 
-  observed = cells.sum(cell => cell.count)
   expected = Range {
     low: chance.lowest(group_size * lowest_percent / 100),
     high: chance.highest((group_size * highest_percent).ceil_div(100)),
   }
 
   if observed <= expected.high { return none }
+
+  // Somebody has a round age, so the finding has a cell.
+  prove any round in rounds { count_at(profile, round) > 0 }
+  cells = rounds.filter_map(round => {
+    ages = Ages.only(u16(round))
+    Figure { what: measure.plural, ages, occurred: "{year}", count: try profile.get(ages) }
+  })
+
   whose = if measure == :birth { "mothers' ages" } else { "ages" }
-  Finding(Comparison {
+  finding = Finding(Comparison {
     check: :rounded_ages,
     subject: :year(measure, year),
     cells,
@@ -318,6 +391,8 @@ fn check_profile(
     group_size,
     reason: "Of {group_size.with_commas()} {whose}, {observed * 100 / group_size}% end in 0 or 5, where about 20% should.",
   })
+
+  Heap { finding, year, measure, rounds }
 }
 
 pub spec fn is_justified(finding: Finding, counts: Counts, criteria: Criteria) -> Bool {
@@ -354,19 +429,27 @@ pub spec fn misses_none(
   }
 }
 
-pub fn check(
+fn find_heaps(
   counts: Counts,
   period: Period,
   criteria: Criteria,
   edit skipped: Skipped,
-) -> List<Finding> {
-  claim spares_small_groups(result, criteria.min_size)
-  claim every finding in result { is_justified(finding, counts, criteria) }
-  claim misses_none(result, counts, period, criteria)
-  claim every finding in result { finding.comparison.worst is none }
+) -> List<Heap> {
+  claim every heap in result {
+    heap.is_of(counts)
+      and is_reviewed(heap.year, heap.measure, period)
+      and heap.finding.spares_small_group(criteria.min_size)
+      and is_justified(heap.finding, counts, criteria)
+  }
+
+  claim every key: (Year, Measure) {
+    if is_plainly_rounded(counts, key.0, key.1, period, criteria) {
+      any heap in result { calls_rounded(heap.finding, key.0, key.1) }
+    }
+  }
 
   by_year = profiles(counts, period)
-  var found = List<Finding>()
+  var found = List<Heap>()
   keys = by_year.keys().sorted_by(key => (key.0, Int(key.1)))
   prove every key: (Year, Measure) {
     if is_plainly_rounded(counts, key.0, key.1, period, criteria) { keys.has(key) }
@@ -381,7 +464,7 @@ pub fn check(
   for done, (year, measure) in keys {
     invariant every key in keys[..done] {
       if is_plainly_rounded(counts, key.0, key.1, period, criteria) {
-        any finding in found { calls_rounded(finding, key.0, key.1) }
+        any heap in found { calls_rounded(heap.finding, key.0, key.1) }
       }
     }
 
@@ -393,4 +476,21 @@ pub fn check(
   }
 
   found
+}
+
+// `counts` are the area's combined ones.
+pub fn check(
+  area: Area,
+  counts: Counts,
+  period: Period,
+  criteria: Criteria,
+  edit skipped: Skipped,
+) -> List<Finding> {
+  claim spares_small_groups(result, criteria.min_size)
+  claim every finding in result { is_justified(finding, counts, criteria) }
+  claim every finding in result { names_fairly(finding, area, counts) }
+  claim misses_none(result, counts, period, criteria)
+
+  heaps = find_heaps(counts, period, criteria, edit skipped)
+  name_worst(heaps, area, proof_only(counts), period, criteria)
 }

@@ -1,12 +1,18 @@
 import ./areas { LastChange }
 import ./fixtures { Tables, events, only_district, period, summaries }
 
+// Checks 2021 in an area of one district.
+fn check_alone(counts: Counts, criteria: Criteria, edit skipped: Skipped) -> List<Finding> {
+  area = Area { districts: [District { name: "A", counts }], last_change: LastChange {} }
+  check(area, counts, period("2021-01", "2021-12"), criteria, edit skipped)
+}
+
 // Checks a year in which `count` gives the events at each age from 0 to 99.
 fn check_ages(event: Str, min_size: Int, extra_row: Str, count: fn(Int) -> Int) -> List<Finding> {
   rows = List.filled_by(100, age => "{event},A,{age},2021-03,2021-04,{count(age)}")
   counts = only_district(events([rows.join("\n"), extra_row]))
   var skipped = Skipped()
-  check(counts, period("2021-01", "2021-12"), Criteria { min_size }, edit skipped)
+  check_alone(counts, Criteria { min_size }, edit skipped)
 }
 
 fn whole(x: F64) -> Int { x.round().to_int() else panic("it's finite") }
@@ -55,7 +61,7 @@ test "a population's ages are tested too, and bands are counted as unchecked" {
   var skipped = Skipped()
   rows = "A,2021,39,10\nA,2021,40,80\nA,2021,41,10\nA,2022,40-44,100"
   registry = Tables { population: rows }.registry()
-  found = check(only_district(registry), period("2021-01", "2021-12"), Criteria {}, edit skipped)
+  found = check_alone(only_district(registry), Criteria {}, edit skipped)
   expect summaries(found) == ["rounded_ages: population in 2021: 80 not 2..43"]
   expect skipped[:small_age_group] == 1
 }
@@ -72,10 +78,9 @@ fn area_of(districts: [(Str, List<(Str, Int)>)]) -> Area {
 }
 
 fn worst_in(area: Area, criteria: Criteria = Criteria {}) -> List<Rounding?> {
-  (counts, year) = (area.combined(), period("2021-01", "2021-12"))
   var skipped = Skipped()
-  found = check(counts, year, criteria, edit skipped)
-  name_worst(found, area, counts, year, criteria).map(finding => finding.comparison.worst)
+  found = check(area, area.combined(), period("2021-01", "2021-12"), criteria, edit skipped)
+  found.map(finding => finding.comparison.worst)
 }
 
 test "shares that differ by less than a float can tell are told apart" {

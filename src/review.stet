@@ -231,8 +231,7 @@ fn Country.check_figures(
   deaths = @check_months(counts, figures.deaths, edit skipped)
   stated = totals.check_area(area, counts, @period, figures.population_years, edit skipped)
   unbalanced = @check_balance(figures, edit skipped, edit uncovered)
-  heaped = heaping.check(counts, @period, @criteria, edit skipped)
-  rounded = heaping.name_worst(heaped, area, counts, @period, @criteria)
+  rounded = heaping.check(area, counts, @period, @criteria, edit skipped)
   too_few = @check_norms(area, figures)
 
   // Whatever one check found is still there once they're all put together.
