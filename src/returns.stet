@@ -252,7 +252,7 @@ spec fn calls_any_missing(finding: Finding, series: Series, first: Int, end: Int
     and first <= series.period.position(months.last)
 }
 
-pub spec fn misses_no_silence(findings: [Finding], series: Series, criteria: Criteria) -> Bool {
+spec fn misses_no_silence(findings: [Finding], series: Series, criteria: Criteria) -> Bool {
   every end in 0..=series.months.size {
     every first in 0..end {
       if is_plainly_silent(series, first, end, criteria) {
@@ -262,7 +262,7 @@ pub spec fn misses_no_silence(findings: [Finding], series: Series, criteria: Cri
   }
 }
 
-pub spec fn misses_none(findings: [Finding], series: Series, criteria: Criteria) -> Bool {
+spec fn misses_no_gap(findings: [Finding], series: Series, criteria: Criteria) -> Bool {
   every end in 0..=series.months.size {
     every first in 0..end {
       if is_plainly_missing(series, first, end, criteria) {
@@ -272,12 +272,16 @@ pub spec fn misses_none(findings: [Finding], series: Series, criteria: Criteria)
   }
 }
 
+pub spec fn misses_none(findings: [Finding], series: Series, criteria: Criteria) -> Bool {
+  misses_no_gap(findings, series, criteria) and misses_no_silence(findings, series, criteria)
+}
+
 // Thin returns in a row, each of which is usually of the minimum size.
 fn thin_runs(series: Series, all: [Return], criteria: Criteria) -> List<Finding> {
   proved require identical(all, returns(series)) and are_returns_of(all, series)
   claim spares_small_groups(result, criteria.min_size)
   claim every finding in result { is_justified(finding, series, criteria) }
-  claim misses_none(result, series, criteria)
+  claim misses_no_gap(result, series, criteria)
 
   prove every at in 0..all.size {
     if is_empty(series, at, criteria) { all[at].is_thin(criteria) }
@@ -395,7 +399,7 @@ fn empty_runs(
 pub fn check(series: Series, criteria: Criteria) -> List<Finding> {
   claim spares_small_groups(result, criteria.min_size)
   claim every finding in result { is_justified(finding, series, criteria) }
-  claim misses_none(result, series, criteria) and misses_no_silence(result, series, criteria)
+  claim misses_none(result, series, criteria)
 
   all = returns(series)
   thin = thin_runs(series, all, criteria)

@@ -313,7 +313,8 @@ fn Country.check_nation(self, registry: Registry) -> Section {
 
   var skipped = Skipped()
   sums = national_sums(registry)
-  found = totals.check(registry.national_totals, sums, @period, @census.general, edit skipped)
+  found =
+    totals.check_nation(registry.national_totals, sums, @period, @census.general, edit skipped)
   Section { districts: [], findings: found, skipped }
 }
 

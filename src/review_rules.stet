@@ -33,7 +33,7 @@ spec fn Country.justifies_too_few(self, finding: Finding, area: Area, figures: F
 spec fn Country.justifies(self, finding: Finding, area: Area, figures: Figures) -> Bool {
   @justifies_monthly(finding, figures.counts, figures.births)
     or @justifies_monthly(finding, figures.counts, figures.deaths)
-    or (totals.is_justified_in(finding, area)
+    or (totals.is_justified_in_area(finding, area)
       and totals.is_about_covered(finding, @period, figures.population_years))
     or @justifies_balance(finding, figures)
     or (heaping.is_justified(finding, figures.counts, @criteria)
@@ -45,7 +45,6 @@ spec fn Country.misses_no_month(self, found: [Finding], counts: Counts, series: 
   dates.misses_none(found, counts, series.event, @period)
     and short_months.misses_none(found, series, @criteria)
     and returns.misses_none(found, series, @criteria)
-    and returns.misses_no_silence(found, series, @criteria)
     and bunched_months.misses_none(found, series, @criteria)
 }
 
@@ -66,7 +65,7 @@ spec fn Country.misses_no_year(self, found: [Finding], area: Area, figures: Figu
 spec fn Country.misses_none(self, found: [Finding], area: Area, figures: Figures) -> Bool {
   @misses_no_month(found, figures.counts, figures.births)
     and @misses_no_month(found, figures.counts, figures.deaths)
-    and totals.misses_none_in(found, area, @period, figures.population_years)
+    and totals.misses_none_in_area(found, area, @period, figures.population_years)
     and @misses_no_span(found, figures)
     and heaping.misses_none(found, figures.counts, @period, @criteria)
     and @misses_no_year(found, area, figures)
@@ -156,9 +155,9 @@ spec fn nobody_has(event: Event, registry: Registry) -> Bool {
 // The findings are just the national totals that aren't the sum of every district's cells.
 spec fn Country.judges_nation(self, found: [Finding], registry: Registry) -> Bool {
   stated = registry.national_totals
-  totals.misses_none(found, stated, national_sums(registry), @period, @census.general)
+  totals.misses_none_in_nation(found, stated, national_sums(registry), @period, @census.general)
     and every finding in found {
-      totals.is_justified(finding, stated, national_sums(registry))
+      totals.is_justified_in_nation(finding, stated, national_sums(registry))
         and totals.is_about_covered(finding, @period, @census.general)
     }
 }

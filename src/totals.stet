@@ -150,13 +150,13 @@ fn compare(subject: Subject, total: Total, sum: Size) -> Finding? {
 }
 
 // The finding sets a total that was stated beside the sum of its cells.
-pub spec fn is_justified(finding: Finding, stated: Counts, sums: Sums) -> Bool {
+pub spec fn is_justified_in_nation(finding: Finding, stated: Counts, sums: Sums) -> Bool {
   finding.comparison.subject is :year(measure, year)
     and stated.cells.get(:stated_total(measure, year)) is some(total)
     and sets_beside(finding, total, sums.get(measure, year))
 }
 
-pub spec fn misses_none(
+pub spec fn misses_none_in_nation(
   findings: [Finding],
   stated: Counts,
   sums: Sums,
@@ -172,8 +172,8 @@ pub spec fn misses_none(
   }
 }
 
-// Checks the country's totals. An area's are for `check_area`.
-pub fn check(
+// `sums` are those of every district's cells.
+pub fn check_nation(
   stated: Counts,
   sums: Sums,
   period: Period,
@@ -181,9 +181,9 @@ pub fn check(
   edit skipped: Skipped,
 ) -> List<Finding> {
   claim every finding in result { not finding.comparison.check.is_statistical }
-  claim every finding in result { is_justified(finding, stated, sums) }
+  claim every finding in result { is_justified_in_nation(finding, stated, sums) }
   claim every finding in result { is_about_covered(finding, period, population_years) }
-  claim misses_none(result, stated, sums, period, population_years)
+  claim misses_none_in_nation(result, stated, sums, period, population_years)
 
   totals = covered_totals(stated, period, population_years, edit skipped)
   prove every cell, count in stated.cells {
@@ -224,7 +224,7 @@ spec fn accuses(finding: Finding, district: District, measure: Measure, year: Ye
 }
 
 // Some district's total is wrong, and the finding has either its figures or the whole area's.
-pub spec fn is_justified_in(finding: Finding, area: Area) -> Bool {
+pub spec fn is_justified_in_area(finding: Finding, area: Area) -> Bool {
   match finding.comparison.subject {
     :year(measure, year) => is_judged_whole(area, year)
       and (any district in area.districts { is_wrong(district, measure, year) })
@@ -267,7 +267,7 @@ spec fn reports_wrong(findings: [Finding], area: Area, measure: Measure, year: Y
   }
 }
 
-pub spec fn misses_none_in(
+pub spec fn misses_none_in_area(
   findings: [Finding],
   area: Area,
   period: Period,
@@ -293,7 +293,7 @@ fn check_districts(area: Area, sums: [Sums], total: Total) -> List<Finding> {
   proved require has_sums_of(sums, area)
   proved require total.stated
     == areas.total(area.districts, :stated_total(total.measure, total.year))
-  claim every finding in result { is_justified_in(finding, area) }
+  claim every finding in result { is_justified_in_area(finding, area) }
   claim every finding in result { is_about(finding, total.measure, total.year) }
   claim reports_wrong(result, area, total.measure, total.year)
 
@@ -335,9 +335,9 @@ pub fn check_area(
 ) -> List<Finding> {
   proved require area.adds_up_to(combined)
   claim every finding in result { not finding.comparison.check.is_statistical }
-  claim every finding in result { is_justified_in(finding, area) }
+  claim every finding in result { is_justified_in_area(finding, area) }
   claim every finding in result { is_about_covered(finding, period, population_years) }
-  claim misses_none_in(result, area, period, population_years)
+  claim misses_none_in_area(result, area, period, population_years)
 
   sums = area.districts.map(district => Sums.of(district.counts))
   totals = covered_totals(combined, period, population_years, edit skipped)
@@ -355,7 +355,7 @@ pub fn check_area(
 
   var found = List<Finding>()
   for done, total in totals {
-    invariant every finding in found { is_justified_in(finding, area) }
+    invariant every finding in found { is_justified_in_area(finding, area) }
     invariant every finding in found { is_about_covered(finding, period, population_years) }
     invariant every each in totals[..done] { reports_wrong(found, area, each.measure, each.year) }
 
