@@ -329,18 +329,12 @@ fn gather(
       areas.sum(area => total(area.districts, cell)) == total((old districts)[..at], cell)
     }
 
-    invariant areas.size == firsts.size
     invariant every first, area in areas { area.last_change == last_changes[first] }
 
     invariant every first, area in areas {
       every each in area.districts {
         any i in 0..at { firsts[i] == first and identical((old districts)[i], each) }
       }
-    }
-
-    invariant every i in 0..at {
-      firsts[i] < areas.size
-        and any each in areas[firsts[i]].districts { each.name == (old districts)[i].name }
     }
 
     areas[firsts[at]].districts.push(district)

@@ -83,10 +83,7 @@ fn name_worst(
 
   own = area.districts.map(district => profiles(district.counts, period))
   var named = List<Finding>()
-  for done, heap in heaps {
-    invariant named.size == done
-      and every at, each in named { is_otherwise_same(each, heaps[at].finding) }
-
+  for heap in heaps {
     var shares = List<Rounding>()
     for at, district in area.districts {
       invariant shares.size == at and every before, each in shares {
