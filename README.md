@@ -35,7 +35,7 @@ The report lists its findings by area. This is one of the example's twelve:
           deaths 2020: 1,710
 
 Under the area's name, the first line says which check failed, and for what. The second gives the
-count that was found, the count or range that was expected, and the distance between them. The third
+count that was found, the range that was expected, and the distance to its nearest end. The third
 gives the reason, and the rest are the cells to look up in your tables. One fault may show up in
 several findings, as when a lost return also breaks the population arithmetic.
 
