@@ -268,7 +268,7 @@ fn is_hidden(profile: Profile, round: RoundAge) -> Bool {
     if ages.low != ages.high { banded += count }
   }
 
-  banded * 10 > singles_around(profile, round)
+  banded > 0 and banded * 10 > singles_around(profile, round)
 }
 
 // Decides which round ages are tested, for an area and for each of its districts.

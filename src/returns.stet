@@ -228,7 +228,9 @@ spec fn is_gap(series: Series, first: Size, end: Size, criteria: Criteria) -> Bo
 spec fn is_taken_for_lost(series: Series, first: Size, end: Size, criteria: Criteria) -> Bool {
   opaque
   if returns(series) returns all {
-    if is_only_late(series, all, first, end, criteria) returns is_late { not is_late }
+    if main_returns(series, all) returns schedule {
+      if is_only_late(series, all, schedule, first, end, criteria) returns is_late { not is_late }
+    }
   }
 }
 
@@ -291,6 +293,7 @@ fn thin_runs(series: Series, all: [Return], criteria: Criteria) -> List<Finding>
     if is_sound(series, at, criteria) { not all[at].is_thin(criteria) }
   }
 
+  schedule = main_returns(series, all)
   var found = List<Finding>(), first = 0
   for end in 0..all.size + 1 {
     invariant 0 <= first <= end
@@ -308,7 +311,7 @@ fn thin_runs(series: Series, all: [Return], criteria: Criteria) -> List<Finding>
     if end < all.size and all[end].is_thin(criteria) { continue }
     if first < end
         and not fits_usual_delay(series, first, end, criteria)
-        and not is_only_late(series, all, first, end, criteria) {
+        and not is_only_late(series, all, schedule, first, end, criteria) {
       found.push(describe(series, first, end, all[first..end], criteria))
     }
 
@@ -357,6 +360,7 @@ fn empty_runs(
 
   if not series.has_history(criteria.min_size) { return [] }
 
+  schedule = main_returns(series, all)
   var found = List<Finding>(), first = 0
   for end in 0..all.size + 1 {
     invariant 0 <= first <= end and every at in first..end { has_nothing(series, at) }
@@ -376,7 +380,7 @@ fn empty_runs(
       if group.is_thin(criteria)
           and not is_reported(reported, series, first, end)
           and not fits_usual_delay(series, first, end, criteria)
-          and not is_only_late(series, all, first, end, criteria) {
+          and not is_only_late(series, all, schedule, first, end, criteria) {
         found.push(describe(series, first, end, [group], criteria))
       }
     }

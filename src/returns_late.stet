@@ -193,8 +193,19 @@ fn is_usual_pause(series: Series, schedule: Schedule, length: Size) -> Bool {
   length <= schedule.usual_pause() and length <= series.delay.wait_for_any()
 }
 
-fn is_only_late(series: Series, all: [Return], first: Size, end: Size, criteria: Criteria) -> Bool {
-  schedule = Schedule.of_main_returns(series.triangle, at => all[at].usual)
+fn main_returns(series: Series, all: [Return]) -> Schedule {
+  Schedule.of_main_returns(series.triangle, at => all[at].usual)
+}
+
+// `schedule` is the office's `main_returns`.
+fn is_only_late(
+  series: Series,
+  all: [Return],
+  schedule: Schedule,
+  first: Size,
+  end: Size,
+  criteria: Criteria,
+) -> Bool {
   is_usual_pause(series, schedule, end - first)
     or ThinRun(first, end, schedule).is_made_up(series, all, criteria)
 }

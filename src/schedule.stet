@@ -50,17 +50,16 @@ pub fn Schedule.spans(self, at: Int) -> Bool {
   not @sent.is_empty() and @sent[0] <= at <= @sent[@sent.size - 1]
 }
 
-// The months from each return to the next.
-fn Schedule.steps(self) -> List<Size> {
-  List.filled_by(max(@sent.size - 1, 0), at => @sent[at + 1] - @sent[at])
+fn median(take months: List<Size>) -> Size? {
+  months.sort()
+  months.get(months.size / 2)
 }
-
-fn median(months: [Size]) -> Size? { months.sorted().get(months.size / 2) }
 
 // How many months usually pass with nothing sent. Those before the first return are a pause too.
 pub fn Schedule.usual_pause(self) -> Size {
-  first = @sent.first() else return 0
-  median([first] + @steps().map(step => step - 1)) else panic("there's a first pause")
+  pauses =
+    List<Size>.filled_by(@sent.size, at => @sent[at] - if at == 0 { 0 } else { @sent[at - 1] + 1 })
+  median(pauses) else 0
 }
 
 // When the return after the last is to be expected. If there's only one, the ones before and after
@@ -69,5 +68,6 @@ pub fn Schedule.next_due(self) -> Size {
   require not @sent.is_empty()
 
   last = @sent[@sent.size - 1]
-  last + (median(@steps()) else max(last + 1, @months - last))
+  steps = List<Size>.filled_by(@sent.size - 1, at => @sent[at + 1] - @sent[at])
+  last + (median(steps) else max(last + 1, @months - last))
 }
